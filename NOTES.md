@@ -1,0 +1,23 @@
+# Notes
+
+## Open questions about the spec
+- **What does "nearest" mean for a release with two parts?** We add the change in turbine flow to
+  the change in spill. So a request inside a forbidden range moves to the range's edge, and the
+  difference is spilled only if another rule needs it. The other reading would keep the total as
+  asked, and spill whatever the turbines can't take.
+- **Should the simulator look ahead?** It doesn't. Each step is judged alone, so it won't hold water
+  back for tomorrow's minimum flow, or draw down ahead of a flood. It reports the later failure.
+- **What is the height of fall measured to?** A fixed tailwater level for each dam. It doesn't rise
+  with the release, or with the next reservoir.
+- **Can an inflow be negative,** for evaporation or irrigation? The spec names neither, so a
+  negative inflow is refused.
+
+## Rules that must always hold
+1. All water is accounted for, to the litre, including what's still traveling when the run ends.
+2. No water is invented: a dam never releases water that it doesn't have.
+3. Released water reaches the next reservoir after its travel delay, no sooner and no later.
+4. No turbine ever runs in a forbidden range, and the turbines' shares add up to the turbine flow.
+5. A request that obeys every rule is followed exactly. Any other becomes the nearest release that
+   obeys them all, if there is one, and I'm told why.
+6. If no release obeys every rule, I'm told which rule failed and by how much, and no rule gives way
+   to a less important one.
