@@ -1,0 +1,14 @@
+fn band(low: Flow, high: Flow) -> Band { Band { low, high } }
+
+test "removing a range keeps its two ends" {
+  expect without([band(0, 100)], 40, 60) == [band(0, 40), band(60, 100)]
+  expect without([band(0, 100)], 0, 100) == [band(0, 0), band(100, 100)]
+  expect without([band(0, 10), band(45, 50)], 40, 60) == [band(0, 10)]
+}
+
+test "sums are joined where they overlap, and keep the gaps that are left" {
+  turbine = [band(0, 0), band(60, 100)]
+  pair = sums(turbine, turbine)
+  expect pair == [band(0, 0), band(60, 100), band(120, 200)]
+  expect sums(turbine, pair) == [band(0, 0), band(60, 100), band(120, 300)]
+}
