@@ -1,0 +1,142 @@
+// Which flows a dam's turbines can take together, and how they share one.
+import ./bands { Band, covers, is_sum }
+import ./units { Flow }
+
+// A turbine may run at either end of a forbidden range, but not in between.
+pub data ForbiddenRange { from: Flow, to: Flow } where 0 <= from < to
+
+pub data Turbine { min_flow: Flow, max_flow: Flow, forbidden: List<ForbiddenRange> }
+  where 0 <= min_flow <= max_flow
+
+pub spec fn is_safe(turbine: Turbine, flow: Flow) -> Bool {
+  (flow == 0 or turbine.min_flow <= flow <= turbine.max_flow)
+    and every range in turbine.forbidden { not (range.from < flow < range.to) }
+}
+
+fn safe_flows(turbine: Turbine) -> List<Band> {
+  claim every flow: Flow { covers(result, flow) == is_safe(turbine, flow) }
+
+  var safe = bands.without([Band { low: 0, high: turbine.max_flow }], 0, turbine.min_flow)
+  for at, range in turbine.forbidden {
+    invariant every flow: Flow {
+      covers(safe, flow)
+        == ((flow == 0 or turbine.min_flow <= flow <= turbine.max_flow)
+          and every done in turbine.forbidden[..at] { not (done.from < flow < done.to) })
+    }
+
+    safe = bands.without(safe, range.from, range.to)
+  }
+
+  safe
+}
+
+// The flows that one turbine can take, and that the turbines after it can take together.
+data Options { own: List<Band>, later: List<Band> }
+
+// Returns the most that a turbine can take of `flow`, and still leave a flow for the later ones.
+fn Options.largest_share(self, flow: Flow) -> Flow {
+  proved require is_sum(@own, @later, flow)
+  claim covers(@own, result) and covers(@later, flow - result)
+
+  var largest: Flow? = none
+  for own in @own {
+    for later in @later {
+      share = min(own.high, flow - later.low)
+      fits = share >= own.low and flow - share <= later.high
+      if fits { largest = max(largest else share, share) }
+    }
+  }
+
+  largest else panic("the flow is one that these turbines can take")
+}
+
+pub type Powerhouse {
+  pub readonly turbines: List<Turbine>,
+  pub readonly flows: List<Band>,  // the flows that the turbines can take together
+  options: List<Options>,          // one for each turbine
+}
+  claim is_laid_out(@turbines, @flows, @options)
+
+// The flows that the turbines from `first` on can take together.
+spec fn flows_from(flows: [Band], options: [Options], first: Int) -> [Band] {
+  if 0 < first <= options.size { options[first - 1].later } else { flows }
+}
+
+spec fn is_laid_out(turbines: [Turbine], flows: [Band], options: [Options]) -> Bool {
+  options.size == turbines.size
+    and (every flow: Flow {
+      covers(flows_from(flows, options, options.size), flow) == (flow == 0)
+    })
+    and every at in 0..options.size {
+      every flow: Flow {
+        covers(options[at].own, flow) == is_safe(turbines[at], flow)
+          and covers(flows_from(flows, options, at), flow)
+            == is_sum(options[at].own, options[at].later, flow)
+      }
+    }
+}
+
+pub fn Powerhouse.new(turbines: [Turbine]) -> Powerhouse {
+  claim result.turbines == turbines
+
+  var flows: List<Band> = [Band { low: 0, high: 0 }], options = List<Options>()
+  for at, turbine in reverse turbines {
+    invariant is_laid_out(turbines[at..], flows, options)
+
+    own = safe_flows(turbine)
+    together = bands.sums(own, flows)
+    options.insert(0, Options { own, later: flows })
+    flows = together
+  }
+
+  Powerhouse { turbines: copy turbines, flows, options }
+}
+
+// Each turbine, in the order listed, takes as much as it can without leaving the others a flow that
+// they can't take.
+pub fn Powerhouse.share(self, flow: Flow) -> List<Flow> {
+  proved require covers(@flows, flow)
+  claim @is_safe_sharing(result) and result.sum() == flow
+
+  var shares = List<Flow>(), left = flow
+  for at, options in @options {
+    invariant shares.size == at and shares.sum() + left == flow
+    invariant covers(flows_from(@flows, @options, at), left)
+    invariant every done in 0..at { is_safe(@turbines[done], shares[done]) }
+
+    share = options.largest_share(left)
+    shares.push(share)
+    left -= share
+  }
+
+  shares
+}
+
+pub spec fn Powerhouse.is_safe_sharing(self, shares: [Flow]) -> Bool {
+  shares.size == @turbines.size
+    and every at in 0..shares.size { is_safe(@turbines[at], shares[at]) }
+}
+
+// `flows` leaves out no flow that the turbines could safely share.
+pub proof fn no_safe_flow_is_missed(powerhouse: Powerhouse, shares: [Flow], total: Flow) {
+  require powerhouse.is_safe_sharing(shares), total == shares.sum()
+  claim covers(powerhouse.flows, total)
+
+  later_flows_are_complete(powerhouse, shares, 0, total)
+}
+
+proof fn later_flows_are_complete(powerhouse: Powerhouse, shares: [Flow], first: Int, total: Flow) {
+  require powerhouse.is_safe_sharing(shares), 0 <= first <= shares.size
+  require total == shares[first..].sum()
+  claim covers(flows_from(powerhouse.flows, powerhouse.options, first), total)
+  decreases shares.size - first
+
+  if first < shares.size {
+    later_flows_are_complete(powerhouse, shares, first + 1, total - shares[first])
+
+    // This turbine's share and the later ones' total make up one of the sums.
+    options = powerhouse.options[first]
+    prove covers(options.own, shares[first]) and covers(options.later, total - shares[first])
+    prove is_sum(options.own, options.later, total)
+  }
+}
