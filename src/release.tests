@@ -1,17 +1,7 @@
-// One turbine of 100 m³/s, which may not run between 40 and 60.
-const turbine_flows: List<Band> = [Band { low: 0, high: 40 }, Band { low: 60, high: 100 }]
-
-const loose = Limits {
-  available: 1000,
-  surplus: 0,
-  max_spill: none,
-  min_flow: 0,
-  ramp_floor: 0,
-  ramp_ceiling: none,
-}
+import ./samples { loose, one_turbine }
 
 fn chosen(turbine: Flow, spill: Flow, limits: Limits) -> (Flow, Flow) {
-  release = choose(Release { turbine, spill }, turbine_flows, limits)
+  release = choose(Release { turbine, spill }, one_turbine, limits)
   (release.turbine, release.spill)
 }
 
