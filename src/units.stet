@@ -2,7 +2,15 @@
 
 pub type Flow = Decimal(3)    // m³/s
 pub type Volume = Decimal(3)  // m³
+pub type Metres = Decimal(3)
 pub type StepSeconds = Int where it >= 1
+
+// What an input may hold. The limits are far beyond any river, and keep the arithmetic in range.
+pub const max_volume = 1_000_000_000_000_000
+pub type GivenFlow = Flow where 0 <= it <= 10_000_000
+pub type GivenVolume = Volume where 0 <= it <= max_volume
+pub type GivenMetres = Metres where -100_000 <= it <= 100_000
+pub type Megawatts = F64 where 0 <= it <= 1_000_000
 
 pub fn volume_of(flow: Flow, seconds: Int) -> Volume {
   claim result.units == flow.units * seconds
