@@ -1,6 +1,11 @@
 // Values that several modules' tests share.
 import ./bands { Band }
-import ./release { Limits }
+import ./dam { Dam, Planned }
+import ./release { Limits, Release }
+import ./river { River }
+import ./tables { LevelPoint, PowerTable }
+import ./turbines { ForbiddenRange, Powerhouse, Turbine }
+import ./units { Flow, GivenFlow }
 
 // One turbine of 100 m³/s, which may not run between 40 and 60.
 pub const one_turbine: List<Band> = [Band { low: 0, high: 40 }, Band { low: 60, high: 100 }]
@@ -12,4 +17,31 @@ pub const loose = Limits {
   min_flow: 0,
   ramp_floor: 0,
   ramp_ceiling: none,
+}
+
+// A half-full dam with hourly steps and that one turbine. A flow of 10 m³/s for a step moves its
+// level by 1 m, and its power in megawatts is the flow times the head, divided by 100.
+pub fn sample_dam() -> Dam {
+  Dam {
+    name: "Sample",
+    step_seconds: 3600,
+    levels: [LevelPoint { volume: 0, level: 100 }, LevelPoint { volume: 720_000, level: 120 }],
+    min_volume: 0,
+    max_volume: 720_000,
+    initial_volume: 360_000,
+    tailwater_level: 50,
+    min_flow: 0,
+    ramp_up_per_hour: none,
+    ramp_down_per_hour: none,
+    max_spill: none,
+    powerhouse: Powerhouse([
+      Turbine { min_flow: 0, max_flow: 100, forbidden: [ForbiddenRange { from: 40, to: 60 }] },
+    ]),
+    power_tables: [PowerTable { flows: [0, 100], heads: [0, 100], megawatts: [[0, 0], [0, 100]] }],
+    river: River { delay_seconds: 0, earlier_flow: 0 },
+  }
+}
+
+pub fn planned(inflow: GivenFlow, turbine: Flow, spill: Flow = 0) -> Planned {
+  Planned { inflow, asked: Release { turbine, spill } }
 }

@@ -56,6 +56,7 @@ pub type Powerhouse {
   options: List<Options>,          // one for each turbine
 }
   claim is_laid_out(@turbines, @flows, @options)
+  claim covers(@flows, 0)
 
 // The flows that the turbines from `first` on can take together.
 spec fn flows_from(flows: [Band], options: [Options], first: Int) -> [Band] {

@@ -5,6 +5,8 @@ pub type Volume = Decimal(3)  // m³
 pub type Metres = Decimal(3)
 pub type StepSeconds = Int where it >= 1
 
+pub const seconds_per_hour = 3600
+
 // What an input may hold. The limits are far beyond any river, and keep the arithmetic in range.
 pub const max_volume = 1_000_000_000_000_000
 pub type GivenFlow = Flow where 0 <= it <= 10_000_000

@@ -1,0 +1,179 @@
+// Steps one dam through time.
+import ./bands { covers }
+import ./breaches { Breach }
+import ./reasons { Reason }
+import ./release { Limits, Release, distance, obeys_all }
+import ./river { River }
+import ./tables { LevelTable, PowerTable, level_at }
+import ./turbines { Powerhouse }
+import ./units { Flow, GivenFlow, Metres, StepSeconds, Volume, seconds_per_hour, volume_of }
+
+pub data Dam {
+  name: Text,
+  step_seconds: StepSeconds,
+  levels: LevelTable,
+  min_volume: Volume,
+  max_volume: Volume,
+  initial_volume: Volume,
+  tailwater_level: Metres,
+  min_flow: GivenFlow,
+  ramp_up_per_hour: GivenFlow?,
+  ramp_down_per_hour: GivenFlow?,
+  max_spill: GivenFlow?,
+  powerhouse: Powerhouse,
+  power_tables: List<PowerTable>,  // one for each turbine
+  river: River,
+}
+  // Flows are whole litres a second, so a smaller reservoir might have none that keeps it in range.
+  where 0 <= min_volume <= initial_volume <= max_volume,
+    (max_volume - min_volume).units >= step_seconds
+
+// What the planner gave for one dam in one step.
+pub data Planned { inflow: GivenFlow, asked: Release }
+
+pub data Step {
+  planned: Planned,
+  arrival: Volume,  // from the dam above
+  released: Release,
+  overflow: Flow,
+  outflow: Flow,       // the release and the overflow
+  shares: List<Flow>,  // each turbine's flow
+  volume: Volume,      // at the end of the step
+  level: Metres,       // at the end of the step
+  head: Metres,        // in the middle of the step
+  megawatts: F64,
+  reasons: List<Reason>,
+  failures: List<Breach>,
+}
+
+// The rules in the planner's terms. `water` is what's stored plus all that comes in during the
+// step.
+pub spec fn Dam.allows(self, release: Release, water: Volume, previous_outflow: Flow) -> Bool {
+  total = release.turbine.units + release.spill.units
+  rise = total - previous_outflow.units
+  @min_volume.units <= water.units - total * @step_seconds <= @max_volume.units
+    and covers(@powerhouse.flows, release.turbine)
+    and total >= @min_flow.units
+    and (if @max_spill is some(most) { release.spill <= most })
+    and (if @ramp_up_per_hour is some(up) { rise * 3600 <= up.units * @step_seconds })
+    and (if @ramp_down_per_hour is some(down) { -rise * 3600 <= down.units * @step_seconds })
+}
+
+// Each bound is rounded toward its safe side.
+fn Dam.limits(self, water: Volume, previous_outflow: Flow) -> Limits {
+  require water >= @min_volume
+  claim every release: Release {
+    obeys_all(release, @powerhouse.flows, result) == @allows(release, water, previous_outflow)
+  }
+
+  claim water.units - result.available.units * @step_seconds >= @min_volume.units
+  claim water.units - result.surplus.units * @step_seconds <= @max_volume.units
+
+  Limits {
+    available: Flow.units((water - @min_volume).units / @step_seconds),
+    surplus: Flow.units(max(water - @max_volume, 0).units.ceil_div(@step_seconds)),
+    max_spill: @max_spill,
+    min_flow: @min_flow,
+    ramp_floor: @ramp_down_per_hour.map(rate => previous_outflow - @per_step(rate)) else 0,
+    ramp_ceiling: @ramp_up_per_hour.map(rate => previous_outflow + @per_step(rate)),
+  }
+}
+
+fn Dam.per_step(self, per_hour: GivenFlow) -> Flow {
+  (per_hour * @step_seconds).div(seconds_per_hour, :floor)
+}
+
+fn Dam.step(
+  self,
+  planned: Planned,
+  arrival: Volume,
+  stored: Volume,
+  previous_outflow: Flow,
+) -> Step {
+  require stored >= @min_volume, arrival >= 0
+  claim result.planned == planned and result.arrival == arrival
+
+  // No water is lost or invented.
+  claim result.outflow == result.released.turbine + result.released.spill + result.overflow
+  claim result.volume.units
+    == stored.units + arrival.units + (planned.inflow.units - result.outflow.units) * @step_seconds
+  claim @min_volume <= result.volume <= @max_volume and result.overflow >= 0
+
+  // No turbine vibrates.
+  claim @powerhouse.is_safe_sharing(result.shares)
+    and result.shares.sum() == result.released.turbine
+
+  // The release is the nearest that obeys the rules, and any change or failure is reported.
+  spec had = stored + arrival + volume_of(planned.inflow, @step_seconds)
+  claim every other: Release {
+    if @allows(other, had, previous_outflow) {
+      @allows(result.released, had, previous_outflow)
+        and distance(result.released, planned.asked) <= distance(other, planned.asked)
+    }
+  }
+
+  claim if result.released != planned.asked { not result.reasons.is_empty() }
+  claim result.failures.is_empty() == @allows(result.released, had, previous_outflow)
+
+  water = stored + arrival + volume_of(planned.inflow, @step_seconds)
+  limits = @limits(water, previous_outflow)
+  released = release.choose(planned.asked, @powerhouse.flows, limits)
+  outflow = limits.outflow(released)
+  volume = water - volume_of(outflow, @step_seconds)
+
+  shares = @powerhouse.share(released.turbine)
+  head = level_at(@levels, (stored + volume).div(2, :floor)) - @tailwater_level
+  Step {
+    planned,
+    arrival,
+    released,
+    overflow: outflow - released.total(),
+    outflow,
+    shares,
+    volume,
+    level: level_at(@levels, volume),
+    head,
+    megawatts: @power(shares, head),
+    reasons: reasons.explain(planned.asked, @powerhouse.flows, limits),
+    failures: breaches.find(released, @powerhouse.flows, limits),
+  }
+}
+
+fn Dam.power(self, shares: [Flow], head: Metres) -> F64 {
+  var megawatts = 0.0
+  for at, share in shares { megawatts += @power_tables[at].power_at(share, head) }
+  megawatts
+}
+
+pub fn Dam.final_volume(self, steps: [Step]) -> Volume { steps.last()?.volume else @initial_volume }
+
+pub fn Dam.run(self, plan: [Planned], arrivals: [Volume]) -> List<Step> {
+  require plan.size == arrivals.size
+  claim result.size == plan.size
+  claim every step in result {
+    @min_volume <= step.volume <= @max_volume and step.outflow >= 0
+  }
+
+  claim @final_volume(result).units + result.sum(step => step.outflow.units) * @step_seconds
+    == @initial_volume.units
+      + arrivals.sum(volume => volume.units)
+      + plan.sum(planned => planned.inflow.units) * @step_seconds
+
+  var steps = List<Step>()
+  for at, planned in plan {
+    invariant steps.size == at
+    invariant every step in steps {
+      @min_volume <= step.volume <= @max_volume and step.outflow >= 0
+    }
+
+    invariant @final_volume(steps).units + steps.sum(step => step.outflow.units) * @step_seconds
+      == @initial_volume.units
+        + arrivals[..at].sum(volume => volume.units)
+        + plan[..at].sum(done => done.inflow.units) * @step_seconds
+
+    previous_outflow = steps.last()?.outflow else @river.earlier_flow
+    steps.push(@step(planned, arrivals[at], @final_volume(steps), previous_outflow))
+  }
+
+  steps
+}

@@ -1,0 +1,46 @@
+import ./samples { planned, sample_dam }
+
+fn Dam.run_alone(self, plan: [Planned]) -> List<Step> {
+  @run(plan, List.filled(plan.size, Volume(0)))
+}
+
+fn Step.failed(self) -> List<(Str, Flow)> { @failures.map(breach => (breach.rule.name, breach.by)) }
+
+test "power comes from the turbine flow and the head in the middle of the step" {
+  step = sample_dam().run([planned(5, turbine: 25, spill: 10)], [36_000])[0]
+  expect (step.volume, step.level, step.head) == (288_000, 108, 59)
+  expect (step.megawatts - 14.75).abs() < 1e-9
+}
+
+test "a ramp is measured from what was released, and not from what was asked" {
+  dam = Dam { ..sample_dam(), ramp_up_per_hour: 10, ramp_down_per_hour: 25 }
+  steps = dam.run_alone([planned(20, 90), planned(20, 90), planned(20, 90), planned(20, 0)])
+  expect steps.map(step => step.outflow) == [10, 20, 30, 5]
+  expect steps.all(step => step.failures.is_empty())
+}
+
+test "a ramp is scaled to the step, and starts from the flow before the run" {
+  river = River { delay_seconds: 0, earlier_flow: 20 }
+  dam = Dam { ..sample_dam(), step_seconds: 600, ramp_up_per_hour: 10, river }
+  expect dam.run_alone([planned(0, 90)])[0].outflow == 21.666
+}
+
+test "a reservoir that runs dry gives what it has, and reports the rest" {
+  steps =
+    Dam { ..sample_dam(), min_flow: 30 }.run_alone([planned(0, 90), planned(0, 90), planned(4, 90)])
+  expect steps.map(step => step.outflow) == [90, 10, 4]
+  expect steps.map(step => step.failed()) == [[], [("min_flow", 20)], [("min_flow", 26)]]
+  expect steps[2].volume == 0
+}
+
+test "a flood that the dam can't pass goes over the top" {
+  step = Dam { ..sample_dam(), max_spill: 50 }.run_alone([planned(400, 0)])[0]
+  expect step.released == Release { turbine: 100, spill: 50 }
+  expect (step.overflow, step.outflow, step.volume) == (150, 300, 720_000)
+  expect step.failed() == [("overflow", 150)]
+}
+
+test "water that's less than a litre a second stays in the reservoir" {
+  step = Dam { ..sample_dam(), initial_volume: 7 }.run_alone([planned(0, 30)])[0]
+  expect (step.outflow, step.volume) == (0.001, 3.4)
+}
