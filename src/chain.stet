@@ -1,0 +1,77 @@
+// Runs a whole chain of dams, and accounts for its water.
+import ./dam { Dam, Planned, Step }
+import ./river { Passage }
+import ./units { Volume, volume_of }
+
+// Where water was at the start, where it came from, and where it is at the end.
+pub data Balance {
+  stored_at_start: Volume = 0,
+  traveling_at_start: Volume = 0,
+  inflow: Volume = 0,
+  stored_at_end: Volume = 0,
+  traveling_at_end: Volume = 0,
+  left_chain: Volume = 0,
+}
+
+pub fn Balance.total_in(self) -> Volume { @stored_at_start + @traveling_at_start + @inflow }
+pub fn Balance.total_out(self) -> Volume { @stored_at_end + @traveling_at_end + @left_chain }
+
+pub data DamPlan { dam: Dam, plan: List<Planned> }
+pub data DamRun { dam: Dam, steps: List<Step>, passage: Passage }
+pub data Run { dams: List<DamRun>, balance: Balance }
+
+spec fn litres_given(entry: DamPlan) -> Int {
+  entry.dam.initial_volume.units
+    + entry.dam.river.earlier_flow.units * entry.dam.river.delay_seconds
+    + entry.plan.sum(planned => planned.inflow.units) * entry.dam.step_seconds
+}
+
+// The water in a dam's reservoir and in the river below it, when the run ends.
+spec fn litres_held(run: DamRun) -> Int {
+  (run.steps.last()?.volume else run.dam.initial_volume).units + run.passage.traveling_at_end.units
+}
+
+fn DamPlan.follow(self, arrivals: [Volume]) -> DamRun {
+  claim litres_held(result) + result.passage.arrivals.sum(volume => volume.units)
+    == litres_given(self) + arrivals.sum(volume => volume.units)
+
+  steps = @dam.run(@plan, arrivals)
+  passage = @dam.river.carry(steps.map(step => step.outflow), @dam.step_seconds)
+  DamRun { dam: @dam, steps, passage }
+}
+
+// `chain` is in order from upstream to downstream. No dam affects those above it, so each one is
+// run to the end, and then its river feeds the next.
+pub fn run_all(chain: [DamPlan], step_count: Size) -> Run {
+  require every entry in chain { entry.plan.size == step_count }
+
+  // The balance starts with all the water that was given, and ends with the same amount.
+  claim result.balance.total_in().units == chain.sum(entry => litres_given(entry))
+  claim result.balance.total_out() == result.balance.total_in()
+  claim (result.balance.stored_at_end + result.balance.traveling_at_end).units
+    == result.dams.sum(run => litres_held(run))
+
+  var dams = List<DamRun>(), balance = Balance {}, arrivals = List.filled(step_count, Volume(0))
+  for at, entry in chain {
+    invariant balance.stored_at_start.units
+        + balance.traveling_at_start.units
+        + balance.inflow.units
+      == chain[..at].sum(done => litres_given(done))
+    invariant balance.stored_at_end.units + balance.traveling_at_end.units
+      == dams.sum(run => litres_held(run))
+    invariant dams.sum(run => litres_held(run)) + arrivals.sum(volume => volume.units)
+      == chain[..at].sum(done => litres_given(done))
+
+    run = entry.follow(arrivals)
+    balance.stored_at_start += entry.dam.initial_volume
+    balance.traveling_at_start += run.passage.traveling_at_start
+    balance.inflow += volume_of(entry.plan.sum(planned => planned.inflow), entry.dam.step_seconds)
+    balance.stored_at_end += entry.dam.final_volume(run.steps)
+    balance.traveling_at_end += run.passage.traveling_at_end
+    arrivals = run.passage.arrivals
+    dams.push(run)
+  }
+
+  balance.left_chain = arrivals.sum()
+  Run { dams, balance }
+}
