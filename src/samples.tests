@@ -45,3 +45,34 @@ pub fn sample_dam() -> Dam {
 pub fn planned(inflow: GivenFlow, turbine: Flow, spill: Flow = 0) -> Planned {
   Planned { inflow, asked: Release { turbine, spill } }
 }
+
+// A file with two dams, the first of which has every optional field.
+pub const two_dams = `
+  {
+    "step_minutes": 60,
+    "turbine_models": {
+      "francis": {
+        "power": {"flows": [0, 100], "heads": [0, 100], "megawatts": [[0, 0], [0, 100]]},
+        "forbidden": [{"from": 40, "to": 60}]
+      }
+    },
+    "dams": [
+      {
+        "name": "Upper",
+        "levels": [{"volume": 0, "level": 100}, {"volume": 7.2e5, "level": 120}],
+        "min_volume": 36000, "max_volume": 684000, "initial_volume": 360000,
+        "initial_release": 20, "tailwater_level": 50, "turbines": ["francis"],
+        "min_flow": 10, "ramp_up_per_hour": 30, "ramp_down_per_hour": 35, "max_spill": 200,
+        "delay_minutes": 90
+      },
+      {
+        "name": "Lower",
+        "levels": [{"volume": 0, "level": 40}, {"volume": 360000, "level": 50}],
+        "initial_volume": 18000,
+        "initial_release": 25, "tailwater_level": 20, "turbines": ["francis", "francis"],
+        "min_flow": 25,
+        "delay_minutes": 0
+      }
+    ]
+  }
+  `

@@ -1,9 +1,10 @@
 // Which flows a dam's turbines can take together, and how they share one.
 import ./bands { Band, covers, is_sum }
-import ./units { Flow }
+import ./units { Flow, GivenFlow }
 
 // A turbine may run at either end of a forbidden range, but not in between.
-pub data ForbiddenRange { from: Flow, to: Flow } where 0 <= from < to
+pub data ForbiddenRange { from: GivenFlow, to: GivenFlow }
+  where from < to, "needs `from` to be below `to`"
 
 pub data Turbine { min_flow: Flow, max_flow: Flow, forbidden: List<ForbiddenRange> }
   where 0 <= min_flow <= max_flow

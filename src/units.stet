@@ -8,8 +8,9 @@ pub type StepSeconds = Int where it >= 1
 pub const seconds_per_hour = 3600
 
 // What an input may hold. The limits are far beyond any river, and keep the arithmetic in range.
+pub const max_flow = 10_000_000
 pub const max_volume = 1_000_000_000_000_000
-pub type GivenFlow = Flow where 0 <= it <= 10_000_000
+pub type GivenFlow = Flow where 0 <= it <= max_flow
 pub type GivenVolume = Volume where 0 <= it <= max_volume
 pub type GivenMetres = Metres where -100_000 <= it <= 100_000
 pub type Megawatts = F64 where 0 <= it <= 1_000_000

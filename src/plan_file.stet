@@ -1,0 +1,122 @@
+// Reads the two CSV files that have a row for each step: the inflows and the schedule.
+import csv
+import json
+import ./chain { DamPlan }
+import ./dam { Dam, Planned }
+import ./problem { Problem }
+import ./release { Release }
+import ./units { Flow, GivenFlow, max_flow, max_volume }
+
+// A file's flows, by the name of their column.
+pub type Sheet { step_count: Size, columns: Map<Text, List<GivenFlow>> }
+
+fn inflow_column(dam: Dam) -> Text { "{dam.name} inflow" }
+fn turbine_column(dam: Dam) -> Text { "{dam.name} turbine" }
+fn spill_column(dam: Dam) -> Text { "{dam.name} spill" }
+
+pub fn parse_inflows(text: Str, dams: [Dam]) -> Sheet {
+  parse(text, required: dams.map(inflow_column), optional: [])
+}
+
+pub fn parse_schedule(text: Str, dams: [Dam]) -> Sheet {
+  parse(text, required: dams.map(turbine_column), optional: dams.map(spill_column))
+}
+
+fn parse(text: Str, required: [Text], optional: [Text]) -> Sheet {
+  read_sheet(text, required, optional) catch csv.ParseError(e) { fail Problem { message: "{e}" } }
+}
+
+fn read_sheet(text: Str, required: [Text], optional: [Text]) -> Sheet {
+  var reader = csv.named_reader(text, ',')
+  reader.rename_columns(name => name.trim())
+  check_headings(reader.names, required, optional)
+
+  var sheet = Sheet { step_count: 0, columns: Map() }
+  while reader.next() {
+    sheet.step_count += 1
+    if reader.row[0].trim().to_int() != sheet.step_count {
+      fail Problem.on_line(reader.line, "expected step {sheet.step_count}")
+    }
+
+    for at in 1..reader.names.size {
+      flow = parse_flow(reader.row[at], reader.names[at], reader.line)
+      sheet.columns.get_or_insert(reader.names[at], []).push(flow)
+    }
+  }
+
+  if sheet.step_count == 0 { fail Problem { message: "there are no steps" } }
+
+  sheet
+}
+
+fn parse_flow(cell: Str, column: Str, line: Int) -> GivenFlow {
+  if Flow.read(cell.trim()) is some(number) and GivenFlow.of(number) is some(flow) { return flow }
+  wanted = "a flow from 0 to {max_flow} with at most 3 digits after the point"
+  fail Problem.on_line(line, "{column}: {json.quote(cell)} isn't {wanted}")
+}
+
+// An unknown column is refused, since a misspelled optional one would otherwise count as zeros.
+fn check_headings(names: [Text], required: [Text], optional: [Text]) {
+  if names.first() != "step" {
+    fail Problem { message: `the first column has to be "step"` }
+  }
+
+  for name in required {
+    if not names.has(name) {
+      fail Problem { message: "there's no column {json.quote(name)}" }
+    }
+  }
+
+  for name in names[1..] {
+    if not required.has(name) and not optional.has(name) {
+      fail Problem { message: "the column {json.quote(name)} isn't one that this file can have" }
+    }
+  }
+}
+
+fn Sheet.flows(self, column: Str) -> [GivenFlow] {
+  @columns.get(column) else panic("the required columns were checked")
+}
+
+// Gives each dam its columns of the two files.
+pub fn combine(dams: [Dam], inflows: Sheet, schedule: Sheet) -> List<DamPlan> {
+  if inflows.step_count != schedule.step_count {
+    counts =
+      "{schedule.step_count.with_noun("step", "steps")}, but the inflows have {inflows.step_count}"
+    fail Problem { message: "the schedule has {counts}" }
+  }
+
+  plans = dams.map(dam => {
+    inflow = inflows.flows(inflow_column(dam))
+    turbine = schedule.flows(turbine_column(dam))
+    spill = schedule.columns.get(spill_column(dam))
+    plan = List.filled_by(inflows.step_count, at => {
+      asked = Release {
+        turbine: turbine[at],
+        spill: if spill is some(flows) { flows[at] } else { 0 },
+      }
+
+      Planned { inflow: inflow[at], asked }
+    })
+
+    DamPlan { dam, plan }
+  })
+
+  if litres_in(plans) > i128(max_volume) * 1000 {
+    fail Problem { message: "the run has more than {max_volume.with_commas()} m³ of water" }
+  }
+
+  plans
+}
+
+// No volume in a run can be more than this, so limiting it keeps them all in range.
+fn litres_in(plans: [DamPlan]) -> i128 {
+  var litres: i128 = 0
+  for DamPlan { dam, plan } in plans {
+    litres += dam.initial_volume.units
+      + i128(dam.river.earlier_flow.units) * dam.river.delay_seconds
+    for planned in plan { litres += i128(planned.inflow.units) * dam.step_seconds }
+  }
+
+  litres
+}
