@@ -20,6 +20,10 @@ pub data DamPlan { dam: Dam, plan: List<Planned> }
 pub data DamRun { dam: Dam, steps: List<Step>, passage: Passage }
 pub data Run { dams: List<DamRun>, balance: Balance }
 
+pub fn DamRun.megawatt_hours(self) -> F64 { @steps.sum(step => step.megawatt_hours) }
+
+pub fn Run.has_failure(self) -> Bool { @dams.any(run => run.steps.any(step => step.has_failure())) }
+
 spec fn litres_given(entry: DamPlan) -> Int {
   entry.dam.initial_volume.units
     + entry.dam.river.earlier_flow.units * entry.dam.river.delay_seconds

@@ -1,7 +1,6 @@
 import ./release { Release }
 import ./river { River }
 import ./samples { planned, sample_dam }
-import ./tables { LevelPoint }
 import ./turbines { ForbiddenRange, Powerhouse, Turbine }
 import ./units { Flow }
 

@@ -42,9 +42,13 @@ pub data Step {
   level: Metres,       // at the end of the step
   head: Metres,        // in the middle of the step
   megawatts: F64,
+  megawatt_hours: F64,
   reasons: List<Reason>,
   failures: List<Breach>,
 }
+
+pub fn Step.is_changed(self) -> Bool { @released != @planned.asked }
+pub fn Step.has_failure(self) -> Bool { not @failures.is_empty() }
 
 // The rules in the planner's terms. `water` is what's stored plus all that comes in during the
 // step.
@@ -123,6 +127,7 @@ fn Dam.step(
 
   shares = @powerhouse.share(released.turbine)
   head = level_at(@levels, (stored + volume).div(2, :floor)) - @tailwater_level
+  megawatts = @power(shares, head)
   Step {
     planned,
     arrival,
@@ -133,7 +138,8 @@ fn Dam.step(
     volume,
     level: level_at(@levels, volume),
     head,
-    megawatts: @power(shares, head),
+    megawatts,
+    megawatt_hours: megawatts * F64(@step_seconds) / F64(seconds_per_hour),
     reasons: reasons.explain(planned.asked, @powerhouse.flows, limits),
     failures: breaches.find(released, @powerhouse.flows, limits),
   }

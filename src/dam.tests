@@ -12,6 +12,11 @@ test "power comes from the turbine flow and the head in the middle of the step" 
   expect (step.megawatts - 14.75).abs() < 1e-9
 }
 
+test "energy is power times the length of the step" {
+  step = Dam { ..sample_dam(), step_seconds: 900 }.run_alone([planned(20, 20)])[0]
+  expect (step.megawatts, step.megawatt_hours) == (12, 3)
+}
+
 test "a ramp is measured from what was released, and not from what was asked" {
   dam = Dam { ..sample_dam(), ramp_up_per_hour: 10, ramp_down_per_hour: 25 }
   steps = dam.run_alone([planned(20, 90), planned(20, 90), planned(20, 90), planned(20, 0)])

@@ -8,7 +8,7 @@ import ./release { Release }
 import ./units { Flow, GivenFlow, max_flow, max_volume }
 
 // A file's flows, by the name of their column.
-pub type Sheet { step_count: Size, columns: Map<Text, List<GivenFlow>> }
+pub type Sheet { pub readonly step_count: Size, columns: Map<Text, List<GivenFlow>> }
 
 fn inflow_column(dam: Dam) -> Text { "{dam.name} inflow" }
 fn turbine_column(dam: Dam) -> Text { "{dam.name} turbine" }

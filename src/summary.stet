@@ -1,0 +1,115 @@
+// The end of a report: each dam's totals, the rules that failed and the water balance.
+import unicode { Align }
+import ./breaches { Rule }
+import ./chain { Balance, DamRun, Run }
+import ./dam { Step }
+import ./tables
+import ./units { Flow, plain, volume_of }
+
+pub fn text(run: Run) -> Text {
+  var sections: List<Text> = [totals(run), balance(run.balance)]
+  if run.has_failure() { sections.push(failures(run)) }
+  sections.push(verdict(run))
+  sections.join("\n")
+}
+
+// Lines up rows whose first `label_count` cells are words, and whose others are numbers.
+pub fn format_table(rows: [List<Text>], label_count: Int) -> Text {
+  alignments =
+    List.filled_by(rows[0].size, at => if at < label_count { Align.left } else { Align.right })
+  unicode.format_table(rows, alignments)
+}
+
+fn totals(run: Run) -> Text {
+  var rows: List<List<Text>> = [
+    [
+      "dam", "lowest", "highest", "last", "turbines", "spilled", "overflowed", "traveling",
+      "energy",
+    ],
+    ["", "m", "m", "m", "m³", "m³", "m³", "m³", "MWh"],
+  ]
+  for dam_run in run.dams { rows.push(dam_totals(dam_run)) }
+  energy = run.dams.sum(dam_run => dam_run.megawatt_hours())
+  rows.push(["all", "", "", "", "", "", "", "", energy.to_fixed(3)])
+  "Totals\n{format_table(rows, 1)}"
+}
+
+fn dam_totals(run: DamRun) -> List<Text> {
+  initial_level = tables.level_at(run.dam.levels, run.dam.initial_volume)
+  levels = [initial_level] + run.steps.map(step => step.level)
+  [
+    run.dam.name,
+    "{levels.min() else initial_level}",
+    "{levels.max() else initial_level}",
+    "{levels[levels.size - 1]}",
+    total_volume(run, step => step.released.turbine),
+    total_volume(run, step => step.released.spill),
+    total_volume(run, step => step.overflow),
+    run.passage.traveling_at_end.text().with_commas(),
+    run.megawatt_hours().to_fixed(3),
+  ]
+}
+
+fn total_volume(run: DamRun, flow: fn(Step) -> Flow) -> Text {
+  volume_of(run.steps.sum(flow), run.dam.step_seconds).text().with_commas()
+}
+
+fn balance(water: Balance) -> Text {
+  lines = [
+    ("stored at the start", water.stored_at_start),
+    ("traveling at the start", water.traveling_at_start),
+    ("inflow", water.inflow),
+    ("total in", water.total_in()),
+    ("stored at the end", water.stored_at_end),
+    ("traveling at the end", water.traveling_at_end),
+    ("left the chain", water.left_chain),
+    ("total out", water.total_out()),
+    ("unaccounted for", water.total_in() - water.total_out()),
+  ]
+  var rows = List<List<Text>>()
+  for (label, volume) in lines { rows.push([label, volume.text().with_commas()]) }
+  "Water balance, in m³\n{format_table(rows, 1)}"
+}
+
+fn failures(run: Run) -> Text {
+  var rows: List<List<Text>> = [
+    ["dam", "rule", "steps", "first step", "worst step", "worst by, m³/s"],
+  ]
+  for dam_run in run.dams {
+    for rule in Rule.all {
+      misses = misses_of(rule, dam_run.steps)
+      (worst_step, worst) = misses.max_by(((_, by)) => by) else continue
+      rows.push([
+        dam_run.dam.name,
+        rule.title,
+        "{misses.size}",
+        "{misses[0].0}",
+        "{worst_step}",
+        plain(worst),
+      ])
+    }
+  }
+
+  "Rules that failed\n{format_table(rows, 2)}"
+}
+
+// Returns the number of each step in which the rule failed, and by how much.
+fn misses_of(rule: Rule, steps: [Step]) -> List<(Int, Flow)> {
+  var misses = List<(Int, Flow)>()
+  for at, step in steps {
+    for failure in step.failures {
+      if failure.rule == rule { misses.push((at + 1, failure.by)) }
+    }
+  }
+
+  misses
+}
+
+fn verdict(run: Run) -> Text {
+  releases = run.dams.sum(dam_run => dam_run.steps.size)
+  changed = run.dams.sum(dam_run => dam_run.steps.count(step => step.is_changed()))
+  failed = run.dams.sum(dam_run => dam_run.steps.count(step => step.has_failure()))
+  counts = "{changed} of {releases.with_noun("release", "releases")} departed from the schedule."
+  if failed == 0 { return "{counts} Every rule was kept.\n" }
+  "{counts} A rule FAILED for {failed} of {releases}.\n"
+}
