@@ -18,7 +18,7 @@ pub fn Balance.total_out(self) -> Volume { @stored_at_end + @traveling_at_end + 
 
 pub data DamPlan { dam: Dam, plan: List<Planned> }
 pub data DamRun { dam: Dam, steps: List<Step>, passage: Passage }
-pub data Run { dams: List<DamRun>, balance: Balance }
+pub data Run { step_count: Size, dams: List<DamRun>, balance: Balance }
 
 pub fn DamRun.megawatt_hours(self) -> F64 { @steps.sum(step => step.megawatt_hours) }
 
@@ -77,5 +77,5 @@ pub fn run_all(chain: [DamPlan], step_count: Size) -> Run {
   }
 
   balance.left_chain = arrivals.sum()
-  Run { dams, balance }
+  Run { step_count, dams, balance }
 }

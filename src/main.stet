@@ -8,16 +8,19 @@ import ./chain { Run }
 import ./chain_file
 import ./plan_file
 import ./problem { Problem }
-import ./summary
+import ./report { Format }
 
 // Tests a release schedule on a chain of dams. Exits with 1 if a rule couldn't be kept.
 data Options {
-  dams: cli.File,      // JSON: the dams, from upstream to downstream
-  inflows: cli.File,   // CSV: step, and "NAME inflow" for each dam
-  schedule: cli.File,  // CSV: step, "NAME turbine" for each dam, and "NAME spill" if it spills
+  dams: cli.File,          // JSON: the dams, from upstream to downstream
+  inflows: cli.File,       // CSV: step, and "NAME inflow" for each dam
+  schedule: cli.File,      // CSV: step, "NAME turbine" for each dam, and "NAME spill" if it spills
+  format: Format = :full,  // what to print
 }
 
-Options is cli.Cli { dams as "DAMS", inflows as "INFLOWS", schedule as "SCHEDULE" }
+Options is cli.Cli {
+  dams as "DAMS", inflows as "INFLOWS", schedule as "SCHEDULE", format as "--format"
+}
 
 const rule_failed: u8 = 1
 const bad_input: u8 = 2
@@ -41,7 +44,7 @@ fn main() -> u8 {
     return io.report(bad_input, "reservoir: {system.unquoted_line(problem.message)}")
   }
 
-  io.write_stdout(summary.text(run)) catch e {
+  io.write_stdout(report.text(run, options.format)) catch e {
     return io.report(output_lost, "reservoir: the report is incomplete: {e}")
   }
 

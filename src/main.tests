@@ -47,8 +47,26 @@ const expected_summary = """
 
 test "a run in which a rule fails prints its summary, and exits with 1" with scenarios {
   with_tool(() => {
-    expect run_command("dams.json in.csv plan.csv")
+    expect run_command("dams.json in.csv plan.csv --format summary")
       == CommandResult { exit_code: 1, stdout: expected_summary }
+  })
+}
+
+const expected_departures = """
+  Departures and failures (a release is turbine flow + spill, in m³/s)
+  Step 2, Upper: asked for 70 + 0, released 40 + 0
+    70 + 0 leaves the river 20 above the 50 that the ramp up allows
+    50 + 0 is 10 inside a forbidden range of the turbines, whose nearest edge is 40
+  Step 2, Lower: asked for 25 + 0, released 20 + 0
+    25 + 0 is 5 more than the 20 that there's water for
+    FAILED minimum flow: 20 + 0 leaves the river 5 short of its minimum flow of 25
+
+  """
+
+test "the full report has every section" with scenarios {
+  with_tool(() => {
+    expect run_command("dams.json in.csv plan.csv")
+      == CommandResult { exit_code: 1, stdout: "{expected_departures}\n{expected_summary}" }
   })
 }
 

@@ -1,0 +1,68 @@
+// Says in words why a release departed from the schedule, and which rules failed.
+import ./breaches { Breach }
+import ./chain { Run }
+import ./dam { Step }
+import ./release { Release }
+import ./units { plain }
+
+// Lists the departures and failures of all the dams in order of time, or returns none if there are
+// none.
+pub fn text(run: Run) -> Text? {
+  var entries = ""
+  for at in 0..run.step_count {
+    for dam_run in run.dams {
+      step = dam_run.steps[at]
+      if not step.is_changed() and not step.has_failure() { continue }
+      entries.add("Step {at + 1}, {dam_run.dam.name}: {outcome(step)}\n")
+      for note in notes(step) { entries.add("  {note}\n") }
+    }
+  }
+
+  if entries.is_empty() { return none }
+  "Departures and failures (a release is turbine flow + spill, in m³/s)\n{entries}"
+}
+
+fn outcome(step: Step) -> Text {
+  overflow = if step.overflow > 0 { ", and {plain(step.overflow)} overflowed" } else { "" }
+  if not step.is_changed() {
+    return "released {written(step.released)} as asked{overflow}"
+  }
+
+  "asked for {written(step.planned.asked)}, released {written(step.released)}{overflow}"
+}
+
+// Returns a sentence for each reason that a release was passed over, and then for each failure.
+pub fn notes(step: Step) -> List<Text> {
+  var sentences = List<Text>()
+  for reason in step.reasons {
+    // What's wrong with the release that was made is among the failures.
+    if reason.release == step.released { continue }
+    for breach in reason.breaches {
+      sentences.push("{written(reason.release)} {described(breach)}")
+    }
+  }
+
+  for failure in step.failures {
+    sentences.push("FAILED {failure.rule.title}: {written(step.released)} {described(failure)}")
+  }
+
+  sentences
+}
+
+fn written(release: Release) -> Text { "{plain(release.turbine)} + {plain(release.spill)}" }
+
+fn described(breach: Breach) -> Text {
+  by = plain(breach.by)
+  bound = plain(breach.bound)
+  match breach.rule {
+    :water => "is {by} more than the {bound} that there's water for"
+    :turbine_capacity => "is {by} over the turbines' capacity of {bound}"
+    :forbidden_range =>
+      "is {by} inside a forbidden range of the turbines, whose nearest edge is {bound}"
+    :spillway => "is {by} over the spillway's capacity of {bound}"
+    :overflow => "is {by} short of the {bound} that would stop the reservoir overflowing"
+    :min_flow => "leaves the river {by} short of its minimum flow of {bound}"
+    :ramp_down => "leaves the river {by} below the {bound} that the ramp down allows"
+    :ramp_up => "leaves the river {by} above the {bound} that the ramp up allows"
+  }
+}

@@ -1,0 +1,21 @@
+// Puts together what the command prints.
+import ./chain { Run }
+import ./departures
+import ./summary
+
+pub type Format = full | summary
+
+pub fn text(run: Run, format: Format) -> Text {
+  match format {
+    :full => full_text(run)
+    :summary => summary.text(run)
+  }
+}
+
+// The summary comes last, where it stays on the screen after a long run.
+fn full_text(run: Run) -> Text {
+  var sections = List<Text>()
+  if departures.text(run) is some(section) { sections.push(section) }
+  sections.push(summary.text(run))
+  sections.join("\n")
+}
