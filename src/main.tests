@@ -52,6 +52,23 @@ test "a run in which a rule fails prints its summary, and exits with 1" with sce
   })
 }
 
+const expected_steps = """
+  Upper
+  step  inflow  arriving   asked  turbine  asked  spill  overflow      volume    level    head   power  energy  each turbine
+          m³/s      m³/s    m³/s     m³/s   m³/s   m³/s      m³/s          m³        m       m      MW     MWh          m³/s
+     1  20.000     0.000  20.000   20.000  0.000  0.000     0.000  360000.000  110.000  60.000  12.000  12.000            20
+     2  20.000     0.000  70.000   40.000  0.000  0.000     0.000  288000.000  108.000  59.000  23.600  23.600            40  changed
+     3  20.000     0.000  40.000   40.000  0.000  0.000     0.000  216000.000  106.000  57.000  22.800  22.800            40
+
+  Lower
+  step  inflow  arriving   asked  turbine  asked  spill  overflow     volume   level    head  power  energy  each turbine
+          m³/s      m³/s    m³/s     m³/s   m³/s   m³/s      m³/s         m³       m       m     MW     MWh          m³/s
+     1   0.000    20.000  25.000   25.000  0.000  0.000     0.000      0.000  40.000  20.250  5.063   5.063        25 | 0
+     2   0.000    20.000  25.000   20.000  0.000  0.000     0.000      0.000  40.000  20.000  4.000   4.000        20 | 0  FAILED
+     3   1.000    30.000  25.000   25.000  2.000  2.000     0.000  14400.000  40.400  20.200  5.050   5.050        25 | 0
+
+  """
+
 const expected_departures = """
   Departures and failures (a release is turbine flow + spill, in m³/s)
   Step 2, Upper: asked for 70 + 0, released 40 + 0
@@ -65,8 +82,28 @@ const expected_departures = """
 
 test "the full report has every section" with scenarios {
   with_tool(() => {
-    expect run_command("dams.json in.csv plan.csv")
-      == CommandResult { exit_code: 1, stdout: "{expected_departures}\n{expected_summary}" }
+    expect run_command("dams.json in.csv plan.csv") == CommandResult {
+      exit_code: 1,
+      stdout: "{expected_steps}\n{expected_departures}\n{expected_summary}",
+    }
+  })
+}
+
+const expected_csv = """
+  step,dam,inflow_m3s,arriving_m3s,asked_turbine_m3s,turbine_m3s,asked_spill_m3s,spill_m3s,overflow_m3s,volume_m3,level_m,head_m,power_mw,energy_mwh,each_turbine_m3s,status,notes
+  1,Upper,20.000,0.000,20.000,20.000,0.000,0.000,0.000,360000.000,110.000,60.000,12.000,12.000,20,,
+  1,Lower,0.000,20.000,25.000,25.000,0.000,0.000,0.000,0.000,40.000,20.250,5.063,5.063,25 | 0,,
+  "2","Upper","20.000","0.000","70.000","40.000","0.000","0.000","0.000","288000.000","108.000","59.000","23.600","23.600","40","changed","70 + 0 leaves the river 20 above the 50 that the ramp up allows. 50 + 0 is 10 inside a forbidden range of the turbines, whose nearest edge is 40"
+  "2","Lower","0.000","20.000","25.000","20.000","0.000","0.000","0.000","0.000","40.000","20.000","4.000","4.000","20 | 0","FAILED","25 + 0 is 5 more than the 20 that there's water for. FAILED minimum flow: 20 + 0 leaves the river 5 short of its minimum flow of 25"
+  3,Upper,20.000,0.000,40.000,40.000,0.000,0.000,0.000,216000.000,106.000,57.000,22.800,22.800,40,,
+  3,Lower,1.000,30.000,25.000,25.000,2.000,2.000,0.000,14400.000,40.400,20.200,5.050,5.050,25 | 0,,
+
+  """
+
+test "the CSV has a row for each dam in each step" with scenarios {
+  with_tool(() => {
+    expect run_command("dams.json in.csv plan.csv --format csv")
+      == CommandResult { exit_code: 1, stdout: expected_csv }
   })
 }
 

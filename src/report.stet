@@ -1,20 +1,22 @@
 // Puts together what the command prints.
 import ./chain { Run }
 import ./departures
+import ./step_table
 import ./summary
 
-pub type Format = full | summary
+pub type Format = full | summary | csv
 
 pub fn text(run: Run, format: Format) -> Text {
   match format {
     :full => full_text(run)
     :summary => summary.text(run)
+    :csv => step_table.csv_text(run)
   }
 }
 
 // The summary comes last, where it stays on the screen after a long run.
 fn full_text(run: Run) -> Text {
-  var sections = List<Text>()
+  var sections = run.dams.map(dam_run => step_table.text(dam_run))
   if departures.text(run) is some(section) { sections.push(section) }
   sections.push(summary.text(run))
   sections.join("\n")
