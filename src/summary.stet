@@ -109,7 +109,7 @@ fn verdict(run: Run) -> Text {
   releases = run.dams.sum(dam_run => dam_run.steps.size)
   changed = run.dams.sum(dam_run => dam_run.steps.count(step => step.is_changed()))
   failed = run.dams.sum(dam_run => dam_run.steps.count(step => step.has_failure()))
-  counts = "{changed} of {releases.with_noun("release", "releases")} departed from the schedule."
+  counts = "{changed.with_commas()} of {releases.with_noun("release", "releases")} departed from the schedule."
   if failed == 0 { return "{counts} Every rule was kept.\n" }
-  "{counts} A rule FAILED for {failed} of {releases}.\n"
+  "{counts} A rule FAILED for {failed.with_commas()} of {releases.with_commas()}.\n"
 }
