@@ -21,3 +21,20 @@
    obeys them all, if there is one, and I'm told why.
 6. If no release obeys every rule, I'm told which rule failed and by how much, and no rule gives way
    to a less important one.
+
+## Other rules that a user would notice
+- Flows are whole litres a second. A ramp's allowance for a step and the water that's available are
+  rounded down, so a "dry" reservoir may keep a few m³. Nothing that's rounded off is lost.
+- A reservoir needs room for one litre a second for one step, which is 3.6 m³ with hourly steps.
+- Water that comes in during a step can be released in the same step.
+- The minimum flow and the ramps apply to the whole flow in the river: turbines, spill and overflow.
+  A ramp starts from what really flowed in the step before.
+- Nothing limits how fast turbines start or stop, and passing through a forbidden range between two
+  steps isn't a breach.
+- A flow between 0 and a turbine's least flow is reported as a forbidden range.
+- The volume and level shown are those at the end of the step. Power uses the head at the step's
+  mean volume.
+- A dam with turbines is refused if its tailwater is above its lowest level.
+- An unknown field or column, a blank cell and a number with too many places are refused.
+- Input is limited to flows of 10,000,000 m³/s, levels within 100,000 m of zero, 1,000,000 MW for a
+  turbine, 1,000,000 minutes for a step or a delay, and 10¹⁵ m³ of water in a run.
