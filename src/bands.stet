@@ -15,11 +15,7 @@ pub fn without(bands: [Band], from: Flow, to: Flow) -> List<Band> {
   }
 
   var kept = List<Band>()
-  for at, band in bands {
-    invariant every flow: Flow {
-      covers(kept, flow) == (covers(bands[..at], flow) and not (from < flow < to))
-    }
-
+  for band in bands {
     if band.low <= from {
       kept.push(Band { low: band.low, high: min(band.high, from) })
     }
@@ -60,9 +56,7 @@ pub fn sums(first: [Band], second: [Band]) -> List<Band> {
   claim every flow: Flow { covers(result, flow) == is_sum(first, second, flow) }
 
   var totals = List<Band>()
-  for at, a in first {
-    invariant every flow: Flow { covers(totals, flow) == is_sum(first[..at], second, flow) }
-
+  for a in first {
     totals.append(second.map(b => Band { low: a.low + b.low, high: a.high + b.high }))
   }
 

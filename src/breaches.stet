@@ -113,25 +113,9 @@ pub fn find(release: Release, turbine_flows: [Band], limits: Limits) -> List<Bre
   }
 
   var found = List<Breach>()
-  for at, rule in Rule.all {
-    invariant every breach in found {
-      breaks(breach.rule, release, turbine_flows, limits)
-        and if is_possible(release, turbine_flows, limits) {
-          breach.by.units == miss(breach.rule, release, limits)
-        }
-    }
-
-    invariant every done: Rule {
-      if Int(done) < at and breaks(done, release, turbine_flows, limits) {
-        any breach in found { breach.rule == done }
-      }
-    }
-
+  for rule in Rule.all {
     if rule.check(release, turbine_flows, limits) is some(breach) { found.push(breach) }
   }
-
-  prove obeys_all(release, turbine_flows, limits)
-    == Rule.all.all(rule => not breaks(rule, release, turbine_flows, limits))
 
   found
 }

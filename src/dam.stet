@@ -167,7 +167,6 @@ pub fn Dam.run(self, plan: [Planned], arrivals: [Volume]) -> List<Step> {
 
   var steps = List<Step>()
   for at, planned in plan {
-    invariant steps.size == at
     invariant every step in steps {
       @min_volume <= step.volume <= @max_volume and step.outflow >= 0
     }

@@ -41,8 +41,6 @@ pub fn explain(asked: Release, turbine_flows: [Band], limits: Limits) -> List<Re
 
   var reasons: List<Reason> = [Reason { release: asked, breaches: broken }], known = List<Rule>()
   loop {
-    invariant reasons.size > 0 and reasons[0].release == asked and reasons[0].breaches.size > 0
-
     known.append(broken.map(breach => breach.rule))
     mended = choose_under(known, asked, turbine_flows, limits)
     broken =

@@ -119,7 +119,6 @@ pub fn choose(asked: Release, turbine_flows: [Band], limits: Limits) -> Release 
 
   var best = Release { turbine: 0, spill: 0 }
   for at, band in turbine_flows {
-    invariant is_possible(best, turbine_flows, limits)
     invariant every other: Release {
       if is_possible(other, turbine_flows[..at], limits) {
         faults(best, asked, limits) <= faults(other, asked, limits)

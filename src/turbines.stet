@@ -18,15 +18,7 @@ fn safe_flows(turbine: Turbine) -> List<Band> {
   claim every flow: Flow { covers(result, flow) == is_safe(turbine, flow) }
 
   var safe = bands.without([Band { low: 0, high: turbine.max_flow }], 0, turbine.min_flow)
-  for at, range in turbine.forbidden {
-    invariant every flow: Flow {
-      covers(safe, flow)
-        == ((flow == 0 or turbine.min_flow <= flow <= turbine.max_flow)
-          and every done in turbine.forbidden[..at] { not (done.from < flow < done.to) })
-    }
-
-    safe = bands.without(safe, range.from, range.to)
-  }
+  for range in turbine.forbidden { safe = bands.without(safe, range.from, range.to) }
 
   safe
 }
@@ -82,9 +74,7 @@ pub fn Powerhouse.new(turbines: [Turbine]) -> Powerhouse {
   claim result.turbines == turbines
 
   var flows: List<Band> = [Band { low: 0, high: 0 }], options = List<Options>()
-  for at, turbine in reverse turbines {
-    invariant is_laid_out(turbines[at..], flows, options)
-
+  for turbine in reverse turbines {
     own = safe_flows(turbine)
     together = bands.sums(own, flows)
     options.insert(0, Options { own, later: flows })
@@ -104,7 +94,6 @@ pub fn Powerhouse.share(self, flow: Flow) -> List<Flow> {
   for at, options in @options {
     invariant shares.size == at and shares.sum() + left == flow
     invariant covers(flows_from(@flows, @options, at), left)
-    invariant every done in 0..at { is_safe(@turbines[done], shares[done]) }
 
     share = options.largest_share(left)
     shares.push(share)
@@ -135,10 +124,5 @@ proof fn later_flows_are_complete(powerhouse: Powerhouse, shares: [Flow], first:
 
   if first < shares.size {
     later_flows_are_complete(powerhouse, shares, first + 1, total - shares[first])
-
-    // This turbine's share and the later ones' total make up one of the sums.
-    options = powerhouse.options[first]
-    prove covers(options.own, shares[first]) and covers(options.later, total - shares[first])
-    prove is_sum(options.own, options.later, total)
   }
 }

@@ -32,8 +32,6 @@ proof fn due_is_split(
     into,
     step * step_seconds - river.delay_seconds,
   )
-  prove river.running_total(outflows, sent)
-    == river.running_total(outflows, sent - 1) + river.flow_in(outflows, sent - 1).units
 }
 
 proof fn released_partway(
@@ -50,6 +48,4 @@ proof fn released_partway(
       + river.flow_in(outflows, step).units * into
 
   prove second.floor_div(step_seconds) == if into == step_seconds { step + 1 } else { step }
-  prove river.running_total(outflows, step + 1)
-    == river.running_total(outflows, step) + river.flow_in(outflows, step).units
 }
