@@ -1,6 +1,6 @@
 // Which rules a release breaks, and by how much.
 import ./bands { Band, covers }
-import ./release { Limits, Release, is_possible, obeys_all }
+import ./release { Limits, Release, obeys_all }
 import ./units { Flow }
 
 // In order of priority. The first four never give way.
@@ -54,9 +54,8 @@ fn at_most(rule: Rule, flow: Flow, bound: Flow) -> Breach? {
 fn Rule.check(self, release: Release, turbine_flows: [Band], limits: Limits) -> Breach? {
   proved require covers(turbine_flows, 0)
   claim (result is not none) == breaks(self, release, turbine_flows, limits)
-  claim if result is some(breach) { breach.rule == self }
-  claim if result is some(breach) and is_possible(release, turbine_flows, limits) {
-    breach.by.units == miss(self, release, limits)
+  claim if result is some(breach) {
+    breach.rule == self and is_right(breach, release, turbine_flows, limits)
   }
 
   match self {
@@ -75,42 +74,71 @@ fn Rule.check(self, release: Release, turbine_flows: [Band], limits: Limits) -> 
   }
 }
 
-// How far a possible release misses a rule, in litres a second. It's 0 or less if it doesn't.
-pub spec fn miss(rule: Rule, release: Release, limits: Limits) -> Int {
-  total = release.turbine.units + release.spill.units
-  river = max(total, limits.surplus.units)
+// The flow that a rule looks at. `river` is the release and any overflow.
+pub spec fn judged_flow(rule: Rule, release: Release, river: Flow) -> Flow {
   match rule {
-    :water | :turbine_capacity | :forbidden_range | :spillway => 0
-    :overflow => river - total
-    :min_flow => limits.min_flow.units - river
-    :ramp_down => limits.ramp_floor.units - river
-    :ramp_up => if limits.ramp_ceiling is some(ceiling) { river - ceiling.units } else { 0 }
+    :water | :overflow => release.turbine + release.spill
+    :turbine_capacity | :forbidden_range => release.turbine
+    :spillway => release.spill
+    :min_flow | :ramp_down | :ramp_up => river
   }
 }
 
-spec fn breaks(rule: Rule, release: Release, turbine_flows: [Band], limits: Limits) -> Bool {
-  is_too_large = every band in turbine_flows { release.turbine > band.high }
-  match rule {
-    :water => release.turbine + release.spill > limits.available
-    :turbine_capacity => is_too_large
-    :forbidden_range => not is_too_large and not covers(turbine_flows, release.turbine)
-    :spillway => limits.max_spill is some(most) and release.spill > most
-    :overflow | :min_flow | :ramp_down | :ramp_up => miss(rule, release, limits) > 0
+pub spec fn is_within_capacity(turbine_flows: [Band], flow: Flow) -> Bool {
+  any band in turbine_flows { flow <= band.high }
+}
+
+// Whether a rule would be kept, if the flow that it looks at were `flow`.
+pub spec fn permits(rule: Rule, flow: Flow, turbine_flows: [Band], limits: Limits) -> Bool {
+  flow >= 0 and match rule {
+    :water => flow <= limits.available
+    :turbine_capacity => is_within_capacity(turbine_flows, flow)
+    :forbidden_range => covers(turbine_flows, flow) or not is_within_capacity(turbine_flows, flow)
+    :spillway => if limits.max_spill is some(most) { flow <= most }
+    :overflow => flow >= limits.surplus
+    :min_flow => flow >= limits.min_flow
+    :ramp_down => flow >= limits.ramp_floor
+    :ramp_up => if limits.ramp_ceiling is some(ceiling) { flow <= ceiling }
   }
+}
+
+pub spec fn breaks(rule: Rule, release: Release, turbine_flows: [Band], limits: Limits) -> Bool {
+  river = max(release.turbine + release.spill, limits.surplus)
+  not permits(rule, judged_flow(rule, release, river), turbine_flows, limits)
+}
+
+// The rule is broken, `bound` is the nearest flow that would keep it, and `by` is the difference.
+pub spec fn is_right(
+  breach: Breach,
+  release: Release,
+  turbine_flows: [Band],
+  limits: Limits,
+) -> Bool {
+  river = max(release.turbine + release.spill, limits.surplus)
+  judged = judged_flow(breach.rule, release, river)
+  0 < breach.by.units == (judged.units - breach.bound.units).abs()
+    and permits(breach.rule, breach.bound, turbine_flows, limits)
+    and every flow: Flow {
+      if permits(breach.rule, flow, turbine_flows, limits) {
+        (judged.units - flow.units).abs() >= breach.by.units
+      }
+    }
+}
+
+pub spec fn names(found: [Breach], rule: Rule) -> Bool {
+  any breach in found { breach.rule == rule }
 }
 
 // Lists the rules that a release breaks, most important first.
 pub fn find(release: Release, turbine_flows: [Band], limits: Limits) -> List<Breach> {
   proved require covers(turbine_flows, 0)
   claim result.is_empty() == obeys_all(release, turbine_flows, limits)
-  claim if is_possible(release, turbine_flows, limits) {
-    (every breach in result { 0 < breach.by.units == miss(breach.rule, release, limits) })
-      and every rule: Rule {
-        if miss(rule, release, limits) > 0 {
-          any breach in result { breach.rule == rule }
-        }
-      }
+  claim every rule: Rule {
+    names(result, rule) == breaks(rule, release, turbine_flows, limits)
   }
+
+  claim every breach in result { is_right(breach, release, turbine_flows, limits) }
+  claim every at in 1..result.size { Int(result[at - 1].rule) < Int(result[at].rule) }
 
   var found = List<Breach>()
   for rule in Rule.all {

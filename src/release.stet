@@ -14,7 +14,11 @@ pub data Limits {
   min_flow: Flow,
   ramp_floor: Flow,
   ramp_ceiling: Flow?,
-} where 0 <= surplus <= available, (max_spill else 0) >= 0, min_flow >= 0
+}
+  where 0 <= surplus <= available,
+    (max_spill else 0) >= 0,
+    min_flow >= 0,
+    (ramp_ceiling else 0) >= 0
 
 // The flow in the river below, which includes any overflow.
 pub fn Limits.outflow(self, release: Release) -> Flow { max(release.total(), @surplus) }
