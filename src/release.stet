@@ -44,8 +44,12 @@ pub spec fn distance(a: Release, b: Release) -> Int {
 }
 
 // What's wrong with a release, most important first. This sets the priority among the rules that
-// can give way.
-pub spec fn faults(release: Release, asked: Release, limits: Limits) -> (Int, Int, Int, Int, Int) {
+// can give way. The last two places settle a tie, so no two releases have the same faults.
+pub spec fn faults(
+  release: Release,
+  asked: Release,
+  limits: Limits,
+) -> (Int, Int, Int, Int, Int, Int, Int) {
   total = release.turbine.units + release.spill.units
   overflow = max(limits.surplus.units - total, 0)
   river = total + overflow
@@ -55,6 +59,8 @@ pub spec fn faults(release: Release, asked: Release, limits: Limits) -> (Int, In
     max(limits.ramp_floor.units - river, 0),
     if limits.ramp_ceiling is some(ceiling) { max(river - ceiling.units, 0) } else { 0 },
     distance(release, asked),
+    release.spill.units,
+    total,
   )
 }
 
