@@ -4,7 +4,7 @@
 // becomes 40 if 50 is a forbidden flow. So we retrace the choice as a person would: mend what the
 // request breaks, see what that breaks in turn, and go on until nothing new is broken.
 import ./bands { Band, covers }
-import ./breaches { Breach, Rule }
+import ./breaches { Breach, Rule, breaks, is_right, names }
 import ./release { Limits, Release, obeys_all }
 
 // A release that was passed over, and the rules that stood in its way.
@@ -35,6 +35,17 @@ pub fn explain(asked: Release, turbine_flows: [Band], limits: Limits) -> List<Re
   proved require covers(turbine_flows, 0)
   claim result.is_empty() == obeys_all(asked, turbine_flows, limits)
   claim if result.first() is some(first) { first.release == asked and first.breaches.size > 0 }
+
+  // All that's said is true, and all that the request breaks is said.
+  claim every reason in result {
+    every breach in reason.breaches { is_right(breach, reason.release, turbine_flows, limits) }
+  }
+
+  claim if result.first() is some(first) {
+    every rule: Rule {
+      names(first.breaches, rule) == breaks(rule, asked, turbine_flows, limits)
+    }
+  }
 
   var broken = breaches.find(asked, turbine_flows, limits)
   if broken.is_empty() { return [] }
