@@ -5,14 +5,64 @@
 // request breaks, see what that breaks in turn, and go on until nothing new is broken.
 import ./bands { Band, covers }
 import ./breaches { Breach, Rule, breaks, is_right, names }
-import ./release { Limits, Release, obeys_all }
+import ./release { Limits, Release, faults, is_possible, obeys_all }
+
+part proofs/reasons
 
 // A release that was passed over, and the rules that stood in its way.
 pub data Reason { release: Release, breaches: List<Breach> }
 
+pub spec fn rules_named(reasons: [Reason]) -> [Rule] {
+  reasons.flat_map(reason => reason.breaches.map(breach => breach.rule))
+}
+
+// Whether a release would be possible if only `rules` and the turbines' capacity applied.
+pub spec fn is_possible_under(
+  rules: [Rule],
+  release: Release,
+  turbine_flows: [Band],
+  limits: Limits,
+) -> Bool {
+  not breaks(:turbine_capacity, release, turbine_flows, limits)
+    and not (rules.has(:water) and breaks(:water, release, turbine_flows, limits))
+    and not (rules.has(:forbidden_range)
+      and breaks(:forbidden_range, release, turbine_flows, limits))
+    and not (rules.has(:spillway) and breaks(:spillway, release, turbine_flows, limits))
+}
+
+pub spec fn faults_under(
+  rules: [Rule],
+  release: Release,
+  asked: Release,
+  limits: Limits,
+) -> (Int, Int, Int, Int, Int, Int, Int) {
+  faults(release, asked, Limits {
+    ..limits,
+    surplus: if rules.has(:overflow) { limits.surplus } else { 0 },
+    min_flow: if rules.has(:min_flow) { limits.min_flow } else { 0 },
+    ramp_floor: if rules.has(:ramp_down) { limits.ramp_floor } else { 0 },
+    ramp_ceiling: if rules.has(:ramp_up) { limits.ramp_ceiling } else { none },
+  })
+}
+
+pub spec fn is_best_under(
+  rules: [Rule],
+  release: Release,
+  asked: Release,
+  turbine_flows: [Band],
+  limits: Limits,
+) -> Bool {
+  is_possible_under(rules, release, turbine_flows, limits) and every other: Release {
+    if is_possible_under(rules, other, turbine_flows, limits) {
+      faults_under(rules, release, asked, limits) <= faults_under(rules, other, asked, limits)
+    }
+  }
+}
+
 // Returns the release that would be chosen if only `rules` and the turbines' capacity applied.
 fn choose_under(rules: [Rule], asked: Release, turbine_flows: [Band], limits: Limits) -> Release {
   proved require covers(turbine_flows, 0)
+  claim is_best_under(rules, result, asked, turbine_flows, limits)
 
   capacity = breaches.capacity(turbine_flows)
   plenty = limits.available + capacity + asked.spill + max(limits.min_flow, limits.ramp_floor)
@@ -25,8 +75,24 @@ fn choose_under(rules: [Rule], asked: Release, turbine_flows: [Band], limits: Li
     ramp_ceiling: if rules.has(:ramp_up) { limits.ramp_ceiling } else { none },
   }
 
-  if rules.has(:forbidden_range) { return release.choose(asked, turbine_flows, relaxed) }
-  release.choose(asked, [Band { low: 0, high: capacity }], relaxed)
+  best = if rules.has(:forbidden_range) {
+    release.choose(asked, turbine_flows, relaxed)
+  } else {
+    release.choose(asked, [Band { low: 0, high: capacity }], relaxed)
+  }
+
+  // `plenty` is as good as no limit: a release of more would be better with less spill.
+  prove every other: Release {
+    if is_possible_under(rules, other, turbine_flows, limits) {
+      faults_under(rules, best, asked, limits) <= faults_under(rules, other, asked, limits)
+    }
+  } by {
+    spec trimmed = Release { ..other, spill: min(other.spill, relaxed.available - other.turbine) }
+    prove faults(best, asked, relaxed) <= faults(trimmed, asked, relaxed)
+    prove faults(trimmed, asked, relaxed) <= faults(other, asked, relaxed)
+  }
+
+  best
 }
 
 // The first reason is about the request. Each later one is about the nearest release that mends
@@ -47,16 +113,35 @@ pub fn explain(asked: Release, turbine_flows: [Band], limits: Limits) -> List<Re
     }
   }
 
+  // The rules that are named are enough: with no others, the same release would be the best.
+  claim every chosen: Release {
+    if release.is_best(chosen, asked, turbine_flows, limits) {
+      is_best_under(rules_named(result), chosen, asked, turbine_flows, limits)
+    }
+  }
+
+  claim terminates
+
   var broken = breaches.find(asked, turbine_flows, limits)
   if broken.is_empty() { return [] }
 
   var reasons: List<Reason> = [Reason { release: asked, breaches: broken }], known = List<Rule>()
   loop {
+    invariant rules_named(reasons) == known + broken.map(breach => breach.rule)
+    invariant broken.size > 0 and every breach in broken { not known.has(breach.rule) }
+    decreases Rule.all.count(rule => not known.has(rule))
+
+    proof fewer_are_left(Rule.all, known, known + broken.map(breach => breach.rule), broken[0].rule)
     known.append(broken.map(breach => breach.rule))
+
     mended = choose_under(known, asked, turbine_flows, limits)
     broken =
       breaches.find(mended, turbine_flows, limits).filter(breach => not known.has(breach.rule))
-    if broken.is_empty() { return reasons }
+    if broken.is_empty() {
+      proof nothing_else_matters(known, mended, asked, turbine_flows, limits)
+      return reasons
+    }
+
     reasons.push(Reason { release: mended, breaches: broken })
   }
 }

@@ -64,6 +64,19 @@ pub spec fn faults(
   )
 }
 
+pub spec fn is_best(
+  release: Release,
+  asked: Release,
+  turbine_flows: [Band],
+  limits: Limits,
+) -> Bool {
+  is_possible(release, turbine_flows, limits) and every other: Release {
+    if is_possible(other, turbine_flows, limits) {
+      faults(release, asked, limits) <= faults(other, asked, limits)
+    }
+  }
+}
+
 // Of two releases, the one with the lower rank is better. The last two places settle a tie.
 fn rank(release: Release, asked: Release, limits: Limits) -> [Flow; 7] {
   outflow = limits.outflow(release)
@@ -81,12 +94,7 @@ fn rank(release: Release, asked: Release, limits: Limits) -> [Flow; 7] {
 // Returns the best release whose turbine flow is in `band`.
 fn best_in_band(band: Band, asked: Release, limits: Limits) -> Release {
   proved require band.low <= limits.available
-  claim is_possible(result, [band], limits)
-  claim every other: Release {
-    if is_possible(other, [band], limits) {
-      faults(result, asked, limits) <= faults(other, asked, limits)
-    }
-  }
+  claim is_best(result, asked, [band], limits)
 
   max_spill = limits.max_spill else limits.available
   most_possible = min(band.high + max_spill, limits.available)
@@ -112,12 +120,7 @@ fn best_in_band(band: Band, asked: Release, limits: Limits) -> Release {
 
 pub fn choose(asked: Release, turbine_flows: [Band], limits: Limits) -> Release {
   proved require covers(turbine_flows, 0)
-  claim is_possible(result, turbine_flows, limits)
-  claim every other: Release {
-    if is_possible(other, turbine_flows, limits) {
-      faults(result, asked, limits) <= faults(other, asked, limits)
-    }
-  }
+  claim is_best(result, asked, turbine_flows, limits)
 
   // These say what a planner relies on, without trusting `faults`.
   claim if obeys_all(asked, turbine_flows, limits) { result == asked }

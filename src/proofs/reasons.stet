@@ -1,0 +1,27 @@
+// Why the rules that an explanation names are enough to give the release.
+part of reasons
+
+// If the best release under some rules keeps all the others, it's the best under them all.
+proof fn nothing_else_matters(
+  rules: [Rule],
+  mended: Release,
+  asked: Release,
+  turbine_flows: [Band],
+  limits: Limits,
+) {
+  require is_best_under(rules, mended, asked, turbine_flows, limits)
+  require every rule: Rule {
+    rules.has(rule) or not breaks(rule, mended, turbine_flows, limits)
+  }
+
+  claim every chosen: Release {
+    if release.is_best(chosen, asked, turbine_flows, limits) { chosen == mended }
+  }
+}
+
+// Each reason names a new rule, so an explanation comes to an end.
+proof fn fewer_are_left(all: [Rule], before: [Rule], after: [Rule], new: Rule) {
+  require every rule in before { after.has(rule) }, after.has(new), not before.has(new)
+  claim all.count(rule => not after.has(rule)) + Int(all.has(new))
+    <= all.count(rule => not before.has(rule))
+}
