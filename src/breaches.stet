@@ -129,6 +129,10 @@ pub spec fn names(found: [Breach], rule: Rule) -> Bool {
   any breach in found { breach.rule == rule }
 }
 
+pub spec fn is_in_order(found: [Breach]) -> Bool {
+  every at in 1..found.size { Int(found[at - 1].rule) < Int(found[at].rule) }
+}
+
 // Lists the rules that a release breaks, most important first.
 pub fn find(release: Release, turbine_flows: [Band], limits: Limits) -> List<Breach> {
   proved require covers(turbine_flows, 0)
@@ -138,7 +142,7 @@ pub fn find(release: Release, turbine_flows: [Band], limits: Limits) -> List<Bre
   }
 
   claim every breach in result { is_right(breach, release, turbine_flows, limits) }
-  claim every at in 1..result.size { Int(result[at - 1].rule) < Int(result[at].rule) }
+  claim is_in_order(result)
 
   var found = List<Breach>()
   for rule in Rule.all {

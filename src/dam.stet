@@ -1,9 +1,9 @@
 // Steps one dam through time.
-import ./bands { covers }
 import ./breaches { Breach }
 import ./reasons { Reason }
-import ./release { Limits, Release, distance, obeys_all }
+import ./release { Limits, Release, distance }
 import ./river { River }
+import ./rules { Situation }
 import ./tables { LevelTable, PowerTable, level_at }
 import ./turbines { Powerhouse }
 import ./units { Flow, GivenFlow, Metres, StepSeconds, Volume, seconds_per_hour, volume_of }
@@ -50,26 +50,10 @@ pub data Step {
 pub fn Step.is_changed(self) -> Bool { @released != @planned.asked }
 pub fn Step.has_failure(self) -> Bool { not @failures.is_empty() }
 
-// The rules in the planner's terms. `water` is what's stored plus all that comes in during the
-// step.
-pub spec fn Dam.allows(self, release: Release, water: Volume, previous_outflow: Flow) -> Bool {
-  total = release.turbine.units + release.spill.units
-  rise = total - previous_outflow.units
-  @min_volume.units <= water.units - total * @step_seconds <= @max_volume.units
-    and covers(@powerhouse.flows, release.turbine)
-    and total >= @min_flow.units
-    and (if @max_spill is some(most) { release.spill <= most })
-    and (if @ramp_up_per_hour is some(up) { rise * 3600 <= up.units * @step_seconds })
-    and (if @ramp_down_per_hour is some(down) { -rise * 3600 <= down.units * @step_seconds })
-}
-
 // Each bound is rounded toward its safe side.
 fn Dam.limits(self, water: Volume, previous_outflow: Flow) -> Limits {
   require water >= @min_volume
-  claim every release: Release {
-    obeys_all(release, @powerhouse.flows, result) == @allows(release, water, previous_outflow)
-  }
-
+  claim Situation { dam: self, water, previous_outflow }.is_bounded_by(result)
   claim water.units - result.available.units * @step_seconds >= @min_volume.units
   claim water.units - result.surplus.units * @step_seconds <= @max_volume.units
 
@@ -109,25 +93,46 @@ fn Dam.step(
 
   // The release is the nearest that obeys the rules, and any change or failure is reported.
   spec had = stored + arrival + volume_of(planned.inflow, @step_seconds)
+  spec situation = Situation { dam: self, water: had, previous_outflow }
   claim every other: Release {
-    if @allows(other, had, previous_outflow) {
-      @allows(result.released, had, previous_outflow)
+    if situation.allows(other) {
+      situation.allows(result.released)
         and distance(result.released, planned.asked) <= distance(other, planned.asked)
     }
   }
 
   claim if result.released != planned.asked { not result.reasons.is_empty() }
-  claim result.failures.is_empty() == @allows(result.released, had, previous_outflow)
+  claim result.failures.is_empty() == situation.allows(result.released)
+  claim result.outflow == situation.river(result.released)
+  claim situation.lists_breaches(result.failures, result.released)
+  claim every reason in result.reasons {
+    every breach in reason.breaches { situation.is_true_of(breach, reason.release) }
+  }
+
+  claim if result.reasons.first() is some(first) {
+    first.release == planned.asked and situation.lists_breaches(first.breaches, planned.asked)
+  }
 
   water = stored + arrival + volume_of(planned.inflow, @step_seconds)
   limits = @limits(water, previous_outflow)
+  proof rules.same_rules(situation, limits)
   released = release.choose(planned.asked, @powerhouse.flows, limits)
+  proof rules.same_river(situation, limits, released)
+  proof rules.same_breaches(situation, limits, released)
   outflow = limits.outflow(released)
   volume = water - volume_of(outflow, @step_seconds)
 
   shares = @powerhouse.share(released.turbine)
   head = level_at(@levels, (stored + volume).div(2, :floor)) - @tailwater_level
   megawatts = @power(shares, head)
+  explanation = reasons.explain(planned.asked, @powerhouse.flows, limits)
+  proof rules.same_breaches(situation, limits, planned.asked)
+  prove every reason in explanation {
+    every breach in reason.breaches { situation.is_true_of(breach, reason.release) }
+  } by {
+    rules.same_breaches(situation, limits, reason.release)
+  }
+
   Step {
     planned,
     arrival,
@@ -140,7 +145,7 @@ fn Dam.step(
     head,
     megawatts,
     megawatt_hours: megawatts * F64(@step_seconds) / F64(seconds_per_hour),
-    reasons: reasons.explain(planned.asked, @powerhouse.flows, limits),
+    reasons: explanation,
     failures: breaches.find(released, @powerhouse.flows, limits),
   }
 }

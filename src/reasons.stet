@@ -4,7 +4,7 @@
 // becomes 40 if 50 is a forbidden flow. So we retrace the choice as a person would: mend what the
 // request breaks, see what that breaks in turn, and go on until nothing new is broken.
 import ./bands { Band, covers }
-import ./breaches { Breach, Rule, breaks, is_right, names }
+import ./breaches { Breach, Rule, breaks, is_in_order, is_right, names }
 import ./release { Limits, Release, faults, is_possible, obeys_all }
 
 part proofs/reasons

@@ -1,0 +1,80 @@
+// A dam's rules in the planner's terms, for claims to use. They come from the dam's own fields and
+// its water, and not from the rounded bounds that the code works with.
+import ./bands { covers }
+import ./breaches { Breach, Rule, is_in_order, is_within_capacity, judged_flow, names }
+import ./dam { Dam }
+import ./release { Limits, Release, obeys_all }
+import ./units { Flow, Volume }
+
+part proofs/rules
+
+// What a dam faces in one step. `water` is what's stored plus all that comes in during the step.
+pub spec data Situation { dam: Dam, water: Volume, previous_outflow: Flow }
+
+pub spec fn Situation.litres_left(self, outflow: Flow) -> Int {
+  @water.units - outflow.units * @dam.step_seconds
+}
+
+pub spec fn Situation.allows(self, release: Release) -> Bool {
+  total = release.turbine + release.spill
+  @dam.min_volume.units <= @litres_left(total) <= @dam.max_volume.units
+    and covers(@dam.powerhouse.flows, release.turbine)
+    and total >= @dam.min_flow
+    and (if @dam.max_spill is some(most) { release.spill <= most })
+    and @excess_rise(total) == 0
+    and @excess_fall(total) == 0
+}
+
+// How far a flow in the river is past a ramp, in 3600ths of a litre a second.
+spec fn Situation.excess_rise(self, river: Flow) -> Int {
+  up = @dam.ramp_up_per_hour else return 0
+  max((river - @previous_outflow).units * 3600 - up.units * @dam.step_seconds, 0)
+}
+
+spec fn Situation.excess_fall(self, river: Flow) -> Int {
+  down = @dam.ramp_down_per_hour else return 0
+  max((@previous_outflow - river).units * 3600 - down.units * @dam.step_seconds, 0)
+}
+
+// The flow in the river below: the release, and as much more as the reservoir can't hold.
+pub spec fn Situation.river(self, release: Release) -> Flow {
+  total = release.turbine + release.spill
+  total
+    + Flow.units(max(@litres_left(total) - @dam.max_volume.units, 0).ceil_div(@dam.step_seconds))
+}
+
+// Whether a rule would be kept, if the flow that it looks at were `flow`.
+pub spec fn Situation.permits(self, rule: Rule, flow: Flow) -> Bool {
+  turbine_flows = @dam.powerhouse.flows
+  flow >= 0 and match rule {
+    :water => @litres_left(flow) >= @dam.min_volume.units
+    :turbine_capacity => is_within_capacity(turbine_flows, flow)
+    :forbidden_range => covers(turbine_flows, flow) or not is_within_capacity(turbine_flows, flow)
+    :spillway => if @dam.max_spill is some(most) { flow <= most }
+    :overflow => @litres_left(flow) <= @dam.max_volume.units
+    :min_flow => flow >= @dam.min_flow
+    :ramp_down => @excess_fall(flow) == 0
+    :ramp_up => @excess_rise(flow) == 0
+  }
+}
+
+pub spec fn Situation.is_broken(self, rule: Rule, release: Release) -> Bool {
+  not @permits(rule, judged_flow(rule, release, @river(release)))
+}
+
+// The rule is broken, `bound` is the nearest flow that would keep it, and `by` is the difference.
+pub spec fn Situation.is_true_of(self, breach: Breach, release: Release) -> Bool {
+  judged = judged_flow(breach.rule, release, @river(release))
+  0 < breach.by.units == (judged.units - breach.bound.units).abs()
+    and @permits(breach.rule, breach.bound)
+    and every flow: Flow {
+      if @permits(breach.rule, flow) { (judged.units - flow.units).abs() >= breach.by.units }
+    }
+}
+
+// `found` has each rule that the release breaks, once and in order of priority, and no other.
+pub spec fn Situation.lists_breaches(self, found: [Breach], release: Release) -> Bool {
+  (every rule: Rule { names(found, rule) == @is_broken(rule, release) })
+    and (every breach in found { @is_true_of(breach, release) })
+    and is_in_order(found)
+}
