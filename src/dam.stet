@@ -1,6 +1,6 @@
 // Steps one dam through time.
-import ./breaches { Breach }
-import ./reasons { Reason }
+import ./breaches { Breach, Rule }
+import ./reasons { Reason, rules_named }
 import ./release { Limits, Release, distance }
 import ./river { River }
 import ./rules { Situation }
@@ -113,6 +113,9 @@ fn Dam.step(
     first.release == planned.asked and situation.lists_breaches(first.breaches, planned.asked)
   }
 
+  claim situation.is_best(result.released, planned.asked, Rule.all)
+  claim situation.is_best(result.released, planned.asked, rules_named(result.reasons))
+
   water = stored + arrival + volume_of(planned.inflow, @step_seconds)
   limits = @limits(water, previous_outflow)
   proof rules.same_rules(situation, limits)
@@ -133,6 +136,8 @@ fn Dam.step(
     rules.same_breaches(situation, limits, reason.release)
   }
 
+  proof rules.same_best(situation, limits, released, planned.asked, Rule.all)
+  proof rules.same_best(situation, limits, released, planned.asked, rules_named(explanation))
   Step {
     planned,
     arrival,

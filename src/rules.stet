@@ -3,7 +3,8 @@
 import ./bands { covers }
 import ./breaches { Breach, Rule, is_in_order, is_within_capacity, judged_flow, names }
 import ./dam { Dam }
-import ./release { Limits, Release, obeys_all }
+import ./reasons { faults_under, is_best_under }
+import ./release { Limits, Release, distance, obeys_all }
 import ./units { Flow, Volume }
 
 part proofs/rules
@@ -77,4 +78,41 @@ pub spec fn Situation.lists_breaches(self, found: [Breach], release: Release) ->
   (every rule: Rule { names(found, rule) == @is_broken(rule, release) })
     and (every breach in found { @is_true_of(breach, release) })
     and is_in_order(found)
+}
+
+// Whether a release is possible, if the only rules are `applied` and the turbines' capacity.
+spec fn Situation.is_possible(self, release: Release, applied: [Rule]) -> Bool {
+  not @is_broken(:turbine_capacity, release)
+    and not (applied.has(:water) and @is_broken(:water, release))
+    and not (applied.has(:forbidden_range) and @is_broken(:forbidden_range, release))
+    and not (applied.has(:spillway) and @is_broken(:spillway, release))
+}
+
+// The order that README.md gives, in which lower is better, place by place.
+spec fn Situation.rank(
+  self,
+  release: Release,
+  asked: Release,
+  applied: [Rule],
+) -> (Int, Int, Int, Int, Int, Int, Int) {
+  total = release.turbine + release.spill
+  river = if applied.has(:overflow) { @river(release) } else { total }
+  (
+    (river - total).units,
+    if applied.has(:min_flow) { max(@dam.min_flow - river, 0).units } else { 0 },
+    if applied.has(:ramp_down) { @excess_fall(river) } else { 0 },
+    if applied.has(:ramp_up) { @excess_rise(river) } else { 0 },
+    distance(release, asked),
+    release.spill.units,
+    total.units,
+  )
+}
+
+// No possible release is better, if the only rules are `applied` and the turbines' capacity.
+pub spec fn Situation.is_best(self, release: Release, asked: Release, applied: [Rule]) -> Bool {
+  @is_possible(release, applied) and every other: Release {
+    if @is_possible(other, applied) {
+      @rank(release, asked, applied) <= @rank(other, asked, applied)
+    }
+  }
 }

@@ -84,3 +84,52 @@ pub proof fn same_breaches(situation: Situation, limits: Limits, release: Releas
     same_permits(situation, limits, rule, judged_flow(rule, release, situation.river(release)))
   }
 }
+
+proof fn same_ramps(situation: Situation, limits: Limits, a: Flow, b: Flow) {
+  require situation.is_bounded_by(limits), a >= 0, b >= 0
+  claim (situation.excess_fall(a) <= situation.excess_fall(b)) == (a >= b or a >= limits.ramp_floor)
+  claim (situation.excess_rise(a) <= situation.excess_rise(b))
+    == (a <= b or a <= (limits.ramp_ceiling else a))
+}
+
+proof fn same_order(
+  situation: Situation,
+  limits: Limits,
+  a: Release,
+  b: Release,
+  asked: Release,
+  applied: [Rule],
+) {
+  require situation.is_bounded_by(limits)
+  require faults_under(applied, a, asked, limits) <= faults_under(applied, b, asked, limits)
+  claim situation.rank(a, asked, applied) <= situation.rank(b, asked, applied)
+
+  same_river(situation, limits, a)
+  same_river(situation, limits, b)
+  river_a = if applied.has(:overflow) { situation.river(a) } else { a.turbine + a.spill }
+  river_b = if applied.has(:overflow) { situation.river(b) } else { b.turbine + b.spill }
+  same_ramps(situation, limits, river_a, river_b)
+  same_ramps(situation, limits, river_b, river_a)
+}
+
+pub proof fn same_best(
+  situation: Situation,
+  limits: Limits,
+  release: Release,
+  asked: Release,
+  applied: [Rule],
+) {
+  require situation.is_bounded_by(limits)
+  require is_best_under(applied, release, asked, situation.dam.powerhouse.flows, limits)
+  claim situation.is_best(release, asked, applied)
+
+  same_breaches(situation, limits, release)
+  prove every other: Release {
+    if situation.is_possible(other, applied) {
+      situation.rank(release, asked, applied) <= situation.rank(other, asked, applied)
+    }
+  } by {
+    same_breaches(situation, limits, other)
+    same_order(situation, limits, release, other, asked, applied)
+  }
+}
