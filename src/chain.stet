@@ -1,5 +1,6 @@
 // Runs a whole chain of dams, and accounts for its water.
 import ./dam { Dam, Planned, Step }
+import ./promises { are_right_steps }
 import ./river { Passage }
 import ./units { Volume, volume_of }
 
@@ -35,7 +36,33 @@ spec fn litres_held(run: DamRun) -> Int {
   (run.steps.last()?.volume else run.dam.initial_volume).units + run.passage.traveling_at_end.units
 }
 
+// The litres that the river below a dam delivers in a step: what left the dam one delay earlier.
+spec fn litres_delivered(run: DamRun, time: Int) -> Int {
+  run.dam.river.due_in(run.steps.map(step => step.outflow), run.dam.step_seconds, time)
+}
+
+// The run is of this dam and this plan, and keeps every promise.
+spec fn is_run_of(run: DamRun, entry: DamPlan) -> Bool {
+  identical(run.dam, entry.dam)
+    and run.steps.size == entry.plan.size
+    and (every time, step in run.steps { step.planned == entry.plan[time] })
+    and are_right_steps(entry.dam, run.steps)
+    and run.passage.arrivals.size == entry.plan.size
+    and every time, volume in run.passage.arrivals { volume.units == litres_delivered(run, time) }
+}
+
+// Each dam receives what the river above it delivers, and the first has no river above it.
+spec fn are_linked(runs: [DamRun]) -> Bool {
+  every at, run in runs {
+    every time, step in run.steps {
+      step.arrival.units == if at == 0 { 0 } else { litres_delivered(runs[at - 1], time) }
+    }
+  }
+}
+
 fn DamPlan.follow(self, arrivals: [Volume]) -> DamRun {
+  claim is_run_of(result, self) and arrivals.size == @plan.size
+  claim every time, step in result.steps { step.arrival == arrivals[time] }
   claim litres_held(result) + result.passage.arrivals.sum(volume => volume.units)
     == litres_given(self) + arrivals.sum(volume => volume.units)
 
@@ -48,6 +75,10 @@ fn DamPlan.follow(self, arrivals: [Volume]) -> DamRun {
 // run to the end, and then its river feeds the next.
 pub fn run_all(chain: [DamPlan], step_count: Size) -> Run {
   require every entry in chain { entry.plan.size == step_count }
+  require every entry in chain { entry.dam.step_seconds == chain[0].dam.step_seconds }
+  claim result.step_count == step_count and result.dams.size == chain.size
+  claim every at, run in result.dams { is_run_of(run, chain[at]) }
+  claim are_linked(result.dams)
 
   // The balance starts with all the water that was given, and ends with the same amount.
   claim result.balance.total_in().units == chain.sum(entry => litres_given(entry))
@@ -57,6 +88,12 @@ pub fn run_all(chain: [DamPlan], step_count: Size) -> Run {
 
   var dams = List<DamRun>(), balance = Balance {}, arrivals = List.filled(step_count, Volume(0))
   for at, entry in chain {
+    invariant dams.size == at and every done, run in dams { is_run_of(run, chain[done]) }
+    invariant are_linked(dams)
+    invariant every time, volume in arrivals {
+      volume.units == if at == 0 { 0 } else { litres_delivered(dams[at - 1], time) }
+    }
+
     invariant balance.stored_at_start.units
         + balance.traveling_at_start.units
         + balance.inflow.units

@@ -1,7 +1,8 @@
 // Steps one dam through time.
 import ./breaches { Breach, Rule }
+import ./promises { are_right_steps, is_right_step }
 import ./reasons { Reason, rules_named }
-import ./release { Limits, Release, distance }
+import ./release { Limits, Release }
 import ./river { River }
 import ./rules { Situation }
 import ./tables { LevelTable, PowerTable, level_at }
@@ -80,65 +81,23 @@ fn Dam.step(
 ) -> Step {
   require stored >= @min_volume, arrival >= 0
   claim result.planned == planned and result.arrival == arrival
+  claim is_right_step(self, result, stored, previous_outflow)
 
-  // No water is lost or invented.
-  claim result.outflow == result.released.turbine + result.released.spill + result.overflow
+  // The water balance is added up from these.
   claim result.volume.units
     == stored.units + arrival.units + (planned.inflow.units - result.outflow.units) * @step_seconds
-  claim @min_volume <= result.volume <= @max_volume and result.overflow >= 0
-
-  // No turbine vibrates.
-  claim @powerhouse.is_safe_sharing(result.shares)
-    and result.shares.sum() == result.released.turbine
-
-  // The release is the nearest that obeys the rules, and any change or failure is reported.
-  spec had = stored + arrival + volume_of(planned.inflow, @step_seconds)
-  spec situation = Situation { dam: self, water: had, previous_outflow }
-  claim every other: Release {
-    if situation.allows(other) {
-      situation.allows(result.released)
-        and distance(result.released, planned.asked) <= distance(other, planned.asked)
-    }
-  }
-
-  claim if result.released != planned.asked { not result.reasons.is_empty() }
-  claim result.failures.is_empty() == situation.allows(result.released)
-  claim result.outflow == situation.river(result.released)
-  claim situation.lists_breaches(result.failures, result.released)
-  claim every reason in result.reasons {
-    every breach in reason.breaches { situation.is_true_of(breach, reason.release) }
-  }
-
-  claim if result.reasons.first() is some(first) {
-    first.release == planned.asked and situation.lists_breaches(first.breaches, planned.asked)
-  }
-
-  claim situation.is_best(result.released, planned.asked, Rule.all)
-  claim situation.is_best(result.released, planned.asked, rules_named(result.reasons))
+  claim @min_volume <= result.volume <= @max_volume and result.outflow >= 0
 
   water = stored + arrival + volume_of(planned.inflow, @step_seconds)
   limits = @limits(water, previous_outflow)
-  proof rules.same_rules(situation, limits)
   released = release.choose(planned.asked, @powerhouse.flows, limits)
-  proof rules.same_river(situation, limits, released)
-  proof rules.same_breaches(situation, limits, released)
   outflow = limits.outflow(released)
   volume = water - volume_of(outflow, @step_seconds)
 
   shares = @powerhouse.share(released.turbine)
   head = level_at(@levels, (stored + volume).div(2, :floor)) - @tailwater_level
   megawatts = @power(shares, head)
-  explanation = reasons.explain(planned.asked, @powerhouse.flows, limits)
-  proof rules.same_breaches(situation, limits, planned.asked)
-  prove every reason in explanation {
-    every breach in reason.breaches { situation.is_true_of(breach, reason.release) }
-  } by {
-    rules.same_breaches(situation, limits, reason.release)
-  }
-
-  proof rules.same_best(situation, limits, released, planned.asked, Rule.all)
-  proof rules.same_best(situation, limits, released, planned.asked, rules_named(explanation))
-  Step {
+  step = Step {
     planned,
     arrival,
     released,
@@ -150,9 +109,39 @@ fn Dam.step(
     head,
     megawatts,
     megawatt_hours: megawatts * F64(@step_seconds) / F64(seconds_per_hour),
-    reasons: explanation,
+    reasons: reasons.explain(planned.asked, @powerhouse.flows, limits),
     failures: breaches.find(released, @powerhouse.flows, limits),
   }
+
+  // Proving the promises one at a time keeps the search short.
+  spec situation = Situation { dam: self, water, previous_outflow }
+  proof rules.same_rules(situation, limits)
+  prove promises.keeps_water(step, situation) by { rules.same_river(situation, limits, released) }
+  prove promises.is_well_chosen(step, situation) by {
+    rules.same_best(situation, limits, released, planned.asked, Rule.all)
+  }
+
+  prove promises.reports_failures(step, situation) by {
+    rules.same_breaches(situation, limits, released)
+  }
+
+  prove promises.is_explained(step, situation) by {
+    rules.same_breaches(situation, limits, planned.asked)
+    prove step.reasons.is_empty() == situation.allows(planned.asked)
+    prove if step.reasons.is_empty() { released == planned.asked }
+    prove if step.reasons.first() is some(first) {
+      situation.lists_breaches(first.breaches, planned.asked)
+    }
+
+    rules.same_best(situation, limits, released, planned.asked, rules_named(step.reasons))
+    prove every reason in step.reasons {
+      every breach in reason.breaches { situation.is_true_of(breach, reason.release) }
+    } by {
+      rules.same_breaches(situation, limits, reason.release)
+    }
+  }
+
+  step
 }
 
 fn Dam.power(self, shares: [Flow], head: Metres) -> F64 {
@@ -166,6 +155,8 @@ pub fn Dam.final_volume(self, steps: [Step]) -> Volume { steps.last()?.volume el
 pub fn Dam.run(self, plan: [Planned], arrivals: [Volume]) -> List<Step> {
   require plan.size == arrivals.size
   claim result.size == plan.size
+  claim every at, step in result { step.planned == plan[at] and step.arrival == arrivals[at] }
+  claim are_right_steps(self, result)
   claim every step in result {
     @min_volume <= step.volume <= @max_volume and step.outflow >= 0
   }
@@ -177,6 +168,11 @@ pub fn Dam.run(self, plan: [Planned], arrivals: [Volume]) -> List<Step> {
 
   var steps = List<Step>()
   for at, planned in plan {
+    invariant steps.size == at and are_right_steps(self, steps)
+    invariant every done, step in steps {
+      step.planned == plan[done] and step.arrival == arrivals[done]
+    }
+
     invariant every step in steps {
       @min_volume <= step.volume <= @max_volume and step.outflow >= 0
     }

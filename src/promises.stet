@@ -1,0 +1,76 @@
+// What's promised of each step in a run. `chain.run_all` is proved to keep all of it.
+import ./breaches { Rule }
+import ./dam { Dam, Step }
+import ./reasons { rules_named }
+import ./release { Release, distance }
+import ./rules { Situation }
+import ./units { Flow, Volume }
+
+// Each step starts with the water that the one before it left, and from what really flowed then.
+pub spec fn are_right_steps(dam: Dam, steps: [Step]) -> Bool {
+  every at, step in steps {
+    if at == 0 {
+      is_right_step(dam, step, dam.initial_volume, dam.river.earlier_flow)
+    } else {
+      is_right_step(dam, step, steps[at - 1].volume, steps[at - 1].outflow)
+    }
+  }
+}
+
+pub spec fn is_right_step(dam: Dam, step: Step, stored: Volume, previous_outflow: Flow) -> Bool {
+  opaque
+
+  inflow = Volume.units(step.planned.inflow.units * dam.step_seconds)
+  situation = Situation { dam, water: stored + step.arrival + inflow, previous_outflow }
+  keeps_water(step, situation)
+    and runs_turbines_safely(step, dam)
+    and is_well_chosen(step, situation)
+    and reports_failures(step, situation)
+    and is_explained(step, situation)
+}
+
+// No water is lost or invented, and none overflows that the reservoir could hold.
+pub spec fn keeps_water(step: Step, situation: Situation) -> Bool {
+  step.outflow == step.released.turbine + step.released.spill + step.overflow
+    and step.outflow == situation.river(step.released)
+    and step.overflow >= 0
+    and step.volume.units == situation.litres_left(step.outflow)
+    and situation.dam.min_volume <= step.volume <= situation.dam.max_volume
+}
+
+pub spec fn runs_turbines_safely(step: Step, dam: Dam) -> Bool {
+  dam.powerhouse.is_safe_sharing(step.shares) and step.shares.sum() == step.released.turbine
+}
+
+// The release is the best by priority. The second half doesn't depend on that order: if any release
+// obeys every rule then this one does, and none that does is nearer to the request.
+pub spec fn is_well_chosen(step: Step, situation: Situation) -> Bool {
+  asked = step.planned.asked
+  situation.is_best(step.released, asked, Rule.all) and every other: Release {
+    if situation.allows(other) {
+      situation.allows(step.released) and distance(step.released, asked) <= distance(other, asked)
+    }
+  }
+}
+
+pub spec fn reports_failures(step: Step, situation: Situation) -> Bool {
+  step.failures.is_empty() == situation.allows(step.released)
+    and situation.lists_breaches(step.failures, step.released)
+}
+
+// The first reason has all that the request breaks, every reason is true, and the release would be
+// the same if the rules that they don't name were dropped.
+pub spec fn is_explained(step: Step, situation: Situation) -> Bool {
+  asked = step.planned.asked
+  (if step.reasons.first() is some(first) {
+    first.release == asked
+      and first.breaches.size > 0
+      and situation.lists_breaches(first.breaches, asked)
+  } else {
+    step.released == asked and situation.allows(asked)
+  })
+    and (every reason in step.reasons {
+      every breach in reason.breaches { situation.is_true_of(breach, reason.release) }
+    })
+    and situation.is_best(step.released, asked, rules_named(step.reasons))
+}
