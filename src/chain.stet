@@ -60,9 +60,29 @@ spec fn are_linked(runs: [DamRun]) -> Bool {
   }
 }
 
+spec fn litres_in_river_at_start(run: DamRun) -> Int {
+  run.dam.river.earlier_flow.units * run.dam.river.delay_seconds
+}
+
+// What's in the river when the run ends is all that entered it and hasn't been delivered.
+spec fn litres_in_river_at_end(run: DamRun) -> Int {
+  litres_in_river_at_start(run)
+    + run.steps.sum(step => step.outflow.units) * run.dam.step_seconds
+    - run.passage.arrivals.sum(volume => volume.units)
+}
+
+// With the totals, these fix each line of a balance, so none can make up for a mistake in another.
+spec fn Balance.adds_up(self, runs: [DamRun]) -> Bool {
+  @stored_at_start.units == runs.sum(run => run.dam.initial_volume.units)
+    and @traveling_at_start.units == runs.sum(run => litres_in_river_at_start(run))
+    and @traveling_at_end.units == runs.sum(run => litres_in_river_at_end(run))
+}
+
 fn DamPlan.follow(self, arrivals: [Volume]) -> DamRun {
   claim is_run_of(result, self) and arrivals.size == @plan.size
   claim every time, step in result.steps { step.arrival == arrivals[time] }
+  claim result.passage.traveling_at_start.units == litres_in_river_at_start(result)
+  claim result.passage.traveling_at_end.units == litres_in_river_at_end(result)
   claim litres_held(result) + result.passage.arrivals.sum(volume => volume.units)
     == litres_given(self) + arrivals.sum(volume => volume.units)
 
@@ -85,11 +105,13 @@ pub fn run_all(chain: [DamPlan], step_count: Size) -> Run {
   claim result.balance.total_out() == result.balance.total_in()
   claim (result.balance.stored_at_end + result.balance.traveling_at_end).units
     == result.dams.sum(run => litres_held(run))
+  claim result.balance.adds_up(result.dams)
 
   var dams = List<DamRun>(), balance = Balance {}, arrivals = List.filled(step_count, Volume(0))
   for at, entry in chain {
     invariant dams.size == at and every done, run in dams { is_run_of(run, chain[done]) }
     invariant are_linked(dams)
+    invariant balance.adds_up(dams)
     invariant every time, volume in arrivals {
       volume.units == if at == 0 { 0 } else { litres_delivered(dams[at - 1], time) }
     }
