@@ -117,6 +117,7 @@ fn Dam.step(
   spec situation = Situation { dam: self, water, previous_outflow }
   proof rules.same_rules(situation, limits)
   prove promises.keeps_water(step, situation) by { rules.same_river(situation, limits, released) }
+  prove promises.has_right_levels(step, self, stored)
   prove promises.is_well_chosen(step, situation) by {
     rules.same_best(situation, limits, released, planned.asked, Rule.all)
   }

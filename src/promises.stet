@@ -4,6 +4,7 @@ import ./dam { Dam, Step }
 import ./reasons { rules_named }
 import ./release { Release, distance }
 import ./rules { Situation }
+import ./tables { is_level_of }
 import ./units { Flow, Volume }
 
 // Each step starts with the water that the one before it left, and from what really flowed then.
@@ -27,6 +28,7 @@ pub spec fn is_right_step(dam: Dam, step: Step, stored: Volume, previous_outflow
     and is_well_chosen(step, situation)
     and reports_failures(step, situation)
     and is_explained(step, situation)
+    and has_right_levels(step, dam, stored)
 }
 
 // No water is lost or invented, and none overflows that the reservoir could hold.
@@ -73,4 +75,11 @@ pub spec fn is_explained(step: Step, situation: Situation) -> Bool {
       every breach in reason.breaches { situation.is_true_of(breach, reason.release) }
     })
     and situation.is_best(step.released, asked, rules_named(step.reasons))
+}
+
+// The level is that at the end of the step. The head is that of the mean volume, in whole litres.
+pub spec fn has_right_levels(step: Step, dam: Dam, stored: Volume) -> Bool {
+  mean = Volume.units((stored.units + step.volume.units).floor_div(2))
+  is_level_of(step.level, step.volume, dam.levels)
+    and is_level_of(dam.tailwater_level + step.head, mean, dam.levels)
 }

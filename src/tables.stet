@@ -9,9 +9,28 @@ pub type LevelTable = List<LevelPoint>
     every at in 1..it.size { it[at - 1].volume < it[at].volume }, "must have rising volumes",
     every at in 1..it.size { it[at - 1].level <= it[at].level }, "can't have a level that falls"
 
+// The table covers the volume, and `level` is within half a millimetre of its straight line there.
+pub spec fn is_level_of(level: Metres, volume: Volume, points: [LevelPoint]) -> Bool {
+  points.size >= 2
+    and points[0].volume <= volume <= points[points.size - 1].volume
+    and every at in 1..points.size {
+      if points[at - 1].volume <= volume <= points[at].volume {
+        is_on_line(level, volume, points[at - 1], points[at])
+      }
+    }
+}
+
+spec fn is_on_line(level: Metres, volume: Volume, below: LevelPoint, above: LevelPoint) -> Bool {
+  weighted = below.level.units * (above.volume - volume).units
+    + above.level.units * (volume - below.volume).units
+  width = (above.volume - below.volume).units
+  below.level <= level <= above.level and 2 * (level.units * width - weighted).abs() <= width
+}
+
 // Returns the water level, to the nearest millimetre.
 pub fn level_at(points: LevelTable, volume: Volume) -> Metres {
   require points[0].volume <= volume <= points[points.size - 1].volume
+  claim is_level_of(result, volume, points)
 
   next = 1 + points[1..].partition_point(point => point.volume < volume)
   below = points[next - 1]
