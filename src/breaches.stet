@@ -133,16 +133,25 @@ pub spec fn is_in_order(found: [Breach]) -> Bool {
   every at in 1..found.size { Int(found[at - 1].rule) < Int(found[at].rule) }
 }
 
+// `found` has each rule that the release breaks, once and in order of priority, and no other.
+pub spec fn lists_breaches(
+  found: [Breach],
+  release: Release,
+  turbine_flows: [Band],
+  limits: Limits,
+) -> Bool {
+  (every rule: Rule {
+    names(found, rule) == breaks(rule, release, turbine_flows, limits)
+  })
+    and (every breach in found { is_right(breach, release, turbine_flows, limits) })
+    and is_in_order(found)
+}
+
 // Lists the rules that a release breaks, most important first.
 pub fn find(release: Release, turbine_flows: [Band], limits: Limits) -> List<Breach> {
   proved require covers(turbine_flows, 0)
   claim result.is_empty() == obeys_all(release, turbine_flows, limits)
-  claim every rule: Rule {
-    names(result, rule) == breaks(rule, release, turbine_flows, limits)
-  }
-
-  claim every breach in result { is_right(breach, release, turbine_flows, limits) }
-  claim is_in_order(result)
+  claim lists_breaches(result, release, turbine_flows, limits)
 
   var found = List<Breach>()
   for rule in Rule.all {

@@ -1,6 +1,6 @@
 // Steps one dam through time.
 import ./breaches { Breach, Rule }
-import ./promises { are_right_steps, is_right_step }
+import ./promises { are_right_steps, is_right_step, is_total_power }
 import ./reasons { Reason, rules_named }
 import ./release { Limits, Release }
 import ./river { River }
@@ -118,20 +118,18 @@ fn Dam.step(
   proof rules.same_rules(situation, limits)
   prove promises.keeps_water(step, situation) by { rules.same_river(situation, limits, released) }
   prove promises.has_right_levels(step, self, stored)
+  prove promises.has_right_power(step, self)
   prove promises.is_well_chosen(step, situation) by {
     rules.same_best(situation, limits, released, planned.asked, Rule.all)
   }
 
   prove promises.reports_failures(step, situation) by {
-    rules.same_breaches(situation, limits, released)
+    rules.same_list(situation, limits, step.failures, released)
   }
 
   prove promises.is_explained(step, situation) by {
-    rules.same_breaches(situation, limits, planned.asked)
-    prove step.reasons.is_empty() == situation.allows(planned.asked)
-    prove if step.reasons.is_empty() { released == planned.asked }
-    prove if step.reasons.first() is some(first) {
-      situation.lists_breaches(first.breaches, planned.asked)
+    if step.reasons.first() is some(first) {
+      rules.same_list(situation, limits, first.breaches, planned.asked)
     }
 
     rules.same_best(situation, limits, released, planned.asked, rules_named(step.reasons))
@@ -146,8 +144,17 @@ fn Dam.step(
 }
 
 fn Dam.power(self, shares: [Flow], head: Metres) -> F64 {
+  claim is_total_power(result, shares, head, self)
+  claim result >= 0 and if shares.all(share => share == 0) { result == 0 }
+
   var megawatts = 0.0
-  for at, share in shares { megawatts += @power_tables[at].power_at(share, head) }
+  for at, share in shares {
+    invariant is_total_power(megawatts, shares[..at], head, self)
+    invariant megawatts >= 0 and if shares[..at].all(done => done == 0) { megawatts == 0 }
+
+    megawatts += @power_tables[at].power_at(share, head)
+  }
+
   megawatts
 }
 

@@ -4,8 +4,8 @@ import ./dam { Dam, Step }
 import ./reasons { rules_named }
 import ./release { Release, distance }
 import ./rules { Situation }
-import ./tables { is_level_of }
-import ./units { Flow, Volume }
+import ./tables { is_level_of, is_power_of }
+import ./units { Flow, Metres, Volume }
 
 // Each step starts with the water that the one before it left, and from what really flowed then.
 pub spec fn are_right_steps(dam: Dam, steps: [Step]) -> Bool {
@@ -29,6 +29,7 @@ pub spec fn is_right_step(dam: Dam, step: Step, stored: Volume, previous_outflow
     and reports_failures(step, situation)
     and is_explained(step, situation)
     and has_right_levels(step, dam, stored)
+    and has_right_power(step, dam)
 }
 
 // No water is lost or invented, and none overflows that the reservoir could hold.
@@ -82,4 +83,25 @@ pub spec fn has_right_levels(step: Step, dam: Dam, stored: Volume) -> Bool {
   mean = Volume.units((stored.units + step.volume.units).floor_div(2))
   is_level_of(step.level, step.volume, dam.levels)
     and is_level_of(dam.tailwater_level + step.head, mean, dam.levels)
+}
+
+// Turbines that take no water give no energy, and energy is power times the hours in the step.
+pub spec fn has_right_power(step: Step, dam: Dam) -> Bool {
+  is_total_power(step.megawatts, step.shares, step.head, dam)
+    and identical(step.megawatt_hours, step.megawatts * F64(dam.step_seconds) / 3600.0)
+    and step.megawatts >= 0
+    and if step.released.turbine == 0 { step.megawatts == 0 }
+}
+
+// `megawatts` is the sum of what each turbine's own table gives for its own share.
+pub spec fn is_total_power(megawatts: F64, shares: [Flow], head: Metres, dam: Dam) -> Bool {
+  if shares.is_empty() { return megawatts == 0 }
+  last = shares.size - 1
+  last < dam.power_tables.size and any earlier: F64 {
+    any own: F64 {
+      is_total_power(earlier, shares[..last], head, dam)
+        and is_power_of(own, shares[last], head, dam.power_tables[last])
+        and identical(megawatts, earlier + own)
+    }
+  }
 }

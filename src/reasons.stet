@@ -4,7 +4,7 @@
 // becomes 40 if 50 is a forbidden flow. So we retrace the choice as a person would: mend what the
 // request breaks, see what that breaks in turn, and go on until nothing new is broken.
 import ./bands { Band, covers }
-import ./breaches { Breach, Rule, breaks, is_in_order, is_right, names }
+import ./breaches { Breach, Rule, breaks, is_right, lists_breaches }
 import ./release { Limits, Release, faults, is_possible, obeys_all }
 
 part proofs/reasons
@@ -108,9 +108,7 @@ pub fn explain(asked: Release, turbine_flows: [Band], limits: Limits) -> List<Re
   }
 
   claim if result.first() is some(first) {
-    every rule: Rule {
-      names(first.breaches, rule) == breaks(rule, asked, turbine_flows, limits)
-    }
+    lists_breaches(first.breaches, asked, turbine_flows, limits)
   }
 
   // The rules that are named are enough: with no others, the same release would be the best.

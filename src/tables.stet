@@ -2,6 +2,8 @@
 // their ends.
 import ./units { Flow, GivenFlow, GivenMetres, GivenVolume, Megawatts, Metres, Volume }
 
+part proofs/tables
+
 pub data LevelPoint { volume: GivenVolume, level: GivenMetres }
 
 pub type LevelTable = List<LevelPoint>
@@ -59,15 +61,64 @@ fn is_rising<T: Ordered>(items: [T]) -> Bool {
   every at in 1..items.size { items[at - 1] < items[at] }
 }
 
+// `value` is at one entry of an axis, or between two that are next to each other.
+spec fn brackets(axis: [Int], before: Int, after: Int, value: Int) -> Bool {
+  0 <= before <= after < axis.size
+    and after - before <= 1
+    and axis[before] <= value <= axis[after]
+    and (before == after or axis[before] < axis[after])
+}
+
+// How far `value` is along the way from one entry of an axis to another, from 0 to 1.
+spec fn fraction_of(axis: [Int], before: Int, after: Int, value: Int) -> F64 {
+  start = axis.get(before) else 0
+  end = axis.get(after) else 0
+  if start >= end { 0 } else { F64(value - start) / F64(end - start) }
+}
+
+spec fn along(from: F64, to: F64, fraction: F64) -> F64 { from + (to - from) * fraction }
+
+// Four neighboring entries of a power table, by their columns and rows.
+spec data Cell { left: Int, right: Int, top: Int, bottom: Int }
+
+// The cell surrounds the flow and the head, and `megawatts` is within a watt of its straight lines.
+spec fn Cell.gives(self, megawatts: F64, flow: Flow, head: Metres, table: PowerTable) -> Bool {
+  flows = table.flows.map(entry => entry.units)
+  heads = table.heads.map(entry => entry.units)
+  if not brackets(flows, @left, @right, flow.units)
+      or not brackets(heads, @top, @bottom, head.units) {
+    return false
+  }
+
+  across = fraction_of(flows, @left, @right, flow.units)
+  at_top = along(table.megawatts[@top][@left], table.megawatts[@top][@right], across)
+  at_bottom = along(table.megawatts[@bottom][@left], table.megawatts[@bottom][@right], across)
+  (megawatts - along(at_top, at_bottom, fraction_of(heads, @top, @bottom, head.units))).abs()
+    <= 1e-6
+}
+
+pub spec fn is_power_of(megawatts: F64, flow: Flow, head: Metres, table: PowerTable) -> Bool {
+  if flow == 0 {
+    megawatts == 0
+  } else {
+    any cell: Cell { cell.gives(megawatts, flow, head, table) }
+  }
+}
+
 // A place on one of a table's axes, which is `fraction` of the way from one entry to another.
 data Place { before: Int, after: Int, fraction: F64 }
 
 fn locate(axis: [Int], value: Int) -> Place {
   require axis.size >= 1 and axis[0] <= value <= axis[axis.size - 1]
+  proved require every entry in axis { 0 <= entry <= 10_000_000_000 }
+  claim brackets(axis, result.before, result.after, value)
+  claim identical(result.fraction, fraction_of(axis, result.before, result.after, value))
+  claim 0 <= result.fraction <= 1
 
   after = axis.partition_point(entry => entry < value)
   if after == 0 { return Place { before: 0, after: 0, fraction: 0 } }
   before = after - 1
+  proof part_is_a_fraction(value - axis[before], axis[after] - axis[before])
   Place { before, after, fraction: F64(value - axis[before]) / F64(axis[after] - axis[before]) }
 }
 
@@ -77,8 +128,27 @@ fn Place.blend(self, entry: fn(Int) -> F64) -> F64 {
 
 // A turbine that's off gives no power, even if the table starts at a higher flow.
 pub fn PowerTable.power_at(self, flow: Flow, head: Metres) -> F64 {
+  claim is_power_of(result, flow, head, self)
+  claim result >= 0
+
   if flow == 0 { return 0 }
   across = locate(@flows.map(entry => entry.units), flow.units)
   down = locate(@heads.map(entry => entry.units), head.units)
-  down.blend(row => across.blend(column => @megawatts[row][column]))
+  megawatts = down.blend(row => across.blend(column => @megawatts[row][column]))
+  proof blend_is_on_lines(
+    @megawatts[down.before][across.before],
+    @megawatts[down.before][across.after],
+    @megawatts[down.after][across.before],
+    @megawatts[down.after][across.after],
+    across.fraction,
+    down.fraction,
+  )
+  prove Cell {
+    left: across.before,
+    right: across.after,
+    top: down.before,
+    bottom: down.after,
+  }.gives(megawatts, flow, head, self)
+
+  megawatts
 }

@@ -133,3 +133,11 @@ pub proof fn same_best(
     same_order(situation, limits, release, other, asked, applied)
   }
 }
+
+pub proof fn same_list(situation: Situation, limits: Limits, found: [Breach], release: Release) {
+  require situation.is_bounded_by(limits)
+  require breaches.lists_breaches(found, release, situation.dam.powerhouse.flows, limits)
+  claim situation.lists_breaches(found, release)
+
+  same_breaches(situation, limits, release)
+}
