@@ -1,6 +1,7 @@
 // These tests run the real main on a simulated machine.
 import server/scenarios { CommandResult, run_command, start_command, write_file }
 import ./samples { two_dams }
+import ./small_chains { SmallChain }
 
 const inflows = "step,Upper inflow,Lower inflow\n1,20,0\n2,20,0\n3,20,1\n"
 
@@ -164,4 +165,22 @@ test "a damaged file is refused or run, and never crashes" (file: u8, position: 
   } catch problem {
     expect not problem.message.is_empty()
   }
+}
+
+fn with_files(small: SmallChain, scene: fn()) {
+  with_tool(() => {
+    write_file("dams.json", small.dams_file())
+    write_file("in.csv", small.inflows_file())
+    write_file("plan.csv", small.schedule_file())
+    scene()
+  })
+}
+
+test "a generated chain's files are accepted, and its water is accounted for" (small: SmallChain)
+    with scenarios {
+  with_files(small, () => {
+    result = run_command("dams.json in.csv plan.csv --format summary")
+    expect result.stderr == ""
+    expect result.stdout.lines().any(line => line.words().list() == ["unaccounted", "for", "0.000"])
+  })
 }
