@@ -1,5 +1,8 @@
 // These tests run the real main on a simulated machine.
+import csv
 import server/scenarios { CommandResult, run_command, start_command, write_file }
+import ./model
+import ./model_report { unrounded }
 import ./samples { two_dams }
 import ./small_chains { SmallChain }
 
@@ -182,5 +185,21 @@ test "a generated chain's files are accepted, and its water is accounted for" (s
     result = run_command("dams.json in.csv plan.csv --format summary")
     expect result.stderr == ""
     expect result.stdout.lines().any(line => line.words().list() == ["unaccounted", "for", "0.000"])
+  })
+}
+
+test "the CSV agrees with a model that tries every release" (small: SmallChain) with scenarios {
+  run = model.run(small)
+  with_files(small, () => {
+    result = run_command("dams.json in.csv plan.csv --format csv")
+    expect (result.exit_code, result.stderr) == (model_report.exit_code(run), "")
+
+    var reader = csv.named_reader(result.stdout, ',')
+    for expected in model_report.csv_rows(small, run) {
+      expect reader.next()
+      expect unrounded(reader.row, expected) == expected
+    }
+
+    expect not reader.next()
   })
 }

@@ -1,0 +1,223 @@
+// A slow, plain simulator of small chains, written from README.md. It shares no code with the real
+// one: it tries every release, finds each bound by counting, and moves water a minute at a time.
+import ./small_chains { SmallChain, SmallDam, SmallModel, SmallStep, heads, step_count }
+
+// No small dam has a reason to spill more.
+const most_spill = 64
+
+pub type Rule =
+  | water
+  | turbine_capacity
+  | forbidden_range
+  | spillway
+  | overflow
+  | min_flow
+  | ramp_down
+  | ramp_up
+
+pub data Release { turbine: Int, spill: Int }
+pub data Miss { release: Release, rule: Rule, bound: Int, by: Int }
+
+pub data ModelStep {
+  given: SmallStep,
+  arrival: Int,
+  released: Release,
+  overflow: Int,
+  shares: List<Int>,
+  volume: Int,
+  level: Int,
+  head: Int,
+  megawatts: F64,
+  reasons: List<Miss>,
+  failures: List<Miss>,
+}
+
+// `river` has the litres that entered it in each minute, oldest first.
+pub data ModelDam { steps: List<ModelStep>, river: List<Int> }
+pub data ModelRun { dams: List<ModelDam>, left_chain: Int }
+
+pub fn ModelStep.is_changed(self) -> Bool {
+  @released != Release { turbine: @given.turbine, spill: @given.spill }
+}
+
+fn settings(model: SmallModel) -> List<Int> {
+  var safe: List<Int> = [0]
+  for flow in model.flows()[0]..=model.flows()[2] {
+    if not model.gaps.any(((from, width)) => from < flow <= from + width) { safe.push(flow) }
+  }
+
+  safe
+}
+
+// Maps each total that turbines can take to its shares. The greatest list favors the earlier ones.
+fn sharings(turbines: [SmallModel]) -> Map<Int, List<Int>> {
+  var lists: List<List<Int>> = [[]]
+  for turbine in turbines {
+    lists = lists.flat_map(shares => settings(turbine).map(flow => shares + [flow]))
+  }
+
+  Map.of(lists.sorted(), shares => (shares.sum(), shares))
+}
+
+// One dam in one step.
+data Situation { dam: SmallDam, totals: List<Int>, seconds: Int, water: Int, previous: Int }
+
+fn Situation.keeps(self, rule: Rule, flow: Int) -> Bool {
+  match rule {
+    :water => @water - flow * @seconds >= @dam.min_volume()
+    :turbine_capacity => @totals.any(total => total >= flow)
+    :forbidden_range => @totals.has(flow) or @totals.all(total => total < flow)
+    :spillway => flow <= (@dam.max_spill else flow)
+    :overflow => @water - flow * @seconds <= @dam.max_volume()
+    :min_flow => flow >= @dam.min_flow
+    :ramp_down => @dam.ramp_down.map(ramp => (@previous - flow) * 3600 <= ramp * @seconds) else true
+    :ramp_up => @dam.ramp_up.map(ramp => (flow - @previous) * 3600 <= ramp * @seconds) else true
+  }
+}
+
+// The nearest flow that keeps a rule, and the lower of two that are as near.
+fn Situation.nearest(self, rule: Rule, flow: Int) -> Int {
+  var by = 0
+  loop {
+    if @keeps(rule, flow - by) { return flow - by }
+    if @keeps(rule, flow + by) { return flow + by }
+    by += 1
+  }
+}
+
+fn Situation.misses(self, release: Release) -> List<Miss> {
+  total = release.turbine + release.spill
+  Rule.all.filter_map(rule => {
+    flow = match rule {
+      :turbine_capacity | :forbidden_range => release.turbine
+      :spillway => release.spill
+      :water | :overflow => total
+      :min_flow | :ramp_down | :ramp_up => @nearest(:overflow, total)
+    }
+
+    bound = @nearest(rule, flow)
+    if bound == flow { none } else { Miss { release, rule, bound, by: (bound - flow).abs() } }
+  })
+}
+
+// The best release if only `rules` and the turbines' capacity applied.
+fn Situation.best(self, asked: Release, rules: [Rule]) -> Release {
+  capacity = @totals.max() else 0
+  faults = List.filled_by(capacity + most_spill + 1, total => {
+    river = if rules.has(:overflow) { @nearest(:overflow, total) } else { total }
+    [min_flow, fall, rise] = [Rule.min_flow, :ramp_down, :ramp_up].map(rule => {
+      if rules.has(rule) { (@nearest(rule, river) - river).abs() } else { 0 }
+    }) else panic("there are three")
+
+    (river - total, min_flow, fall, rise)
+  })
+
+  var ranks = List<((Int, Int, Int, Int), Int, Int, Int)>()
+  for turbine in 0..=capacity {
+    if rules.has(:forbidden_range) and not @keeps(:forbidden_range, turbine) { continue }
+    for spill in 0..=most_spill {
+      if rules.has(:spillway) and not @keeps(:spillway, spill) { break }
+      if rules.has(:water) and not @keeps(:water, turbine + spill) { break }
+      distance = (turbine - asked.turbine).abs() + (spill - asked.spill).abs()
+      ranks.push((faults[turbine + spill], distance, spill, turbine))
+    }
+  }
+
+  (_, _, spill, turbine) = ranks.min() else panic("releasing nothing is always possible")
+  Release { turbine, spill }
+}
+
+// What the request breaks, then what mending that breaks, and so on.
+fn Situation.reasons(self, asked: Release) -> List<Miss> {
+  var found = List<Miss>(), tried = asked
+  loop {
+    fresh = @misses(tried).filter(miss => found.all(known => known.rule != miss.rule))
+    if fresh.is_empty() { return found }
+    found.append(fresh)
+    tried = @best(asked, found.map(miss => miss.rule))
+  }
+}
+
+// Reads a table of three points along its straight lines.
+fn read(xs: [Int], ys: [F64], x: Int) -> F64 {
+  at = if x <= xs[1] { 0 } else { 1 }
+  ys[at] + (ys[at + 1] - ys[at]) * F64(x - xs[at]) / F64(xs[at + 1] - xs[at])
+}
+
+// The numbers are so small that a float holds half a millimetre exactly.
+pub fn level_of(dam: SmallDam, volume: Int) -> Int {
+  exact = read(dam.table_volumes(), dam.table_levels().map(level => F64(level)), volume)
+  (exact + 0.5).floor().to_int() else panic("a level is small")
+}
+
+fn power_of(model: SmallModel, flow: Int, head: Int) -> F64 {
+  if flow == 0 { return 0 }
+  at_head = [0, 1, 2].map(column => {
+    read(heads, [0, 1, 2].map(row => F64(model.entry(row, column))), head)
+  })
+
+  read(model.flows(), at_head, flow)
+}
+
+fn next_step(small: SmallChain, dam: SmallDam, done: [ModelStep], arrival: Int) -> ModelStep {
+  given = dam.steps[done.size]
+  seconds = small.step_minutes * 60
+  stored = done.last()?.volume else dam.initial_volume()
+  turbines = dam.model_numbers().map(number => small.models[number])
+  shares_of = sharings(turbines)
+  situation = Situation {
+    dam,
+    totals: shares_of.keys(),
+    seconds,
+    water: stored + arrival + given.inflow * seconds,
+    previous: done.last().map(step => step.outflow()) else dam.earlier_flow,
+  }
+
+  asked = Release { turbine: given.turbine, spill: given.spill }
+  released = situation.best(asked, Rule.all)
+  outflow = situation.nearest(:overflow, released.turbine + released.spill)
+  volume = situation.water - outflow * seconds
+  head = level_of(dam, (stored + volume) / 2) - dam.tailwater_level()
+  shares = shares_of[released.turbine]
+  ModelStep {
+    given,
+    arrival,
+    released,
+    overflow: outflow - released.turbine - released.spill,
+    shares,
+    volume,
+    level: level_of(dam, volume),
+    head,
+    megawatts: List.filled_by(shares.size, at => power_of(turbines[at], shares[at], head)).sum(),
+    reasons: situation.reasons(asked),
+    failures: situation.misses(released),
+  }
+}
+
+fn ModelStep.outflow(self) -> Int { @released.turbine + @released.spill + @overflow }
+
+// Unlike the real one, it takes all the dams through each step before it starts the next.
+pub fn run(small: SmallChain) -> ModelRun {
+  var left_chain = 0
+  var dams = small.dams.map(dam => {
+    ModelDam { steps: [], river: List.filled(dam.delay_minutes, dam.earlier_flow * 60) }
+  })
+
+  for _ in 0..step_count {
+    var arriving = 0
+    for at, dam in small.dams {
+      step = next_step(small, dam, dams[at].steps, arriving)
+      arriving = 0
+      for _ in 0..small.step_minutes {
+        dams[at].river.push(step.outflow() * 60)
+        arriving += dams[at].river.remove(0)
+      }
+
+      dams[at].steps.push(step)
+    }
+
+    left_chain += arriving
+  }
+
+  ModelRun { dams, left_chain }
+}
