@@ -203,3 +203,27 @@ test "the CSV agrees with a model that tries every release" (small: SmallChain) 
     expect not reader.next()
   })
 }
+
+fn words(line: Str) -> List<Text> { line.words().map(word => "{word}") }
+
+test "the report and the summary agree with the model" (small: SmallChain, is_full: Bool)
+    with scenarios {
+  run = model.run(small)
+  format = if is_full { "full" } else { "summary" }
+  expected = if is_full {
+    model_report.full_lines(small, run)
+  } else {
+    model_report.summary_lines(small, run)
+  }
+
+  with_files(small, () => {
+    result = run_command("dams.json in.csv plan.csv --format {format}")
+    expect (result.exit_code, result.stderr) == (model_report.exit_code(run), "")
+
+    printed = result.stdout.lines().filter(line => not line.is_empty())
+    expect printed.size == expected.size
+    for at, line in expected {
+      expect unrounded(words(printed[at]), words(line)) == words(line)
+    }
+  })
+}

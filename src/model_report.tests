@@ -1,6 +1,6 @@
 // What the command should print for a run of the model.
-import ./model { Miss, ModelRun, ModelStep, Release, Rule }
-import ./small_chains { SmallChain, dam_names, step_count, thousandths }
+import ./model { Miss, ModelDam, ModelRun, ModelStep, Release, Rule, level_of }
+import ./small_chains { SmallChain, SmallDam, dam_names, step_count, thousandths }
 
 // Power and energy are floats, which can round either way. So they're expected as "~" and the exact
 // number, and anything printed that's a fair rounding of it will do.
@@ -92,4 +92,125 @@ pub fn csv_rows(small: SmallChain, run: ModelRun) -> List<List<Text>> {
   }
 
   rows
+}
+
+fn step_table(name: Str, dam: ModelDam, minutes: Int) -> List<Text> {
+  var lines: List<Text> = [
+    name,
+    "step inflow arriving asked turbine asked spill overflow volume level head power energy each turbine",
+    "m³/s m³/s m³/s m³/s m³/s m³/s m³/s m³ m m MW MWh m³/s",
+  ]
+  for time, step in dam.steps { lines.push("{time + 1} {cells(step, minutes).join(" ")}") }
+  lines
+}
+
+fn departures(run: ModelRun) -> List<Text> {
+  var lines = List<Text>()
+  for time in 0..step_count {
+    for at, dam in run.dams {
+      step = dam.steps[time]
+      start = "Step {time + 1}, {dam_names[at]}:"
+      end = if step.overflow == 0 { "" } else { ", and {plain(step.overflow)} overflowed" }
+      if step.is_changed() {
+        asked = Release { turbine: step.given.turbine, spill: step.given.spill }
+        lines.push("{start} asked for {written(asked)}, released {written(step.released)}{end}")
+      } else if step.failures.size > 0 {
+        lines.push("{start} released {written(step.released)} as asked{end}")
+      }
+
+      lines.append(notes(step))
+    }
+  }
+
+  headed(["Departures and failures (a release is turbine flow + spill, in m³/s)"], lines)
+}
+
+// A section with nothing in it is left out.
+fn headed(headings: [Text], lines: [Text]) -> List<Text> {
+  if lines.is_empty() { [] } else { headings + lines }
+}
+
+fn energy(dam: ModelDam, minutes: Int) -> F64 {
+  dam.steps.sum(step => step.megawatts) * F64(minutes) / 60
+}
+
+fn dam_totals(small: SmallDam, dam: ModelDam, minutes: Int) -> Text {
+  volumes = [small.initial_volume()] + dam.steps.map(step => step.volume)
+  rising = volumes.sorted()
+  numbers = [
+    level_of(small, rising[0]),
+    level_of(small, rising[step_count]),
+    level_of(small, volumes[step_count]),
+    dam.steps.sum(step => step.released.turbine) * minutes * 60,
+    dam.steps.sum(step => step.released.spill) * minutes * 60,
+    dam.steps.sum(step => step.overflow) * minutes * 60,
+    dam.river.sum(),
+  ]
+  "{numbers.map(thousandths).join(" ")} {about(energy(dam, minutes))}"
+}
+
+fn totals(small: SmallChain, run: ModelRun) -> List<Text> {
+  var lines: List<Text> = [
+    "Totals",
+    "dam lowest highest last turbines spilled overflowed traveling energy",
+    "m m m m³ m³ m³ m³ MWh",
+  ]
+  for at, dam in run.dams {
+    lines.push("{dam_names[at]} {dam_totals(small.dams[at], dam, small.step_minutes)}")
+  }
+
+  lines + ["all {about(run.dams.sum(dam => energy(dam, small.step_minutes)))}"]
+}
+
+fn balance(small: SmallChain, run: ModelRun) -> List<Text> {
+  stored = small.dams.sum(dam => dam.initial_volume())
+  traveling = small.dams.sum(dam => dam.earlier_flow * dam.delay_minutes * 60)
+  inflow = small.dams.sum(dam => dam.steps.sum(step => Int(step.inflow))) * small.step_minutes * 60
+  total = thousandths(stored + traveling + inflow)
+  [
+    "Water balance, in m³",
+    "stored at the start {thousandths(stored)}",
+    "traveling at the start {thousandths(traveling)}",
+    "inflow {thousandths(inflow)}",
+    "total in {total}",
+    "stored at the end {thousandths(run.dams.sum(dam => dam.steps[step_count - 1].volume))}",
+    "traveling at the end {thousandths(run.dams.sum(dam => dam.river.sum()))}",
+    "left the chain {thousandths(run.left_chain)}",
+    "total out {total}",
+    "unaccounted for 0.000",
+  ]
+}
+
+// The worst step is the first of those that are as bad.
+fn failed_rules(run: ModelRun) -> List<Text> {
+  var lines = List<Text>()
+  for at, dam in run.dams {
+    for rule in Rule.all {
+      amounts =
+        dam.steps.map(step => step.failures.first_where(miss => miss.rule == rule)?.by else 0)
+      first = amounts.find_where(by => by > 0) else continue
+      worst = amounts.max() else 0
+      steps = "{amounts.count(by => by > 0)} {first + 1} {(amounts.find(worst) else 0) + 1}"
+      lines.push("{dam_names[at]} {title(rule)} {steps} {plain(worst)}")
+    }
+  }
+
+  headed(["Rules that failed", "dam rule steps first step worst step worst by, m³/s"], lines)
+}
+
+fn verdict(run: ModelRun) -> Text {
+  steps = run.dams.flat_map(dam => dam.steps)
+  failed = steps.count(step => step.failures.size > 0)
+  end = if failed == 0 { "Every rule was kept." } else { "A rule FAILED for {failed} of 12." }
+  "{steps.count(step => step.is_changed())} of 12 releases departed from the schedule. {end}"
+}
+
+// These two leave out blank lines, and the spaces that line up a table.
+pub fn summary_lines(small: SmallChain, run: ModelRun) -> List<Text> {
+  totals(small, run) + balance(small, run) + failed_rules(run) + [verdict(run)]
+}
+
+pub fn full_lines(small: SmallChain, run: ModelRun) -> List<Text> {
+  tables = [0, 1, 2].flat_map(at => step_table(dam_names[at], run.dams[at], small.step_minutes))
+  tables + departures(run) + summary_lines(small, run)
 }
