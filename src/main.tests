@@ -227,3 +227,50 @@ test "the report and the summary agree with the model" (small: SmallChain, is_fu
     }
   })
 }
+
+// The ends of what a number may be, which is where arithmetic could leave its range.
+table Extreme | flow: Str  | volume: Str | minutes: Str {
+  least       | "0"        | "0"         | "0"
+  small       | "0.001"    | "0.001"     | "1"
+  large       | "9999999"  | "3e14"      | "499999"
+  most        | "10000000" | "1e15"      | "1000000"
+}
+
+data ExtremeDam { stored: Extreme, delay: Extreme, flows: [Extreme; 8] }
+
+fn ExtremeDam.entry(self, name: Str) -> Text {
+  """
+    \{"name": "{name}", "initial_volume": {@stored.volume}, "delay_minutes": {@delay.minutes},
+    "levels": [\{"volume": 0, "level": 0}, \{"volume": 1e15, "level": 1e5}],
+    "max_volume": {if @stored is :most { "1e15" } else { "3e14" }},
+    "tailwater_level": 0, "turbines": ["t", "t"], "initial_release": {@flows[0].flow},
+    "min_flow": {@flows[1].flow}, "max_spill": {@flows[2].flow},
+    "ramp_up_per_hour": {@flows[3].flow}, "ramp_down_per_hour": {@flows[4].flow}}
+    """
+}
+
+test "extreme numbers are run, unless they add up to too much water" (
+  a: ExtremeDam,
+  b: ExtremeDam,
+  step: Extreme,
+) with scenarios {
+  power = `{"flows": [0.001, 1e7], "heads": [0, 1e5], "megawatts": [[0, 1e6], [1e6, 1e6]]}`
+  dams = """
+    \{"step_minutes": {if step is :least { "60" } else { step.minutes }},
+    "turbine_models": \{"t": \{"power": {power}}}, "dams": [{a.entry("A")}, {b.entry("B")}]}
+    """
+  given = "{a.flows[5].flow},{b.flows[5].flow}"
+  asked = [a, b].map(dam => "{dam.flows[6].flow},{dam.flows[7].flow}").join(",")
+  with_tool(() => {
+    write_file("dams.json", dams)
+    write_file("in.csv", "step,A inflow,B inflow\n1,{given}\n2,0,0\n")
+    write_file("plan.csv", "step,A turbine,A spill,B turbine,B spill\n1,{asked}\n2,{asked}\n")
+    result = run_command("dams.json in.csv plan.csv")
+    if result.exit_code == 2 {
+      expect result.stderr == "reservoir: the run has more than 1,000,000,000,000,000 m³ of water\n"
+    } else {
+      expect result.exit_code == if result.stdout.contains("FAILED") { 1 } else { 0 }
+      expect result.stdout.lines().any(line => words(line) == ["unaccounted", "for", "0.000"])
+    }
+  })
+}
