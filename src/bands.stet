@@ -26,7 +26,8 @@ pub fn without(bands: [Band], from: Flow, to: Flow) -> List<Band> {
   kept
 }
 
-// Returns the same flows in rising order, with bands that overlap joined into one.
+// Returns the same flows in rising order, with bands that overlap or touch joined into one. Flows
+// are whole litres a second, so there's none between bands that are one litre apart.
 fn merged(bands: [Band]) -> List<Band> {
   claim every flow: Flow { covers(result, flow) == covers(bands, flow) }
 
@@ -35,7 +36,7 @@ fn merged(bands: [Band]) -> List<Band> {
   for at, band in rising {
     invariant every flow: Flow { covers(joined, flow) == covers(rising[..at], flow) }
 
-    if joined.last() is some(last) and last.low <= band.low <= last.high {
+    if joined.last() is some(last) and last.low <= band.low <= last.high + 0.001 {
       joined[joined.size - 1] = Band { low: last.low, high: max(last.high, band.high) }
     } else {
       joined.push(band)

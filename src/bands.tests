@@ -12,3 +12,10 @@ test "sums are joined where they overlap, and keep the gaps that are left" {
   expect pair == [band(0, 0), band(60, 100), band(120, 200)]
   expect sums(turbine, pair) == [band(0, 0), band(60, 100), band(120, 300)]
 }
+
+test "sums with no flow between them are joined, which keeps many fixed flows quick" {
+  expect sums(
+    [band(0, 0), band(0.001, 0.001)],
+    [band(0, 0), band(0.002, 0.002), band(0.005, 0.005)],
+  ) == [band(0, 0.003), band(0.005, 0.006)]
+}
