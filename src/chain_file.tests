@@ -41,6 +41,8 @@ test "a table that can't be read along its lines is refused" {
     == "line 12: dams[0].levels: can't have a level that falls"
   expect refusal(`"flows": [0, 100]`, `"flows": [100, 0]`)
     == "line 5: turbine_models.francis.power: needs one or more flows, in rising order"
+  expect refusal("[[0, 0], [0, 100]]", "[[0, 0]]")
+    == "line 5: turbine_models.francis.power: needs a row of megawatts for each head"
   expect refusal("[[0, 0], [0, 100]]", "[[0, 0], [0]]")
     == "line 5: turbine_models.francis.power: needs a number for each flow in each row of megawatts"
   expect refusal("[[0, 0], [0, 100]]", "[[0, 0], [1, 100]]")
