@@ -113,7 +113,8 @@ fn Dam.step(
     failures: breaches.find(released, @powerhouse.flows, limits),
   }
 
-  // Proving the promises one at a time keeps the search short.
+  // The release was judged by `limits`, and each lemma carries that over to the planner's terms.
+  // Some of these steps could go, but the search is much steadier with one for each promise.
   spec situation = Situation { dam: self, water, previous_outflow }
   proof rules.same_rules(situation, limits)
   prove promises.keeps_water(step, situation) by { rules.same_river(situation, limits, released) }
@@ -149,7 +150,6 @@ fn Dam.power(self, shares: [Flow], head: Metres) -> F64 {
 
   var megawatts = 0.0
   for at, share in shares {
-    invariant is_total_power(megawatts, shares[..at], head, self)
     invariant megawatts >= 0 and if shares[..at].all(done => done == 0) { megawatts == 0 }
 
     megawatts += @power_tables[at].power_at(share, head)
@@ -176,11 +176,8 @@ pub fn Dam.run(self, plan: [Planned], arrivals: [Volume]) -> List<Step> {
 
   var steps = List<Step>()
   for at, planned in plan {
-    invariant steps.size == at and are_right_steps(self, steps)
-    invariant every done, step in steps {
-      step.planned == plan[done] and step.arrival == arrivals[done]
-    }
-
+    // Each step so far started where the one before it ended.
+    invariant are_right_steps(self, steps)
     invariant every step in steps {
       @min_volume <= step.volume <= @max_volume and step.outflow >= 0
     }

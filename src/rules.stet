@@ -3,7 +3,7 @@
 import ./bands { covers }
 import ./breaches { Breach, Rule, is_in_order, is_within_capacity, judged_flow, names }
 import ./dam { Dam }
-import ./reasons { faults_under, is_best_under }
+import ./reasons { is_best_under }
 import ./release { Limits, Release, distance, obeys_all }
 import ./units { Flow, Volume }
 

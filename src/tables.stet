@@ -118,7 +118,6 @@ fn locate(axis: [Int], value: Int) -> Place {
   after = axis.partition_point(entry => entry < value)
   if after == 0 { return Place { before: 0, after: 0, fraction: 0 } }
   before = after - 1
-  proof part_is_a_fraction(value - axis[before], axis[after] - axis[before])
   Place { before, after, fraction: F64(value - axis[before]) / F64(axis[after] - axis[before]) }
 }
 

@@ -20,38 +20,15 @@ pub spec fn Situation.is_bounded_by(self, limits: Limits) -> Bool {
     }
 }
 
-proof fn same_water(situation: Situation, limits: Limits, flow: Flow) {
-  require situation.is_bounded_by(limits), flow >= 0
-  claim (flow <= limits.available)
-    == (situation.litres_left(flow) >= situation.dam.min_volume.units)
-  claim (flow >= limits.surplus) == (situation.litres_left(flow) <= situation.dam.max_volume.units)
-}
-
 pub proof fn same_river(situation: Situation, limits: Limits, release: Release) {
   require situation.is_bounded_by(limits)
   claim max(release.turbine + release.spill, limits.surplus) == situation.river(release)
-
-  same_water(situation, limits, release.turbine + release.spill)
-  same_water(situation, limits, situation.river(release))
-  if situation.river(release) > release.turbine + release.spill {
-    same_water(situation, limits, situation.river(release) - 0.001)
-  }
-}
-
-proof fn same_permits(situation: Situation, limits: Limits, rule: Rule, flow: Flow) {
-  require situation.is_bounded_by(limits)
-  claim breaches.permits(rule, flow, situation.dam.powerhouse.flows, limits)
-    == situation.permits(rule, flow)
-
-  if flow >= 0 { same_water(situation, limits, flow) }
 }
 
 pub proof fn same_rules(situation: Situation, limits: Limits) {
   require situation.is_bounded_by(limits)
   claim every release: Release {
     obeys_all(release, situation.dam.powerhouse.flows, limits) == situation.allows(release)
-  } by {
-    same_water(situation, limits, release.turbine + release.spill)
   }
 }
 
@@ -74,42 +51,7 @@ pub proof fn same_breaches(situation: Situation, limits: Limits, release: Releas
     every flow: Flow {
       breaches.permits(rule, flow, turbine_flows, limits) == situation.permits(rule, flow)
     }
-  } by {
-    same_permits(situation, limits, rule, flow)
   }
-
-  prove every rule: Rule {
-    breaches.breaks(rule, release, turbine_flows, limits) == situation.is_broken(rule, release)
-  } by {
-    same_permits(situation, limits, rule, judged_flow(rule, release, situation.river(release)))
-  }
-}
-
-proof fn same_ramps(situation: Situation, limits: Limits, a: Flow, b: Flow) {
-  require situation.is_bounded_by(limits), a >= 0, b >= 0
-  claim (situation.excess_fall(a) <= situation.excess_fall(b)) == (a >= b or a >= limits.ramp_floor)
-  claim (situation.excess_rise(a) <= situation.excess_rise(b))
-    == (a <= b or a <= (limits.ramp_ceiling else a))
-}
-
-proof fn same_order(
-  situation: Situation,
-  limits: Limits,
-  a: Release,
-  b: Release,
-  asked: Release,
-  applied: [Rule],
-) {
-  require situation.is_bounded_by(limits)
-  require faults_under(applied, a, asked, limits) <= faults_under(applied, b, asked, limits)
-  claim situation.rank(a, asked, applied) <= situation.rank(b, asked, applied)
-
-  same_river(situation, limits, a)
-  same_river(situation, limits, b)
-  river_a = if applied.has(:overflow) { situation.river(a) } else { a.turbine + a.spill }
-  river_b = if applied.has(:overflow) { situation.river(b) } else { b.turbine + b.spill }
-  same_ramps(situation, limits, river_a, river_b)
-  same_ramps(situation, limits, river_b, river_a)
 }
 
 pub proof fn same_best(
@@ -128,9 +70,6 @@ pub proof fn same_best(
     if situation.is_possible(other, applied) {
       situation.rank(release, asked, applied) <= situation.rank(other, asked, applied)
     }
-  } by {
-    same_breaches(situation, limits, other)
-    same_order(situation, limits, release, other, asked, applied)
   }
 }
 

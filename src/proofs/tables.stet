@@ -16,8 +16,3 @@ proof fn blend_is_on_lines(
   claim (blended - along(along(a, b, across), along(c, d, across), down)).abs() <= 1e-6
   claim blended >= 0
 }
-
-proof fn part_is_a_fraction(part: Int, whole: Int) {
-  require 0 <= part <= whole, 1 <= whole <= 10_000_000_000
-  claim 0 <= F64(part) / F64(whole) <= 1
-}
