@@ -32,6 +32,9 @@
 - Nothing limits how fast turbines start or stop, and passing through a forbidden range between two
   steps isn't a breach.
 - A flow between 0 and a turbine's least flow is reported as a forbidden range.
+- An explanation takes the turbines' capacity as given, and names it only if the request exceeds it.
+- In the middle of a forbidden range, the lower edge is called the nearest.
+- A rule's "worst step" is the first of those that are equally bad.
 - The volume and level shown are those at the end of the step. Power uses the head at the step's
   mean volume.
 - A dam with turbines is refused if its tailwater is above its lowest level.

@@ -62,24 +62,45 @@ Each turbine, in the order listed, takes as much of the flow as it can while lea
 flow that's safe for them.
 
 ## What's proved, and what's tested
-Proved, for every run that finishes:
-- The water stored and traveling at the start, plus the inflows, equals the water stored and
-  traveling at the end, plus what left the chain, to the litre. Each reservoir ends every step
-  between its `min_volume` and `max_volume`.
-- A river delivers in each step exactly what entered it one travel delay earlier.
-- In a step, every turbine's share is safe, and the shares add up to the turbine flow. No flow that
-  the turbines could safely share is ruled out.
-- In a step, given the water and the previous outflow: if any release obeys every rule, the one
-  that's made does, and none that does is nearer to the request. A changed request has a reason, and
-  a failure is recorded exactly when the release breaks a rule.
-- Given a step's bounds on its release, no possible release does better in the order above, and each
-  failure's amount is right.
+The proofs start from the dams and the plan as they were read, and end at the run that's handed to
+the report. They're the claims on `run_all` in src/chain.stet. src/promises.stet has what they say
+of each step, and src/rules.stet has the rules in a planner's terms.
+
+Proved, for every step of every dam, in every run that finishes:
+- **Water.** A step ends with what was stored, plus what came in, less what flowed out, to the litre.
+  That's between `min_volume` and `max_volume`, and no more overflows than has to. Each line of the
+  water balance is right, and what's accounted for at the end equals what was given.
+- **Time.** A step starts from the volume and the real outflow of the step before. A dam receives
+  exactly what left the dam above one travel delay earlier.
+- **Turbines.** Every turbine's share is safe, and the shares add up to the turbine flow. No flow
+  that the turbines could safely share is ruled out.
+- **The release.** If any release obeys every rule, the one that's made does, and none that does is
+  nearer to the request. Either way, no possible release does better in the order above, and ties
+  are settled as it says.
+- **Failures.** The failures are just the rules that the release breaks. Each has the nearest flow
+  that would keep its rule, and how far the release is from that.
+- **Reasons.** A changed request has reasons, and the first has every rule that the request breaks.
+  Every reason's rule, bound and amount are right for the release that it's about. They're enough:
+  the release would be the same if the rules that they don't name were dropped, apart from the
+  turbines' capacity.
+- **Levels.** The level is within half a millimetre of the table's straight line at the final
+  volume. So is the level that gives the head, at the mean volume.
+- **Power.** It's the sum of a reading from each turbine's own table, for its share and that head,
+  and each reading is within a watt of the table's straight lines. It's never negative, and it's 0
+  if the turbines take no water. Energy is power times the step's hours. The sum and that product
+  are rounded as floats are.
 
 Only tested:
-- Which bound belongs to which rule, how one step and one dam feed the next, and how ties are
-  settled. These are compared with a model that tries every release.
-- That the reasons given are enough to explain the release, and the order in which turbines fill.
-- Levels, power and energy, reading the files, and printing the report.
+- Reading the files, and the exit code.
+- Printing: the tables, the sentences, each dam's totals and the table of rules that failed.
+- The order in which turbines fill, and which releases the later reasons are about.
 
-Arithmetic is checked for overflow at run time, and the input's limits are meant to keep it in
-range. A year of five-minute steps for ten dams takes about 5 seconds and 1 GB for the full report.
+For these, generated chains go through the whole command, and each format is compared with a model
+that tries every release. Those chains have three dams, up to three turbines to a dam, four steps and
+flows of a few litres a second. Refusals of bad input are tested by examples and damaged files.
+
+Checked at run time: that arithmetic doesn't overflow, and that no table is read beyond its ends.
+The input's limits and checks are meant to rule out both. That's tested, with the smallest and the
+largest numbers, but it isn't proved that a run finishes.
+
+A year of five-minute steps for ten dams takes about 5 seconds and 1 GB for the full report.
