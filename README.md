@@ -63,8 +63,8 @@ flow that's safe for them.
 
 ## What's proved, and what's tested
 The proofs start from the dams and the plan as they were read, and end at the run that's handed to
-the report. They're the claims on `run_all` in src/chain.stet. src/promises.stet has what they say
-of each step, and src/rules.stet has the rules in a planner's terms.
+the report. See the claims on `run_all` in src/chain.stet. src/promises.stet has what they say of
+each step, and src/rules.stet has the rules in a planner's terms.
 
 Proved, for every step of every dam, in every run that finishes:
 - **Water.** A step ends with what was stored, plus what came in, less what flowed out, to the litre.

@@ -31,10 +31,12 @@ spec fn litres_given(entry: DamPlan) -> Int {
     + entry.plan.sum(planned => planned.inflow.units) * entry.dam.step_seconds
 }
 
-// The water in a dam's reservoir and in the river below it, when the run ends.
-spec fn litres_held(run: DamRun) -> Int {
-  (run.steps.last()?.volume else run.dam.initial_volume).units + run.passage.traveling_at_end.units
+spec fn litres_stored(run: DamRun) -> Int {
+  (run.steps.last()?.volume else run.dam.initial_volume).units
 }
+
+// The water in a dam's reservoir and in the river below it, when the run ends.
+spec fn litres_held(run: DamRun) -> Int { litres_stored(run) + run.passage.traveling_at_end.units }
 
 // The litres that the river below a dam delivers in a step: what left the dam one delay earlier.
 spec fn litres_delivered(run: DamRun, time: Int) -> Int {
@@ -60,6 +62,10 @@ spec fn are_linked(runs: [DamRun]) -> Bool {
   }
 }
 
+spec fn litres_of_inflow(run: DamRun) -> Int {
+  run.steps.sum(step => step.planned.inflow.units) * run.dam.step_seconds
+}
+
 spec fn litres_in_river_at_start(run: DamRun) -> Int {
   run.dam.river.earlier_flow.units * run.dam.river.delay_seconds
 }
@@ -71,16 +77,19 @@ spec fn litres_in_river_at_end(run: DamRun) -> Int {
     - run.passage.arrivals.sum(volume => volume.units)
 }
 
-// With the totals, these fix each line of a balance, so none can make up for a mistake in another.
+// Each line holds its own water, so none can make up for a mistake in another.
 spec fn Balance.adds_up(self, runs: [DamRun]) -> Bool {
   @stored_at_start.units == runs.sum(run => run.dam.initial_volume.units)
     and @traveling_at_start.units == runs.sum(run => litres_in_river_at_start(run))
+    and @inflow.units == runs.sum(run => litres_of_inflow(run))
+    and @stored_at_end.units == runs.sum(run => litres_stored(run))
     and @traveling_at_end.units == runs.sum(run => litres_in_river_at_end(run))
 }
 
 fn DamPlan.follow(self, arrivals: [Volume]) -> DamRun {
   claim is_run_of(result, self) and arrivals.size == @plan.size
   claim every time, step in result.steps { step.arrival == arrivals[time] }
+  claim litres_of_inflow(result) == @plan.sum(planned => planned.inflow.units) * @dam.step_seconds
   claim result.passage.traveling_at_start.units == litres_in_river_at_start(result)
   claim result.passage.traveling_at_end.units == litres_in_river_at_end(result)
   claim litres_held(result) + result.passage.arrivals.sum(volume => volume.units)
@@ -106,11 +115,15 @@ pub fn run_all(chain: [DamPlan], step_count: Size) -> Run {
   claim (result.balance.stored_at_end + result.balance.traveling_at_end).units
     == result.dams.sum(run => litres_held(run))
   claim result.balance.adds_up(result.dams)
+  claim if result.dams.last() is some(last) {
+    result.balance.left_chain.units == last.passage.arrivals.sum(volume => volume.units)
+  }
 
   var dams = List<DamRun>(), balance = Balance {}, arrivals = List.filled(step_count, Volume(0))
   for at, entry in chain {
     invariant dams.size == at and every done, run in dams { is_run_of(run, chain[done]) }
     invariant are_linked(dams)
+    invariant if dams.last() is some(last) { arrivals == last.passage.arrivals }
     invariant balance.adds_up(dams)
     invariant every time, volume in arrivals {
       volume.units == if at == 0 { 0 } else { litres_delivered(dams[at - 1], time) }
