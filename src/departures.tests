@@ -2,6 +2,7 @@ import ./chain { DamPlan }
 import ./dam { Dam, Planned }
 import ./river { River }
 import ./samples { planned, sample_dam }
+import ./turbines { ForbiddenRange, Powerhouse, Turbine }
 
 // Runs one step, and returns the lines about it.
 fn told(dam: Dam, step: Planned) -> List<Text> {
@@ -25,6 +26,35 @@ test "a request for too much is told the turbines' capacity" {
   expect told(sample_dam(), planned(50, 120.5)) == [
     "Step 1, Sample: asked for 120.5 + 0, released 100 + 0",
     "  120.5 + 0 is 20.5 over the turbines' capacity of 100",
+  ]
+}
+
+// Its turbine is built for 100, but vibrates at anything above 80.
+fn rough_at_full_load() -> Dam {
+  forbidden = ForbiddenRange { from: 80, to: 120 }
+  turbine = Turbine { min_flow: 0, max_flow: 100, forbidden: [forbidden] }
+  Dam { ..sample_dam(), powerhouse: Powerhouse([turbine]) }
+}
+
+test "a forbidden range that covers full load isn't taken for the turbines' capacity" {
+  expect told(rough_at_full_load(), planned(0, 90)) == [
+    "Step 1, Sample: asked for 90 + 0, released 80 + 0",
+    "  90 + 0 is 10 inside a forbidden range of the turbines, whose nearest edge is 80",
+  ]
+  expect told(rough_at_full_load(), planned(50, 130)) == [
+    "Step 1, Sample: asked for 130 + 0, released 80 + 0",
+    "  130 + 0 is 30 over the turbines' capacity of 100",
+    "  100 + 0 is 20 inside a forbidden range of the turbines, whose nearest edge is 80",
+  ]
+}
+
+test "a failure is traced to a forbidden range that covers full load" {
+  expect told(Dam { ..rough_at_full_load(), min_flow: 95, max_spill: 0 }, planned(0, 70)) == [
+    "Step 1, Sample: asked for 70 + 0, released 80 + 0",
+    "  70 + 0 leaves the river 25 short of its minimum flow of 95",
+    "  95 + 0 is 15 inside a forbidden range of the turbines, whose nearest edge is 80",
+    "  80 + 15 is 15 over the spillway's capacity of 0",
+    "  FAILED minimum flow: 80 + 0 leaves the river 15 short of its minimum flow of 95",
   ]
 }
 
