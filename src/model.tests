@@ -60,13 +60,20 @@ fn sharings(turbines: [SmallModel]) -> Map<Int, List<Int>> {
 }
 
 // One dam in one step.
-data Situation { dam: SmallDam, totals: List<Int>, seconds: Int, water: Int, previous: Int }
+data Situation {
+  dam: SmallDam,
+  capacity: Int,
+  totals: List<Int>,
+  seconds: Int,
+  water: Int,
+  previous: Int,
+}
 
 fn Situation.keeps(self, rule: Rule, flow: Int) -> Bool {
   match rule {
     :water => @water - flow * @seconds >= @dam.min_volume()
-    :turbine_capacity => @totals.any(total => total >= flow)
-    :forbidden_range => @totals.has(flow) or @totals.all(total => total < flow)
+    :turbine_capacity => flow <= @capacity
+    :forbidden_range => @totals.has(flow)
     :spillway => flow <= (@dam.max_spill else flow)
     :overflow => @water - flow * @seconds <= @dam.max_volume()
     :min_flow => flow >= @dam.min_flow
@@ -88,6 +95,7 @@ fn Situation.nearest(self, rule: Rule, flow: Int) -> Int {
 fn Situation.misses(self, release: Release) -> List<Miss> {
   total = release.turbine + release.spill
   Rule.all.filter_map(rule => {
+    if rule is :forbidden_range and release.turbine > @capacity { return none }
     flow = match rule {
       :turbine_capacity | :forbidden_range => release.turbine
       :spillway => release.spill
@@ -102,8 +110,7 @@ fn Situation.misses(self, release: Release) -> List<Miss> {
 
 // The best release if only `rules` and the turbines' capacity applied.
 fn Situation.best(self, asked: Release, rules: [Rule]) -> Release {
-  capacity = @totals.max() else 0
-  faults = List.filled_by(capacity + most_spill + 1, total => {
+  faults = List.filled_by(@capacity + most_spill + 1, total => {
     river = if rules.has(:overflow) { @nearest(:overflow, total) } else { total }
     [min_flow, fall, rise] = [Rule.min_flow, :ramp_down, :ramp_up].map(rule => {
       if rules.has(rule) { (@nearest(rule, river) - river).abs() } else { 0 }
@@ -113,7 +120,7 @@ fn Situation.best(self, asked: Release, rules: [Rule]) -> Release {
   })
 
   var ranks = List<((Int, Int, Int, Int), Int, Int, Int)>()
-  for turbine in 0..=capacity {
+  for turbine in 0..=@capacity {
     if rules.has(:forbidden_range) and not @keeps(:forbidden_range, turbine) { continue }
     for spill in 0..=most_spill {
       if rules.has(:spillway) and not @keeps(:spillway, spill) { break }
@@ -167,6 +174,7 @@ fn next_step(small: SmallChain, dam: SmallDam, done: [ModelStep], arrival: Int) 
   shares_of = sharings(turbines)
   situation = Situation {
     dam,
+    capacity: turbines.sum(turbine => turbine.flows()[2]),
     totals: shares_of.keys(),
     seconds,
     water: stored + arrival + given.inflow * seconds,

@@ -1,7 +1,7 @@
 // A dam's rules in the planner's terms, for claims to use. They come from the dam's own fields and
 // its water, and not from the rounded bounds that the code works with.
 import ./bands { covers }
-import ./breaches { Breach, Rule, is_in_order, is_within_capacity, judged_flow, names }
+import ./breaches { Breach, Rule, is_in_order, judged_flow, names }
 import ./dam { Dam }
 import ./reasons { is_best_under }
 import ./release { Limits, Release, distance, obeys_all }
@@ -46,11 +46,11 @@ pub spec fn Situation.river(self, release: Release) -> Flow {
 
 // Whether a rule would be kept, if the flow that it looks at were `flow`.
 pub spec fn Situation.permits(self, rule: Rule, flow: Flow) -> Bool {
-  turbine_flows = @dam.powerhouse.flows
   flow >= 0 and match rule {
     :water => @litres_left(flow) >= @dam.min_volume.units
-    :turbine_capacity => is_within_capacity(turbine_flows, flow)
-    :forbidden_range => covers(turbine_flows, flow) or not is_within_capacity(turbine_flows, flow)
+    :turbine_capacity =>
+      flow.units <= @dam.powerhouse.turbines.sum(turbine => turbine.max_flow.units)
+    :forbidden_range => covers(@dam.powerhouse.flows, flow)
     :spillway => if @dam.max_spill is some(most) { flow <= most }
     :overflow => @litres_left(flow) <= @dam.max_volume.units
     :min_flow => flow >= @dam.min_flow
@@ -59,7 +59,9 @@ pub spec fn Situation.permits(self, rule: Rule, flow: Flow) -> Bool {
   }
 }
 
+// A flow that's more than the turbines can take isn't also in a forbidden range.
 pub spec fn Situation.is_broken(self, rule: Rule, release: Release) -> Bool {
+  if rule is :forbidden_range and not @permits(:turbine_capacity, release.turbine) { return false }
   not @permits(rule, judged_flow(rule, release, @river(release)))
 }
 
