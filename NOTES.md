@@ -32,6 +32,7 @@
 - Nothing limits how fast turbines start or stop, and passing through a forbidden range between two
   steps isn't a breach.
 - A flow between 0 and a turbine's least flow is reported as a forbidden range.
+- The turbines' capacity is the sum of the last flows in their tables, even if those are forbidden.
 - An explanation takes the turbines' capacity as given, and names it only if the request exceeds it.
 - In the middle of a forbidden range, the lower edge is called the nearest.
 - A rule's "worst step" is the first of those that are equally bad.

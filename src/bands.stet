@@ -63,3 +63,20 @@ pub fn sums(first: [Band], second: [Band]) -> List<Band> {
 
   merged(totals)
 }
+
+pub proof fn sums_are_bounded(first: [Band], first_most: Flow, second: [Band], second_most: Flow) {
+  require every flow: Flow {
+    if covers(first, flow) { flow <= first_most }
+  }
+
+  require every flow: Flow {
+    if covers(second, flow) { flow <= second_most }
+  }
+
+  claim every flow: Flow {
+    if is_sum(first, second, flow) { flow.units <= first_most.units + second_most.units }
+  }
+
+  prove every band in first { covers(first, band.high) and band.high <= first_most }
+  prove every band in second { covers(second, band.high) and band.high <= second_most }
+}

@@ -1,6 +1,7 @@
 // Which rules a release breaks, and by how much.
 import ./bands { Band, covers }
 import ./release { Limits, Release, obeys_all }
+import ./turbines { are_turbine_flows }
 import ./units { Flow }
 
 // In order of priority. The first four never give way.
@@ -17,13 +18,6 @@ pub table Rule     | title: Str {
 
 // `bound` is the nearest flow that the rule allows, and `by` is how far the release is from it.
 pub data Breach { rule: Rule, bound: Flow, by: Flow }
-
-pub fn capacity(turbine_flows: [Band]) -> Flow {
-  proved require covers(turbine_flows, 0)
-  claim covers(turbine_flows, result) and every band in turbine_flows { band.high <= result }
-
-  (turbine_flows.max_by(band => band.high) else panic("turbines can always be off")).high
-}
 
 fn nearest_safe_flow(turbine_flows: [Band], flow: Flow) -> Flow {
   proved require covers(turbine_flows, 0), flow >= 0
@@ -52,7 +46,7 @@ fn at_most(rule: Rule, flow: Flow, bound: Flow) -> Breach? {
 }
 
 fn Rule.check(self, release: Release, turbine_flows: [Band], limits: Limits) -> Breach? {
-  proved require covers(turbine_flows, 0)
+  proved require are_turbine_flows(turbine_flows, limits.turbine_capacity)
   claim (result is not none) == breaks(self, release, turbine_flows, limits)
   claim if result is some(breach) {
     breach.rule == self and is_right(breach, release, turbine_flows, limits)
@@ -60,9 +54,9 @@ fn Rule.check(self, release: Release, turbine_flows: [Band], limits: Limits) -> 
 
   match self {
     :water => at_most(self, release.total(), limits.available)
-    :turbine_capacity => at_most(self, release.turbine, capacity(turbine_flows))
+    :turbine_capacity => at_most(self, release.turbine, limits.turbine_capacity)
     :forbidden_range => {
-      if release.turbine > capacity(turbine_flows) { return none }
+      if release.turbine > limits.turbine_capacity { return none }
       safe = nearest_safe_flow(turbine_flows, release.turbine)
       at_least(self, release.turbine, safe) else at_most(self, release.turbine, safe)
     }
@@ -84,16 +78,12 @@ pub spec fn judged_flow(rule: Rule, release: Release, river: Flow) -> Flow {
   }
 }
 
-pub spec fn is_within_capacity(turbine_flows: [Band], flow: Flow) -> Bool {
-  any band in turbine_flows { flow <= band.high }
-}
-
 // Whether a rule would be kept, if the flow that it looks at were `flow`.
 pub spec fn permits(rule: Rule, flow: Flow, turbine_flows: [Band], limits: Limits) -> Bool {
   flow >= 0 and match rule {
     :water => flow <= limits.available
-    :turbine_capacity => is_within_capacity(turbine_flows, flow)
-    :forbidden_range => covers(turbine_flows, flow) or not is_within_capacity(turbine_flows, flow)
+    :turbine_capacity => flow <= limits.turbine_capacity
+    :forbidden_range => covers(turbine_flows, flow)
     :spillway => if limits.max_spill is some(most) { flow <= most }
     :overflow => flow >= limits.surplus
     :min_flow => flow >= limits.min_flow
@@ -102,7 +92,9 @@ pub spec fn permits(rule: Rule, flow: Flow, turbine_flows: [Band], limits: Limit
   }
 }
 
+// A flow that's more than the turbines can take isn't also in a forbidden range.
 pub spec fn breaks(rule: Rule, release: Release, turbine_flows: [Band], limits: Limits) -> Bool {
+  if rule is :forbidden_range and release.turbine > limits.turbine_capacity { return false }
   river = max(release.turbine + release.spill, limits.surplus)
   not permits(rule, judged_flow(rule, release, river), turbine_flows, limits)
 }
@@ -149,7 +141,7 @@ pub spec fn lists_breaches(
 
 // Lists the rules that a release breaks, most important first.
 pub fn find(release: Release, turbine_flows: [Band], limits: Limits) -> List<Breach> {
-  proved require covers(turbine_flows, 0)
+  proved require are_turbine_flows(turbine_flows, limits.turbine_capacity)
   claim result.is_empty() == obeys_all(release, turbine_flows, limits)
   claim lists_breaches(result, release, turbine_flows, limits)
 

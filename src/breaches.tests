@@ -8,6 +8,7 @@ test "a release that's exactly at every limit breaks none" {
   tight = Limits {
     available: 45,
     surplus: 45,
+    turbine_capacity: 100,
     max_spill: 5,
     min_flow: 45,
     ramp_floor: 45,

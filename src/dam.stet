@@ -61,6 +61,7 @@ fn Dam.limits(self, water: Volume, previous_outflow: Flow) -> Limits {
   Limits {
     available: Flow.units((water - @min_volume).units / @step_seconds),
     surplus: Flow.units(max(water - @max_volume, 0).units.ceil_div(@step_seconds)),
+    turbine_capacity: @powerhouse.capacity,
     max_spill: @max_spill,
     min_flow: @min_flow,
     ramp_floor: @ramp_down_per_hour.map(rate => previous_outflow - @per_step(rate)) else 0,

@@ -6,6 +6,7 @@
 import ./bands { Band, covers }
 import ./breaches { Breach, Rule, breaks, is_right, lists_breaches }
 import ./release { Limits, Release, faults, is_possible, obeys_all }
+import ./turbines { are_turbine_flows }
 
 part proofs/reasons
 
@@ -61,14 +62,15 @@ pub spec fn is_best_under(
 
 // Returns the release that would be chosen if only `rules` and the turbines' capacity applied.
 fn choose_under(rules: [Rule], asked: Release, turbine_flows: [Band], limits: Limits) -> Release {
-  proved require covers(turbine_flows, 0)
+  proved require are_turbine_flows(turbine_flows, limits.turbine_capacity)
   claim is_best_under(rules, result, asked, turbine_flows, limits)
 
-  capacity = breaches.capacity(turbine_flows)
+  capacity = limits.turbine_capacity
   plenty = limits.available + capacity + asked.spill + max(limits.min_flow, limits.ramp_floor)
   relaxed = Limits {
     available: if rules.has(:water) { limits.available } else { plenty },
     surplus: if rules.has(:overflow) { limits.surplus } else { 0 },
+    turbine_capacity: capacity,
     max_spill: if rules.has(:spillway) { limits.max_spill } else { none },
     min_flow: if rules.has(:min_flow) { limits.min_flow } else { 0 },
     ramp_floor: if rules.has(:ramp_down) { limits.ramp_floor } else { 0 },
@@ -98,7 +100,7 @@ fn choose_under(rules: [Rule], asked: Release, turbine_flows: [Band], limits: Li
 // The first reason is about the request. Each later one is about the nearest release that mends
 // what came before, and names only the rules that are new.
 pub fn explain(asked: Release, turbine_flows: [Band], limits: Limits) -> List<Reason> {
-  proved require covers(turbine_flows, 0)
+  proved require are_turbine_flows(turbine_flows, limits.turbine_capacity)
   claim result.is_empty() == obeys_all(asked, turbine_flows, limits)
   claim if result.first() is some(first) { first.release == asked and first.breaches.size > 0 }
 

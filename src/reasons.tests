@@ -39,6 +39,7 @@ test "the rules that are named are enough to give the release that was chosen" (
   limits = Limits {
     available: surplus + spare,
     surplus,
+    turbine_capacity: 0.009,
     max_spill: optional[0].map(n => Flow.units(n)),
     min_flow,
     ramp_floor,

@@ -10,6 +10,7 @@ pub fn Release.total(self) -> Flow { @turbine + @spill }
 pub data Limits {
   available: Flow,  // releasing more would take water that isn't there
   surplus: Flow,    // releasing less would overflow the reservoir
+  turbine_capacity: Flow,
   max_spill: Flow?,
   min_flow: Flow,
   ramp_floor: Flow,

@@ -13,6 +13,7 @@ pub const one_turbine: List<Band> = [Band { low: 0, high: 40 }, Band { low: 60, 
 pub const loose = Limits {
   available: 1000,
   surplus: 0,
+  turbine_capacity: 100,
   max_spill: none,
   min_flow: 0,
   ramp_floor: 0,

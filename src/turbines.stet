@@ -23,6 +23,13 @@ fn safe_flows(turbine: Turbine) -> List<Band> {
   safe
 }
 
+// Turbines can always be off, and can never take more than their capacity.
+pub spec fn are_turbine_flows(flows: [Band], capacity: Flow) -> Bool {
+  covers(flows, 0) and every flow: Flow {
+    if covers(flows, flow) { flow <= capacity }
+  }
+}
+
 // The flows that one turbine can take, and that the turbines after it can take together.
 data Options { own: List<Band>, later: List<Band> }
 
@@ -45,11 +52,13 @@ fn Options.largest_share(self, flow: Flow) -> Flow {
 
 pub type Powerhouse {
   pub readonly turbines: List<Turbine>,
+  pub readonly capacity: Flow,     // the flow that they're built for, which may be a forbidden one
   pub readonly flows: List<Band>,  // the flows that the turbines can take together
   options: List<Options>,          // one for each turbine
 }
   claim is_laid_out(@turbines, @flows, @options)
-  claim covers(@flows, 0)
+  claim @capacity.units == @turbines.sum(turbine => turbine.max_flow.units)
+  claim are_turbine_flows(@flows, @capacity)
 
 // The flows that the turbines from `first` on can take together.
 spec fn flows_from(flows: [Band], options: [Options], first: Int) -> [Band] {
@@ -74,14 +83,24 @@ pub fn Powerhouse.new(turbines: [Turbine]) -> Powerhouse {
   claim result.turbines == turbines
 
   var flows: List<Band> = [Band { low: 0, high: 0 }], options = List<Options>()
-  for turbine in reverse turbines {
+  var capacity: Flow = 0
+  for at, turbine in reverse turbines {
+    invariant capacity.units == turbines[at..].sum(done => done.max_flow.units)
+    invariant are_turbine_flows(flows, capacity)
+
     own = safe_flows(turbine)
     together = bands.sums(own, flows)
+    prove every flow: Flow {
+      if covers(own, flow) { flow <= turbine.max_flow }
+    }
+
+    proof bands.sums_are_bounded(own, turbine.max_flow, flows, capacity)
     options.insert(0, Options { own, later: flows })
     flows = together
+    capacity += turbine.max_flow
   }
 
-  Powerhouse { turbines: copy turbines, flows, options }
+  Powerhouse { turbines: copy turbines, capacity, flows, options }
 }
 
 // Each turbine, in the order listed, takes as much as it can without leaving the others a flow that

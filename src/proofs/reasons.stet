@@ -9,6 +9,7 @@ proof fn nothing_else_matters(
   turbine_flows: [Band],
   limits: Limits,
 ) {
+  require are_turbine_flows(turbine_flows, limits.turbine_capacity)
   require is_best_under(rules, mended, asked, turbine_flows, limits)
   require every rule: Rule {
     rules.has(rule) or not breaks(rule, mended, turbine_flows, limits)

@@ -6,6 +6,7 @@ pub spec fn Situation.is_bounded_by(self, limits: Limits) -> Bool {
   @litres_left(limits.available) >= @dam.min_volume.units > @litres_left(limits.available + 0.001)
     and @litres_left(limits.surplus) <= @dam.max_volume.units
     and (limits.surplus == 0 or @litres_left(limits.surplus - 0.001) > @dam.max_volume.units)
+    and limits.turbine_capacity == @dam.powerhouse.capacity
     and limits.max_spill == @dam.max_spill
     and limits.min_flow == @dam.min_flow
     and (if @dam.ramp_down_per_hour is none {
