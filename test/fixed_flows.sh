@@ -1,0 +1,29 @@
+#!/bin/sh
+# Runs the built program, $PROGRAM, for a year on a dam whose turbines can take half a million
+# separate flows. That takes about a second, unless each step looks through them all.
+set -eu
+
+# Twenty turbines, each of which is off or at its one flow. The schedule asks for anything at all.
+awk 'function draw(below) { seed = seed * 16807 % 2147483647; return seed % below }
+BEGIN {
+  seed = 1
+  for (at = 1; at <= 20; at++) {
+    flow = sprintf("%d.%03d", 20 + draw(280), draw(1000))
+    comma = at > 1 ? ", " : ""
+    models = models comma "\"t" at "\": {\"power\": {\"flows\": [" flow "], \"heads\": [40, 80], \"megawatts\": [[6], [13]]}}"
+    names = names comma "\"t" at "\""
+  }
+  print "{\"step_minutes\": 60, \"turbine_models\": {" models "}, \"dams\": [{\"name\": \"A\"," > "dams.json"
+  print "\"levels\": [{\"volume\": 0, \"level\": 50}, {\"volume\": 2e7, \"level\": 70}], \"initial_volume\": 1e7," > "dams.json"
+  print "\"initial_release\": 1500, \"tailwater_level\": 0, \"min_flow\": 30, \"delay_minutes\": 0," > "dams.json"
+  print "\"turbines\": [" names "]}]}" > "dams.json"
+  print "step,A inflow" > "inflows.csv"; print "step,A turbine" > "schedule.csv"
+  for (step = 1; step <= 8760; step++) {
+    print step ",1500" > "inflows.csv"; print step "," draw(3000) > "schedule.csv"
+  }
+}'
+
+timeout 60 "$PROGRAM" dams.json inflows.csv schedule.csv > out \
+  || { echo "expected exit code 0 within a minute, but got $?"; exit 1; }
+grep -qE '^unaccounted for +0\.000$' out
+grep -q 'of 8,760 releases departed from the schedule. Every rule was kept' out
