@@ -1,4 +1,5 @@
 // Which rules a release breaks, and by how much.
+import cost
 import ./bands { Band, covers }
 import ./release { Limits, Release, obeys_all }
 import ./turbines { are_turbine_flows }
@@ -144,6 +145,7 @@ pub fn find(release: Release, turbine_flows: [Band], limits: Limits) -> List<Bre
   proved require are_turbine_flows(turbine_flows, limits.turbine_capacity)
   claim result.is_empty() == obeys_all(release, turbine_flows, limits)
   claim lists_breaches(result, release, turbine_flows, limits)
+  claim cost.steps() <= 10_000  // however many bands there are
 
   var found = List<Breach>()
   for rule in Rule.all {

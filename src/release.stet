@@ -1,4 +1,5 @@
 // Chooses one dam's release for one step.
+import cost
 import ./bands { Band, covers }
 import ./units { Flow }
 
@@ -122,6 +123,7 @@ fn best_in_band(band: Band, asked: Release, limits: Limits) -> Release {
 pub fn choose(asked: Release, turbine_flows: [Band], limits: Limits) -> Release {
   proved require covers(turbine_flows, 0)
   claim is_best(result, asked, turbine_flows, limits)
+  claim cost.steps() <= 1000  // however many bands there are
 
   // These say what a planner relies on, without trusting `faults`.
   claim if obeys_all(asked, turbine_flows, limits) { result == asked }
