@@ -19,3 +19,10 @@ test "sums with no flow between them are joined, which keeps many fixed flows qu
     [band(0, 0), band(0.002, 0.002), band(0.005, 0.005)],
   ) == [band(0, 0.003), band(0.005, 0.006)]
 }
+
+test "a search finds the nearest flow on each side" {
+  flows = [band(0, 0), band(15, 30), band(70, 100)]
+  limits: List<Flow> = [0, 14.999, 15, 20, 30, 30.001, 100, 100.001]
+  expect limits.map(limit => highest_up_to(flows, limit)) == [0, 0, 15, 20, 30, 30, 100, 100]
+  expect limits.map(limit => lowest_from(flows, limit)) == [0, 15, 15, 20, 30, 70, 100, none]
+}

@@ -1,6 +1,6 @@
 // Which rules a release breaks, and by how much.
 import cost
-import ./bands { Band, covers }
+import ./bands { Band, are_rising, covers }
 import ./release { Limits, Release, obeys_all }
 import ./turbines { are_turbine_flows }
 import ./units { Flow }
@@ -21,7 +21,7 @@ pub table Rule     | title: Str {
 pub data Breach { rule: Rule, bound: Flow, by: Flow }
 
 fn nearest_safe_flow(turbine_flows: [Band], flow: Flow) -> Flow {
-  proved require covers(turbine_flows, 0), flow >= 0
+  proved require are_rising(turbine_flows), covers(turbine_flows, 0), flow >= 0
   claim covers(turbine_flows, result)
   claim every other: Flow {
     if covers(turbine_flows, other) {
@@ -29,13 +29,9 @@ fn nearest_safe_flow(turbine_flows: [Band], flow: Flow) -> Flow {
     }
   }
 
-  var nearest: Flow = 0
-  for band in turbine_flows {
-    candidate = flow.clamp(band.low, band.high)
-    if (candidate - flow).abs() < (nearest - flow).abs() { nearest = candidate }
-  }
-
-  nearest
+  below = bands.highest_up_to(turbine_flows, flow)
+  above = bands.lowest_from(turbine_flows, flow) else return below
+  if above - flow < flow - below { above } else { below }
 }
 
 fn at_least(rule: Rule, flow: Flow, bound: Flow) -> Breach? {

@@ -1,6 +1,6 @@
 // Chooses one dam's release for one step.
 import cost
-import ./bands { Band, covers }
+import ./bands { Band, are_rising, covers }
 import ./units { Flow }
 
 pub data Release { turbine: Flow, spill: Flow } where turbine >= 0, spill >= 0
@@ -121,7 +121,7 @@ fn best_in_band(band: Band, asked: Release, limits: Limits) -> Release {
 }
 
 pub fn choose(asked: Release, turbine_flows: [Band], limits: Limits) -> Release {
-  proved require covers(turbine_flows, 0)
+  proved require are_rising(turbine_flows), covers(turbine_flows, 0)
   claim is_best(result, asked, turbine_flows, limits)
   claim cost.steps() <= 1000  // however many bands there are
 
@@ -133,18 +133,13 @@ pub fn choose(asked: Release, turbine_flows: [Band], limits: Limits) -> Release 
     }
   }
 
-  var best = Release { turbine: 0, spill: 0 }
-  for at, band in turbine_flows {
-    invariant every other: Release {
-      if is_possible(other, turbine_flows[..at], limits) {
-        faults(best, asked, limits) <= faults(other, asked, limits)
-      }
-    }
-
-    if band.low > limits.available { continue }
-    candidate = best_in_band(band, asked, limits)
-    if rank(candidate, asked, limits) < rank(best, asked, limits) { best = candidate }
-  }
-
-  best
+  // A release only gets worse as its turbine flow moves away from the ideal, so the best is at the
+  // nearest safe flow on one side or the other.
+  ideal = best_in_band(Band { low: 0, high: limits.available }, asked, limits).turbine
+  below = bands.highest_up_to(turbine_flows, ideal)
+  lower = best_in_band(Band { low: below, high: below }, asked, limits)
+  above = bands.lowest_from(turbine_flows, ideal) else return lower
+  if above > limits.available { return lower }
+  higher = best_in_band(Band { low: above, high: above }, asked, limits)
+  if rank(higher, asked, limits) < rank(lower, asked, limits) { higher } else { lower }
 }

@@ -1,6 +1,6 @@
 // Which flows a dam's turbines can take together, and how they share one.
 import cost
-import ./bands { Band, covers, is_sum }
+import ./bands { Band, are_rising, covers, is_sum }
 import ./units { Flow, GivenFlow }
 
 // A turbine may run at either end of a forbidden range, but not in between.
@@ -26,7 +26,7 @@ fn safe_flows(turbine: Turbine) -> List<Band> {
 
 // Turbines can always be off, and can never take more than their capacity.
 pub spec fn are_turbine_flows(flows: [Band], capacity: Flow) -> Bool {
-  covers(flows, 0) and every flow: Flow {
+  are_rising(flows) and covers(flows, 0) and every flow: Flow {
     if covers(flows, flow) { flow <= capacity }
   }
 }
@@ -36,17 +36,15 @@ data Options { own: List<Band>, later: List<Band> }
 
 // Returns the most that a turbine can take of `flow`, and still leave a flow for the later ones.
 fn Options.largest_share(self, flow: Flow) -> Flow {
-  proved require is_sum(@own, @later, flow)
+  proved require is_sum(@own, @later, flow), are_rising(@later)
   claim covers(@own, result) and covers(@later, flow - result)
   claim cost.steps() <= 1000 * @own.size  // however many bands the later ones have
 
   var largest: Flow? = none
   for own in @own {
-    for later in @later {
-      share = min(own.high, flow - later.low)
-      fits = share >= own.low and flow - share <= later.high
-      if fits { largest = max(largest else share, share) }
-    }
+    rest = bands.lowest_from(@later, flow - own.high) else continue
+    share = flow - rest
+    if share >= own.low { largest = max(largest else share, share) }
   }
 
   largest else panic("the flow is one that these turbines can take")
@@ -61,6 +59,7 @@ pub type Powerhouse {
   claim is_laid_out(@turbines, @flows, @options)
   claim @capacity.units == @turbines.sum(turbine => turbine.max_flow.units)
   claim are_turbine_flows(@flows, @capacity)
+  claim every each_one in @options { are_rising(each_one.later) }
 
 // The flows that the turbines from `first` on can take together.
 spec fn flows_from(flows: [Band], options: [Options], first: Int) -> [Band] {
@@ -89,6 +88,7 @@ pub fn Powerhouse.new(turbines: [Turbine]) -> Powerhouse {
   for at, turbine in reverse turbines {
     invariant capacity.units == turbines[at..].sum(done => done.max_flow.units)
     invariant are_turbine_flows(flows, capacity)
+    invariant every each_one in options { are_rising(each_one.later) }
 
     own = safe_flows(turbine)
     together = bands.sums(own, flows)
