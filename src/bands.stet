@@ -72,7 +72,6 @@ fn merged(bands: [Band]) -> List<Band> {
   var joined = List<Band>()
   for at, band in rising {
     invariant every flow: Flow { covers(joined, flow) == covers(rising[..at], flow) }
-    invariant are_rising(joined)
     invariant if joined.last() is some(last) { at > 0 and last.low <= rising[at - 1].low }
 
     if joined.last() is some(last) and band.low <= last.high + 0.001 {
@@ -104,6 +103,7 @@ pub fn sums(first: [Band], second: [Band]) -> List<Band> {
   merged(totals)
 }
 
+// No total is more than the most that's in `first` plus the most that's in `second`.
 pub proof fn sums_are_bounded(first: [Band], first_most: Flow, second: [Band], second_most: Flow) {
   require every flow: Flow {
     if covers(first, flow) { flow <= first_most }

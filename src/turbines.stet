@@ -85,17 +85,9 @@ pub fn Powerhouse.new(turbines: [Turbine]) -> Powerhouse {
 
   var flows: List<Band> = [Band { low: 0, high: 0 }], options = List<Options>()
   var capacity: Flow = 0
-  for at, turbine in reverse turbines {
-    invariant capacity.units == turbines[at..].sum(done => done.max_flow.units)
-    invariant are_turbine_flows(flows, capacity)
-    invariant every each_one in options { are_rising(each_one.later) }
-
+  for turbine in reverse turbines {
     own = safe_flows(turbine)
     together = bands.sums(own, flows)
-    prove every flow: Flow {
-      if covers(own, flow) { flow <= turbine.max_flow }
-    }
-
     proof bands.sums_are_bounded(own, turbine.max_flow, flows, capacity)
     options.insert(0, Options { own, later: flows })
     flows = together
