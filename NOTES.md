@@ -1,6 +1,19 @@
 # Notes
 
 ## Open questions about the spec
+- **May a slow ramp carry its unused fraction into the next step?** It doesn't. Each step's allowance
+  is rounded down to whole litres a second, so no step is ever too fast, but the loss adds up. With
+  one-minute steps, 0.1 m³/s an hour acts as 0.06, and 0.05 holds the flow still, which can drain a
+  reservoir that the schedule would have kept. Carrying the fraction would follow the hourly rate,
+  but let a single step exceed it by less than a litre a second. Or such a file could be refused.
+- **May turbines run when the schedule has them off?** They may: water that a rule adds goes through
+  the turbines first. So a schedule can't express an outage, and is credited with energy during one.
+  The other choice is to spill that water when the turbine flow that's asked for is 0.
+- **Is the point where two forbidden ranges meet safe?** It is, as any range's end is. With 30 to 50
+  and 50 to 70, a request of 48 becomes 50. The other choice is to join ranges that touch.
+- **Should an explanation name the turbines' capacity whenever it shaped the answer?** It's named
+  only if the request exceeds it. So if full turbines and a full spillway can't keep the minimum
+  flow, only the spillway is named.
 - **What does "nearest" mean for a release with two parts?** We add the change in turbine flow to
   the change in spill. So a request inside a forbidden range moves to the range's edge, and the
   difference is spilled only if another rule needs it. The other reading would keep the total as
@@ -23,8 +36,8 @@
    to a less important one.
 
 ## Other rules that a user would notice
-- Flows are whole litres a second. A ramp's allowance for a step and the water that's available are
-  rounded down, so a "dry" reservoir may keep a few m³. Nothing that's rounded off is lost.
+- The water that's available is rounded down to whole litres a second, so a "dry" reservoir may keep
+  a few m³. Nothing that's rounded off is lost.
 - A reservoir needs room for one litre a second for one step, which is 3.6 m³ with hourly steps.
 - Water that comes in during a step can be released in the same step.
 - The minimum flow and the ramps apply to the whole flow in the river: turbines, spill and overflow.
@@ -33,7 +46,6 @@
   steps isn't a breach.
 - A flow between 0 and a turbine's least flow is reported as a forbidden range.
 - The turbines' capacity is the sum of the last flows in their tables, even if those are forbidden.
-- An explanation takes the turbines' capacity as given, and names it only if the request exceeds it.
 - In the middle of a forbidden range, the lower edge is called the nearest.
 - A rule's "worst step" is the first of those that are equally bad.
 - The volume and level shown are those at the end of the step. Power uses the head at the step's

@@ -58,13 +58,17 @@ can to each, in this order, and reports what failed:
 3. Don't ramp down too fast.
 4. Don't ramp up too fast.
 
+Flows are whole litres a second, and what a ramp allows in a step is rounded down to that. So a slow
+ramp needs long steps: with one-minute steps, a ramp below 0.06 m³/s an hour allows no change at all.
+
 Each turbine, in the order listed, takes as much of the flow as it can while leaving the others a
 flow that's safe for them.
 
 ## What's proved, and what's tested
 The proofs start from the dams and the plan as they were read, and end at the run that's handed to
 the report. See the claims on `run_all` in src/chain.stet. src/promises.stet has what they say of
-each step, and src/rules.stet has the rules in a planner's terms.
+each step, and src/rules.stet has the rules in a planner's terms. Each step is judged alone, among
+releases in whole litres a second.
 
 Proved, for every step of every dam, in every run that finishes:
 - **Water.** A step ends with what was stored, plus what came in, less what flowed out, to the litre.
@@ -93,7 +97,8 @@ Proved, for every step of every dam, in every run that finishes:
 Only tested:
 - Reading the files, and the exit code.
 - Printing: the tables, the sentences, each dam's totals and the table of rules that failed.
-- The order in which turbines fill, and which releases the later reasons are about.
+- The order in which turbines fill, which releases the later reasons are about, and which edge is
+  named in the middle of a forbidden range.
 
 For these, generated chains go through the whole command, and each format is compared with a model
 that tries every release. Those chains have three dams, up to three turbines to a dam, four steps and
@@ -103,4 +108,8 @@ Checked at run time: that arithmetic doesn't overflow, and that no table is read
 The input's limits and checks are meant to rule out both. That's tested, with the smallest and the
 largest numbers, but it isn't proved that a run finishes.
 
-A year of five-minute steps for ten dams takes about 5 seconds and 1 GB for the full report.
+A year of five-minute steps for ten dams takes about 5 seconds and 1 GB for the full report. It's
+proved that the work to choose a release, check it or find a turbine's share stays within a limit,
+however many separate flows the turbines can take together. Listing those flows, once for each dam,
+has no such limit. It takes a second for 60 turbines with different fixed flows of up to 300 m³/s,
+but 4 GB for 26 with flows in the millions.
