@@ -108,8 +108,7 @@ Checked at run time: that arithmetic doesn't overflow, and that no table is read
 The input's limits and checks are meant to rule out both. That's tested, with the smallest and the
 largest numbers, but it isn't proved that a run finishes.
 
-A year of five-minute steps for ten dams takes about 5 seconds and 1 GB for the full report. It's
-proved that the work to choose a release, check it or find a turbine's share stays within a limit,
-however many separate flows the turbines can take together. Listing those flows, once for each dam,
-has no such limit. It takes a second for 60 turbines with different fixed flows of up to 300 m³/s,
-but 4 GB for 26 with flows in the millions.
+A year of five-minute steps for ten dams takes about 5 seconds and 1 GB for the full report. Speed is
+only tested. Turbines with different fixed flows cost the most, since each total that they can take
+is listed once. That takes a second for 60 of up to 300 m³/s, but 4 GB for 26 with flows in the
+millions.

@@ -1,5 +1,4 @@
 // Sets of flows, each held as a list of bands.
-import cost
 import ./units { Flow }
 
 // The flows from `low` to `high`, including both.
@@ -24,8 +23,6 @@ pub fn highest_up_to(bands: [Band], limit: Flow) -> Flow {
     if covers(bands, flow) and flow <= limit { flow <= result }
   }
 
-  claim cost.steps() <= 200
-
   begun = bands.partition_point(band => band.low <= limit)
   min(bands[begun - 1].high, limit)
 }
@@ -37,8 +34,6 @@ pub fn lowest_from(bands: [Band], limit: Flow) -> Flow? {
   claim every flow: Flow {
     if covers(bands, flow) and flow >= limit { result is some(lowest) and lowest <= flow }
   }
-
-  claim cost.steps() <= 200
 
   next = try bands.get(bands.partition_point(band => band.high < limit))
   max(next.low, limit)

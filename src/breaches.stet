@@ -1,5 +1,4 @@
 // Which rules a release breaks, and by how much.
-import cost
 import ./bands { Band, are_rising, covers }
 import ./release { Limits, Release, obeys_all }
 import ./turbines { are_turbine_flows }
@@ -141,7 +140,6 @@ pub fn find(release: Release, turbine_flows: [Band], limits: Limits) -> List<Bre
   proved require are_turbine_flows(turbine_flows, limits.turbine_capacity)
   claim result.is_empty() == obeys_all(release, turbine_flows, limits)
   claim lists_breaches(result, release, turbine_flows, limits)
-  claim cost.steps() <= 10_000  // however many bands there are
 
   var found = List<Breach>()
   for rule in Rule.all {

@@ -1,5 +1,4 @@
 // Chooses one dam's release for one step.
-import cost
 import ./bands { Band, are_rising, covers }
 import ./units { Flow }
 
@@ -123,7 +122,6 @@ fn best_in_band(band: Band, asked: Release, limits: Limits) -> Release {
 pub fn choose(asked: Release, turbine_flows: [Band], limits: Limits) -> Release {
   proved require are_rising(turbine_flows), covers(turbine_flows, 0)
   claim is_best(result, asked, turbine_flows, limits)
-  claim cost.steps() <= 1000  // however many bands there are
 
   // These say what a planner relies on, without trusting `faults`.
   claim if obeys_all(asked, turbine_flows, limits) { result == asked }

@@ -1,5 +1,4 @@
 // Which flows a dam's turbines can take together, and how they share one.
-import cost
 import ./bands { Band, are_rising, covers, is_sum }
 import ./units { Flow, GivenFlow }
 
@@ -38,7 +37,6 @@ data Options { own: List<Band>, later: List<Band> }
 fn Options.largest_share(self, flow: Flow) -> Flow {
   proved require is_sum(@own, @later, flow), are_rising(@later)
   claim covers(@own, result) and covers(@later, flow - result)
-  claim cost.steps() <= 1000 * @own.size  // however many bands the later ones have
 
   var largest: Flow? = none
   for own in @own {

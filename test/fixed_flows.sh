@@ -1,6 +1,6 @@
 #!/bin/sh
-# Runs the built program, $PROGRAM, for a year on a dam whose turbines can take half a million
-# separate flows. That takes about a second, unless each step looks through them all.
+# Runs the built program, $PROGRAM, for a year on a dam whose turbines can take hundreds of thousands
+# of separate flows. That takes a few seconds, unless each step looks through them all.
 set -eu
 
 # Twenty turbines, each of which is off or at its one flow. The schedule asks for anything at all.
@@ -27,3 +27,24 @@ timeout 60 "$PROGRAM" dams.json inflows.csv schedule.csv > out \
   || { echo "expected exit code 0 within a minute, but got $?"; exit 1; }
 grep -qE '^unaccounted for +0\.000$' out
 grep -q 'of 8,760 releases departed from the schedule. Every rule was kept' out
+
+# The same turbines in five-minute steps, through floods and droughts and under every rule. There
+# are so many steps that even one look through all the flows in each would be too slow.
+sed -e 's/"step_minutes": 60/"step_minutes": 5/' \
+  -e 's/"min_flow": 30,/"min_flow": 300, "ramp_up_per_hour": 9000, "ramp_down_per_hour": 9000, "max_spill": 200,/' \
+  dams.json > ruled.json
+awk 'function draw(below) { seed = seed * 16807 % 2147483647; return seed % below }
+BEGIN {
+  seed = 2
+  print "step,A inflow" > "inflows.csv"; print "step,A turbine,A spill" > "schedule.csv"
+  for (step = 1; step <= 105120; step++) {
+    print step "," int(step / 500) % 4 * 1500 > "inflows.csv"
+    print step "," draw(4000) "," draw(300) > "schedule.csv"
+  }
+}'
+
+code=0
+timeout 30 "$PROGRAM" ruled.json inflows.csv schedule.csv --format summary > out || code=$?
+[ "$code" = 1 ] || { echo "expected exit code 1 within 30 s, but got $code"; exit 1; }
+grep -qE '^unaccounted for +0\.000$' out
+for rule in overflow 'minimum flow' 'ramp down' 'ramp up'; do grep -qE "^A +$rule " out; done
