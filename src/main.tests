@@ -3,8 +3,9 @@ import csv
 import server/scenarios { CommandResult, run_command, start_command, write_file }
 import ./model
 import ./model_report { unrounded }
-import ./samples { two_dams }
+import ./samples { pond, two_dams, weir }
 import ./small_chains { SmallChain }
+import ./units { Flow }
 
 const inflows = "step,Upper inflow,Lower inflow\n1,20,0\n2,20,0\n3,20,1\n"
 
@@ -93,8 +94,10 @@ test "the full report has every section" with scenarios {
   })
 }
 
+const csv_heading = "step,dam,inflow_m3s,arriving_m3s,asked_turbine_m3s,turbine_m3s,asked_spill_m3s,spill_m3s,overflow_m3s,volume_m3,level_m,head_m,power_mw,energy_mwh,each_turbine_m3s,status,notes"
+
 const expected_csv = """
-  step,dam,inflow_m3s,arriving_m3s,asked_turbine_m3s,turbine_m3s,asked_spill_m3s,spill_m3s,overflow_m3s,volume_m3,level_m,head_m,power_mw,energy_mwh,each_turbine_m3s,status,notes
+  {csv_heading}
   1,Upper,20.000,0.000,20.000,20.000,0.000,0.000,0.000,360000.000,110.000,60.000,12.000,12.000,20,,
   1,Lower,0.000,20.000,25.000,25.000,0.000,0.000,0.000,0.000,40.000,20.250,5.063,5.063,25 | 0,,
   "2","Upper","20.000","0.000","70.000","40.000","0.000","0.000","0.000","288000.000","108.000","59.000","23.600","23.600","40","changed","70 + 0 leaves the river 20 above the 50 that the ramp up allows. 50 + 0 is 10 inside a forbidden range of the turbines, whose nearest edge is 40"
@@ -141,6 +144,138 @@ test "a report that can't be written exits with 3" with scenarios {
     process = start_command("dams.json in.csv plan.csv")
     process.close_output()
     expect process.wait_for_exit(1m) == 3
+  })
+}
+
+fn one_column(heading: Str, flows: [Flow]) -> Text {
+  var text = "step,{heading}\n"
+  for at, flow in flows { text.add("{at + 1},{flow}\n") }
+  text
+}
+
+// Runs a chain whose only dam is called Weir.
+fn run_weir(dams: Str, inflow: [Flow], asked: [Flow], format: Str = "csv") -> CommandResult {
+  write_file("dams.json", dams)
+  write_file("in.csv", one_column("Weir inflow", inflow))
+  write_file("plan.csv", one_column("Weir turbine", asked))
+  run_command("dams.json in.csv plan.csv --format {format}")
+}
+
+fn steady(flow: Flow, steps: Size) -> List<Flow> { List.filled(steps, flow) }
+
+const pond_summary = """
+  Totals
+  dam    lowest  highest     last   turbines  spilled  overflowed  traveling  energy
+              m        m        m         m³       m³          m³         m³     MWh
+  Weir  100.280  101.000  100.280  2,160.000    0.000       0.000      0.000   0.303
+  all                                                                          0.303
+
+  Water balance, in m³
+  stored at the start       500.000
+  traveling at the start      0.000
+  inflow                  1,800.000
+  total in                2,300.000
+  stored at the end         140.000
+  traveling at the end        0.000
+  left the chain          2,160.000
+  total out               2,300.000
+  unaccounted for             0.000
+
+  119 of 150 releases departed from the schedule. Every rule was kept.
+
+  """
+
+test "a slow ramp reaches the schedule in short steps, before the pond is dry" with scenarios {
+  with_tool(() => {
+    expect run_weir(pond, steady(0.2, 150), steady(0.2, 150), "summary")
+      == CommandResult { exit_code: 0, stdout: pond_summary }
+  })
+}
+
+const pond_csv = """
+  {csv_heading}
+  "1","Weir","0.200","0.000","0.200","0.300","0.000","0.000","0.000","494.000","100.988","50.994","0.153","0.003","0.3","changed","0.2 + 0 leaves the river 0.1 below the 0.3 that the ramp down allows"
+  "2","Weir","0.200","0.000","0.200","0.299","0.000","0.000","0.000","488.060","100.976","50.982","0.152","0.003","0.299","changed","0.2 + 0 leaves the river 0.099 below the 0.299 that the ramp down allows"
+  "3","Weir","0.200","0.000","0.200","0.298","0.000","0.000","0.000","482.180","100.964","50.970","0.152","0.003","0.298","changed","0.2 + 0 leaves the river 0.098 below the 0.298 that the ramp down allows"
+  "4","Weir","0.200","0.000","0.200","0.297","0.000","0.000","0.000","476.360","100.953","50.959","0.151","0.003","0.297","changed","0.2 + 0 leaves the river 0.097 below the 0.297 that the ramp down allows"
+  "5","Weir","0.200","0.000","0.200","0.296","0.000","0.000","0.000","470.600","100.941","50.947","0.151","0.003","0.296","changed","0.2 + 0 leaves the river 0.096 below the 0.296 that the ramp down allows"
+  "6","Weir","0.200","0.000","0.200","0.295","0.000","0.000","0.000","464.900","100.930","50.936","0.150","0.003","0.295","changed","0.2 + 0 leaves the river 0.095 below the 0.295 that the ramp down allows"
+  "7","Weir","0.200","0.000","0.200","0.295","0.000","0.000","0.000","459.200","100.918","50.924","0.150","0.003","0.295","changed","0.2 + 0 leaves the river 0.095 below the 0.295 that the ramp down allows"
+  "8","Weir","0.200","0.000","0.200","0.294","0.000","0.000","0.000","453.560","100.907","50.913","0.150","0.002","0.294","changed","0.2 + 0 leaves the river 0.094 below the 0.294 that the ramp down allows"
+
+  """
+
+test "a ramp of under a litre a second for each step moves in some steps" with scenarios {
+  with_tool(() => {
+    expect run_weir(pond, steady(0.2, 8), steady(0.2, 8))
+      == CommandResult { exit_code: 0, stdout: pond_csv }
+  })
+}
+
+const unsaved_allowance_csv = """
+  {csv_heading}
+  1,Weir,20.000,0.000,6.666,6.666,0.000,0.000,0.000,504000.200,105.040,55.020,3.668,0.306,6.666,,
+  2,Weir,20.000,0.000,13.333,13.333,0.000,0.000,0.000,506000.300,105.060,55.050,7.340,0.612,13.333,,
+  3,Weir,20.000,0.000,20.000,20.000,0.000,0.000,0.000,506000.300,105.060,55.060,11.012,0.918,20,,
+  4,Weir,20.000,0.000,20.000,20.000,0.000,0.000,0.000,506000.300,105.060,55.060,11.012,0.918,20,,
+  5,Weir,20.000,0.000,20.000,20.000,0.000,0.000,0.000,506000.300,105.060,55.060,11.012,0.918,20,,
+  "6","Weir","20.000","0.000","50.000","26.667","0.000","0.000","0.000","504000.200","105.040","55.050","14.680","1.223","26.667","changed","50 + 0 leaves the river 23.333 above the 26.667 that the ramp up allows"
+  "7","Weir","20.000","0.000","0.000","20.001","0.000","0.000","0.000","503999.900","105.040","55.040","11.009","0.917","20.001","changed","0 + 0 leaves the river 20.001 below the 20.001 that the ramp down allows"
+
+  """
+
+test "a step may use all of its own allowance, and none that earlier steps left" with scenarios {
+  dams = weir(5, 500_000, 0, ramps: `"ramp_up_per_hour": 80, "ramp_down_per_hour": 80,`)
+  with_tool(() => {
+    expect run_weir(dams, steady(20, 7), [6.666, 13.333, 20, 20, 20, 50, 0])
+      == CommandResult { exit_code: 0, stdout: unsaved_allowance_csv }
+  })
+}
+
+const failed_ramp_csv = """
+  {csv_heading}
+  1,Weir,0.000,0.000,30.000,30.000,0.000,0.000,0.000,3000.000,100.030,50.075,15.023,1.252,30,,
+  "2","Weir","0.000","0.000","30.000","10.000","0.000","0.000","0.000","0.000","100.000","50.015","5.002","0.417","10","FAILED","30 + 0 is 20 more than the 10 that there's water for. FAILED ramp down: 10 + 0 leaves the river 13.333 below the 23.333 that the ramp down allows"
+
+  """
+
+test "a ramp that fails is measured against that step's allowance" with scenarios {
+  dams = weir(5, 12_000, 30, ramps: `"ramp_down_per_hour": 80,`)
+  with_tool(() => {
+    expect run_weir(dams, [0, 0], [30, 30])
+      == CommandResult { exit_code: 1, stdout: failed_ramp_csv }
+  })
+}
+
+const fastest_ramp_summary = """
+  Totals
+  dam    lowest  highest     last     turbines  spilled  overflowed  traveling  energy
+              m        m        m           m³       m³          m³         m³     MWh
+  Weir  102.000  106.200  102.000  600,000.000    0.000       0.000      0.000  90.917
+  all                                                                           90.917
+
+  Water balance, in m³
+  stored at the start     500,000.000
+  traveling at the start        0.000
+  inflow                  300,000.000
+  total in                800,000.000
+  stored at the end       200,000.000
+  traveling at the end          0.000
+  left the chain          600,000.000
+  total out               800,000.000
+  unaccounted for               0.000
+
+  0 of 20 releases departed from the schedule. Every rule was kept.
+
+  """
+
+// By step 16, the rate in litres a second times the seconds so far doesn't fit in 64 bits.
+test "the fastest ramps run for many of the longest steps" with scenarios {
+  dams = weir(1_000_000, 500_000, 0, ramps: `"ramp_up_per_hour": 1e7, "ramp_down_per_hour": 1e7,`)
+  asked = List.filled_by(20, at => Flow.units(1 - at % 2))
+  with_tool(() => {
+    expect run_weir(dams, steady(0.001, 5) + steady(0, 15), asked, "summary")
+      == CommandResult { exit_code: 0, stdout: fastest_ramp_summary }
   })
 }
 
