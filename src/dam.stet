@@ -52,9 +52,9 @@ pub fn Step.is_changed(self) -> Bool { @released != @planned.asked }
 pub fn Step.has_failure(self) -> Bool { not @failures.is_empty() }
 
 // Each bound is rounded toward its safe side.
-fn Dam.limits(self, water: Volume, previous_outflow: Flow) -> Limits {
+fn Dam.limits(self, step_number: Int, water: Volume, previous_outflow: Flow) -> Limits {
   require water >= @min_volume
-  claim Situation { dam: self, water, previous_outflow }.is_bounded_by(result)
+  claim Situation { dam: self, step_number, water, previous_outflow }.is_bounded_by(result)
   claim water.units - result.available.units * @step_seconds >= @min_volume.units
   claim water.units - result.surplus.units * @step_seconds <= @max_volume.units
 
@@ -75,6 +75,7 @@ fn Dam.per_step(self, per_hour: GivenFlow) -> Flow {
 
 fn Dam.step(
   self,
+  step_number: Int,
   planned: Planned,
   arrival: Volume,
   stored: Volume,
@@ -82,7 +83,7 @@ fn Dam.step(
 ) -> Step {
   require stored >= @min_volume, arrival >= 0
   claim result.planned == planned and result.arrival == arrival
-  claim is_right_step(self, result, stored, previous_outflow)
+  claim is_right_step(self, result, step_number, stored, previous_outflow)
 
   // The water balance is added up from these.
   claim result.volume.units
@@ -90,7 +91,7 @@ fn Dam.step(
   claim @min_volume <= result.volume <= @max_volume and result.outflow >= 0
 
   water = stored + arrival + volume_of(planned.inflow, @step_seconds)
-  limits = @limits(water, previous_outflow)
+  limits = @limits(step_number, water, previous_outflow)
   released = release.choose(planned.asked, @powerhouse.flows, limits)
   outflow = limits.outflow(released)
   volume = water - volume_of(outflow, @step_seconds)
@@ -116,7 +117,7 @@ fn Dam.step(
 
   // The release was judged by `limits`, and each lemma carries that over to the planner's terms.
   // Some of these steps could go, but the search is much steadier with one for each promise.
-  spec situation = Situation { dam: self, water, previous_outflow }
+  spec situation = Situation { dam: self, step_number, water, previous_outflow }
   proof rules.same_rules(situation, limits)
   prove promises.keeps_water(step, situation) by { rules.same_river(situation, limits, released) }
   prove promises.has_right_levels(step, self, stored)
@@ -189,7 +190,7 @@ pub fn Dam.run(self, plan: [Planned], arrivals: [Volume]) -> List<Step> {
         + plan[..at].sum(done => done.inflow.units) * @step_seconds
 
     previous_outflow = steps.last()?.outflow else @river.earlier_flow
-    steps.push(@step(planned, arrivals[at], @final_volume(steps), previous_outflow))
+    steps.push(@step(at + 1, planned, arrivals[at], @final_volume(steps), previous_outflow))
   }
 
   steps

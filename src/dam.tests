@@ -1,4 +1,5 @@
 import ./samples { planned, sample_dam }
+import ./tables { LevelPoint }
 
 fn Dam.run_alone(self, plan: [Planned]) -> List<Step> {
   @run(plan, List.filled(plan.size, Volume(0)))
@@ -28,6 +29,41 @@ test "a ramp is scaled to the step, and starts from the flow before the run" {
   river = River { delay_seconds: 0, earlier_flow: 20 }
   dam = Dam { ..sample_dam(), step_seconds: 600, ramp_up_per_hour: 10, river }
   expect dam.run_alone([planned(0, 90)])[0].outflow == 21.666
+}
+
+type SlowRate = Int where 0 <= it <= 9000  // litres a second in an hour
+type StepMinutes = Int where 1 <= it <= 90
+
+test "a release that's held back only by a ramp follows its rate, over any stretch of steps" (
+  up: SlowRate,
+  down: SlowRate,
+  minutes: StepMinutes,
+  is_rising: Bool,
+) {
+  dam = Dam {
+    ..sample_dam(),
+    step_seconds: minutes * 60,
+    levels: [
+      LevelPoint { volume: 0, level: 100 },
+      LevelPoint { volume: 2_000_000_000, level: 120 },
+    ],
+    max_volume: 2_000_000_000,
+    initial_volume: 1_000_000_000,
+    ramp_up_per_hour: Flow.units(up),
+    ramp_down_per_hour: Flow.units(down),
+    river: River { delay_seconds: 0, earlier_flow: 1000 },
+  }
+
+  steps = dam.run_alone(List.filled(61, planned(1000, 0, spill: if is_rising { 2000 } else { 0 })))
+  expect steps.all(step => step.failures.is_empty())
+
+  flows = [dam.river.earlier_flow.units] + steps.map(step => step.outflow.units)
+  rate = if is_rising { up } else { -down }
+  for end in 1..flows.size {
+    for start in 0..end {
+      expect ((flows[end] - flows[start]) * 60 - rate * minutes * (end - start)).abs() < 60
+    }
+  }
 }
 
 test "a reservoir that runs dry gives what it has, and reports the rest" {

@@ -65,8 +65,14 @@ data Situation {
   capacity: Int,
   totals: List<Int>,
   seconds: Int,
+  number: Int,
   water: Int,
   previous: Int,
+}
+
+// What a ramp has allowed by the end of this step, less what it had by the end of the one before.
+fn Situation.allowance(self, per_hour: Int) -> Int {
+  per_hour * @number * @seconds / 3600 - per_hour * (@number - 1) * @seconds / 3600
 }
 
 fn Situation.keeps(self, rule: Rule, flow: Int) -> Bool {
@@ -77,8 +83,8 @@ fn Situation.keeps(self, rule: Rule, flow: Int) -> Bool {
     :spillway => flow <= (@dam.max_spill else flow)
     :overflow => @water - flow * @seconds <= @dam.max_volume()
     :min_flow => flow >= @dam.min_flow
-    :ramp_down => @dam.ramp_down.map(ramp => (@previous - flow) * 3600 <= ramp * @seconds) else true
-    :ramp_up => @dam.ramp_up.map(ramp => (flow - @previous) * 3600 <= ramp * @seconds) else true
+    :ramp_down => @dam.ramp_down.map(ramp => @previous - flow <= @allowance(ramp)) else true
+    :ramp_up => @dam.ramp_up.map(ramp => flow - @previous <= @allowance(ramp)) else true
   }
 }
 
@@ -177,6 +183,7 @@ fn next_step(small: SmallChain, dam: SmallDam, done: [ModelStep], arrival: Int) 
     capacity: turbines.sum(turbine => turbine.flows()[2]),
     totals: shares_of.keys(),
     seconds,
+    number: done.size + 1,
     water: stored + arrival + given.inflow * seconds,
     previous: done.last().map(step => step.outflow()) else dam.earlier_flow,
   }

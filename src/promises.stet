@@ -11,18 +11,30 @@ import ./units { Flow, Metres, Volume }
 pub spec fn are_right_steps(dam: Dam, steps: [Step]) -> Bool {
   every at, step in steps {
     if at == 0 {
-      is_right_step(dam, step, dam.initial_volume, dam.river.earlier_flow)
+      is_right_step(dam, step, 1, dam.initial_volume, dam.river.earlier_flow)
     } else {
-      is_right_step(dam, step, steps[at - 1].volume, steps[at - 1].outflow)
+      is_right_step(dam, step, at + 1, steps[at - 1].volume, steps[at - 1].outflow)
     }
   }
 }
 
-pub spec fn is_right_step(dam: Dam, step: Step, stored: Volume, previous_outflow: Flow) -> Bool {
+pub spec fn is_right_step(
+  dam: Dam,
+  step: Step,
+  step_number: Int,
+  stored: Volume,
+  previous_outflow: Flow,
+) -> Bool {
   opaque
 
   inflow = Volume.units(step.planned.inflow.units * dam.step_seconds)
-  situation = Situation { dam, water: stored + step.arrival + inflow, previous_outflow }
+  situation = Situation {
+    dam,
+    step_number,
+    water: stored + step.arrival + inflow,
+    previous_outflow,
+  }
+
   keeps_water(step, situation)
     and runs_turbines_safely(step, dam)
     and is_well_chosen(step, situation)

@@ -9,8 +9,9 @@ import ./units { Flow, Volume }
 
 part proofs/rules
 
-// What a dam faces in one step. `water` is what's stored plus all that comes in during the step.
-pub spec data Situation { dam: Dam, water: Volume, previous_outflow: Flow }
+// What a dam faces in one step. Steps are numbered from 1, and `water` is what's stored plus all
+// that comes in during the step.
+pub spec data Situation { dam: Dam, step_number: Int, water: Volume, previous_outflow: Flow }
 
 pub spec fn Situation.litres_left(self, outflow: Flow) -> Int {
   @water.units - outflow.units * @dam.step_seconds
@@ -26,15 +27,37 @@ pub spec fn Situation.allows(self, release: Release) -> Bool {
     and @excess_fall(total) == 0
 }
 
-// How far a flow in the river is past a ramp, in 3600ths of a litre a second.
+// The whole litres a second that a ramp allows from the start of the run to the end of a step.
+spec fn allowed_so_far(per_hour: Flow, step_seconds: Int, step_number: Int) -> Int {
+  (per_hour.units * step_seconds * step_number).floor_div(3600)
+}
+
+// The change that a ramp allows in one step, in litres a second.
+pub spec fn allowance(per_hour: Flow, step_seconds: Int, step_number: Int) -> Int {
+  allowed_so_far(per_hour, step_seconds, step_number)
+    - allowed_so_far(per_hour, step_seconds, step_number - 1)
+}
+
+// Over any stretch of steps, from `first` to just before `end`, a ramp's allowances add up to its
+// hourly rate times the hours, to within less than a litre a second.
+pub proof fn ramp_keeps_its_rate(per_hour: Flow, step_seconds: Int, first: Int, end: Int) {
+  require first <= end
+
+  spec allowed = range_list(first, end).sum(number => allowance(per_hour, step_seconds, number))
+  claim (allowed * 3600 - per_hour.units * step_seconds * (end - first)).abs() < 3600
+
+  allowances_add_up(per_hour, step_seconds, first, end)
+}
+
+// How far a flow in the river is past a ramp, in litres a second.
 spec fn Situation.excess_rise(self, river: Flow) -> Int {
   up = @dam.ramp_up_per_hour else return 0
-  max((river - @previous_outflow).units * 3600 - up.units * @dam.step_seconds, 0)
+  max((river - @previous_outflow).units - allowance(up, @dam.step_seconds, @step_number), 0)
 }
 
 spec fn Situation.excess_fall(self, river: Flow) -> Int {
   down = @dam.ramp_down_per_hour else return 0
-  max((@previous_outflow - river).units * 3600 - down.units * @dam.step_seconds, 0)
+  max((@previous_outflow - river).units - allowance(down, @dam.step_seconds, @step_number), 0)
 }
 
 // The flow in the river below: the release, and as much more as the reservoir can't hold.

@@ -81,3 +81,13 @@ pub proof fn same_list(situation: Situation, limits: Limits, found: [Breach], re
 
   same_breaches(situation, limits, release)
 }
+
+proof fn allowances_add_up(per_hour: Flow, step_seconds: Int, first: Int, end: Int) {
+  require first <= end
+  claim range_list(first, end).sum(number => allowance(per_hour, step_seconds, number))
+    == allowed_so_far(per_hour, step_seconds, end - 1)
+      - allowed_so_far(per_hour, step_seconds, first - 1)
+  decreases end - first
+
+  if first < end { allowances_add_up(per_hour, step_seconds, first, end - 1) }
+}
