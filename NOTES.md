@@ -1,11 +1,6 @@
 # Notes
 
 ## Open questions about the spec
-- **May a slow ramp carry its unused fraction into the next step?** It doesn't. Each step's allowance
-  is rounded down to whole litres a second, so no step is ever too fast, but the loss adds up. With
-  one-minute steps, 0.1 m³/s an hour acts as 0.06, and 0.05 holds the flow still, which can drain a
-  reservoir that the schedule would have kept. Carrying the fraction would follow the hourly rate,
-  but let a single step exceed it by less than a litre a second. Or such a file could be refused.
 - **May turbines run when the schedule has them off?** They may: water that a rule adds goes through
   the turbines first. So a schedule can't express an outage, and is credited with energy during one.
   The other choice is to spill that water when the turbine flow that's asked for is 0.
@@ -34,6 +29,8 @@
    obeys them all, if there is one, and I'm told why.
 6. If no release obeys every rule, I'm told which rule failed and by how much, and no rule gives way
    to a less important one.
+7. Over any stretch of steps, what a ramp allows differs from its hourly rate times the hours by
+   less than 0.001 m³/s.
 
 ## Other rules that a user would notice
 - The water that's available is rounded down to whole litres a second, so a "dry" reservoir may keep

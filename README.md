@@ -58,8 +58,12 @@ can to each, in this order, and reports what failed:
 3. Don't ramp down too fast.
 4. Don't ramp up too fast.
 
-Flows are whole litres a second, and what a ramp allows in a step is rounded down to that. So a slow
-ramp needs long steps: with one-minute steps, a ramp below 0.06 m³/s an hour allows no change at all.
+Flows are whole litres a second, so each ramp carries its fraction from step to step. Take its hourly
+rate times the hours from the start of the run to the end of a step, and round that down to whole
+litres a second. The step's allowance is that number less the same number for the step before. So 80
+an hour in five-minute steps allows 6.666, 6.667, 6.667, 6.666 and so on. A change within the
+allowance keeps the rule, though it may exceed the exact rate by less than 0.001 m³/s. What a step
+doesn't use isn't saved for later.
 
 Each turbine, in the order listed, takes as much of the flow as it can while leaving the others a
 flow that's safe for them.
@@ -76,6 +80,8 @@ Proved, for every step of every dam, in every run that finishes:
   water balance is right, and what's accounted for at the end equals what was given.
 - **Time.** A step starts from the volume and the real outflow of the step before. A dam receives
   exactly what left the dam above one travel delay earlier.
+- **Ramps.** Each step is judged by its own allowance, as above. Over any stretch of steps, the
+  allowances differ from the hourly rate times the hours by less than 0.001 m³/s.
 - **Turbines.** Every turbine's share is safe, and the shares add up to the turbine flow. No flow
   that the turbines could safely share is ruled out.
 - **The release.** If any release obeys every rule, the one that's made does, and none that does is

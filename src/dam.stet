@@ -51,26 +51,36 @@ pub data Step {
 pub fn Step.is_changed(self) -> Bool { @released != @planned.asked }
 pub fn Step.has_failure(self) -> Bool { not @failures.is_empty() }
 
-// Each bound is rounded toward its safe side.
+// The bounds that come from the water are rounded toward their safe side.
 fn Dam.limits(self, step_number: Int, water: Volume, previous_outflow: Flow) -> Limits {
-  require water >= @min_volume
+  require step_number >= 1, water >= @min_volume
   claim Situation { dam: self, step_number, water, previous_outflow }.is_bounded_by(result)
   claim water.units - result.available.units * @step_seconds >= @min_volume.units
   claim water.units - result.surplus.units * @step_seconds <= @max_volume.units
 
+  fall = @ramp_down_per_hour.map(rate => @ramp_allowance(rate, step_number))
+  rise = @ramp_up_per_hour.map(rate => @ramp_allowance(rate, step_number))
   Limits {
     available: Flow.units((water - @min_volume).units / @step_seconds),
     surplus: Flow.units(max(water - @max_volume, 0).units.ceil_div(@step_seconds)),
     turbine_capacity: @powerhouse.capacity,
     max_spill: @max_spill,
     min_flow: @min_flow,
-    ramp_floor: @ramp_down_per_hour.map(rate => previous_outflow - @per_step(rate)) else 0,
-    ramp_ceiling: @ramp_up_per_hour.map(rate => previous_outflow + @per_step(rate)),
+    ramp_floor: fall.map(most => previous_outflow - most) else 0,
+    ramp_ceiling: rise.map(most => previous_outflow + most),
   }
 }
 
-fn Dam.per_step(self, per_hour: GivenFlow) -> Flow {
-  (per_hour * @step_seconds).div(seconds_per_hour, :floor)
+// The allowance is rounded down, and the fraction that's cut off is carried into the next step.
+// Only fractions are multiplied by the count of steps, since a whole rate could overflow.
+fn Dam.ramp_allowance(self, per_hour: GivenFlow, step_number: Int) -> Flow {
+  require step_number >= 1
+  claim result.units == rules.allowance(per_hour, @step_seconds, step_number)
+
+  exact = per_hour.units * @step_seconds  // in 3600ths of a litre a second
+  fraction = exact % seconds_per_hour
+  carried = (fraction * (step_number - 1)) % seconds_per_hour
+  Flow.units((exact + carried) / seconds_per_hour)
 }
 
 fn Dam.step(
@@ -81,7 +91,7 @@ fn Dam.step(
   stored: Volume,
   previous_outflow: Flow,
 ) -> Step {
-  require stored >= @min_volume, arrival >= 0
+  require step_number >= 1, stored >= @min_volume, arrival >= 0
   claim result.planned == planned and result.arrival == arrival
   claim is_right_step(self, result, step_number, stored, previous_outflow)
 
