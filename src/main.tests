@@ -279,6 +279,45 @@ test "the fastest ramps run for many of the longest steps" with scenarios {
   })
 }
 
+const touching_ranges_csv = """
+  {csv_heading}
+  "1","Weir","50.000","0.000","48.000","30.000","0.000","0.000","0.000","572000.000","105.720","55.360","16.608","16.608","30","changed","48 + 0 is 18 inside a forbidden range of the turbines, whose nearest edge is 30"
+  "2","Weir","50.000","0.000","50.000","30.000","0.000","0.000","0.000","644000.000","106.440","56.080","16.824","16.824","30","changed","50 + 0 is 20 inside a forbidden range of the turbines, whose nearest edge is 30"
+  "3","Weir","50.000","0.000","59.000","70.000","0.000","0.000","0.000","572000.000","105.720","56.080","39.256","39.256","70","changed","59 + 0 is 11 inside a forbidden range of the turbines, whose nearest edge is 70"
+  4,Weir,50.000,0.000,30.000,30.000,0.000,0.000,0.000,644000.000,106.440,56.080,16.824,16.824,30,,
+  5,Weir,50.000,0.000,70.000,70.000,0.000,0.000,0.000,572000.000,105.720,56.080,39.256,39.256,70,,
+
+  """
+
+test "a request in two ranges that touch moves to an outer edge" with scenarios {
+  dams = weir(60, 500_000, 0, forbidden: `[{"from": 50, "to": 70}, {"from": 30, "to": 50}]`)
+  with_tool(() => {
+    expect run_weir(dams, steady(50, 5), [48, 50, 59, 30, 70])
+      == CommandResult { exit_code: 0, stdout: touching_ranges_csv }
+  })
+}
+
+const shared_around_ranges_csv = """
+  {csv_heading}
+  1,Weir,150.000,0.000,150.000,150.000,0.000,0.000,0.000,500000.000,105.000,55.000,82.500,82.500,80 | 70,,
+  2,Weir,150.000,0.000,160.000,160.000,0.000,0.000,0.000,464000.000,104.640,54.820,87.712,87.712,90 | 70,,
+  3,Weir,150.000,0.000,190.000,190.000,0.000,0.000,0.000,320000.000,103.200,53.920,102.448,102.448,100 | 90,,
+  4,Weir,150.000,0.000,190.001,190.001,0.000,0.000,0.000,175996.400,101.760,52.480,99.713,99.713,100 | 90.001,,
+
+  """
+
+test "no turbine's share is where ranges touch, but it may be in the least gap" with scenarios {
+  forbidden = `
+    [{"from": 30, "to": 50}, {"from": 50, "to": 60}, {"from": 60, "to": 70},
+     {"from": 80, "to": 90}, {"from": 90.001, "to": 95}]
+    `
+  dams = weir(60, 500_000, 0, forbidden: forbidden, turbines: `["t", "t"]`)
+  with_tool(() => {
+    expect run_weir(dams, steady(150, 4), [150, 160, 190, 190.001])
+      == CommandResult { exit_code: 0, stdout: shared_around_ranges_csv }
+  })
+}
+
 // Mostly digits and punctuation, so that a damaged file often still parses.
 const damage = `0123456789-.,e"[]{} x`
 

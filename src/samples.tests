@@ -94,15 +94,23 @@ pub const pond = `
   }
   `
 
-// A file with one dam, which has one turbine of 100 m³/s. `ramps` is more of the dam's fields.
-pub fn weir(step_minutes: Int, initial_volume: Int, initial_release: Int, ramps: Str = "") -> Text {
+// A file with one dam, whose turbines take up to 100 m³/s each. `ramps` is more of the dam's
+// fields.
+pub fn weir(
+  step_minutes: Int,
+  initial_volume: Int,
+  initial_release: Int,
+  ramps: Str = "",
+  forbidden: Str = "[]",
+  turbines: Str = `["t"]`,
+) -> Text {
   power = `{"flows": [0, 100], "heads": [40, 60], "megawatts": [[0, 40], [0, 60]]}`
   """
     \{"step_minutes": {step_minutes},
-    "turbine_models": \{"t": \{"power": {power}}},
+    "turbine_models": \{"t": \{"power": {power}, "forbidden": {forbidden}}},
     "dams": [\{"name": "Weir",
       "levels": [\{"volume": 0, "level": 100}, \{"volume": 1e6, "level": 110}],
       "initial_volume": {initial_volume}, "initial_release": {initial_release}, {ramps}
-      "tailwater_level": 50, "turbines": ["t"], "min_flow": 0, "delay_minutes": 0}]}
+      "tailwater_level": 50, "turbines": {turbines}, "min_flow": 0, "delay_minutes": 0}]}
     """
 }

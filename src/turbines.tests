@@ -25,6 +25,27 @@ test "a dam with no turbines takes no flow" {
   expect Powerhouse([]).flows == [Band { low: 0, high: 0 }]
 }
 
+// The flows that a turbine of 10 to 100 can take, if these ranges are forbidden.
+fn flows_outside(ranges: [(GivenFlow, GivenFlow)]) -> List<(Flow, Flow)> {
+  forbidden = ranges.map(((from, to)) => ForbiddenRange { from, to })
+  Powerhouse([Turbine { ..francis, forbidden }]).flows.map(band => (band.low, band.high))
+}
+
+test "the least and the greatest flow are forbidden if two ranges meet there" {
+  expect flows_outside([(5, 10), (10, 30), (100, 120), (80, 100)]) == [(0, 0), (30, 80)]
+}
+
+test "an end that meets no other range is safe, even at the least or the greatest flow" {
+  expect flows_outside([(10, 30), (80, 100)]) == [(0, 0), (10, 10), (30, 80), (100, 100)]
+  expect flows_outside([(0, 10), (100, 120)]) == [(0, 0), (10, 100)]
+  expect flows_outside([(30, 50), (30, 40), (45, 50)]) == [(0, 0), (10, 30), (50, 100)]
+}
+
+test "the narrowest ranges can touch, and the narrowest gap keeps two apart" {
+  expect flows_outside([(30, 30.001), (30.001, 30.002)]) == [(0, 0), (10, 30), (30.002, 100)]
+  expect flows_outside([(30, 50), (50.001, 70)]) == [(0, 0), (10, 30), (50, 50.001), (70, 100)]
+}
+
 // Flows of a few litres a second, so that a test can try them all.
 type Litres = Int where 0 <= it <= 6
 data SmallTurbine { least: Litres, extra: Litres, gaps: [(Litres, Litres); 2] }
