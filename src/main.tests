@@ -4,7 +4,7 @@ import server/scenarios { CommandResult, run_command, start_command, write_file 
 import ./model
 import ./model_report { unrounded }
 import ./samples { pond, two_dams, weir }
-import ./small_chains { SmallChain }
+import ./small_chains { SmallChain, Width }
 import ./units { Flow }
 
 const inflows = "step,Upper inflow,Lower inflow\n1,20,0\n2,20,0\n3,20,1\n"
@@ -375,6 +375,15 @@ test "the CSV agrees with a model that tries every release" (small: SmallChain) 
     }
 
     expect not reader.next()
+  })
+}
+
+test "splitting forbidden ranges changes no answer" (small: SmallChain, cut: Width) with scenarios {
+  with_files(small, () => {
+    whole = run_command("dams.json in.csv plan.csv")
+    write_file("dams.json", small.dams_file(cut))
+    expect whole.stderr == ""
+    expect run_command("dams.json in.csv plan.csv") == whole
   })
 }
 

@@ -43,7 +43,10 @@ pub fn ModelStep.is_changed(self) -> Bool {
 fn settings(model: SmallModel) -> List<Int> {
   var safe: List<Int> = [0]
   for flow in model.flows()[0]..=model.flows()[2] {
-    if not model.gaps.any(((from, width)) => from < flow <= from + width) { safe.push(flow) }
+    is_inside = model.gaps.any(((from, width)) => from < flow <= from + width)
+    is_joint = model.gaps.any(((from, width)) => from + width + 1 == flow)
+      and model.gaps.any(((from, _)) => from == flow)
+    if not is_inside and not is_joint { safe.push(flow) }
   }
 
   safe

@@ -6,7 +6,7 @@ pub const step_count = 4
 
 type Flow = Int where 0 <= it <= 8
 type Request = Int where 0 <= it <= 12
-type Width = Int where 1 <= it <= 3
+pub type Width = Int where 1 <= it <= 3
 type Litres = Int where 0 <= it <= 1500
 type Ramp = Int where 0 <= it <= 240  // in an hour
 type Millimetres = Int where 0 <= it <= 9000
@@ -94,14 +94,23 @@ fn numbers(fields: [(Str, Int?)]) -> List<Text> {
   fields.filter_map(((name, number)) => field(name, thousandths(try number)))
 }
 
-fn SmallModel.json_text(self) -> Text {
+// With a `cut`, each forbidden range is written as two that touch, up to that far above its start.
+fn SmallModel.ranges(self, cut: Width?) -> List<(Int, Int)> {
+  @gaps.flat_map(((from, width)) => {
+    to = from + width + 1
+    joint = from + min(cut else return [(from, to)], width)
+    [(joint, to), (from, joint)]
+  })
+}
+
+fn SmallModel.json_text(self, cut: Width?) -> Text {
   rows = [0, 1, 2].map(row => listed([0, 1, 2].map(column => "{@entry(row, column)}")))
   power = object([
     field("flows", listed(@flows().map(thousandths))),
     field("heads", listed(heads.map(thousandths))),
     field("megawatts", listed(rows)),
   ])
-  gaps = @gaps.map(((from, width)) => object(numbers([("from", from), ("to", from + width + 1)])))
+  gaps = @ranges(cut).map(((from, to)) => object(numbers([("from", from), ("to", to)])))
   object([field("power", power), field("forbidden", listed(gaps))])
 }
 
@@ -131,10 +140,11 @@ fn SmallDam.json_text(self, name: Str) -> Text {
   )
 }
 
-pub fn SmallChain.dams_file(self) -> Text {
+pub fn SmallChain.dams_file(self, cut: Width? = none) -> Text {
+  models = [0, 1].map(at => field("model {at}", @models[at].json_text(cut)))
   object([
     field("step_minutes", "{@step_minutes}"),
-    field("turbine_models", object([0, 1].map(at => field("model {at}", @models[at].json_text())))),
+    field("turbine_models", object(models)),
     field("dams", listed([0, 1, 2].map(at => @dams[at].json_text(dam_names[at])))),
   ])
 }

@@ -2,16 +2,39 @@
 import ./bands { Band, are_rising, covers, is_sum }
 import ./units { Flow, GivenFlow }
 
-// A turbine may run at either end of a forbidden range, but not in between.
+// A turbine may run at either end of a forbidden range, but not in between. Ranges that touch count
+// as one.
 pub data ForbiddenRange { from: GivenFlow, to: GivenFlow }
   where from < to, "needs `from` to be below `to`"
 
 pub data Turbine { min_flow: Flow, max_flow: Flow, forbidden: List<ForbiddenRange> }
   where 0 <= min_flow <= max_flow
 
+// There's harmful vibration just below this flow and just above it, from one range or from two.
+spec fn is_forbidden(ranges: [ForbiddenRange], flow: Flow) -> Bool {
+  (any below in ranges { below.from < flow <= below.to })
+    and any above in ranges { above.from <= flow < above.to }
+}
+
 pub spec fn is_safe(turbine: Turbine, flow: Flow) -> Bool {
   (flow == 0 or turbine.min_flow <= flow <= turbine.max_flow)
-    and every range in turbine.forbidden { not (range.from < flow < range.to) }
+    and not is_forbidden(turbine.forbidden, flow)
+}
+
+// Splitting a range into two that touch leaves a turbine's safe flows as they were, in whatever
+// order the ranges are listed.
+pub proof fn splitting_keeps_safe_flows(
+  whole: Turbine,
+  split: Turbine,
+  others: [ForbiddenRange],
+  lower: ForbiddenRange,
+  upper: ForbiddenRange,
+) {
+  require lower.to == upper.from
+  require split.min_flow == whole.min_flow, split.max_flow == whole.max_flow
+  require is_permutation(whole.forbidden, others + [ForbiddenRange { ..lower, to: upper.to }])
+  require is_permutation(split.forbidden, others + [lower, upper])
+  claim every flow: Flow { is_safe(split, flow) == is_safe(whole, flow) }
 }
 
 fn safe_flows(turbine: Turbine) -> List<Band> {

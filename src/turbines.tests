@@ -48,7 +48,7 @@ test "the narrowest ranges can touch, and the narrowest gap keeps two apart" {
 
 // Flows of a few litres a second, so that a test can try them all.
 type Litres = Int where 0 <= it <= 6
-data SmallTurbine { least: Litres, extra: Litres, gaps: [(Litres, Litres); 2] }
+data SmallTurbine { least: Litres, extra: Litres, gaps: [(Litres, Litres); 3] }
 
 fn SmallTurbine.turbine(self) -> Turbine {
   Turbine {
@@ -63,7 +63,10 @@ fn SmallTurbine.turbine(self) -> Turbine {
 fn SmallTurbine.settings(self) -> List<Int> {
   var settings: List<Int> = [0]
   for litres in @least..=@least + @extra {
-    if not @gaps.any(((from, width)) => from < litres <= from + width) { settings.push(litres) }
+    is_inside = @gaps.any(((from, width)) => from < litres <= from + width)
+    is_joint = @gaps.any(((from, width)) => from + width + 1 == litres)
+      and @gaps.any(((from, _)) => from == litres)
+    if not is_inside and not is_joint { settings.push(litres) }
   }
 
   settings
