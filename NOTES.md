@@ -4,8 +4,6 @@
 - **May turbines run when the schedule has them off?** They may: water that a rule adds goes through
   the turbines first. So a schedule can't express an outage, and is credited with energy during one.
   The other choice is to spill that water when the turbine flow that's asked for is 0.
-- **Is the point where two forbidden ranges meet safe?** It is, as any range's end is. With 30 to 50
-  and 50 to 70, a request of 48 becomes 50. The other choice is to join ranges that touch.
 - **Should an explanation name the turbines' capacity whenever it shaped the answer?** It's named
   only if the request exceeds it. So if full turbines and a full spillway can't keep the minimum
   flow, only the spillway is named.
@@ -31,6 +29,7 @@
    to a less important one.
 7. Over any stretch of steps, what a ramp allows differs from its hourly rate times the hours by
    less than 0.001 m³/s.
+8. Splitting a forbidden range into two that touch changes no answer.
 
 ## Other rules that a user would notice
 - The water that's available is rounded down to whole litres a second, so a "dry" reservoir may keep
@@ -41,7 +40,8 @@
   A ramp starts from what really flowed in the step before.
 - Nothing limits how fast turbines start or stop, and passing through a forbidden range between two
   steps isn't a breach.
-- A flow between 0 and a turbine's least flow is reported as a forbidden range.
+- A flow between 0 and a turbine's least flow is reported as a forbidden range. That gap isn't joined
+  to a listed range, so the least flow is safe even if a range begins there.
 - The turbines' capacity is the sum of the last flows in their tables, even if those are forbidden.
 - In the middle of a forbidden range, the lower edge is called the nearest.
 - A rule's "worst step" is the first of those that are equally bad.

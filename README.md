@@ -39,7 +39,7 @@ downstream. Tables are read along straight lines between their points, and never
 | A turbine model's field | Meaning |
 |-|-|
 | `power` | `flows`, `heads`, and `megawatts` with a row for each head. The heads must cover all that its dams can have. A turbine is off, or runs between the first and the last of `flows` |
-| `forbidden` | Ranges of flow, each with `from` and `to`. A turbine may run at the ends but not between them. Optional |
+| `forbidden` | Ranges of flow, each with `from` and `to`. A turbine may run at the ends but not between them. Ranges that touch count as one, so the flow where they meet is forbidden. Any gap, even 0.001, keeps them apart. Optional |
 
 **The inflows** are a CSV file with a `step` column that counts from 1, and `NAME inflow` for each
 dam, which leaves out what comes from the dam above. **The schedule** is another, with the same
@@ -83,7 +83,8 @@ Proved, for every step of every dam, in every run that finishes:
 - **Ramps.** Each step is judged by its own allowance, as above. Over any stretch of steps, the
   allowances differ from the hourly rate times the hours by less than 0.001 m³/s.
 - **Turbines.** Every turbine's share is safe, and the shares add up to the turbine flow. No flow
-  that the turbines could safely share is ruled out.
+  that the turbines could safely share is ruled out. Splitting a forbidden range into two that touch
+  leaves a turbine's safe flows as they were.
 - **The release.** If any release obeys every rule, the one that's made does, and none that does is
   nearer to the request. Either way, no possible release does better in the order above, and ties
   are settled as it says.
@@ -105,6 +106,7 @@ Only tested:
 - Printing: the tables, the sentences, each dam's totals and the table of rules that failed.
 - The order in which turbines fill, which releases the later reasons are about, and which edge is
   named in the middle of a forbidden range.
+- That the whole report stays the same when a forbidden range is split.
 
 For these, generated chains go through the whole command, and each format is compared with a model
 that tries every release. Those chains have three dams, up to three turbines to a dam, four steps and

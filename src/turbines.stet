@@ -40,8 +40,21 @@ pub proof fn splitting_keeps_safe_flows(
 fn safe_flows(turbine: Turbine) -> List<Band> {
   claim every flow: Flow { covers(result, flow) == is_safe(turbine, flow) }
 
+  starts = Set.of(turbine.forbidden.map(range => range.from))
   var safe = bands.without([Band { low: 0, high: turbine.max_flow }], 0, turbine.min_flow)
-  for range in turbine.forbidden { safe = bands.without(safe, range.from, range.to) }
+  for at, range in turbine.forbidden {
+    invariant every flow: Flow {
+      covers(safe, flow)
+        == ((flow == 0 or turbine.min_flow <= flow <= turbine.max_flow)
+          and every done in turbine.forbidden[..at] {
+            not (done.from < flow < done.to or (flow == done.to and starts.has(flow)))
+          })
+    }
+
+    // If another range begins where this one ends, the flow where they meet is removed too.
+    to: Flow = if starts.has(range.to) { range.to + 0.001 } else { range.to }
+    safe = bands.without(safe, range.from, to)
+  }
 
   safe
 }
