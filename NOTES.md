@@ -1,22 +1,7 @@
 # Notes
 
 ## Open questions about the spec
-- **May turbines run when the schedule has them off?** They may: water that a rule adds goes through
-  the turbines first. So a schedule can't express an outage, and is credited with energy during one.
-  The other choice is to spill that water when the turbine flow that's asked for is 0.
-- **Should an explanation name the turbines' capacity whenever it shaped the answer?** It's named
-  only if the request exceeds it. So if full turbines and a full spillway can't keep the minimum
-  flow, only the spillway is named.
-- **What does "nearest" mean for a release with two parts?** We add the change in turbine flow to
-  the change in spill. So a request inside a forbidden range moves to the range's edge, and the
-  difference is spilled only if another rule needs it. The other reading would keep the total as
-  asked, and spill whatever the turbines can't take.
-- **Should the simulator look ahead?** It doesn't. Each step is judged alone, so it won't hold water
-  back for tomorrow's minimum flow, or draw down ahead of a flood. It reports the later failure.
-- **What is the height of fall measured to?** A fixed tailwater level for each dam. It doesn't rise
-  with the release, or with the next reservoir.
-- **Can an inflow be negative,** for evaporation or irrigation? The spec names neither, so a
-  negative inflow is refused.
+None.
 
 ## Rules that must always hold
 1. All water is accounted for, to the litre, including what's still traveling when the run ends.
@@ -32,6 +17,16 @@
 8. Splitting a forbidden range into two that touch changes no answer.
 
 ## Other rules that a user would notice
+- "Nearest" is the change in turbine flow plus the change in spill. So a request inside a forbidden
+  range moves to the range's edge, and the difference is spilled only if another rule needs it.
+- Turbines that are scheduled at 0 may be started when a rule needs more flow, so a schedule can't
+  express an outage.
+- The turbines' capacity is named only when the request exceeds it. So if full turbines and a full
+  spillway can't keep the minimum flow, only the spillway is named.
+- Each step is judged alone. Water isn't held back for tomorrow's minimum flow, or drawn down ahead
+  of a flood, and the later failure is reported.
+- The tailwater is fixed. It doesn't rise with the release, or with the next reservoir.
+- A negative inflow is refused.
 - The water that's available is rounded down to whole litres a second, so a "dry" reservoir may keep
   a few m³. Nothing that's rounded off is lost.
 - A reservoir needs room for one litre a second for one step, which is 3.6 m³ with hourly steps.
