@@ -35,8 +35,9 @@ None.
   A ramp starts from what really flowed in the step before.
 - Nothing limits how fast turbines start or stop, and passing through a forbidden range between two
   steps isn't a breach.
-- A flow between 0 and a turbine's least flow is reported as a forbidden range. That gap isn't joined
-  to a listed range, so the least flow is safe even if a range begins there.
+- A flow between 0 and a turbine's least flow is reported as a forbidden range. That gap isn't
+  joined to a listed range, so a range that begins at the least flow leaves it safe, unless another
+  listed range ends there.
 - The turbines' capacity is the sum of the last flows in their tables, even if those are forbidden.
 - In the middle of a forbidden range, the lower edge is called the nearest.
 - A rule's "worst step" is the first of those that are equally bad.

@@ -106,11 +106,11 @@ Only tested:
 - Printing: the tables, the sentences, each dam's totals and the table of rules that failed.
 - The order in which turbines fill, which releases the later reasons are about, and which edge is
   named in the middle of a forbidden range.
-- That the whole report stays the same when a forbidden range is split.
 
 For these, generated chains go through the whole command, and each format is compared with a model
 that tries every release. Those chains have three dams, up to three turbines to a dam, four steps and
-flows of a few litres a second. Refusals of bad input are tested by examples and damaged files.
+flows of a few litres a second. That splitting a forbidden range changes nothing in the report is
+tested on the same chains. Refusals of bad input are tested by examples and damaged files.
 
 Checked at run time: that arithmetic doesn't overflow, and that no table is read beyond its ends.
 The input's limits and checks are meant to rule out both. That's tested, with the smallest and the
