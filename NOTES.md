@@ -15,12 +15,15 @@ None.
 7. Over any stretch of steps, what a ramp allows differs from its hourly rate times the hours by
    less than 0.001 m³/s.
 8. Splitting a forbidden range into two that touch changes no answer.
+9. A turbine that's out takes no water and makes no power, even in a flood.
+10. A step that ends beyond a level in force is always reported as failed.
+11. Reordering or repeating the rows of the limits changes no answer.
 
 ## Other rules that a user would notice
 - "Nearest" is the change in turbine flow plus the change in spill. So a request inside a forbidden
   range moves to the range's edge, and the difference is spilled only if another rule needs it.
-- Turbines that are scheduled at 0 may be started when a rule needs more flow, so a schedule can't
-  express an outage.
+- Turbines that are scheduled at 0 may be started when a rule needs more flow. Only a `turbine_out`
+  row keeps one off.
 - The turbines' capacity is named only when the request exceeds it. So if full turbines and a full
   spillway can't keep the minimum flow, only the spillway is named.
 - Each step is judged alone. Water isn't held back for tomorrow's minimum flow, or drawn down ahead
@@ -44,6 +47,15 @@ None.
 - The volume and level shown are those at the end of the step. Power uses the head at the step's
   mean volume.
 - A dam with turbines is refused if its tailwater is above its lowest level.
+- A level limit may be anywhere in the dam's table, even below `min_volume` or above `max_volume`.
+  One that the reservoir can't reach fails in every step.
+- The releases that reasons are about are judged by their levels as any other is. Releasing more
+  than would empty the reservoir, or less than would stop it overflowing, comes no closer to a level.
+- A level that's missed by less than half a millimetre fails by 0.001 m, though the level and the
+  limit may be shown as equal. A limit that's halfway between two millimetres is shown as the higher.
+- Where rows of one level overlap, only the one that holds is named in a reason or a failure.
+- The limits may have spaces around a cell or a heading, blank lines and a byte-order mark, as the
+  other CSV files may. `A to A` is refused wherever `A to B` is.
 - An unknown field or column, a blank cell and a number with too many places are refused.
 - Input is limited to flows of 10,000,000 m³/s, levels within 100,000 m of zero, 1,000,000 MW for a
   turbine, 1,000,000 minutes for a step or a delay, and 10¹⁵ m³ of water in a run.
