@@ -1,5 +1,6 @@
 // Steps one dam through time.
 import ./breaches { Breach, Rule }
+import ./calendar { Calendar, InForce, Row }
 import ./promises { are_right_steps, is_right_step, is_total_power }
 import ./reasons { Reason, rules_named }
 import ./release { Limits, Release }
@@ -24,6 +25,7 @@ pub data Dam {
   powerhouse: Powerhouse,
   power_tables: List<PowerTable>,  // one for each turbine
   river: River,
+  rows: List<Row> = [],  // the limits that change during the run
 }
   // Flows are whole litres a second, so a smaller reservoir might have none that keeps it in range.
   where 0 <= min_volume <= initial_volume <= max_volume,
@@ -52,9 +54,17 @@ pub fn Step.is_changed(self) -> Bool { @released != @planned.asked }
 pub fn Step.has_failure(self) -> Bool { not @failures.is_empty() }
 
 // The bounds that come from the water are rounded toward their safe side.
-fn Dam.limits(self, step_number: Int, water: Volume, previous_outflow: Flow) -> Limits {
+fn Dam.limits(
+  self,
+  step_number: Int,
+  in_force: InForce,
+  water: Volume,
+  previous_outflow: Flow,
+) -> Limits {
   require step_number >= 1, water >= @min_volume
-  claim Situation { dam: self, step_number, water, previous_outflow }.is_bounded_by(result)
+  claim Situation { dam: self, step_number, in_force, water, previous_outflow }.is_bounded_by(
+    result
+  )
   claim water.units - result.available.units * @step_seconds >= @min_volume.units
   claim water.units - result.surplus.units * @step_seconds <= @max_volume.units
 
@@ -64,8 +74,8 @@ fn Dam.limits(self, step_number: Int, water: Volume, previous_outflow: Flow) -> 
     available: Flow.units((water - @min_volume).units / @step_seconds),
     surplus: Flow.units(max(water - @max_volume, 0).units.ceil_div(@step_seconds)),
     turbine_capacity: @powerhouse.capacity,
-    max_spill: @max_spill,
-    min_flow: @min_flow,
+    max_spill: in_force.max_spill,
+    min_flow: in_force.min_flow,
     ramp_floor: fall.map(most => previous_outflow - most) else 0,
     ramp_ceiling: rise.map(most => previous_outflow + most),
   }
@@ -86,12 +96,14 @@ fn Dam.ramp_allowance(self, per_hour: GivenFlow, step_number: Int) -> Flow {
 fn Dam.step(
   self,
   step_number: Int,
+  in_force: InForce,
   planned: Planned,
   arrival: Volume,
   stored: Volume,
   previous_outflow: Flow,
 ) -> Step {
   require step_number >= 1, stored >= @min_volume, arrival >= 0
+  proved require in_force.is_right_for(self, step_number)
   claim result.planned == planned and result.arrival == arrival
   claim is_right_step(self, result, step_number, stored, previous_outflow)
 
@@ -101,7 +113,7 @@ fn Dam.step(
   claim @min_volume <= result.volume <= @max_volume and result.outflow >= 0
 
   water = stored + arrival + volume_of(planned.inflow, @step_seconds)
-  limits = @limits(step_number, water, previous_outflow)
+  limits = @limits(step_number, in_force, water, previous_outflow)
   released = release.choose(planned.asked, @powerhouse.flows, limits)
   outflow = limits.outflow(released)
   volume = water - volume_of(outflow, @step_seconds)
@@ -127,7 +139,7 @@ fn Dam.step(
 
   // The release was judged by `limits`, and each lemma carries that over to the planner's terms.
   // Some of these steps could go, but the search is much steadier with one for each promise.
-  spec situation = Situation { dam: self, step_number, water, previous_outflow }
+  spec situation = Situation { dam: self, step_number, in_force, water, previous_outflow }
   proof rules.same_rules(situation, limits)
   prove promises.keeps_water(step, situation) by { rules.same_river(situation, limits, released) }
   prove promises.has_right_levels(step, self, stored)
@@ -186,6 +198,7 @@ pub fn Dam.run(self, plan: [Planned], arrivals: [Volume]) -> List<Step> {
       + arrivals.sum(volume => volume.units)
       + plan.sum(planned => planned.inflow.units) * @step_seconds
 
+  calendar = Calendar(self, plan.size)
   var steps = List<Step>()
   for at, planned in plan {
     // Each step so far started where the one before it ended.
@@ -200,7 +213,10 @@ pub fn Dam.run(self, plan: [Planned], arrivals: [Volume]) -> List<Step> {
         + plan[..at].sum(done => done.inflow.units) * @step_seconds
 
     previous_outflow = steps.last()?.outflow else @river.earlier_flow
-    steps.push(@step(at + 1, planned, arrivals[at], @final_volume(steps), previous_outflow))
+    in_force = calendar.in_force(self, at + 1)
+    steps.push(
+      @step(at + 1, in_force, planned, arrivals[at], @final_volume(steps), previous_outflow)
+    )
   }
 
   steps

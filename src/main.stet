@@ -1,4 +1,4 @@
-// reservoir DAMS INFLOWS SCHEDULE
+// reservoir DAMS INFLOWS SCHEDULE [--limits FILE]
 //
 // Reads the planner's files, runs the chain and prints the report. Only this module uses ports.
 import cli
@@ -6,6 +6,7 @@ import io
 import system
 import ./chain { Run }
 import ./chain_file
+import ./limits_file
 import ./plan_file
 import ./problem { Problem }
 import ./report { Format }
@@ -15,11 +16,16 @@ data Options {
   dams: cli.File,          // JSON: the dams, from upstream to downstream
   inflows: cli.File,       // CSV: step, and "NAME inflow" for each dam
   schedule: cli.File,      // CSV: step, "NAME turbine" for each dam, and "NAME spill" if it spills
+  limits: cli.File?,       // CSV: dam,limit,from,to,value, for limits that change during the run
   format: Format = :full,  // what to print
 }
 
 Options is cli.Cli {
-  dams as "DAMS", inflows as "INFLOWS", schedule as "SCHEDULE", format as "--format"
+  dams as "DAMS",
+  inflows as "INFLOWS",
+  schedule as "SCHEDULE",
+  limits as "--limits FILE",
+  format as "--format"
 }
 
 const rule_failed: u8 = 1
@@ -32,7 +38,8 @@ fn load<T: Owned>(file: cli.File, parse: fn(Str) -> T fails Problem) -> T {
 }
 
 fn run_files(options: Options) -> Run {
-  dams = load(options.dams, text => chain_file.parse(text))
+  var dams = load(options.dams, text => chain_file.parse(text))
+  if options.limits is some(file) { dams = load(file, text => limits_file.parse(text, dams)) }
   inflows = load(options.inflows, text => plan_file.parse_inflows(text, dams))
   schedule = load(options.schedule, text => plan_file.parse_schedule(text, dams))
   chain.run_all(plan_file.combine(dams, inflows, schedule), inflows.step_count)

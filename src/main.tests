@@ -1,9 +1,10 @@
 // These tests run the real main on a simulated machine.
 import csv
+import random
 import server/scenarios { CommandResult, run_command, start_command, write_file }
 import ./model
 import ./model_report { unrounded }
-import ./samples { pond, two_dams, weir }
+import ./samples { hourly_chain, pond, twin_dam, two_dams, weir }
 import ./small_chains { SmallChain, Width }
 import ./units { Flow }
 
@@ -318,6 +319,59 @@ test "no turbine's share is where ranges touch, but it may be in the least gap" 
   })
 }
 
+fn limits_text(rows: [Text]) -> Text { "dam,limit,from,to,value\n{rows.join("\n")}\n" }
+
+// Runs a `twin_dam` called Weir. Each step has its inflow, its turbine flow and its spill.
+fn run_limited(
+  dam: Text,
+  rows: [Text],
+  steps: [(Flow, Flow, Flow)],
+  format: Str = "csv",
+) -> CommandResult {
+  var plan = "step,Weir turbine,Weir spill\n"
+  for at, (_, turbine, spill) in steps { plan.add("{at + 1},{turbine},{spill}\n") }
+  write_file("dams.json", hourly_chain([dam]))
+  write_file("in.csv", one_column("Weir inflow", steps.map(step => step.0)))
+  write_file("plan.csv", plan)
+  write_file("limits.csv", limits_text(rows))
+  run_command("dams.json in.csv plan.csv --limits limits.csv --format {format}")
+}
+
+test "limits that are never in force change nothing" with scenarios {
+  with_tool(() => {
+    write_file("limits.csv", limits_text([each("", "Upper,min_flow,4,10000000,500")]))
+    expect run_command("dams.json in.csv plan.csv --limits limits.csv")
+      == run_command("dams.json in.csv plan.csv")
+  })
+}
+
+const changing_flows_csv = """
+  {csv_heading}
+  "1","Weir","40.000","0.000","10.000","20.000","0.000","0.000","0.000","1872000.000","105.200","55.100","11.020","11.020","20 | 0","changed","10 + 0 leaves the river 10 short of its minimum flow of 20"
+  2,Weir,40.000,0.000,10.000,10.000,0.000,0.000,0.000,1980000.000,105.500,55.350,5.535,5.535,10 | 0,,
+  "3","Weir","40.000","0.000","10.000","40.000","0.000","0.000","0.000","1980000.000","105.500","55.500","22.200","22.200","30 | 10","changed","10 + 0 leaves the river 30 short of its minimum flow of 40"
+  4,Weir,40.000,0.000,40.000,40.000,80.000,80.000,0.000,1692000.000,104.700,55.100,22.040,22.040,30 | 10,,
+  "5","Weir","40.000","0.000","40.000","40.000","80.000","20.000","0.000","1620000.000","104.500","54.600","21.840","21.840","30 | 10","changed","40 + 80 is 60 over the spillway's capacity of 20"
+
+  """
+
+test "rows replace the minimum flow and the spillway's capacity, and the tightest holds"
+    with scenarios {
+  rows: List<Text> = [
+    "Weir,min_flow,2,3,6", "Weir,min_flow,3,3,40", "Weir,max_spill,4,99,90",
+    "Weir,max_spill,5,5,20", "Weir,min_flow,6,9,500",
+  ]
+  with_tool(() => {
+    expect run_limited(twin_dam(more: `"max_spill": 50,`), rows, [
+      (40, 10, 0),
+      (40, 10, 0),
+      (40, 10, 0),
+      (40, 40, 80),
+      (40, 40, 80),
+    ]) == CommandResult { exit_code: 0, stdout: changing_flows_csv }
+  })
+}
+
 // Mostly digits and punctuation, so that a damaged file often still parses.
 const damage = `0123456789-.,e"[]{} x`
 
@@ -349,14 +403,20 @@ fn with_files(small: SmallChain, scene: fn()) {
     write_file("dams.json", small.dams_file())
     write_file("in.csv", small.inflows_file())
     write_file("plan.csv", small.schedule_file())
+    write_file("limits.csv", limits_text(small.limit_lines()))
     scene()
   })
+}
+
+fn run_small(small: SmallChain, format: Str = "full") -> CommandResult {
+  limits = if small.limits is none { "" } else { " --limits limits.csv" }
+  run_command("dams.json in.csv plan.csv --format {format}{limits}")
 }
 
 test "a generated chain's files are accepted, and its water is accounted for" (small: SmallChain)
     with scenarios {
   with_files(small, () => {
-    result = run_command("dams.json in.csv plan.csv --format summary")
+    result = run_small(small, "summary")
     expect result.stderr == ""
     expect result.stdout.lines().any(line => line.words().list() == ["unaccounted", "for", "0.000"])
   })
@@ -365,7 +425,7 @@ test "a generated chain's files are accepted, and its water is accounted for" (s
 test "the CSV agrees with a model that tries every release" (small: SmallChain) with scenarios {
   run = model.run(small)
   with_files(small, () => {
-    result = run_command("dams.json in.csv plan.csv --format csv")
+    result = run_small(small, "csv")
     expect (result.exit_code, result.stderr) == (model_report.exit_code(run), "")
 
     var reader = csv.named_reader(result.stdout, ',')
@@ -380,10 +440,23 @@ test "the CSV agrees with a model that tries every release" (small: SmallChain) 
 
 test "splitting forbidden ranges changes no answer" (small: SmallChain, cut: Width) with scenarios {
   with_files(small, () => {
-    whole = run_command("dams.json in.csv plan.csv")
+    whole = run_small(small)
     write_file("dams.json", small.dams_file(cut))
     expect whole.stderr == ""
-    expect run_command("dams.json in.csv plan.csv") == whole
+    expect run_small(small) == whole
+  })
+}
+
+test "reordering or repeating rows changes no answer" (small: SmallChain, seed: u32)
+    with scenarios {
+  var rng = random.new(seed), rows = small.limit_lines()
+  for row in small.limit_lines() { rows.grow_by(rng.below(3), row) }
+  rng.shuffle(edit rows)
+  with_files(small, () => {
+    first = run_small(small)
+    write_file("limits.csv", limits_text(rows))
+    expect first.stderr == ""
+    expect run_small(small) == first
   })
 }
 
@@ -400,7 +473,7 @@ test "the report and the summary agree with the model" (small: SmallChain, is_fu
   }
 
   with_files(small, () => {
-    result = run_command("dams.json in.csv plan.csv --format {format}")
+    result = run_small(small, format)
     expect (result.exit_code, result.stderr) == (model_report.exit_code(run), "")
 
     printed = result.stdout.lines().filter(line => not line.is_empty())

@@ -1,6 +1,6 @@
 // A slow, plain simulator of small chains, written from README.md. It shares no code with the real
 // one: it tries every release, finds each bound by counting, and moves water a minute at a time.
-import ./small_chains { SmallChain, SmallDam, SmallModel, SmallStep, heads, step_count }
+import ./small_chains { SmallChain, SmallDam, SmallModel, SmallRow, SmallStep, heads, step_count }
 
 // No small dam has a reason to spill more.
 const most_spill = 64
@@ -67,6 +67,8 @@ data Situation {
   dam: SmallDam,
   capacity: Int,
   totals: List<Int>,
+  min_flow: Int,
+  max_spill: Int?,
   seconds: Int,
   number: Int,
   water: Int,
@@ -83,9 +85,9 @@ fn Situation.keeps(self, rule: Rule, flow: Int) -> Bool {
     :water => @water - flow * @seconds >= @dam.min_volume()
     :turbine_capacity => flow <= @capacity
     :forbidden_range => @totals.has(flow)
-    :spillway => flow <= (@dam.max_spill else flow)
+    :spillway => flow <= (@max_spill else flow)
     :overflow => @water - flow * @seconds <= @dam.max_volume()
-    :min_flow => flow >= @dam.min_flow
+    :min_flow => flow >= @min_flow
     :ramp_down => @dam.ramp_down.map(ramp => @previous - flow <= @allowance(ramp)) else true
     :ramp_up => @dam.ramp_up.map(ramp => flow - @previous <= @allowance(ramp)) else true
   }
@@ -175,8 +177,15 @@ fn power_of(model: SmallModel, flow: Int, head: Int) -> F64 {
   read(model.flows(), at_head, flow)
 }
 
-fn next_step(small: SmallChain, dam: SmallDam, done: [ModelStep], arrival: Int) -> ModelStep {
+fn next_step(
+  small: SmallChain,
+  dam: SmallDam,
+  rows: [SmallRow],
+  done: [ModelStep],
+  arrival: Int,
+) -> ModelStep {
   given = dam.steps[done.size]
+  in_force = rows.filter(row => row.from() <= done.size + 1 <= row.to())
   seconds = small.step_minutes * 60
   stored = done.last()?.volume else dam.initial_volume()
   turbines = dam.model_numbers().map(number => small.models[number])
@@ -185,6 +194,14 @@ fn next_step(small: SmallChain, dam: SmallDam, done: [ModelStep], arrival: Int) 
     dam,
     capacity: turbines.sum(turbine => turbine.flows()[2]),
     totals: shares_of.keys(),
+    min_flow: in_force
+        .filter_map(row => if row.limit is :min_flow(flow) { Int(flow) } else { none })
+        .max()
+      else dam.min_flow,
+    max_spill: in_force
+        .filter_map(row => if row.limit is :max_spill(flow) { Int(flow) } else { none })
+        .min()
+      else dam.max_spill,
     seconds,
     number: done.size + 1,
     water: stored + arrival + given.inflow * seconds,
@@ -224,7 +241,7 @@ pub fn run(small: SmallChain) -> ModelRun {
   for _ in 0..step_count {
     var arriving = 0
     for at, dam in small.dams {
-      step = next_step(small, dam, dams[at].steps, arriving)
+      step = next_step(small, dam, small.rows(at), dams[at].steps, arriving)
       arriving = 0
       for _ in 0..small.step_minutes {
         dams[at].river.push(step.outflow() * 60)

@@ -49,7 +49,7 @@ fn read_sheet(text: Str, required: [Text], optional: [Text]) -> Sheet {
   sheet
 }
 
-fn parse_flow(cell: Str, column: Str, line: Int) -> GivenFlow {
+pub fn parse_flow(cell: Str, column: Str, line: Int) -> GivenFlow {
   if Flow.read(cell.trim()) is some(number) and GivenFlow.of(number) is some(flow) { return flow }
   wanted = "a flow from 0 to {max_flow} with at most 3 digits after the point"
   fail Problem.on_line(line, "{column}: {json.quote(cell)} isn't {wanted}")

@@ -1,5 +1,6 @@
 // What's promised of each step in a run. `chain.run_all` is proved to keep all of it.
 import ./breaches { Rule }
+import ./calendar { InForce }
 import ./dam { Dam, Step }
 import ./reasons { rules_named }
 import ./release { Release, distance }
@@ -27,15 +28,20 @@ pub spec fn is_right_step(
 ) -> Bool {
   opaque
 
-  inflow = Volume.units(step.planned.inflow.units * dam.step_seconds)
-  situation = Situation {
-    dam,
-    step_number,
-    water: stored + step.arrival + inflow,
-    previous_outflow,
+  water = stored + step.arrival + Volume.units(step.planned.inflow.units * dam.step_seconds)
+  any in_force: InForce {
+    keeps_promises(step, Situation { dam, step_number, in_force, water, previous_outflow }, stored)
   }
+}
 
-  keeps_water(step, situation)
+// The situation has the limits that the dam's rows give for this step, and the step is judged by
+// them.
+pub spec fn keeps_promises(step: Step, situation: Situation, stored: Volume) -> Bool {
+  opaque
+
+  dam = situation.dam
+  situation.in_force.is_right_for(dam, situation.step_number)
+    and keeps_water(step, situation)
     and runs_turbines_safely(step, dam)
     and is_well_chosen(step, situation)
     and reports_failures(step, situation)

@@ -1,7 +1,8 @@
-// A dam's rules in the planner's terms, for claims to use. They come from the dam's own fields and
-// its water, and not from the rounded bounds that the code works with.
+// A dam's rules in the planner's terms, for claims to use. They come from the dam's own fields, the
+// limits in force and its water, and not from the rounded bounds that the code works with.
 import ./bands { covers }
 import ./breaches { Breach, Rule, is_in_order, judged_flow, names }
+import ./calendar { InForce }
 import ./dam { Dam }
 import ./reasons { is_best_under }
 import ./release { Limits, Release, distance, obeys_all }
@@ -11,7 +12,13 @@ part proofs/rules
 
 // What a dam faces in one step. Steps are numbered from 1, and `water` is what's stored plus all
 // that comes in during the step.
-pub spec data Situation { dam: Dam, step_number: Int, water: Volume, previous_outflow: Flow }
+pub spec data Situation {
+  dam: Dam,
+  step_number: Int,
+  in_force: InForce,
+  water: Volume,
+  previous_outflow: Flow,
+}
 
 pub spec fn Situation.litres_left(self, outflow: Flow) -> Int {
   @water.units - outflow.units * @dam.step_seconds
@@ -21,8 +28,8 @@ pub spec fn Situation.allows(self, release: Release) -> Bool {
   total = release.turbine + release.spill
   @dam.min_volume.units <= @litres_left(total) <= @dam.max_volume.units
     and covers(@dam.powerhouse.flows, release.turbine)
-    and total >= @dam.min_flow
-    and (if @dam.max_spill is some(most) { release.spill <= most })
+    and total >= @in_force.min_flow
+    and (if @in_force.max_spill is some(most) { release.spill <= most })
     and @excess_rise(total) == 0
     and @excess_fall(total) == 0
 }
@@ -74,9 +81,9 @@ pub spec fn Situation.permits(self, rule: Rule, flow: Flow) -> Bool {
     :turbine_capacity =>
       flow.units <= @dam.powerhouse.turbines.sum(turbine => turbine.max_flow.units)
     :forbidden_range => covers(@dam.powerhouse.flows, flow)
-    :spillway => if @dam.max_spill is some(most) { flow <= most }
+    :spillway => if @in_force.max_spill is some(most) { flow <= most }
     :overflow => @litres_left(flow) <= @dam.max_volume.units
-    :min_flow => flow >= @dam.min_flow
+    :min_flow => flow >= @in_force.min_flow
     :ramp_down => @excess_fall(flow) == 0
     :ramp_up => @excess_rise(flow) == 0
   }
@@ -124,7 +131,7 @@ spec fn Situation.rank(
   river = if applied.has(:overflow) { @river(release) } else { total }
   (
     (river - total).units,
-    if applied.has(:min_flow) { max(@dam.min_flow - river, 0).units } else { 0 },
+    if applied.has(:min_flow) { max(@in_force.min_flow - river, 0).units } else { 0 },
     if applied.has(:ramp_down) { @excess_fall(river) } else { 0 },
     if applied.has(:ramp_up) { @excess_rise(river) } else { 0 },
     distance(release, asked),

@@ -114,3 +114,32 @@ pub fn weir(
       "tailwater_level": 50, "turbines": {turbines}, "min_flow": 0, "delay_minutes": 0}]}
     """
 }
+
+// A file with hourly steps, a big turbine that vibrates from 30 to 70 m³/s, and a small one.
+pub fn hourly_chain(dams: [Text]) -> Text {
+  models = `
+    {"big": {
+      "power": {"flows": [10, 100], "heads": [40, 60], "megawatts": [[4, 40], [6, 60]]},
+      "forbidden": [{"from": 30, "to": 70}]
+    },
+    "small": {"power": {"flows": [5, 40], "heads": [40, 60], "megawatts": [[2, 16], [3, 24]]}}}
+    `
+  """
+    \{"step_minutes": 60, "turbine_models": {models}, "dams": [{dams.join(", ")}]}
+    """
+}
+
+// A dam for that file, with one turbine of each kind. `more` is more of its fields.
+pub fn twin_dam(
+  name: Str = "Weir",
+  more: Str = "",
+  levels: Str = `[{"volume": 0, "level": 100}, {"volume": 3600000, "level": 110}]`,
+  initial_volume: Int = 1_800_000,
+  delay_minutes: Int = 0,
+) -> Text {
+  """
+    \{"name": "{name}", "levels": {levels}, "initial_volume": {initial_volume}, {more}
+    "initial_release": 50, "tailwater_level": 50, "turbines": ["big", "small"], "min_flow": 20,
+    "delay_minutes": {delay_minutes}}
+    """
+}

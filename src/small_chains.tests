@@ -13,6 +13,8 @@ type Millimetres = Int where 0 <= it <= 9000
 type Megawatts = Int where 0 <= it <= 900
 type Minutes = Int where 0 <= it <= 14
 type ModelNumber = Int where 0 <= it <= 1
+type StepNumber = Int where 1 <= it <= step_count + 2
+type Rows = List<SmallRow> where it.size <= 8
 type AtMostTwo<T> = List<T> where it.size <= 2
 
 pub data SmallModel {
@@ -42,7 +44,20 @@ pub data SmallDam {
   steps: [SmallStep; step_count],
 }
 
-pub data SmallChain { step_minutes: Width, models: [SmallModel; 2], dams: [SmallDam; 3] }
+pub type SmallLimit = min_flow(Flow) | max_spill(Flow)
+pub data SmallRow { limit: SmallLimit, ends: [StepNumber; 2] }
+
+pub fn SmallRow.from(self) -> Int { min(@ends[0], @ends[1]) }
+pub fn SmallRow.to(self) -> Int { max(@ends[0], @ends[1]) }
+
+pub data SmallChain {
+  step_minutes: Width,
+  models: [SmallModel; 2],
+  dams: [SmallDam; 3],
+  limits: [Rows; 3]?,  // for each dam, if there's a file of them
+}
+
+pub fn SmallChain.rows(self, dam: Int) -> List<SmallRow> { (@limits else return [])[dam] }
 
 pub const dam_names: List<Text> = ["Upper", `Mill, "old"`, "Lågen"]
 
@@ -155,8 +170,10 @@ fn SmallChain.column(self, at: Int, kind: Str, flow: fn(SmallStep) -> Int) -> Co
   Column { heading: "{dam_names[at]} {kind}", flows: @dams[at].steps.map(flow) }
 }
 
+fn quoted(cell: Str) -> Text { "\"{cell.replace("\"", "\"\"")}\"" }
+
 fn sheet(columns: [Column]) -> Text {
-  headings = columns.map(column => "\"{column.heading.replace("\"", "\"\"")}\"")
+  headings = columns.map(column => quoted(column.heading))
   var text = "step,{headings.join(",")}\n"
   for time in 0..step_count {
     text.add("{time + 1},{columns.map(column => thousandths(column.flows[time])).join(",")}\n")
@@ -175,4 +192,16 @@ pub fn SmallChain.schedule_file(self) -> Text {
   spills = [0, 1, 2].map(at => @column(at, "spill", step => step.spill))
   turbines = [1, 2, 0].map(at => @column(at, "turbine", step => step.turbine))
   sheet(spills.filter(column => column.flows.sum() > 0) + turbines)
+}
+
+// The lines of the file of limits, below its header.
+pub fn SmallChain.limit_lines(self) -> List<Text> {
+  [0, 1, 2].flat_map(at => @rows(at).map(row => {
+    (limit, value) = match row.limit {
+      :min_flow(flow) => ("min_flow", thousandths(flow))
+      :max_spill(flow) => ("max_spill", thousandths(flow))
+    }
+
+    "{quoted(dam_names[at])},{limit},{row.from()},{row.to()},{value}"
+  }))
 }

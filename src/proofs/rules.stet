@@ -7,8 +7,8 @@ pub spec fn Situation.is_bounded_by(self, limits: Limits) -> Bool {
     and @litres_left(limits.surplus) <= @dam.max_volume.units
     and (limits.surplus == 0 or @litres_left(limits.surplus - 0.001) > @dam.max_volume.units)
     and limits.turbine_capacity == @dam.powerhouse.capacity
-    and limits.max_spill == @dam.max_spill
-    and limits.min_flow == @dam.min_flow
+    and limits.max_spill == @in_force.max_spill
+    and limits.min_flow == @in_force.min_flow
     and (if @dam.ramp_down_per_hour is none {
       limits.ramp_floor == 0
     } else {

@@ -1,0 +1,67 @@
+// A dam's limits that change during a run, and which of them are in force in each step.
+import ./dam { Dam }
+import ./lines { Envelope, Line, Side }
+import ./units { Flow, GivenFlow }
+
+pub type Limit = min_flow | max_spill
+
+// One row of the planner's limits.
+pub data Row { limit: Limit, line: Line } where line.start == line.end
+
+pub data InForce { min_flow: GivenFlow, max_spill: GivenFlow? }
+
+spec fn lines_of(dam: Dam, limit: Limit) -> [Line] {
+  dam.rows.filter(row => row.limit == limit).map(row => row.line)
+}
+
+// `flow` is that of the tightest row in force, or the dam's own if there's none.
+spec fn is_flow_in_force(flow: Flow?, own: Flow?, side: Side, lines: [Line], step: Int) -> Bool {
+  if every line in lines { not line.covers(step) } { return flow == own }
+  units = flow?.units else return false
+  (any line in lines { line.covers(step) and line.start == units }) and every line in lines {
+    if line.covers(step) {
+      if side is :upper { units <= line.start } else { units >= line.start }
+    }
+  }
+}
+
+pub spec fn InForce.is_right_for(self, dam: Dam, step: Int) -> Bool {
+  is_flow_in_force(@min_flow, dam.min_flow, :lower, lines_of(dam, :min_flow), step)
+    and is_flow_in_force(@max_spill, dam.max_spill, :upper, lines_of(dam, :max_spill), step)
+}
+
+pub type Calendar { min_flow: Envelope, max_spill: Envelope }
+
+pub spec fn Calendar.is_of(self, dam: Dam) -> Bool {
+  @min_flow.side is :lower
+    and @min_flow.lines == lines_of(dam, :min_flow)
+    and @max_spill.side is :upper
+    and @max_spill.lines == lines_of(dam, :max_spill)
+}
+
+fn envelope(dam: Dam, limit: Limit, side: Side, step_count: Size) -> Envelope {
+  claim result.side == side and result.lines == lines_of(dam, limit)
+
+  Envelope(side, dam.rows.filter(row => row.limit == limit).map(row => row.line), step_count)
+}
+
+pub fn Calendar.new(dam: Dam, step_count: Size) -> Calendar {
+  claim result.is_of(dam)
+
+  Calendar {
+    min_flow: envelope(dam, :min_flow, :lower, step_count),
+    max_spill: envelope(dam, :max_spill, :upper, step_count),
+  }
+}
+
+fn flow_of(line: Line) -> GivenFlow { Flow.units(line.start) }
+
+pub fn Calendar.in_force(self, dam: Dam, step: Int) -> InForce {
+  proved require @is_of(dam)
+  claim result.is_right_for(dam, step)
+
+  InForce {
+    min_flow: @min_flow.at(step).map(flow_of) else dam.min_flow,
+    max_spill: @max_spill.at(step).map(flow_of) else dam.max_spill,
+  }
+}

@@ -1,0 +1,61 @@
+// Reads the CSV file of limits that change during a run.
+import csv
+import json
+import ./calendar { Row }
+import ./dam { Dam }
+import ./lines { GivenStep, Line, max_step }
+import ./plan_file { parse_flow }
+import ./problem { Problem }
+
+const header: List<Text> = ["dam", "limit", "from", "to", "value"]
+
+// Returns the dams, each with its rows.
+pub fn parse(text: Str, dams: [Dam]) -> List<Dam> {
+  read_rows(text, dams) catch csv.ParseError(e) { fail Problem { message: "{e}" } }
+}
+
+fn read_rows(text: Str, dams: [Dam]) -> List<Dam> {
+  var reader = csv.named_reader(text, ',')
+  reader.rename_columns(name => name.trim())
+  if reader.names != header {
+    fail Problem.on_line(reader.line, "the header has to be {header.join(",")}")
+  }
+
+  var limited = copy dams
+  while reader.next() {
+    [name, limit, from, to, value] = reader.row else panic("a row is as long as the header")
+    entry = Entry { line: reader.line, limit, from, to, value }
+    edit dam = limited.first_where(each_one => each_one.name == name.trim())
+      else fail entry.problem("there's no dam called {json.quote(name)}")
+    dam.rows.push(entry.row())
+  }
+
+  limited
+}
+
+// A row as it's written.
+data Entry { line: Int, limit: Str, from: Str, to: Str, value: Str }
+
+fn Entry.problem(self, message: Str) -> Problem { Problem.on_line(@line, message) }
+
+fn Entry.row(self) -> Row {
+  from = @step("from", @from)
+  to = @step("to", @to)
+  if from > to { fail @problem("`from` is after `to`") }
+
+  match @limit.trim() {
+    "min_flow" => Row { limit: :min_flow, line: @flow_line(from, to) }
+    "max_spill" => Row { limit: :max_spill, line: @flow_line(from, to) }
+    else => fail @problem("there's no limit called {json.quote(@limit)}")
+  }
+}
+
+fn Entry.step(self, column: Str, cell: Str) -> GivenStep {
+  if cell.trim().to_int() is some(number) and GivenStep.of(number) is some(step) { return step }
+  fail @problem("{column}: {json.quote(cell)} isn't a step from 1 to {max_step}")
+}
+
+fn Entry.flow_line(self, from: GivenStep, to: GivenStep) -> Line {
+  flow = parse_flow(@value, "value", @line)
+  Line { from, to, start: flow.units, end: flow.units }
+}

@@ -1,0 +1,53 @@
+import ./chain_file
+import ./samples { two_dams }
+
+fn read(text: Str) -> List<List<Row>> {
+  parse(text, chain_file.parse(two_dams)).map(dam => dam.rows)
+}
+
+// The row comes after a good one.
+fn refusal(row: Str) -> Text {
+  _ = read("dam,limit,from,to,value\nUpper,min_flow,1,1,0\n{row}\n") catch problem {
+    return problem.message
+  }
+
+  "accepted"
+}
+
+test "each dam gets its own rows, even as a spreadsheet writes them" {
+  text = "\u{feff}dam, limit, from, to, value\r\n\r\n Lower , max_spill , 2 , 10000000 , 1.5 \r\n"
+  line = Line { from: 2, to: 10_000_000, start: 1500, end: 1500 }
+  expect read(text) == [[], [Row { limit: :max_spill, line }]]
+}
+
+test "any other header is refused" {
+  text = each("", "dam,limit,to,from,value", "dam,limit,from,to", "dam,limit,from,to,value,note")
+  expect read(text) fails Problem {
+    message: "line 1: the header has to be dam,limit,from,to,value",
+  }
+}
+
+test "an unknown dam or limit is refused, and so is a short row" {
+  expect refusal("upper,min_flow,1,2,3") == `line 3: there's no dam called "upper"`
+  expect refusal("Upper,max_flow,1,2,3") == `line 3: there's no limit called "max_flow"`
+  expect refusal("\nUpper,,1,2,3") == `line 4: there's no limit called ""`
+  expect refusal("Upper,min_flow,1,2")
+    == "a row has a different number of cells than the header, on line 3"
+}
+
+test "a bad step is refused" {
+  cell = each("", "0", "-1", "1.5", "x", "10000001", "99999999999999999999")
+  wrong = "\"{cell}\" isn't a step from 1 to 10000000"
+  expect refusal("Upper,min_flow,{cell},9,3") == "line 3: from: {wrong}"
+  expect refusal("Upper,min_flow,1,{cell},3") == "line 3: to: {wrong}"
+}
+
+test "a row can't end before it begins" {
+  expect refusal("Upper,min_flow,3,2,3") == "line 3: `from` is after `to`"
+}
+
+test "a value that isn't one flow is refused" {
+  cell = each("", "x", "-1", "0.0001", "10000000.001", "1 to 2", "2 to 2")
+  expect refusal("Upper,{each("min_flow", "max_spill")},1,2,{cell}")
+    == "line 3: value: \"{cell}\" isn't a flow from 0 to 10000000 with at most 3 digits after the point"
+}
