@@ -3,12 +3,13 @@ import ./dam { Dam }
 import ./lines { Envelope, Line, Side }
 import ./units { Flow, GivenFlow }
 
-pub type Limit = min_flow | max_spill
+// A turbine's place in the dam's list is counted from 0 here.
+pub type Limit = turbine_out(Int) | min_flow | max_spill
 
-// One row of the planner's limits.
+// One row of the planner's limits. An outage uses only its line's steps.
 pub data Row { limit: Limit, line: Line } where line.start == line.end
 
-pub data InForce { min_flow: GivenFlow, max_spill: GivenFlow? }
+pub data InForce { turbines_out: List<Int>, min_flow: GivenFlow, max_spill: GivenFlow? }
 
 spec fn lines_of(dam: Dam, limit: Limit) -> [Line] {
   dam.rows.filter(row => row.limit == limit).map(row => row.line)
@@ -28,15 +29,21 @@ spec fn is_flow_in_force(flow: Flow?, own: Flow?, side: Side, lines: [Line], ste
 pub spec fn InForce.is_right_for(self, dam: Dam, step: Int) -> Bool {
   is_flow_in_force(@min_flow, dam.min_flow, :lower, lines_of(dam, :min_flow), step)
     and is_flow_in_force(@max_spill, dam.max_spill, :upper, lines_of(dam, :max_spill), step)
+    and every place in 0..dam.powerhouse.turbines.size {
+      @turbines_out.has(place)
+        == any line in lines_of(dam, :turbine_out(place)) { line.covers(step) }
+    }
 }
 
-pub type Calendar { min_flow: Envelope, max_spill: Envelope }
+pub type Calendar { outages: List<Envelope>, min_flow: Envelope, max_spill: Envelope }
 
 pub spec fn Calendar.is_of(self, dam: Dam) -> Bool {
   @min_flow.side is :lower
     and @min_flow.lines == lines_of(dam, :min_flow)
     and @max_spill.side is :upper
     and @max_spill.lines == lines_of(dam, :max_spill)
+    and @outages.size == dam.powerhouse.turbines.size
+    and every place, outages in @outages { outages.lines == lines_of(dam, :turbine_out(place)) }
 }
 
 fn envelope(dam: Dam, limit: Limit, side: Side, step_count: Size) -> Envelope {
@@ -49,6 +56,9 @@ pub fn Calendar.new(dam: Dam, step_count: Size) -> Calendar {
   claim result.is_of(dam)
 
   Calendar {
+    outages: List.filled_by(dam.powerhouse.turbines.size, place => {
+      envelope(dam, :turbine_out(place), :upper, step_count)
+    }),
     min_flow: envelope(dam, :min_flow, :lower, step_count),
     max_spill: envelope(dam, :max_spill, :upper, step_count),
   }
@@ -60,7 +70,13 @@ pub fn Calendar.in_force(self, dam: Dam, step: Int) -> InForce {
   proved require @is_of(dam)
   claim result.is_right_for(dam, step)
 
+  var turbines_out = List<Int>()
+  for place, outages in @outages {
+    if outages.at(step) is not none { turbines_out.push(place) }
+  }
+
   InForce {
+    turbines_out,
     min_flow: @min_flow.at(step).map(flow_of) else dam.min_flow,
     max_spill: @max_spill.at(step).map(flow_of) else dam.max_spill,
   }

@@ -1,6 +1,7 @@
 // Steps one dam through time.
 import ./breaches { Breach, Rule }
 import ./calendar { Calendar, InForce, Row }
+import ./outages { Powerhouses, is_without }
 import ./promises { are_right_steps, is_right_step, is_total_power }
 import ./reasons { Reason, rules_named }
 import ./release { Limits, Release }
@@ -58,13 +59,20 @@ fn Dam.limits(
   self,
   step_number: Int,
   in_force: InForce,
+  powerhouse: Powerhouse,
   water: Volume,
   previous_outflow: Flow,
 ) -> Limits {
   require step_number >= 1, water >= @min_volume
-  claim Situation { dam: self, step_number, in_force, water, previous_outflow }.is_bounded_by(
-    result
-  )
+  claim Situation {
+    dam: self,
+    step_number,
+    in_force,
+    powerhouse,
+    water,
+    previous_outflow,
+  }.is_bounded_by(result)
+
   claim water.units - result.available.units * @step_seconds >= @min_volume.units
   claim water.units - result.surplus.units * @step_seconds <= @max_volume.units
 
@@ -73,7 +81,7 @@ fn Dam.limits(
   Limits {
     available: Flow.units((water - @min_volume).units / @step_seconds),
     surplus: Flow.units(max(water - @max_volume, 0).units.ceil_div(@step_seconds)),
-    turbine_capacity: @powerhouse.capacity,
+    turbine_capacity: powerhouse.capacity,
     max_spill: in_force.max_spill,
     min_flow: in_force.min_flow,
     ramp_floor: fall.map(most => previous_outflow - most) else 0,
@@ -97,6 +105,7 @@ fn Dam.step(
   self,
   step_number: Int,
   in_force: InForce,
+  powerhouse: Powerhouse,
   planned: Planned,
   arrival: Volume,
   stored: Volume,
@@ -104,6 +113,7 @@ fn Dam.step(
 ) -> Step {
   require step_number >= 1, stored >= @min_volume, arrival >= 0
   proved require in_force.is_right_for(self, step_number)
+  proved require is_without(powerhouse, @powerhouse.turbines, in_force.turbines_out)
   claim result.planned == planned and result.arrival == arrival
   claim is_right_step(self, result, step_number, stored, previous_outflow)
 
@@ -113,12 +123,12 @@ fn Dam.step(
   claim @min_volume <= result.volume <= @max_volume and result.outflow >= 0
 
   water = stored + arrival + volume_of(planned.inflow, @step_seconds)
-  limits = @limits(step_number, in_force, water, previous_outflow)
-  released = release.choose(planned.asked, @powerhouse.flows, limits)
+  limits = @limits(step_number, in_force, powerhouse, water, previous_outflow)
+  released = release.choose(planned.asked, powerhouse.flows, limits)
   outflow = limits.outflow(released)
   volume = water - volume_of(outflow, @step_seconds)
 
-  shares = @powerhouse.share(released.turbine)
+  shares = powerhouse.share(released.turbine)
   head = level_at(@levels, (stored + volume).div(2, :floor)) - @tailwater_level
   megawatts = @power(shares, head)
   step = Step {
@@ -133,13 +143,21 @@ fn Dam.step(
     head,
     megawatts,
     megawatt_hours: megawatts * F64(@step_seconds) / F64(seconds_per_hour),
-    reasons: reasons.explain(planned.asked, @powerhouse.flows, limits),
-    failures: breaches.find(released, @powerhouse.flows, limits),
+    reasons: reasons.explain(planned.asked, powerhouse.flows, limits),
+    failures: breaches.find(released, powerhouse.flows, limits),
   }
 
   // The release was judged by `limits`, and each lemma carries that over to the planner's terms.
   // Some of these steps could go, but the search is much steadier with one for each promise.
-  spec situation = Situation { dam: self, step_number, in_force, water, previous_outflow }
+  spec situation = Situation {
+    dam: self,
+    step_number,
+    in_force,
+    powerhouse,
+    water,
+    previous_outflow,
+  }
+
   proof rules.same_rules(situation, limits)
   prove promises.keeps_water(step, situation) by { rules.same_river(situation, limits, released) }
   prove promises.has_right_levels(step, self, stored)
@@ -199,7 +217,7 @@ pub fn Dam.run(self, plan: [Planned], arrivals: [Volume]) -> List<Step> {
       + plan.sum(planned => planned.inflow.units) * @step_seconds
 
   calendar = Calendar(self, plan.size)
-  var steps = List<Step>()
+  var steps = List<Step>(), reduced = Powerhouses(@powerhouse.turbines)
   for at, planned in plan {
     // Each step so far started where the one before it ended.
     invariant are_right_steps(self, steps)
@@ -214,8 +232,19 @@ pub fn Dam.run(self, plan: [Planned], arrivals: [Volume]) -> List<Step> {
 
     previous_outflow = steps.last()?.outflow else @river.earlier_flow
     in_force = calendar.in_force(self, at + 1)
+    out = in_force.turbines_out
+    if not out.is_empty() { reduced.prepare(out) }
+    powerhouse = if out.is_empty() { @powerhouse } else { reduced.without(out) }
     steps.push(
-      @step(at + 1, in_force, planned, arrivals[at], @final_volume(steps), previous_outflow)
+      @step(
+        at + 1,
+        in_force,
+        powerhouse,
+        planned,
+        arrivals[at],
+        @final_volume(steps),
+        previous_outflow,
+      )
     )
   }
 

@@ -1,3 +1,4 @@
+import ./lines { Line }
 import ./samples { planned, sample_dam }
 import ./tables { LevelPoint }
 
@@ -79,6 +80,14 @@ test "a flood that the dam can't pass goes over the top" {
   expect step.released == Release { turbine: 100, spill: 50 }
   expect (step.overflow, step.outflow, step.volume) == (150, 300, 720_000)
   expect step.failed() == [("overflow", 150)]
+}
+
+test "a turbine that's out takes no water and makes no power, even in a flood" {
+  outage = Row { limit: :turbine_out(0), line: Line { from: 2, to: 2, start: 0, end: 0 } }
+  dam = Dam { ..sample_dam(), max_spill: 50, rows: [outage] }
+  steps = dam.run_alone(List.filled(3, planned(400, 100)))
+  expect steps.map(step => step.shares) == [[100], [0], [100]]
+  expect (steps[1].megawatts, steps[1].overflow) == (0, 350)
 }
 
 test "water that's less than a litre a second stays in the reservoir" {

@@ -27,7 +27,7 @@ fn read_rows(text: Str, dams: [Dam]) -> List<Dam> {
     entry = Entry { line: reader.line, limit, from, to, value }
     edit dam = limited.first_where(each_one => each_one.name == name.trim())
       else fail entry.problem("there's no dam called {json.quote(name)}")
-    dam.rows.push(entry.row())
+    dam.rows.push(entry.row(dam))
   }
 
   limited
@@ -38,12 +38,16 @@ data Entry { line: Int, limit: Str, from: Str, to: Str, value: Str }
 
 fn Entry.problem(self, message: Str) -> Problem { Problem.on_line(@line, message) }
 
-fn Entry.row(self) -> Row {
+fn Entry.row(self, dam: Dam) -> Row {
   from = @step("from", @from)
   to = @step("to", @to)
   if from > to { fail @problem("`from` is after `to`") }
 
   match @limit.trim() {
+    "turbine_out" => Row {
+      limit: :turbine_out(@place(dam)),
+      line: Line { from, to, start: 0, end: 0 },
+    }
     "min_flow" => Row { limit: :min_flow, line: @flow_line(from, to) }
     "max_spill" => Row { limit: :max_spill, line: @flow_line(from, to) }
     else => fail @problem("there's no limit called {json.quote(@limit)}")
@@ -53,6 +57,12 @@ fn Entry.row(self) -> Row {
 fn Entry.step(self, column: Str, cell: Str) -> GivenStep {
   if cell.trim().to_int() is some(number) and GivenStep.of(number) is some(step) { return step }
   fail @problem("{column}: {json.quote(cell)} isn't a step from 1 to {max_step}")
+}
+
+fn Entry.place(self, dam: Dam) -> Int {
+  count = dam.powerhouse.turbines.size
+  if @value.trim().to_int() is some(number) and 1 <= number <= count { return number - 1 }
+  fail @problem("value: there's no turbine {json.quote(@value)}, since {dam.name} has {count}")
 }
 
 fn Entry.flow_line(self, from: GivenStep, to: GivenStep) -> Line {

@@ -51,3 +51,10 @@ test "a value that isn't one flow is refused" {
   expect refusal("Upper,{each("min_flow", "max_spill")},1,2,{cell}")
     == "line 3: value: \"{cell}\" isn't a flow from 0 to 10000000 with at most 3 digits after the point"
 }
+
+test "a turbine that the dam doesn't have is refused" {
+  cell = each("", "0", "-1", "3", "1.5", "francis", "1 to 2")
+  expect refusal("Lower,turbine_out,1,2,{cell}")
+    == "line 3: value: there's no turbine \"{cell}\", since Lower has 2"
+  expect refusal("Lower,turbine_out,1,2,2") == "accepted"
+}

@@ -372,6 +372,39 @@ test "rows replace the minimum flow and the spillway's capacity, and the tightes
   })
 }
 
+const outages_csv = """
+  {csv_heading}
+  1,Weir,100.000,0.000,120.000,120.000,0.000,0.000,0.000,1728000.000,104.800,54.900,65.880,65.880,100 | 20,,
+  "2","Weir","100.000","0.000","120.000","40.000","0.000","0.000","0.000","1944000.000","105.400","55.100","22.040","22.040","0 | 40","changed","120 + 0 is 80 over the turbines' capacity of 40"
+  "3","Weir","100.000","0.000","30.000","0.000","0.000","20.000","0.000","2232000.000","106.200","55.800","0.000","0.000","0 | 0","changed","30 + 0 is 30 over the turbines' capacity of 0. 0 + 0 leaves the river 20 short of its minimum flow of 20"
+  "4","Weir","100.000","0.000","55.000","70.000","0.000","0.000","0.000","2340000.000","106.500","56.350","39.445","39.445","70 | 0","changed","55 + 0 is 15 inside a forbidden range of the turbines, whose nearest edge is 70"
+  5,Weir,100.000,0.000,60.000,60.000,0.000,0.000,0.000,2484000.000,106.900,56.700,34.020,34.020,30 | 30,,
+
+  """
+
+test "turbines that are out keep their places, and the others take the flow" with scenarios {
+  rows: List<Text> = ["Weir,turbine_out,3,4,2", "Weir,turbine_out,2,3,1", "Weir,turbine_out,2,2,1"]
+  with_tool(() => {
+    expect run_limited(twin_dam(), rows, [
+      (100, 120, 0),
+      (100, 120, 0),
+      (100, 30, 0),
+      (100, 55, 0),
+      (100, 60, 0),
+    ]) == CommandResult { exit_code: 0, stdout: outages_csv }
+  })
+}
+
+test "a bad row is refused with its file and line, even if it's never in force" with scenarios {
+  rows: List<Text> = ["Weir,min_flow,1,2,30", "Weir,turbine_out,5,6,3"]
+  with_tool(() => {
+    expect run_limited(twin_dam(), rows, [(50, 50, 0), (50, 50, 0)]) == CommandResult {
+      exit_code: 2,
+      stderr: "reservoir: limits.csv: line 3: value: there's no turbine \"3\", since Weir has 2\n",
+    }
+  })
+}
+
 // Mostly digits and punctuation, so that a damaged file often still parses.
 const damage = `0123456789-.,e"[]{} x`
 

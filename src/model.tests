@@ -53,10 +53,12 @@ fn settings(model: SmallModel) -> List<Int> {
 }
 
 // Maps each total that turbines can take to its shares. The greatest list favors the earlier ones.
-fn sharings(turbines: [SmallModel]) -> Map<Int, List<Int>> {
+// A turbine that's out is none.
+fn sharings(turbines: [SmallModel?]) -> Map<Int, List<Int>> {
   var lists: List<List<Int>> = [[]]
   for turbine in turbines {
-    lists = lists.flat_map(shares => settings(turbine).map(flow => shares + [flow]))
+    flows: List<Int> = turbine.map(settings) else [0]
+    lists = lists.flat_map(shares => flows.map(flow => shares + [flow]))
   }
 
   Map.of(lists.sorted(), shares => (shares.sum(), shares))
@@ -189,10 +191,14 @@ fn next_step(
   seconds = small.step_minutes * 60
   stored = done.last()?.volume else dam.initial_volume()
   turbines = dam.model_numbers().map(number => small.models[number])
-  shares_of = sharings(turbines)
+  working: List<SmallModel?> = List.filled_by(turbines.size, at => {
+    if in_force.any(row => row.limit == :turbine_out(at + 1)) { none } else { turbines[at] }
+  })
+
+  shares_of = sharings(working)
   situation = Situation {
     dam,
-    capacity: turbines.sum(turbine => turbine.flows()[2]),
+    capacity: working.filter_map(turbine => turbine).sum(turbine => turbine.flows()[2]),
     totals: shares_of.keys(),
     min_flow: in_force
         .filter_map(row => if row.limit is :min_flow(flow) { Int(flow) } else { none })

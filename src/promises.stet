@@ -2,10 +2,12 @@
 import ./breaches { Rule }
 import ./calendar { InForce }
 import ./dam { Dam, Step }
+import ./outages { is_without }
 import ./reasons { rules_named }
 import ./release { Release, distance }
 import ./rules { Situation }
 import ./tables { is_level_of, is_power_of }
+import ./turbines { Powerhouse }
 import ./units { Flow, Metres, Volume }
 
 // Each step starts with the water that the one before it left, and from what really flowed then.
@@ -30,7 +32,13 @@ pub spec fn is_right_step(
 
   water = stored + step.arrival + Volume.units(step.planned.inflow.units * dam.step_seconds)
   any in_force: InForce {
-    keeps_promises(step, Situation { dam, step_number, in_force, water, previous_outflow }, stored)
+    any powerhouse: Powerhouse {
+      keeps_promises(
+        step,
+        Situation { dam, step_number, in_force, powerhouse, water, previous_outflow },
+        stored,
+      )
+    }
   }
 }
 
@@ -41,8 +49,10 @@ pub spec fn keeps_promises(step: Step, situation: Situation, stored: Volume) -> 
 
   dam = situation.dam
   situation.in_force.is_right_for(dam, situation.step_number)
+    and is_without(situation.powerhouse, dam.powerhouse.turbines, situation.in_force.turbines_out)
     and keeps_water(step, situation)
     and runs_turbines_safely(step, dam)
+    and keeps_outages(step, dam, situation.step_number)
     and is_well_chosen(step, situation)
     and reports_failures(step, situation)
     and is_explained(step, situation)
@@ -61,6 +71,15 @@ pub spec fn keeps_water(step: Step, situation: Situation) -> Bool {
 
 pub spec fn runs_turbines_safely(step: Step, dam: Dam) -> Bool {
   dam.powerhouse.is_safe_sharing(step.shares) and step.shares.sum() == step.released.turbine
+}
+
+// A turbine that's out takes no water, whatever else holds. A share of 0 gives no power.
+pub spec fn keeps_outages(step: Step, dam: Dam, step_number: Int) -> Bool {
+  every place, share in step.shares {
+    every row in dam.rows {
+      if row.limit == :turbine_out(place) and row.line.covers(step_number) { share == 0 }
+    }
+  }
 }
 
 // The release is the best by priority. The second half doesn't depend on that order: if any release

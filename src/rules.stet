@@ -6,6 +6,7 @@ import ./calendar { InForce }
 import ./dam { Dam }
 import ./reasons { is_best_under }
 import ./release { Limits, Release, distance, obeys_all }
+import ./turbines { Powerhouse }
 import ./units { Flow, Volume }
 
 part proofs/rules
@@ -16,6 +17,7 @@ pub spec data Situation {
   dam: Dam,
   step_number: Int,
   in_force: InForce,
+  powerhouse: Powerhouse,  // without the turbines that are out
   water: Volume,
   previous_outflow: Flow,
 }
@@ -27,7 +29,7 @@ pub spec fn Situation.litres_left(self, outflow: Flow) -> Int {
 pub spec fn Situation.allows(self, release: Release) -> Bool {
   total = release.turbine + release.spill
   @dam.min_volume.units <= @litres_left(total) <= @dam.max_volume.units
-    and covers(@dam.powerhouse.flows, release.turbine)
+    and covers(@powerhouse.flows, release.turbine)
     and total >= @in_force.min_flow
     and (if @in_force.max_spill is some(most) { release.spill <= most })
     and @excess_rise(total) == 0
@@ -78,9 +80,8 @@ pub spec fn Situation.river(self, release: Release) -> Flow {
 pub spec fn Situation.permits(self, rule: Rule, flow: Flow) -> Bool {
   flow >= 0 and match rule {
     :water => @litres_left(flow) >= @dam.min_volume.units
-    :turbine_capacity =>
-      flow.units <= @dam.powerhouse.turbines.sum(turbine => turbine.max_flow.units)
-    :forbidden_range => covers(@dam.powerhouse.flows, flow)
+    :turbine_capacity => flow.units <= @powerhouse.turbines.sum(turbine => turbine.max_flow.units)
+    :forbidden_range => covers(@powerhouse.flows, flow)
     :spillway => if @in_force.max_spill is some(most) { flow <= most }
     :overflow => @litres_left(flow) <= @dam.max_volume.units
     :min_flow => flow >= @in_force.min_flow

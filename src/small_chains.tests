@@ -44,7 +44,7 @@ pub data SmallDam {
   steps: [SmallStep; step_count],
 }
 
-pub type SmallLimit = min_flow(Flow) | max_spill(Flow)
+pub type SmallLimit = turbine_out(Width) | min_flow(Flow) | max_spill(Flow)
 pub data SmallRow { limit: SmallLimit, ends: [StepNumber; 2] }
 
 pub fn SmallRow.from(self) -> Int { min(@ends[0], @ends[1]) }
@@ -57,7 +57,12 @@ pub data SmallChain {
   limits: [Rows; 3]?,  // for each dam, if there's a file of them
 }
 
-pub fn SmallChain.rows(self, dam: Int) -> List<SmallRow> { (@limits else return [])[dam] }
+// Leaves out outages of turbines that the dam doesn't have.
+pub fn SmallChain.rows(self, dam: Int) -> List<SmallRow> {
+  (@limits else return [])[dam].filter(row => {
+    not (row.limit is :turbine_out(place) and place > @dams[dam].model_numbers().size)
+  })
+}
 
 pub const dam_names: List<Text> = ["Upper", `Mill, "old"`, "Lågen"]
 
@@ -198,6 +203,7 @@ pub fn SmallChain.schedule_file(self) -> Text {
 pub fn SmallChain.limit_lines(self) -> List<Text> {
   [0, 1, 2].flat_map(at => @rows(at).map(row => {
     (limit, value) = match row.limit {
+      :turbine_out(place) => ("turbine_out", "{place}")
       :min_flow(flow) => ("min_flow", thousandths(flow))
       :max_spill(flow) => ("max_spill", thousandths(flow))
     }

@@ -131,6 +131,11 @@ pub fn Powerhouse.new(turbines: [Turbine]) -> Powerhouse {
   Powerhouse { turbines: copy turbines, capacity, flows, options }
 }
 
+// A measure of the memory that it takes.
+pub fn Powerhouse.band_count(self) -> Int {
+  @flows.size + @options.sum(options => options.own.size + options.later.size)
+}
+
 // Each turbine, in the order listed, takes as much as it can without leaving the others a flow that
 // they can't take.
 pub fn Powerhouse.share(self, flow: Flow) -> List<Flow> {

@@ -6,7 +6,7 @@ pub spec fn Situation.is_bounded_by(self, limits: Limits) -> Bool {
   @litres_left(limits.available) >= @dam.min_volume.units > @litres_left(limits.available + 0.001)
     and @litres_left(limits.surplus) <= @dam.max_volume.units
     and (limits.surplus == 0 or @litres_left(limits.surplus - 0.001) > @dam.max_volume.units)
-    and limits.turbine_capacity == @dam.powerhouse.capacity
+    and limits.turbine_capacity == @powerhouse.capacity
     and limits.max_spill == @in_force.max_spill
     and limits.min_flow == @in_force.min_flow
     and (if @dam.ramp_down_per_hour is none {
@@ -29,14 +29,14 @@ pub proof fn same_river(situation: Situation, limits: Limits, release: Release) 
 pub proof fn same_rules(situation: Situation, limits: Limits) {
   require situation.is_bounded_by(limits)
   claim every release: Release {
-    obeys_all(release, situation.dam.powerhouse.flows, limits) == situation.allows(release)
+    obeys_all(release, situation.powerhouse.flows, limits) == situation.allows(release)
   }
 }
 
 pub proof fn same_breaches(situation: Situation, limits: Limits, release: Release) {
   require situation.is_bounded_by(limits)
 
-  spec turbine_flows = situation.dam.powerhouse.flows
+  spec turbine_flows = situation.powerhouse.flows
   claim every rule: Rule {
     breaches.breaks(rule, release, turbine_flows, limits) == situation.is_broken(rule, release)
   }
@@ -63,7 +63,7 @@ pub proof fn same_best(
   applied: [Rule],
 ) {
   require situation.is_bounded_by(limits)
-  require is_best_under(applied, release, asked, situation.dam.powerhouse.flows, limits)
+  require is_best_under(applied, release, asked, situation.powerhouse.flows, limits)
   claim situation.is_best(release, asked, applied)
 
   same_breaches(situation, limits, release)
@@ -76,7 +76,7 @@ pub proof fn same_best(
 
 pub proof fn same_list(situation: Situation, limits: Limits, found: [Breach], release: Release) {
   require situation.is_bounded_by(limits)
-  require breaches.lists_breaches(found, release, situation.dam.powerhouse.flows, limits)
+  require breaches.lists_breaches(found, release, situation.powerhouse.flows, limits)
   claim situation.lists_breaches(found, release)
 
   same_breaches(situation, limits, release)

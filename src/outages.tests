@@ -1,0 +1,33 @@
+import ./bands { Band }
+import ./turbines { ForbiddenRange }
+
+const francis = Turbine {
+  min_flow: 10,
+  max_flow: 100,
+  forbidden: [ForbiddenRange { from: 40, to: 60 }],
+}
+
+const kaplan = Turbine { min_flow: 5, max_flow: 30, forbidden: [] }
+
+test "the capacity, the flows and the shares are those of the others alone" {
+  var powerhouses = Powerhouses([francis, kaplan, francis])
+  powerhouses.prepare([1])
+  powerhouses.prepare([0, 1, 2])
+  pair = powerhouses.without([1])
+  expect (pair.capacity, pair.flows) == (200, Powerhouse([francis, francis]).flows)
+  expect pair.share(50) == [40, 0, 10]
+  expect powerhouses.without([0, 1, 2]).flows == [Band { low: 0, high: 0 }]
+}
+
+test "powerhouses are dropped when they take too much room, and built again" {
+  var powerhouses = Powerhouses([francis, kaplan])
+  most_bands = each(0, 1000)
+  for _ in 0..2 {
+    powerhouses.prepare([0], most_bands)
+    expect powerhouses.without([0]).capacity == 30
+    powerhouses.prepare([1], most_bands)
+    expect powerhouses.without([1]).capacity == 100
+  }
+
+  expect powerhouses.built.size == if most_bands == 0 { 1 } else { 2 }
+}
