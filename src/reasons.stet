@@ -36,7 +36,7 @@ pub spec fn faults_under(
   release: Release,
   asked: Release,
   limits: Limits,
-) -> (Int, Int, Int, Int, Int, Int, Int) {
+) -> (Int, Int, Int, Int, Int, Int, Int, Int, Int) {
   faults(release, asked, Limits {
     ..limits,
     surplus: if rules.has(:overflow) { limits.surplus } else { 0 },

@@ -6,6 +6,28 @@ pub data Release { turbine: Flow, spill: Flow } where turbine >= 0, spill >= 0
 
 pub fn Release.total(self) -> Flow { @turbine + @spill }
 
+// The limits on a reservoir's level, as totals to release. The defaults rule nothing out.
+pub data LevelBounds {
+  full: Flow = 0,     // releasing less leaves it no higher, since the rest overflows
+  empty: Flow = 0,    // releasing more leaves it no lower
+  floor: Flow = 0,    // releasing less leaves it above its maximum level
+  ceiling: Flow = 0,  // releasing more leaves it below its minimum level
+} where 0 <= full <= empty
+
+// How far a total is from keeping each level. One that's out of reach is missed by every total.
+pub fn LevelBounds.too_little(self, total: Flow) -> Flow {
+  max(@floor - total.clamp(@full, @empty), 0)
+}
+
+pub fn LevelBounds.too_much(self, total: Flow) -> Flow {
+  max(total.clamp(@full, @empty) - @ceiling, 0)
+}
+
+// The litres a second by which a total draws the reservoir down.
+pub spec fn LevelBounds.drawn(self, total: Int) -> Int {
+  min(max(total, @full.units), @empty.units)
+}
+
 // What bounds a release in one step.
 pub data Limits {
   available: Flow,  // releasing more would take water that isn't there
@@ -15,6 +37,7 @@ pub data Limits {
   min_flow: Flow,
   ramp_floor: Flow,
   ramp_ceiling: Flow?,
+  levels: LevelBounds = LevelBounds {},
 }
   where 0 <= surplus <= available,
     (max_spill else 0) >= 0,
@@ -37,6 +60,7 @@ pub spec fn obeys_all(release: Release, turbine_flows: [Band], limits: Limits) -
     and total >= limits.surplus
     and total >= limits.min_flow
     and total >= limits.ramp_floor
+    and limits.levels.floor.units <= limits.levels.drawn(total.units) <= limits.levels.ceiling.units
     and if limits.ramp_ceiling is some(ceiling) { total <= ceiling }
 }
 
@@ -50,7 +74,7 @@ pub spec fn faults(
   release: Release,
   asked: Release,
   limits: Limits,
-) -> (Int, Int, Int, Int, Int, Int, Int) {
+) -> (Int, Int, Int, Int, Int, Int, Int, Int, Int) {
   total = release.turbine.units + release.spill.units
   overflow = max(limits.surplus.units - total, 0)
   river = total + overflow
@@ -59,6 +83,8 @@ pub spec fn faults(
     max(limits.min_flow.units - river, 0),
     max(limits.ramp_floor.units - river, 0),
     if limits.ramp_ceiling is some(ceiling) { max(river - ceiling.units, 0) } else { 0 },
+    max(limits.levels.floor.units - limits.levels.drawn(total), 0),
+    max(limits.levels.drawn(total) - limits.levels.ceiling.units, 0),
     distance(release, asked),
     release.spill.units,
     total,
@@ -79,22 +105,29 @@ pub spec fn is_best(
 }
 
 // Of two releases, the one with the lower rank is better. The last two places settle a tie.
-fn rank(release: Release, asked: Release, limits: Limits) -> [Flow; 7] {
+fn rank(release: Release, asked: Release, limits: Limits) -> [Flow; 9] {
   outflow = limits.outflow(release)
   [
     outflow - release.total(),
     max(limits.min_flow - outflow, 0),
     max(limits.ramp_floor - outflow, 0),
     max(outflow - (limits.ramp_ceiling else outflow), 0),
+    limits.levels.too_little(release.total()),
+    limits.levels.too_much(release.total()),
     (release.turbine - asked.turbine).abs() + (release.spill - asked.spill).abs(),
     release.spill,
     release.turbine,
   ]
 }
 
+// Each total that there's water for leaves a different level.
+spec fn is_sloping(limits: Limits) -> Bool {
+  limits.levels.full == 0 and limits.levels.empty == limits.available
+}
+
 // Returns the best release whose turbine flow is in `band`.
 fn best_in_band(band: Band, asked: Release, limits: Limits) -> Release {
-  proved require band.low <= limits.available
+  proved require band.low <= limits.available, is_sloping(limits)
   claim is_best(result, asked, [band], limits)
 
   max_spill = limits.max_spill else limits.available
@@ -105,9 +138,13 @@ fn best_in_band(band: Band, asked: Release, limits: Limits) -> Release {
   least = floor.clamp(band.low, most_possible)
   most = (limits.ramp_ceiling else most_possible).clamp(least, most_possible)
 
+  // The levels narrow that range, as far as it lets them.
+  lowest = limits.levels.floor.clamp(least, most)
+  highest = limits.levels.ceiling.clamp(lowest, most)
+
   turbine = asked.turbine.clamp(band.low, band.high)
   spill = min(asked.spill, max_spill)
-  total = (turbine + spill).clamp(least, most)
+  total = (turbine + spill).clamp(lowest, highest)
 
   // Extra water goes through the turbines first, and a cut comes out of the spill first.
   final_turbine = if total > turbine + spill {
@@ -130,6 +167,38 @@ pub fn choose(asked: Release, turbine_flows: [Band], limits: Limits) -> Release 
       obeys_all(result, turbine_flows, limits) and distance(result, asked) <= distance(other, asked)
     }
   }
+
+  // Aim only for what the reservoir can reach.
+  LevelBounds { full, empty, .. } = limits.levels
+  floor = if min(limits.levels.floor, empty) > full { min(limits.levels.floor, empty) } else { 0 }
+  ceiling: Flow? = if max(limits.levels.ceiling, full) < empty {
+    max(limits.levels.ceiling, full)
+  } else {
+    none
+  }
+
+  aimed = best_on_slope(asked, turbine_flows, limits.aiming(floor, ceiling))
+
+  // If it stays full or empty all the same, that level is no reason to leave the request.
+  if floor > 0 and aimed.total() <= full {
+    best_on_slope(asked, turbine_flows, limits.aiming(0, ceiling))
+  } else if ceiling is not none and aimed.total() >= empty {
+    best_on_slope(asked, turbine_flows, limits.aiming(floor, none))
+  } else {
+    aimed
+  }
+}
+
+fn Limits.aiming(self, floor: Flow, ceiling: Flow?) -> Limits {
+  Limits {
+    ..self,
+    levels: LevelBounds { empty: @available, floor, ceiling: ceiling else @available },
+  }
+}
+
+fn best_on_slope(asked: Release, turbine_flows: [Band], limits: Limits) -> Release {
+  proved require are_rising(turbine_flows), covers(turbine_flows, 0), is_sloping(limits)
+  claim is_best(result, asked, turbine_flows, limits)
 
   // A release only gets worse as its turbine flow moves away from the ideal, so the best is at the
   // nearest safe flow on one side or the other.

@@ -40,3 +40,48 @@ test "a flood opens everything, but no more than the dam has" {
 test "a turbine stays out of its forbidden range even if the river goes short" {
   expect chosen(50, 0, Limits { ..loose, available: 55, min_flow: 50, max_spill: 0 }) == (40, 0)
 }
+
+fn with_levels(floor: Flow, ceiling: Flow) -> Limits {
+  Limits { ..loose, levels: LevelBounds { empty: 1000, floor, ceiling } }
+}
+
+test "a level changes a request, and gives way to every older rule" {
+  expect chosen(10, 0, with_levels(130, 1000)) == (100, 30)
+  expect chosen(90, 0, with_levels(0, 50)) == (40, 0)
+  expect chosen(10, 0, Limits { ..with_levels(130, 1000), ramp_ceiling: 45 }) == (40, 5)
+  expect chosen(90, 0, Limits { ..with_levels(0, -5), min_flow: 20 }) == (20, 0)
+}
+
+test "the minimum level gives way to the maximum" {
+  expect chosen(90, 0, with_levels(70, 20)) == (70, 0)
+}
+
+type Litres = Int where 0 <= it <= 12
+
+test "levels are kept as well as by trying every release, even when they're out of reach" (
+  numbers: [Litres; 7],
+  optional: [Litres?; 2],
+) {
+  [turbine, spill, min_flow, a, b, floor, ceiling] =
+    numbers.map(n => Flow.units(n)) else panic("there are seven")
+  asked = Release { turbine, spill }
+  limits = Limits {
+    ..loose,
+    available: 0.012,
+    min_flow,
+    max_spill: optional[0].map(n => Flow.units(n)),
+    ramp_ceiling: optional[1].map(n => Flow.units(n)),
+    levels: LevelBounds { full: min(a, b), empty: max(a, b), floor, ceiling },
+  }
+
+  var possible = List<Release>()
+  for safe in [0, 1, 2, 7, 8] {
+    for spilled in 0..=min(12 - safe, optional[0] else 12) {
+      possible.push(Release { turbine: Flow.units(safe), spill: Flow.units(spilled) })
+    }
+  }
+
+  turbine_flows = [Band { low: 0, high: 0.002 }, Band { low: 0.007, high: 0.008 }]
+  expect choose(asked, turbine_flows, limits)
+    == possible.min_by(other => rank(other, asked, limits))
+}
