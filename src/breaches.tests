@@ -1,7 +1,8 @@
-import ./samples { loose, one_turbine }
+import ./samples { loose, no_levels, one_turbine }
 
-fn found(turbine: Flow, spill: Flow, limits: Limits) -> List<(Rule, Flow, Flow)> {
-  find(Release { turbine, spill }, one_turbine, limits).map(b => (b.rule, b.bound, b.by))
+fn found(turbine: Flow, spill: Flow, limits: Limits) -> List<(Rule, Amount, Amount)> {
+  find(Release { turbine, spill }, one_turbine, limits, no_levels())
+    .map(b => (b.rule, b.bound, b.by))
 }
 
 test "a release that's exactly at every limit breaks none" {

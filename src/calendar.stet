@@ -1,15 +1,23 @@
 // A dam's limits that change during a run, and which of them are in force in each step.
 import ./dam { Dam }
-import ./lines { Envelope, Line, Side }
+import ./levels { Level }
+import ./lines { Envelope, GivenStep, Line, Side }
 import ./units { Flow, GivenFlow }
 
 // A turbine's place in the dam's list is counted from 0 here.
-pub type Limit = turbine_out(Int) | min_flow | max_spill
+pub type Limit = turbine_out(Int) | min_flow | max_spill | max_level | min_level
 
 // One row of the planner's limits. An outage uses only its line's steps.
-pub data Row { limit: Limit, line: Line } where line.start == line.end
+pub data Row { limit: Limit, line: Line }
+  where line.start == line.end or limit is :max_level | :min_level
 
-pub data InForce { turbines_out: List<Int>, min_flow: GivenFlow, max_spill: GivenFlow? }
+pub data InForce {
+  turbines_out: List<Int>,
+  min_flow: GivenFlow,
+  max_spill: GivenFlow?,
+  max_level: Level?,
+  min_level: Level?,
+}
 
 spec fn lines_of(dam: Dam, limit: Limit) -> [Line] {
   dam.rows.filter(row => row.limit == limit).map(row => row.line)
@@ -26,22 +34,42 @@ spec fn is_flow_in_force(flow: Flow?, own: Flow?, side: Side, lines: [Line], ste
   }
 }
 
+// `level` is where the tightest row in force has got to, or none if there's none.
+spec fn is_level_in_force(level: Level?, side: Side, lines: [Line], step: Int) -> Bool {
+  exact = level else return side.is_tightest(none, lines, step)
+  any line in lines {
+    side.is_tightest(line, lines, step) and exact == level_of(line, step)
+  }
+}
+
 pub spec fn InForce.is_right_for(self, dam: Dam, step: Int) -> Bool {
   is_flow_in_force(@min_flow, dam.min_flow, :lower, lines_of(dam, :min_flow), step)
     and is_flow_in_force(@max_spill, dam.max_spill, :upper, lines_of(dam, :max_spill), step)
+    and is_level_in_force(@max_level, :upper, lines_of(dam, :max_level), step)
+    and is_level_in_force(@min_level, :lower, lines_of(dam, :min_level), step)
     and every place in 0..dam.powerhouse.turbines.size {
       @turbines_out.has(place)
         == any line in lines_of(dam, :turbine_out(place)) { line.covers(step) }
     }
 }
 
-pub type Calendar { outages: List<Envelope>, min_flow: Envelope, max_spill: Envelope }
+pub type Calendar {
+  outages: List<Envelope>,
+  min_flow: Envelope,
+  max_spill: Envelope,
+  max_level: Envelope,
+  min_level: Envelope,
+}
 
 pub spec fn Calendar.is_of(self, dam: Dam) -> Bool {
   @min_flow.side is :lower
     and @min_flow.lines == lines_of(dam, :min_flow)
     and @max_spill.side is :upper
     and @max_spill.lines == lines_of(dam, :max_spill)
+    and @max_level.side is :upper
+    and @max_level.lines == lines_of(dam, :max_level)
+    and @min_level.side is :lower
+    and @min_level.lines == lines_of(dam, :min_level)
     and @outages.size == dam.powerhouse.turbines.size
     and every place, outages in @outages { outages.lines == lines_of(dam, :turbine_out(place)) }
 }
@@ -61,10 +89,16 @@ pub fn Calendar.new(dam: Dam, step_count: Size) -> Calendar {
     }),
     min_flow: envelope(dam, :min_flow, :lower, step_count),
     max_spill: envelope(dam, :max_spill, :upper, step_count),
+    max_level: envelope(dam, :max_level, :upper, step_count),
+    min_level: envelope(dam, :min_level, :lower, step_count),
   }
 }
 
 fn flow_of(line: Line) -> GivenFlow { Flow.units(line.start) }
+
+pub fn level_of(line: Line, step: GivenStep) -> Level {
+  Level { numerator: line.numerator(step), denominator: line.denominator() }
+}
 
 pub fn Calendar.in_force(self, dam: Dam, step: Int) -> InForce {
   proved require @is_of(dam)
@@ -79,5 +113,7 @@ pub fn Calendar.in_force(self, dam: Dam, step: Int) -> InForce {
     turbines_out,
     min_flow: @min_flow.at(step).map(flow_of) else dam.min_flow,
     max_spill: @max_spill.at(step).map(flow_of) else dam.max_spill,
+    max_level: @max_level.at(step).map(line => level_of(line, step)),
+    min_level: @min_level.at(step).map(line => level_of(line, step)),
   }
 }

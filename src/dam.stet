@@ -1,6 +1,7 @@
 // Steps one dam through time.
 import ./breaches { Breach, Rule }
 import ./calendar { Calendar, InForce, Row }
+import ./gauge { Gauge }
 import ./outages { Powerhouses, is_without }
 import ./promises { are_right_steps, is_right_step, is_total_power }
 import ./reasons { Reason, rules_named }
@@ -30,7 +31,9 @@ pub data Dam {
 }
   // Flows are whole litres a second, so a smaller reservoir might have none that keeps it in range.
   where 0 <= min_volume <= initial_volume <= max_volume,
-    (max_volume - min_volume).units >= step_seconds
+    (max_volume - min_volume).units >= step_seconds,
+    levels[0].volume <= min_volume,
+    max_volume <= levels[levels.size - 1].volume
 
 // What the planner gave for one dam in one step.
 pub data Planned { inflow: GivenFlow, asked: Release }
@@ -53,6 +56,17 @@ pub data Step {
 
 pub fn Step.is_changed(self) -> Bool { @released != @planned.asked }
 pub fn Step.has_failure(self) -> Bool { not @failures.is_empty() }
+
+pub fn Dam.gauge(self, in_force: InForce, water: Volume) -> Gauge {
+  Gauge {
+    points: @levels,
+    step_seconds: @step_seconds,
+    min_volume: @min_volume,
+    water,
+    max_level: in_force.max_level,
+    min_level: in_force.min_level,
+  }
+}
 
 // The bounds that come from the water are rounded toward their safe side.
 fn Dam.limits(
@@ -78,14 +92,16 @@ fn Dam.limits(
 
   fall = @ramp_down_per_hour.map(rate => @ramp_allowance(rate, step_number))
   rise = @ramp_up_per_hour.map(rate => @ramp_allowance(rate, step_number))
+  surplus = Flow.units(max(water - @max_volume, 0).units.ceil_div(@step_seconds))
   Limits {
     available: Flow.units((water - @min_volume).units / @step_seconds),
-    surplus: Flow.units(max(water - @max_volume, 0).units.ceil_div(@step_seconds)),
+    surplus,
     turbine_capacity: powerhouse.capacity,
     max_spill: in_force.max_spill,
     min_flow: in_force.min_flow,
     ramp_floor: fall.map(most => previous_outflow - most) else 0,
     ramp_ceiling: rise.map(most => previous_outflow + most),
+    levels: @gauge(in_force, water).bounds(surplus),
   }
 }
 
@@ -131,6 +147,7 @@ fn Dam.step(
   shares = powerhouse.share(released.turbine)
   head = level_at(@levels, (stored + volume).div(2, :floor)) - @tailwater_level
   megawatts = @power(shares, head)
+  gauge = @gauge(in_force, water)
   step = Step {
     planned,
     arrival,
@@ -143,8 +160,8 @@ fn Dam.step(
     head,
     megawatts,
     megawatt_hours: megawatts * F64(@step_seconds) / F64(seconds_per_hour),
-    reasons: reasons.explain(planned.asked, powerhouse.flows, limits),
-    failures: breaches.find(released, powerhouse.flows, limits),
+    reasons: reasons.explain(planned.asked, powerhouse.flows, limits, gauge),
+    failures: breaches.find(released, powerhouse.flows, limits, gauge),
   }
 
   // The release was judged by `limits`, and each lemma carries that over to the planner's terms.

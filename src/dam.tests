@@ -1,12 +1,15 @@
 import ./lines { Line }
 import ./samples { planned, sample_dam }
 import ./tables { LevelPoint }
+import ./units { Amount }
 
 fn Dam.run_alone(self, plan: [Planned]) -> List<Step> {
   @run(plan, List.filled(plan.size, Volume(0)))
 }
 
-fn Step.failed(self) -> List<(Str, Flow)> { @failures.map(breach => (breach.rule.name, breach.by)) }
+fn Step.failed(self) -> List<(Str, Amount)> {
+  @failures.map(breach => (breach.rule.name, breach.by))
+}
 
 test "power comes from the turbine flow and the head in the middle of the step" {
   step = sample_dam().run([planned(5, turbine: 25, spill: 10)], [36_000])[0]

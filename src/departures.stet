@@ -64,5 +64,7 @@ fn described(breach: Breach) -> Text {
     :min_flow => "leaves the river {by} short of its minimum flow of {bound}"
     :ramp_down => "leaves the river {by} below the {bound} that the ramp down allows"
     :ramp_up => "leaves the river {by} above the {bound} that the ramp up allows"
+    :max_level => "leaves the reservoir {by} m above its maximum level of {bound}"
+    :min_level => "leaves the reservoir {by} m below its minimum level of {bound}"
   }
 }

@@ -1,8 +1,11 @@
+import ./calendar { Limit, Row }
 import ./chain { DamPlan }
 import ./dam { Dam, Planned }
+import ./lines { Line }
 import ./river { River }
 import ./samples { planned, sample_dam }
 import ./turbines { ForbiddenRange, Powerhouse, Turbine }
+import ./units { Metres }
 
 // Runs one step, and returns the lines about it.
 fn told(dam: Dam, step: Planned) -> List<Text> {
@@ -75,5 +78,46 @@ test "a flood is traced to the spillway" {
     "  10 + 0 is 290 short of the 300 that would stop the reservoir overflowing",
     "  100 + 200 is 150 over the spillway's capacity of 50",
     "  FAILED overflow: 100 + 50 is 150 short of the 300 that would stop the reservoir overflowing",
+  ]
+}
+
+// It starts at 110 m, is empty at 105 m and is full at 115 m.
+fn with_level(limit: Limit, level: Metres) -> Dam {
+  row = Row { limit, line: Line { from: 1, to: 1, start: level.units, end: level.units } }
+  Dam { ..sample_dam(), min_volume: 180_000, max_volume: 540_000, rows: [row] }
+}
+
+test "a level that's equal to its limit keeps it, and a litre a second more doesn't" {
+  expect told(with_level(each(:max_level, :min_level), 108), planned(0, 20)) == []
+  expect told(with_level(:min_level, 108), planned(0, 20.001)) == [
+    "Step 1, Sample: asked for 20.001 + 0, released 20 + 0",
+    "  20.001 + 0 leaves the reservoir 0.001 m below its minimum level of 108",
+  ]
+}
+
+test "a minimum level fails even if the dam releases nothing" {
+  expect told(with_level(:min_level, 112), planned(0, 0)) == [
+    "Step 1, Sample: released 0 + 0 as asked",
+    "  FAILED minimum level: 0 + 0 leaves the reservoir 2 m below its minimum level of 112",
+  ]
+}
+
+test "a request that there isn't water for keeps a minimum level at min_volume" {
+  expect told(with_level(:min_level, 105), planned(0, 0, 90)) == [
+    "Step 1, Sample: asked for 0 + 90, released 0 + 50",
+    "  0 + 90 is 40 more than the 50 that there's water for",
+  ]
+}
+
+test "a level that's out of reach empties or fills the reservoir, and fails" {
+  expect told(with_level(:max_level, 101), planned(20, 10)) == [
+    "Step 1, Sample: asked for 10 + 0, released 70 + 0",
+    "  10 + 0 leaves the reservoir 10 m above its maximum level of 101",
+    "  FAILED maximum level: 70 + 0 leaves the reservoir 4 m above its maximum level of 101",
+  ]
+  expect told(with_level(:min_level, 118), planned(70, 30)) == [
+    "Step 1, Sample: asked for 30 + 0, released 20 + 0",
+    "  30 + 0 leaves the reservoir 4 m below its minimum level of 118",
+    "  FAILED minimum level: 20 + 0 leaves the reservoir 3 m below its minimum level of 118",
   ]
 }

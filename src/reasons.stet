@@ -5,7 +5,8 @@
 // request breaks, see what that breaks in turn, and go on until nothing new is broken.
 import ./bands { Band, covers }
 import ./breaches { Breach, Rule, breaks, is_right, lists_breaches }
-import ./release { Limits, Release, faults, is_possible, obeys_all }
+import ./gauge { Gauge }
+import ./release { LevelBounds, Limits, Release, faults, is_possible, obeys_all }
 import ./turbines { are_turbine_flows }
 
 part proofs/reasons
@@ -43,6 +44,11 @@ pub spec fn faults_under(
     min_flow: if rules.has(:min_flow) { limits.min_flow } else { 0 },
     ramp_floor: if rules.has(:ramp_down) { limits.ramp_floor } else { 0 },
     ramp_ceiling: if rules.has(:ramp_up) { limits.ramp_ceiling } else { none },
+    levels: LevelBounds {
+      ..limits.levels,
+      floor: if rules.has(:max_level) { limits.levels.floor } else { 0 },
+      ceiling: if rules.has(:min_level) { limits.levels.ceiling } else { limits.levels.empty },
+    },
   })
 }
 
@@ -66,7 +72,10 @@ fn choose_under(rules: [Rule], asked: Release, turbine_flows: [Band], limits: Li
   claim is_best_under(rules, result, asked, turbine_flows, limits)
 
   capacity = limits.turbine_capacity
-  plenty = limits.available + capacity + asked.spill + max(limits.min_flow, limits.ramp_floor)
+  plenty = max(limits.available, limits.levels.empty)
+    + capacity
+    + asked.spill
+    + max(limits.min_flow, limits.ramp_floor)
   relaxed = Limits {
     available: if rules.has(:water) { limits.available } else { plenty },
     surplus: if rules.has(:overflow) { limits.surplus } else { 0 },
@@ -75,6 +84,11 @@ fn choose_under(rules: [Rule], asked: Release, turbine_flows: [Band], limits: Li
     min_flow: if rules.has(:min_flow) { limits.min_flow } else { 0 },
     ramp_floor: if rules.has(:ramp_down) { limits.ramp_floor } else { 0 },
     ramp_ceiling: if rules.has(:ramp_up) { limits.ramp_ceiling } else { none },
+    levels: LevelBounds {
+      ..limits.levels,
+      floor: if rules.has(:max_level) { limits.levels.floor } else { 0 },
+      ceiling: if rules.has(:min_level) { limits.levels.ceiling } else { limits.levels.empty },
+    },
   }
 
   best = if rules.has(:forbidden_range) {
@@ -99,18 +113,25 @@ fn choose_under(rules: [Rule], asked: Release, turbine_flows: [Band], limits: Li
 
 // The first reason is about the request. Each later one is about the nearest release that mends
 // what came before, and names only the rules that are new.
-pub fn explain(asked: Release, turbine_flows: [Band], limits: Limits) -> List<Reason> {
+pub fn explain(
+  asked: Release,
+  turbine_flows: [Band],
+  limits: Limits,
+  gauge: Gauge,
+) -> List<Reason> {
   proved require are_turbine_flows(turbine_flows, limits.turbine_capacity)
   claim result.is_empty() == obeys_all(asked, turbine_flows, limits)
   claim if result.first() is some(first) { first.release == asked and first.breaches.size > 0 }
 
   // All that's said is true, and all that the request breaks is said.
   claim every reason in result {
-    every breach in reason.breaches { is_right(breach, reason.release, turbine_flows, limits) }
+    every breach in reason.breaches {
+      is_right(breach, reason.release, turbine_flows, limits, gauge)
+    }
   }
 
   claim if result.first() is some(first) {
-    lists_breaches(first.breaches, asked, turbine_flows, limits)
+    lists_breaches(first.breaches, asked, turbine_flows, limits, gauge)
   }
 
   // The rules that are named are enough: with no others, the same release would be the best.
@@ -122,7 +143,7 @@ pub fn explain(asked: Release, turbine_flows: [Band], limits: Limits) -> List<Re
 
   claim terminates
 
-  var broken = breaches.find(asked, turbine_flows, limits)
+  var broken = breaches.find(asked, turbine_flows, limits, gauge)
   if broken.is_empty() { return [] }
 
   var reasons: List<Reason> = [Reason { release: asked, breaches: broken }], known = List<Rule>()
@@ -135,8 +156,8 @@ pub fn explain(asked: Release, turbine_flows: [Band], limits: Limits) -> List<Re
     known.append(broken.map(breach => breach.rule))
 
     mended = choose_under(known, asked, turbine_flows, limits)
-    broken =
-      breaches.find(mended, turbine_flows, limits).filter(breach => not known.has(breach.rule))
+    broken = breaches.find(mended, turbine_flows, limits, gauge)
+      .filter(breach => not known.has(breach.rule))
     if broken.is_empty() {
       proof nothing_else_matters(known, mended, asked, turbine_flows, limits)
       return reasons

@@ -1,8 +1,8 @@
-import ./samples { loose, one_turbine }
+import ./samples { loose, no_levels, one_turbine }
 import ./units { Flow }
 
 fn explained(turbine: Flow, limits: Limits) -> List<Text> {
-  explain(Release { turbine, spill: 0 }, one_turbine, limits).map(reason => {
+  explain(Release { turbine, spill: 0 }, one_turbine, limits, no_levels()).map(reason => {
     rules = reason.breaches.map(breach => breach.rule.name).join(" ")
     "{units.plain(reason.release.turbine)}+{units.plain(reason.release.spill)} {rules}"
   })
@@ -46,7 +46,7 @@ test "the rules that are named are enough to give the release that was chosen" (
     ramp_ceiling: optional[1].map(n => Flow.units(n)),
   }
 
-  reasons = explain(asked, turbine_flows, limits)
+  reasons = explain(asked, turbine_flows, limits, no_levels())
   named = reasons.flat_map(reason => reason.breaches.map(breach => breach.rule))
   expect choose_under(named, asked, turbine_flows, limits)
     == release.choose(asked, turbine_flows, limits)

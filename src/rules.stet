@@ -4,10 +4,13 @@ import ./bands { covers }
 import ./breaches { Breach, Rule, is_in_order, judged_flow, names }
 import ./calendar { InForce }
 import ./dam { Dam }
+import ./gauge { Gauge }
+import ./levels { Level }
+import ./lines { Side }
 import ./reasons { is_best_under }
 import ./release { Limits, Release, distance, obeys_all }
 import ./turbines { Powerhouse }
-import ./units { Flow, Volume }
+import ./units { Flow, Metres, Volume }
 
 part proofs/rules
 
@@ -34,6 +37,8 @@ pub spec fn Situation.allows(self, release: Release) -> Bool {
     and (if @in_force.max_spill is some(most) { release.spill <= most })
     and @excess_rise(total) == 0
     and @excess_fall(total) == 0
+    and not @passes_level(:upper, total)
+    and not @passes_level(:lower, total)
 }
 
 // The whole litres a second that a ramp allows from the start of the run to the end of a step.
@@ -71,9 +76,36 @@ spec fn Situation.excess_fall(self, river: Flow) -> Int {
 
 // The flow in the river below: the release, and as much more as the reservoir can't hold.
 pub spec fn Situation.river(self, release: Release) -> Flow {
-  total = release.turbine + release.spill
+  @with_overflow(release.turbine + release.spill)
+}
+
+spec fn Situation.with_overflow(self, total: Flow) -> Flow {
   total
     + Flow.units(max(@litres_left(total) - @dam.max_volume.units, 0).ceil_div(@dam.step_seconds))
+}
+
+// What's stored at the end of the step. A total that there isn't water for leaves `min_volume`.
+spec fn Situation.litres_after(self, total: Flow) -> Int {
+  max(@litres_left(@with_overflow(total)), @dam.min_volume.units)
+}
+
+spec fn Situation.level_limit(self, side: Side) -> Level? {
+  if side is :upper { @in_force.max_level } else { @in_force.min_level }
+}
+
+spec fn Situation.passes_level(self, side: Side, total: Flow) -> Bool {
+  @level_limit(side) is some(limit) and limit.is_passed(side, @litres_after(total), @dam.levels)
+}
+
+// It's 0 if the level is kept. Otherwise it's greater for each litre further from the limit.
+spec fn Situation.level_fault(self, side: Side, total: Flow) -> Int {
+  if not @passes_level(side, total) { return 0 }
+  1
+    + if side is :upper {
+      @litres_after(total)
+    } else {
+      @dam.max_volume.units - @litres_after(total)
+    }
 }
 
 // Whether a rule would be kept, if the flow that it looks at were `flow`.
@@ -87,6 +119,8 @@ pub spec fn Situation.permits(self, rule: Rule, flow: Flow) -> Bool {
     :min_flow => flow >= @in_force.min_flow
     :ramp_down => @excess_fall(flow) == 0
     :ramp_up => @excess_rise(flow) == 0
+    :max_level => not @passes_level(:upper, flow)
+    :min_level => not @passes_level(:lower, flow)
   }
 }
 
@@ -97,10 +131,23 @@ pub spec fn Situation.is_broken(self, rule: Rule, release: Release) -> Bool {
 }
 
 // The rule is broken, `bound` is the nearest flow that would keep it, and `by` is the difference.
+// For a level, `bound` is the limit, rounded, and `by` is the miss, rounded up.
 pub spec fn Situation.is_true_of(self, breach: Breach, release: Release) -> Bool {
   judged = judged_flow(breach.rule, release, @river(release))
+  if breach.rule.level is some(side) {
+    return @level_limit(side) is some(limit)
+      and @passes_level(side, judged)
+      and limit.rounds_to(Metres.units(breach.bound.units))
+      and limit.is_passed_by(
+        Metres.units(breach.by.units),
+        side,
+        @litres_after(judged),
+        @dam.levels,
+      )
+  }
+
   0 < breach.by.units == (judged.units - breach.bound.units).abs()
-    and @permits(breach.rule, breach.bound)
+    and @permits(breach.rule, Flow.units(breach.bound.units))
     and every flow: Flow {
       if @permits(breach.rule, flow) { (judged.units - flow.units).abs() >= breach.by.units }
     }
@@ -127,7 +174,7 @@ spec fn Situation.rank(
   release: Release,
   asked: Release,
   applied: [Rule],
-) -> (Int, Int, Int, Int, Int, Int, Int) {
+) -> (Int, Int, Int, Int, Int, Int, Int, Int, Int) {
   total = release.turbine + release.spill
   river = if applied.has(:overflow) { @river(release) } else { total }
   (
@@ -135,6 +182,8 @@ spec fn Situation.rank(
     if applied.has(:min_flow) { max(@in_force.min_flow - river, 0).units } else { 0 },
     if applied.has(:ramp_down) { @excess_fall(river) } else { 0 },
     if applied.has(:ramp_up) { @excess_rise(river) } else { 0 },
+    if applied.has(:max_level) { @level_fault(:upper, total) } else { 0 },
+    if applied.has(:min_level) { @level_fault(:lower, total) } else { 0 },
     distance(release, asked),
     release.spill.units,
     total.units,

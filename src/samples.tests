@@ -1,9 +1,10 @@
 // Values that several modules' tests share.
 import ./bands { Band }
 import ./dam { Dam, Planned }
+import ./gauge { Gauge }
 import ./release { Limits, Release }
 import ./river { River }
-import ./tables { LevelPoint, PowerTable }
+import ./tables { LevelPoint, LevelTable, PowerTable }
 import ./turbines { ForbiddenRange, Powerhouse, Turbine }
 import ./units { Flow, GivenFlow }
 
@@ -18,6 +19,22 @@ pub const loose = Limits {
   min_flow: 0,
   ramp_floor: 0,
   ramp_ceiling: none,
+}
+
+const any_table: LevelTable = [
+  LevelPoint { volume: 0, level: 0 },
+  LevelPoint { volume: 1, level: 1 },
+]
+
+pub fn no_levels() -> Gauge {
+  Gauge {
+    points: any_table,
+    step_seconds: 1,
+    min_volume: 0,
+    water: 0,
+    max_level: none,
+    min_level: none,
+  }
 }
 
 // A half-full dam with hourly steps and that one turbine. A flow of 10 m³/s for a step moves its

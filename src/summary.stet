@@ -4,11 +4,17 @@ import ./breaches { Rule }
 import ./chain { Balance, DamRun, Run }
 import ./dam { Step }
 import ./tables
-import ./units { Flow, plain, volume_of }
+import ./units { Amount, Flow, plain, volume_of }
 
 pub fn text(run: Run) -> Text {
   var sections: List<Text> = [totals(run), balance(run.balance)]
-  if run.has_failure() { sections.push(failures(run)) }
+  if run.has_failure() {
+    flows = Rule.all.filter(rule => rule.level is none)
+    levels = Rule.all.filter(rule => rule.level is not none)
+    if failures(run, flows, "m³/s") is some(table) { sections.push("Rules that failed\n{table}") }
+    if failures(run, levels, "m") is some(table) { sections.push("Levels that failed\n{table}") }
+  }
+
   sections.push(verdict(run))
   sections.join("\n")
 }
@@ -71,12 +77,13 @@ fn balance(water: Balance) -> Text {
   "Water balance, in m³\n{format_table(rows, 1)}"
 }
 
-fn failures(run: Run) -> Text {
+// Returns a table of those of `rules` that failed, or none if none did.
+fn failures(run: Run, rules: [Rule], unit: Str) -> Text? {
   var rows: List<List<Text>> = [
-    ["dam", "rule", "steps", "first step", "worst step", "worst by, m³/s"],
+    ["dam", "rule", "steps", "first step", "worst step", "worst by, {unit}"],
   ]
   for dam_run in run.dams {
-    for rule in Rule.all {
+    for rule in rules {
       misses = misses_of(rule, dam_run.steps)
       (worst_step, worst) = misses.max_by(((_, by)) => by) else continue
       rows.push([
@@ -90,12 +97,12 @@ fn failures(run: Run) -> Text {
     }
   }
 
-  "Rules that failed\n{format_table(rows, 2)}"
+  if rows.size == 1 { none } else { format_table(rows, 2) }
 }
 
 // Returns the number of each step in which the rule failed, and by how much.
-fn misses_of(rule: Rule, steps: [Step]) -> List<(Int, Flow)> {
-  var misses = List<(Int, Flow)>()
+fn misses_of(rule: Rule, steps: [Step]) -> List<(Int, Amount)> {
+  var misses = List<(Int, Amount)>()
   for at, step in steps {
     for failure in step.failures {
       if failure.rule == rule { misses.push((at + 1, failure.by)) }

@@ -3,6 +3,7 @@
 pub type Flow = Decimal(3)    // m³/s
 pub type Volume = Decimal(3)  // m³
 pub type Metres = Decimal(3)
+pub type Amount = Decimal(3)  // m³/s or m, as its rule says
 pub type StepSeconds = Int where it >= 1
 
 pub const seconds_per_hour = 3600

@@ -21,6 +21,8 @@ pub spec fn Situation.is_bounded_by(self, limits: Limits) -> Bool {
     }
 }
 
+spec fn Situation.gauge(self) -> Gauge { @dam.gauge(@in_force, @water) }
+
 pub proof fn same_river(situation: Situation, limits: Limits, release: Release) {
   require situation.is_bounded_by(limits)
   claim max(release.turbine + release.spill, limits.surplus) == situation.river(release)
@@ -42,7 +44,7 @@ pub proof fn same_breaches(situation: Situation, limits: Limits, release: Releas
   }
 
   claim every breach: Breach {
-    if breaches.is_right(breach, release, turbine_flows, limits) {
+    if breaches.is_right(breach, release, turbine_flows, limits, situation.gauge()) {
       situation.is_true_of(breach, release)
     }
   }
@@ -76,7 +78,13 @@ pub proof fn same_best(
 
 pub proof fn same_list(situation: Situation, limits: Limits, found: [Breach], release: Release) {
   require situation.is_bounded_by(limits)
-  require breaches.lists_breaches(found, release, situation.powerhouse.flows, limits)
+  require breaches.lists_breaches(
+    found,
+    release,
+    situation.powerhouse.flows,
+    limits,
+    situation.gauge(),
+  )
   claim situation.lists_breaches(found, release)
 
   same_breaches(situation, limits, release)

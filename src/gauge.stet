@@ -1,0 +1,61 @@
+// What a release would do to a reservoir's level in one step.
+import ./levels { Level }
+import ./lines { Side }
+import ./release { LevelBounds }
+import ./tables { LevelTable }
+import ./units { Flow, Metres, StepSeconds, Volume, volume_of }
+
+// `water` is what's stored, plus all that comes in during the step.
+pub data Gauge {
+  points: read LevelTable,
+  step_seconds: StepSeconds,
+  min_volume: Volume,
+  water: Volume,
+  max_level: Level?,
+  min_level: Level?,
+}
+
+pub fn Gauge.limit(self, side: Side) -> Level? {
+  if side is :upper { @max_level } else { @min_level }
+}
+
+// The least flow that leaves no more than `volume`.
+fn Gauge.flow_down_to(self, volume: Volume) -> Flow {
+  Flow.units(max(@water - volume, 0).units.ceil_div(@step_seconds))
+}
+
+// `surplus` is the least that leaves the reservoir, by overflowing if it isn't released.
+pub fn Gauge.bounds(self, surplus: Flow) -> LevelBounds {
+  empty = @flow_down_to(@min_volume)
+  var bounds = LevelBounds { full: surplus, empty, floor: 0, ceiling: empty }
+  if @max_level is some(limit) {
+    most = limit.last_volume(:upper, @points)
+    bounds.floor = if most < @min_volume { empty + 0.001 } else { @flow_down_to(most) }
+  }
+
+  if @min_level is some(limit) {
+    least = limit.last_volume(:lower, @points)
+    if least > @min_volume {
+      bounds.ceiling = Flow.units((@water - least).units.floor_div(@step_seconds))
+    }
+  }
+
+  bounds
+}
+
+// `shown` is the limit, rounded, and `by` is how far past it this flow in the river leaves the
+// level.
+pub spec fn Gauge.reads(self, shown: Metres, by: Metres, side: Side, river: Flow) -> Bool {
+  limit = @limit(side) else return false
+  litres = max(@water.units - river.units * @step_seconds, @min_volume.units)
+  limit.rounds_to(shown) and limit.is_passed_by(by, side, litres, @points)
+}
+
+// Returns the limit and the miss. A flow that there isn't water for leaves `min_volume`.
+pub fn Gauge.measure(self, side: Side, river: Flow) -> (Metres, Metres) {
+  claim @reads(result.0, result.1, side, river)
+
+  limit = @limit(side) else panic("only a level that has a limit can be missed")
+  volume = max(@water - volume_of(river, @step_seconds), @min_volume)
+  (limit.rounded(), limit.miss(side, volume, @points))
+}
