@@ -6,6 +6,7 @@ import ./dam { Dam }
 import ./lines { GivenStep, Line, max_step }
 import ./plan_file { parse_flow }
 import ./problem { Problem }
+import ./units { Metres, plain }
 
 const header: List<Text> = ["dam", "limit", "from", "to", "value"]
 
@@ -50,6 +51,8 @@ fn Entry.row(self, dam: Dam) -> Row {
     }
     "min_flow" => Row { limit: :min_flow, line: @flow_line(from, to) }
     "max_spill" => Row { limit: :max_spill, line: @flow_line(from, to) }
+    "max_level" => Row { limit: :max_level, line: @level_line(from, to, dam) }
+    "min_level" => Row { limit: :min_level, line: @level_line(from, to, dam) }
     else => fail @problem("there's no limit called {json.quote(@limit)}")
   }
 }
@@ -68,4 +71,23 @@ fn Entry.place(self, dam: Dam) -> Int {
 fn Entry.flow_line(self, from: GivenStep, to: GivenStep) -> Line {
   flow = parse_flow(@value, "value", @line)
   Line { from, to, start: flow.units, end: flow.units }
+}
+
+fn Entry.level_line(self, from: GivenStep, to: GivenStep, dam: Dam) -> Line {
+  (first, second) = @value.cut_text(" to ")
+  start = @level(first, dam)
+  end = @level(second else first, dam)
+  if second is not none and from == to {
+    fail @problem("value: {json.quote(@value)} needs more than one step")
+  }
+
+  Line { from, to, start: start.units, end: end.units }
+}
+
+fn Entry.level(self, text: Str, dam: Dam) -> Metres {
+  bottom = dam.levels[0].level
+  top = dam.levels[dam.levels.size - 1].level
+  if Metres.read(text.trim()) is some(level) and bottom <= level <= top { return level }
+  wanted = "a level from {plain(bottom)} to {plain(top)} with at most 3 digits after the point"
+  fail @problem("value: {json.quote(text)} isn't {wanted}")
 }

@@ -58,3 +58,26 @@ test "a turbine that the dam doesn't have is refused" {
     == "line 3: value: there's no turbine \"{cell}\", since Lower has 2"
   expect refusal("Lower,turbine_out,1,2,2") == "accepted"
 }
+
+test "a level may move, and be anywhere in the dam's table" {
+  expect read("dam,limit,from,to,value\nUpper,max_level,1,2, 120  to 100\nLower,min_level,3,3,40.5")
+    == [
+      [Row { limit: :max_level, line: Line { from: 1, to: 2, start: 120_000, end: 100_000 } }],
+      [Row { limit: :min_level, line: Line { from: 3, to: 3, start: 40_500, end: 40_500 } }],
+    ]
+}
+
+test "a value that isn't a level in the dam's table is refused, at either end" {
+  cell = each("", "x", "99.999", "120.001", "110.0001", "99999999999999999999", "105 106")
+  value = each("{cell}", "{cell} to 110", "110 to {cell}")
+  expect refusal("Upper,{each("max_level", "min_level")},1,2,{value}")
+    == "line 3: value: \"{cell}\" isn't a level from 100 to 120 with at most 3 digits after the point"
+}
+
+test "a level can't move in a single step, or move twice" {
+  value = each("105 to 106", "105 to 105")
+  expect refusal("Upper,max_level,2,2,{value}")
+    == "line 3: value: \"{value}\" needs more than one step"
+  expect refusal("Upper,max_level,1,9,104 to {value}")
+    .starts_with("line 3: value: \"{value}\" isn't")
+}

@@ -405,6 +405,205 @@ test "a bad row is refused with its file and line, even if it's never in force" 
   })
 }
 
+const drawdown_report = """
+  Weir
+  step  inflow  arriving   asked  turbine  asked   spill  overflow       volume    level    head   power  energy  each turbine
+          m³/s      m³/s    m³/s     m³/s   m³/s    m³/s      m³/s           m³        m       m      MW     MWh          m³/s
+     1  50.000     0.000  50.000   50.000  0.000   0.000     0.000  1800000.000  105.000  55.000  27.500  27.500       30 | 20
+     2  50.000     0.000  50.000  110.000  0.000   0.000     0.000  1584000.000  104.400  54.700  60.170  60.170      100 | 10  FAILED
+     3  50.000     0.000  50.000  140.000  0.000  30.000     0.000  1152000.000  103.200  53.800  75.320  75.320      100 | 40  FAILED
+     4  50.000     0.000  50.000  140.000  0.000  30.000     0.000   720000.000  102.000  52.600  73.640  73.640      100 | 40  changed
+     5  50.000     0.000  50.000   50.000  0.000   0.000     0.000   720000.000  102.000  52.000  26.000  26.000       30 | 20
+
+  Departures and failures (a release is turbine flow + spill, in m³/s)
+  Step 2, Weir: asked for 50 + 0, released 110 + 0
+    50 + 0 leaves the reservoir 3 m above its maximum level of 102
+    140 + 210 leaves the river 240 above the 110 that the ramp up allows
+    FAILED maximum level: 110 + 0 leaves the reservoir 2.4 m above its maximum level of 102
+  Step 3, Weir: asked for 50 + 0, released 140 + 30
+    50 + 0 leaves the reservoir 2.4 m above its maximum level of 102
+    140 + 150 leaves the river 120 above the 170 that the ramp up allows
+    FAILED maximum level: 140 + 30 leaves the reservoir 1.2 m above its maximum level of 102
+  Step 4, Weir: asked for 50 + 0, released 140 + 30
+    50 + 0 leaves the reservoir 1.2 m above its maximum level of 102
+
+  Totals
+  dam    lowest  highest     last       turbines      spilled  overflowed  traveling   energy
+              m        m        m             m³           m³          m³         m³      MWh
+  Weir  102.000  105.000  102.000  1,764,000.000  216,000.000       0.000      0.000  262.630
+  all                                                                                 262.630
+
+  Water balance, in m³
+  stored at the start     1,800,000.000
+  traveling at the start          0.000
+  inflow                    900,000.000
+  total in                2,700,000.000
+  stored at the end         720,000.000
+  traveling at the end            0.000
+  left the chain          1,980,000.000
+  total out               2,700,000.000
+  unaccounted for                 0.000
+
+  Levels that failed
+  dam   rule           steps  first step  worst step  worst by, m
+  Weir  maximum level      2           2           2          2.4
+
+  3 of 5 releases departed from the schedule. A rule FAILED for 2 of 5.
+
+  """
+
+test "a maximum level gives way to the ramp up, and its failures have their own table"
+    with scenarios {
+  dam = twin_dam(more: `"ramp_up_per_hour": 60,`)
+  with_tool(() => {
+    expect run_limited(dam, ["Weir,max_level,2,5,102"], [(50, 50, 0); 5], "full")
+      == CommandResult { exit_code: 1, stdout: drawdown_report }
+  })
+}
+
+const min_level_csv = """
+  {csv_heading}
+  1,Weir,10.000,0.000,80.000,80.000,0.000,0.000,0.000,1548000.000,104.300,54.650,43.720,43.720,80 | 0,,
+  "2","Weir","10.000","0.000","100.000","40.000","60.000","0.000","0.000","1440000.000","104.000","54.150","21.660","21.660","30 | 10","changed","100 + 60 is 20 more than the 140 that there's water for. 100 + 60 leaves the reservoir 1 m below its minimum level of 104"
+  "3","Weir","10.000","0.000","20.000","20.000","0.000","0.000","0.000","1404000.000","103.900","53.950","10.790","10.790","20 | 0","FAILED","10 + 0 leaves the river 10 short of its minimum flow of 20. FAILED minimum level: 20 + 0 leaves the reservoir 0.1 m below its minimum level of 104"
+  "4","Weir","60.000","0.000","80.000","50.000","0.000","0.000","0.000","1440000.000","104.000","53.950","26.975","26.975","30 | 20","changed","80 + 0 leaves the reservoir 0.3 m below its minimum level of 104"
+
+  """
+
+test "a minimum level holds water back, but not from the minimum flow" with scenarios {
+  dam = twin_dam(more: `"min_volume": 1080000,`)
+  rows: List<Text> = ["Weir,min_level,1,4,104", "Weir,min_level,1,4,103.5"]
+  with_tool(() => {
+    expect run_limited(dam, rows, [(10, 80, 0), (10, 100, 60), (10, 20, 0), (60, 80, 0)])
+      == CommandResult { exit_code: 1, stdout: min_level_csv }
+  })
+}
+
+const moving_level_csv = """
+  {csv_heading}
+  1,Weir,20.000,0.000,20.000,20.000,0.000,0.000,0.000,1800000.000,105.000,55.000,11.000,11.000,20 | 0,,
+  "2","Weir","20.000","0.000","20.000","86.667","0.000","0.000","0.000","1559998.800","104.667","54.833","47.522","47.522","86.667 | 0","changed","20 + 0 leaves the reservoir 0.334 m above its maximum level of 104.667"
+  "3","Weir","20.000","0.000","20.000","68.148","0.000","0.000","0.000","1386666.000","104.333","54.546","37.172","37.172","30 | 38.148","changed","20 + 0 leaves the reservoir 0.334 m above its maximum level of 104.333"
+  "4","Weir","20.000","0.000","20.000","67.408","0.000","0.000","0.000","1215997.200","103.800","54.067","36.445","36.445","30 | 37.408","changed","20 + 0 leaves the reservoir 0.534 m above its maximum level of 103.8"
+
+  """
+
+test "a level that moves is followed without rounding, across a bend in the table" with scenarios {
+  levels = `
+    [{"volume": 0, "level": 100}, {"volume": 1440000, "level": 104.5},
+     {"volume": 5400000, "level": 110}]
+    `
+  rows: List<Text> = ["Weir,max_level,1,7,105 to 103", "Weir,max_level,4,4,103.8"]
+  with_tool(() => {
+    expect run_limited(twin_dam(levels: levels), rows, [(20, 20, 0); 4])
+      == CommandResult { exit_code: 0, stdout: moving_level_csv }
+  })
+}
+
+const flood_report = """
+  Weir
+  step   inflow  arriving    asked  turbine  asked   spill  overflow       volume    level    head   power  energy  each turbine
+           m³/s      m³/s     m³/s     m³/s   m³/s    m³/s      m³/s           m³        m       m      MW     MWh          m³/s
+     1  200.000     0.000  100.000   40.000  0.000  60.000    50.000  3600000.000  110.000  59.750  23.900  23.900        0 | 40  FAILED
+     2  200.000     0.000  100.000   40.000  0.000  60.000   100.000  3600000.000  110.000  60.000  24.000  24.000        0 | 40  FAILED
+     3  100.000     0.000  100.000  140.000  0.000  60.000     0.000  3240000.000  109.000  59.500  83.300  83.300      100 | 40  changed
+     4   40.000     0.000  100.000  100.000  0.000   0.000     0.000  3024000.000  108.400  58.700  58.700  58.700       100 | 0
+
+  Mill
+  step  inflow  arriving   asked  turbine  asked   spill  overflow       volume    level    head   power  energy  each turbine
+          m³/s      m³/s    m³/s     m³/s   m³/s    m³/s      m³/s           m³        m       m      MW     MWh          m³/s
+     1   0.000    50.000  50.000   50.000  0.000   0.000     0.000  1800000.000  105.000  55.000  27.500  27.500       30 | 20
+     2   0.000   100.000  50.000   50.000  0.000   0.000     0.000  1980000.000  105.500  55.250  27.625  27.625       30 | 20
+     3   0.000   175.000  50.000  140.000  0.000  35.000     0.000  1980000.000  105.500  55.500  77.700  77.700      100 | 40  FAILED
+     4   0.000   200.000  50.000  140.000  0.000  60.000     0.000  1980000.000  105.500  55.500  77.700  77.700      100 | 40  FAILED
+
+  Departures and failures (a release is turbine flow + spill, in m³/s)
+  Step 1, Weir: asked for 100 + 0, released 40 + 60, and 50 overflowed
+    100 + 0 is 60 over the turbines' capacity of 40
+    100 + 0 is 50 short of the 150 that would stop the reservoir overflowing
+    100 + 0 leaves the reservoir 1 m above its maximum level of 109
+    40 + 210 is 150 over the spillway's capacity of 60
+    FAILED overflow: 40 + 60 is 50 short of the 150 that would stop the reservoir overflowing
+    FAILED maximum level: 40 + 60 leaves the reservoir 1 m above its maximum level of 109
+  Step 2, Weir: asked for 100 + 0, released 40 + 60, and 100 overflowed
+    100 + 0 is 60 over the turbines' capacity of 40
+    100 + 0 is 100 short of the 200 that would stop the reservoir overflowing
+    100 + 0 leaves the reservoir 1 m above its maximum level of 109
+    40 + 260 is 200 over the spillway's capacity of 60
+    FAILED overflow: 40 + 60 is 100 short of the 200 that would stop the reservoir overflowing
+    FAILED maximum level: 40 + 60 leaves the reservoir 1 m above its maximum level of 109
+  Step 3, Weir: asked for 100 + 0, released 140 + 60
+    100 + 0 leaves the reservoir 1 m above its maximum level of 109
+  Step 3, Mill: asked for 50 + 0, released 140 + 35
+    50 + 0 leaves the reservoir 1.25 m above its maximum level of 105.5
+    FAILED minimum level: 140 + 35 leaves the reservoir 0.5 m below its minimum level of 106
+  Step 4, Mill: asked for 50 + 0, released 140 + 60
+    50 + 0 leaves the reservoir 1.5 m above its maximum level of 105.5
+    FAILED minimum level: 140 + 60 leaves the reservoir 1.5 m below its minimum level of 107
+
+  Totals
+  dam    lowest  highest     last       turbines      spilled   overflowed    traveling   energy
+              m        m        m             m³           m³           m³           m³      MWh
+  Weir  108.400  110.000  108.400  1,152,000.000  648,000.000  540,000.000  720,000.000  189.900
+  Mill  105.000  105.500  105.500  1,368,000.000  342,000.000        0.000        0.000  210.525
+  all                                                                                    400.425
+
+  Water balance, in m³
+  stored at the start     5,220,000.000
+  traveling at the start    270,000.000
+  inflow                  1,944,000.000
+  total in                7,434,000.000
+  stored at the end       5,004,000.000
+  traveling at the end      720,000.000
+  left the chain          1,710,000.000
+  total out               7,434,000.000
+  unaccounted for                 0.000
+
+  Rules that failed
+  dam   rule      steps  first step  worst step  worst by, m³/s
+  Weir  overflow      2           1           2             100
+
+  Levels that failed
+  dam   rule           steps  first step  worst step  worst by, m
+  Weir  maximum level      2           1           1            1
+  Mill  minimum level      2           3           4          1.5
+
+  5 of 8 releases departed from the schedule. A rule FAILED for 4 of 8.
+
+  """
+
+test "a flood in an outage fails a rule and a level, and a minimum gives way to a maximum"
+    with scenarios {
+  upper = twin_dam(more: `"max_spill": 100,`, initial_volume: 3_420_000, delay_minutes: 90)
+  rows: List<Text> = [
+    "Weir,turbine_out,1,2,1",
+    "Weir,max_spill,1,2,60",
+    "Weir,max_level,1,4,109",
+    "Mill,min_level,1,4,104 to 107",
+    "Mill,max_level,1,4,105.5",
+  ]
+  asked = [1, 2, 3, 4].map(step => "{step},100,0,50,0\n").join("")
+  with_tool(() => {
+    write_file("dams.json", hourly_chain([upper, twin_dam("Mill")]))
+    write_file("in.csv", "step,Weir inflow,Mill inflow\n1,200,0\n2,200,0\n3,100,0\n4,40,0\n")
+    write_file("plan.csv", "step,Weir turbine,Weir spill,Mill turbine,Mill spill\n{asked}")
+    write_file("limits.csv", limits_text(rows))
+    expect run_command("dams.json in.csv plan.csv --limits limits.csv")
+      == CommandResult { exit_code: 1, stdout: flood_report }
+  })
+}
+
+test "a level that leaves the table is refused, even if that's after the run" with scenarios {
+  wanted = "a level from 100 to 110 with at most 3 digits after the point"
+  with_tool(() => {
+    expect run_limited(twin_dam(), ["Weir,max_level,1,9,105 to 110.001"], [(50, 50, 0); 2])
+      == CommandResult {
+        exit_code: 2,
+        stderr: "reservoir: limits.csv: line 2: value: \"110.001\" isn't {wanted}\n",
+      }
+  })
+}
+
 // Mostly digits and punctuation, so that a damaged file often still parses.
 const damage = `0123456789-.,e"[]{} x`
 
