@@ -630,6 +630,35 @@ test "a damaged file is refused or run, and never crashes" (file: u8, position: 
   }
 }
 
+test "damaged limits are refused with a line or run, and never crash" (position: u16, byte: u8?)
+    with scenarios {
+  rows: List<Text> = [
+    "Lower,turbine_out,1,2,2",
+    "Upper,min_flow,2,30,15.5",
+    "Upper,max_spill,1,1,0",
+    "Upper,max_level,1,3,112 to 104.25",
+    "Lower,min_level,2,9999999,41",
+  ]
+  var bytes = limits_text(rows).into_bytes()
+  at = Int(position) % bytes.size
+  if byte is some(choice) {
+    bytes[at] = damage[Int(choice) % damage.size]
+  } else {
+    _ = bytes.remove(at)
+  }
+
+  with_tool(() => {
+    write_file("limits.csv", bytes)
+    result = run_command("dams.json in.csv plan.csv --limits limits.csv")
+    if result.exit_code == 2 {
+      expect result.stderr.starts_with("reservoir: limits.csv: ")
+        and result.stderr.contains("line ")
+    } else {
+      expect result.exit_code == if result.stdout.contains("FAILED") { 1 } else { 0 }
+    }
+  })
+}
+
 fn with_files(small: SmallChain, scene: fn()) {
   with_tool(() => {
     write_file("dams.json", small.dams_file())
@@ -717,11 +746,11 @@ test "the report and the summary agree with the model" (small: SmallChain, is_fu
 }
 
 // The ends of what a number may be, which is where arithmetic could leave its range.
-table Extreme | flow: Str  | volume: Str | minutes: Str {
-  least       | "0"        | "0"         | "0"
-  small       | "0.001"    | "0.001"     | "1"
-  large       | "9999999"  | "3e14"      | "499999"
-  most        | "10000000" | "1e15"      | "1000000"
+table Extreme | flow: Str  | volume: Str | minutes: Str | level: Str {
+  least       | "0"        | "0"         | "0"          | "0"
+  small       | "0.001"    | "0.001"     | "1"          | "0.001"
+  large       | "9999999"  | "3e14"      | "499999"     | "29999.999"
+  most        | "10000000" | "1e15"      | "1000000"    | "100000"
 }
 
 data ExtremeDam { stored: Extreme, delay: Extreme, flows: [Extreme; 8] }
@@ -741,6 +770,7 @@ test "extreme numbers are run, unless they add up to too much water" (
   a: ExtremeDam,
   b: ExtremeDam,
   step: Extreme,
+  limits: [Extreme; 6],
 ) with scenarios {
   power = `{"flows": [0.001, 1e7], "heads": [0, 1e5], "megawatts": [[0, 1e6], [1e6, 1e6]]}`
   dams = """
@@ -753,12 +783,24 @@ test "extreme numbers are run, unless they add up to too much water" (
     write_file("dams.json", dams)
     write_file("in.csv", "step,A inflow,B inflow\n1,{given}\n2,0,0\n")
     write_file("plan.csv", "step,A turbine,A spill,B turbine,B spill\n1,{asked}\n2,{asked}\n")
-    result = run_command("dams.json in.csv plan.csv")
-    if result.exit_code == 2 {
-      expect result.stderr == "reservoir: the run has more than 1,000,000,000,000,000 m³ of water\n"
-    } else {
-      expect result.exit_code == if result.stdout.contains("FAILED") { 1 } else { 0 }
-      expect result.stdout.lines().any(line => words(line) == ["unaccounted", "for", "0.000"])
+    write_file("limits.csv", limits_text([
+      "A,turbine_out,2,10000000,1",
+      "A,min_flow,2,10000000,{limits[0].flow}",
+      "B,max_spill,1,10000000,{limits[1].flow}",
+      "A,max_level,1,10000000,{limits[2].level} to {limits[3].level}",
+      "A,min_level,1,2,{limits[3].level} to {limits[4].level}",
+      "B,min_level,1,10000000,{limits[4].level} to {limits[5].level}",
+      "B,max_level,2,2,{limits[5].level}",
+    ]))
+    for option in ["", " --limits limits.csv"] {
+      result = run_command("dams.json in.csv plan.csv{option}")
+      if result.exit_code == 2 {
+        expect result.stderr
+          == "reservoir: the run has more than 1,000,000,000,000,000 m³ of water\n"
+      } else {
+        expect result.exit_code == if result.stdout.contains("FAILED") { 1 } else { 0 }
+        expect result.stdout.lines().any(line => words(line) == ["unaccounted", "for", "0.000"])
+      }
     }
   })
 }

@@ -1,8 +1,10 @@
 // A slow, plain simulator of small chains, written from README.md. It shares no code with the real
 // one: it tries every release, finds each bound by counting, and moves water a minute at a time.
-import ./small_chains { SmallChain, SmallDam, SmallModel, SmallRow, SmallStep, heads, step_count }
+import ./small_chains {
+  Height, SmallChain, SmallDam, SmallModel, SmallRow, SmallStep, heads, step_count,
+}
 
-// No small dam has a reason to spill more.
+// No small dam has a reason to spill more, except to reach a level or to ramp down from that.
 const most_spill = 64
 
 pub type Rule =
@@ -14,6 +16,8 @@ pub type Rule =
   | min_flow
   | ramp_down
   | ramp_up
+  | max_level
+  | min_level
 
 pub data Release { turbine: Int, spill: Int }
 pub data Miss { release: Release, rule: Rule, bound: Int, by: Int }
@@ -64,6 +68,30 @@ fn sharings(turbines: [SmallModel?]) -> Map<Int, List<Int>> {
   Map.of(lists.sorted(), shares => (shares.sum(), shares))
 }
 
+// Millimetres, as a fraction.
+data Exact { over: Int, under: Int }
+
+fn Exact.minus(self, other: Exact) -> Exact {
+  Exact { over: @over * other.under - other.over * @under, under: @under * other.under }
+}
+
+// Fractions this small are never closer than floats can tell.
+fn Exact.order(self) -> F64 { F64(@over) / F64(@under) }
+
+fn along(xs: [Int], ys: [Int], x: Int) -> Exact {
+  if x == xs[0] { return Exact { over: ys[0], under: 1 } }
+  Exact { over: ys[0] * (xs[1] - x) + ys[1] * (x - xs[0]), under: xs[1] - xs[0] }
+}
+
+fn exact_level(dam: SmallDam, volume: Int) -> Exact {
+  at = if volume <= dam.table_volumes()[1] { 0 } else { 1 }
+  along(dam.table_volumes()[at..], dam.table_levels()[at..], volume)
+}
+
+fn limit_at(dam: SmallDam, row: SmallRow, start: Height, end: Height?, number: Int) -> Exact {
+  along([row.from(), row.to()], [dam.level(start), dam.level(end else start)], number)
+}
+
 // One dam in one step.
 data Situation {
   dam: SmallDam,
@@ -71,6 +99,8 @@ data Situation {
   totals: List<Int>,
   min_flow: Int,
   max_spill: Int?,
+  max_level: Exact?,
+  min_level: Exact?,
   seconds: Int,
   number: Int,
   water: Int,
@@ -92,7 +122,21 @@ fn Situation.keeps(self, rule: Rule, flow: Int) -> Bool {
     :min_flow => flow >= @min_flow
     :ramp_down => @dam.ramp_down.map(ramp => @previous - flow <= @allowance(ramp)) else true
     :ramp_up => @dam.ramp_up.map(ramp => flow - @previous <= @allowance(ramp)) else true
+    :max_level | :min_level => panic("a level isn't judged by a flow")
   }
+}
+
+fn Situation.volume_after(self, total: Int) -> Int {
+  max(@water - @nearest(:overflow, total) * @seconds, @dam.min_volume())
+}
+
+fn Situation.level_miss(self, rule: Rule, release: Release) -> Miss? {
+  limit = try if rule is :max_level { @max_level } else { @min_level }
+  level = exact_level(@dam, @volume_after(release.turbine + release.spill))
+  past = if rule is :max_level { level.minus(limit) } else { limit.minus(level) }
+  if past.over <= 0 { return none }
+  bound = (limit.order() + 0.5).floor().to_int() else panic("a level is small")
+  Miss { release, rule, bound, by: past.over.ceil_div(past.under) }
 }
 
 // The nearest flow that keeps a rule, and the lower of two that are as near.
@@ -111,6 +155,7 @@ fn Situation.misses(self, release: Release) -> List<Miss> {
     if rule is :forbidden_range and release.turbine > @capacity { return none }
     flow = match rule {
       :turbine_capacity | :forbidden_range => release.turbine
+      :max_level | :min_level => return @level_miss(rule, release)
       :spillway => release.spill
       :water | :overflow => total
       :min_flow | :ramp_down | :ramp_up => @nearest(:overflow, total)
@@ -123,19 +168,26 @@ fn Situation.misses(self, release: Release) -> List<Miss> {
 
 // The best release if only `rules` and the turbines' capacity applied.
 fn Situation.best(self, asked: Release, rules: [Rule]) -> Release {
-  faults = List.filled_by(@capacity + most_spill + 1, total => {
+  most = max(most_spill, max(@water / @seconds + 1, @previous))
+  faults = List.filled_by(@capacity + most + 1, total => {
     river = if rules.has(:overflow) { @nearest(:overflow, total) } else { total }
     [min_flow, fall, rise] = [Rule.min_flow, :ramp_down, :ramp_up].map(rule => {
       if rules.has(rule) { (@nearest(rule, river) - river).abs() } else { 0 }
     }) else panic("there are three")
 
-    (river - total, min_flow, fall, rise)
+    // Of two totals that miss a level, the one that leaves a volume nearer to it is better.
+    release = Release { turbine: 0, spill: total }
+    is_high = rules.has(:max_level) and @level_miss(:max_level, release) is not none
+    is_low = rules.has(:min_level) and @level_miss(:min_level, release) is not none
+    high = if is_high { 1 + @volume_after(total) } else { 0 }
+    low = if is_low { 1 + @water - @volume_after(total) } else { 0 }
+    (river - total, min_flow, fall, rise, high, low)
   })
 
-  var ranks = List<((Int, Int, Int, Int), Int, Int, Int)>()
+  var ranks = List<((Int, Int, Int, Int, Int, Int), Int, Int, Int)>()
   for turbine in 0..=@capacity {
     if rules.has(:forbidden_range) and not @keeps(:forbidden_range, turbine) { continue }
-    for spill in 0..=most_spill {
+    for spill in 0..=most {
       if rules.has(:spillway) and not @keeps(:spillway, spill) { break }
       if rules.has(:water) and not @keeps(:water, turbine + spill) { break }
       distance = (turbine - asked.turbine).abs() + (spill - asked.spill).abs()
@@ -208,6 +260,18 @@ fn next_step(
         .filter_map(row => if row.limit is :max_spill(flow) { Int(flow) } else { none })
         .min()
       else dam.max_spill,
+    max_level: in_force
+      .filter_map(row => {
+        :max_level(start, end) = row.limit else return none
+        limit_at(dam, row, start, end, done.size + 1)
+      })
+      .min_by(limit => limit.order()),
+    min_level: in_force
+      .filter_map(row => {
+        :min_level(start, end) = row.limit else return none
+        limit_at(dam, row, start, end, done.size + 1)
+      })
+      .max_by(limit => limit.order()),
     seconds,
     number: done.size + 1,
     water: stored + arrival + given.inflow * seconds,

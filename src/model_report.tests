@@ -31,6 +31,8 @@ table title(rule: Rule) -> Str {
   :min_flow  => "minimum flow"
   :ramp_down => "ramp down"
   :ramp_up   => "ramp up"
+  :max_level => "maximum level"
+  :min_level => "minimum level"
   else       => "a rule that can never fail"
 }
 
@@ -46,6 +48,8 @@ fn sentence(miss: Miss) -> Text {
     :min_flow => "{release} leaves the river {by} short of its minimum flow of {bound}"
     :ramp_down => "{release} leaves the river {by} below the {bound} that the ramp down allows"
     :ramp_up => "{release} leaves the river {by} above the {bound} that the ramp up allows"
+    :max_level => "{release} leaves the reservoir {by} m above its maximum level of {bound}"
+    :min_level => "{release} leaves the reservoir {by} m below its minimum level of {bound}"
   }
 }
 
@@ -182,10 +186,10 @@ fn balance(small: SmallChain, run: ModelRun) -> List<Text> {
 }
 
 // The worst step is the first of those that are as bad.
-fn failed_rules(run: ModelRun) -> List<Text> {
+fn failures(run: ModelRun, rules: [Rule]) -> List<Text> {
   var lines = List<Text>()
   for at, dam in run.dams {
-    for rule in Rule.all {
+    for rule in rules {
       amounts =
         dam.steps.map(step => step.failures.first_where(miss => miss.rule == rule)?.by else 0)
       first = amounts.find_where(by => by > 0) else continue
@@ -195,7 +199,14 @@ fn failed_rules(run: ModelRun) -> List<Text> {
     }
   }
 
-  headed(["Rules that failed", "dam rule steps first step worst step worst by, m³/s"], lines)
+  lines
+}
+
+fn failed_rules(run: ModelRun) -> List<Text> {
+  flows = failures(run, Rule.all.filter(rule => rule is not :max_level | :min_level))
+  levels = failures(run, [:max_level, :min_level])
+  headed(["Rules that failed", "dam rule steps first step worst step worst by, m³/s"], flows)
+    + headed(["Levels that failed", "dam rule steps first step worst step worst by, m"], levels)
 }
 
 fn verdict(run: ModelRun) -> Text {

@@ -14,6 +14,7 @@ type Megawatts = Int where 0 <= it <= 900
 type Minutes = Int where 0 <= it <= 14
 type ModelNumber = Int where 0 <= it <= 1
 type StepNumber = Int where 1 <= it <= step_count + 2
+pub type Height = Int where 0 <= it <= 14  // 0, 7 and 14 are the points of the table of levels
 type Rows = List<SmallRow> where it.size <= 8
 type AtMostTwo<T> = List<T> where it.size <= 2
 
@@ -44,7 +45,13 @@ pub data SmallDam {
   steps: [SmallStep; step_count],
 }
 
-pub type SmallLimit = turbine_out(Width) | min_flow(Flow) | max_spill(Flow)
+pub type SmallLimit =
+  | turbine_out(Width)
+  | min_flow(Flow)
+  | max_spill(Flow)
+  | max_level(Height, Height?)
+  | min_level(Height, Height?)
+
 pub data SmallRow { limit: SmallLimit, ends: [StepNumber; 2] }
 
 pub fn SmallRow.from(self) -> Int { min(@ends[0], @ends[1]) }
@@ -94,6 +101,10 @@ pub fn SmallDam.table_volumes(self) -> List<Int> {
 pub fn SmallDam.table_levels(self) -> List<Int> {
   bottom = @bottom_level - 2000
   [bottom, bottom + @rises[0], bottom + @rises[0] + @rises[1]]
+}
+
+pub fn SmallDam.level(self, height: Height) -> Int {
+  @table_levels()[0] + @rises[0] * min(height, 7) / 7 + @rises[1] * max(height - 7, 0) / 7
 }
 
 pub fn SmallDam.tailwater_level(self) -> Int { @table_levels()[0] - @fall }
@@ -199,6 +210,16 @@ pub fn SmallChain.schedule_file(self) -> Text {
   sheet(spills.filter(column => column.flows.sum() > 0) + turbines)
 }
 
+// A level on a single step is just its start.
+fn SmallDam.level_text(self, row: SmallRow, start: Height, end: Height?) -> Text {
+  first = thousandths(@level(start))
+  if end is some(last) and row.from() < row.to() {
+    "{first} to {thousandths(@level(last))}"
+  } else {
+    first
+  }
+}
+
 // The lines of the file of limits, below its header.
 pub fn SmallChain.limit_lines(self) -> List<Text> {
   [0, 1, 2].flat_map(at => @rows(at).map(row => {
@@ -206,6 +227,8 @@ pub fn SmallChain.limit_lines(self) -> List<Text> {
       :turbine_out(place) => ("turbine_out", "{place}")
       :min_flow(flow) => ("min_flow", thousandths(flow))
       :max_spill(flow) => ("max_spill", thousandths(flow))
+      :max_level(start, end) => ("max_level", @dams[at].level_text(row, start, end))
+      :min_level(start, end) => ("min_level", @dams[at].level_text(row, start, end))
     }
 
     "{quoted(dam_names[at])},{limit},{row.from()},{row.to()},{value}"
