@@ -37,13 +37,12 @@ pub fn notes(step: Step) -> List<Text> {
   for reason in step.reasons {
     // What's wrong with the release that was made is among the failures.
     if reason.release == step.released { continue }
-    for breach in reason.breaches {
-      sentences.push("{written(reason.release)} {described(breach)}")
-    }
+    release = written(reason.release)
+    for breach in reason.breaches { sentences.push(described(release, breach)) }
   }
 
   for failure in step.failures {
-    sentences.push("FAILED {failure.rule.title}: {written(step.released)} {described(failure)}")
+    sentences.push("FAILED {failure.rule.title}: {described(written(step.released), failure)}")
   }
 
   sentences
@@ -51,20 +50,20 @@ pub fn notes(step: Step) -> List<Text> {
 
 fn written(release: Release) -> Text { "{plain(release.turbine)} + {plain(release.spill)}" }
 
-fn described(breach: Breach) -> Text {
+fn described(release: Str, breach: Breach) -> Text {
   by = plain(breach.by)
   bound = plain(breach.bound)
   match breach.rule {
-    :water => "is {by} more than the {bound} that there's water for"
-    :turbine_capacity => "is {by} over the turbines' capacity of {bound}"
+    :water => "{release} is {by} more than the {bound} that there's water for"
+    :turbine_capacity => "{release} is {by} over the turbines' capacity of {bound}"
     :forbidden_range =>
-      "is {by} inside a forbidden range of the turbines, whose nearest edge is {bound}"
-    :spillway => "is {by} over the spillway's capacity of {bound}"
-    :overflow => "is {by} short of the {bound} that would stop the reservoir overflowing"
-    :min_flow => "leaves the river {by} short of its minimum flow of {bound}"
-    :ramp_down => "leaves the river {by} below the {bound} that the ramp down allows"
-    :ramp_up => "leaves the river {by} above the {bound} that the ramp up allows"
-    :max_level => "leaves the reservoir {by} m above its maximum level of {bound}"
-    :min_level => "leaves the reservoir {by} m below its minimum level of {bound}"
+      "{release} is {by} inside a forbidden range of the turbines, whose nearest edge is {bound}"
+    :spillway => "{release} is {by} over the spillway's capacity of {bound}"
+    :overflow => "{release} is {by} short of the {bound} that would stop the reservoir overflowing"
+    :min_flow => "{release} leaves the river {by} short of its minimum flow of {bound}"
+    :ramp_down => "{release} leaves the river {by} below the {bound} that the ramp down allows"
+    :ramp_up => "{release} leaves the river {by} above the {bound} that the ramp up allows"
+    :max_level => "{release} leaves the reservoir {by} m above its maximum level of {bound}"
+    :min_level => "{release} leaves the reservoir {by} m below its minimum level of {bound}"
   }
 }

@@ -83,8 +83,9 @@ fn failures(run: Run, rules: [Rule], unit: Str) -> Text? {
     ["dam", "rule", "steps", "first step", "worst step", "worst by, {unit}"],
   ]
   for dam_run in run.dams {
+    by_rule = misses_by_rule(dam_run.steps)
     for rule in rules {
-      misses = misses_of(rule, dam_run.steps)
+      misses = by_rule[Int(rule)]
       (worst_step, worst) = misses.max_by(((_, by)) => by) else continue
       rows.push([
         dam_run.dam.name,
@@ -100,13 +101,11 @@ fn failures(run: Run, rules: [Rule], unit: Str) -> Text? {
   if rows.size == 1 { none } else { format_table(rows, 2) }
 }
 
-// Returns the number of each step in which the rule failed, and by how much.
-fn misses_of(rule: Rule, steps: [Step]) -> List<(Int, Amount)> {
-  var misses = List<(Int, Amount)>()
+// Returns, for each rule, the number of each step in which it failed, and by how much.
+fn misses_by_rule(steps: [Step]) -> List<List<(Int, Amount)>> {
+  var misses = Rule.all.map(_ => List<(Int, Amount)>())
   for at, step in steps {
-    for failure in step.failures {
-      if failure.rule == rule { misses.push((at + 1, failure.by)) }
-    }
+    for failure in step.failures { misses[Int(failure.rule)].push((at + 1, failure.by)) }
   }
 
   misses

@@ -22,8 +22,19 @@ pub fn volume_of(flow: Flow, seconds: Int) -> Volume {
   Volume.units(flow.units * seconds)
 }
 
-// Writes a number as a person would, such as 12.5 for 12.500.
-pub fn plain<D: Decimal>(number: D) -> Text { number.text().without_trailing_zeros() }
+// Writes a number as a person would, such as 12.5 for 12.500. A long report has millions of
+// these, and trimming in place is faster than `without_trailing_zeros`.
+pub fn plain<D: Decimal>(number: D) -> Text {
+  var text = number.text()
+  for _ in 0..D.places {
+    if text[text.size - 1] != '0' { return text }
+    text.truncate(text.size - 1)
+  }
+
+  if D.places > 0 { text.truncate(text.size - 1) }
+  text
+}
 
 expect plain(Flow.units(12_500)) == "12.5"
 expect plain(Flow(100)) == "100"
+expect [0, 1, -1050].map(n => plain(Metres.units(n))) == ["0", "0.001", "-1.05"]
