@@ -48,3 +48,14 @@ timeout 30 "$PROGRAM" ruled.json inflows.csv schedule.csv --format summary > out
 [ "$code" = 1 ] || { echo "expected exit code 1 within 30 s, but got $code"; exit 1; }
 grep -qE '^unaccounted for +0\.000$' out
 for rule in overflow 'minimum flow' 'ramp down' 'ramp up'; do grep -qE "^A +$rule " out; done
+
+# Two turbines take turns to be out, 10,000 times. Listing the others' flows anew for each outage
+# would take many minutes.
+awk 'BEGIN {
+  print "dam,limit,from,to,value"
+  for (row = 0; row < 10000; row++) print "A,turbine_out," row * 10 + 1 "," row * 10 + 7 "," row % 2 + 1
+}' > limits.csv
+code=0
+timeout 30 "$PROGRAM" ruled.json inflows.csv schedule.csv --limits limits.csv --format summary > out || code=$?
+[ "$code" = 1 ] || { echo "expected exit code 1 within 30 s with outages, but got $code"; exit 1; }
+grep -qE '^unaccounted for +0\.000$' out

@@ -44,6 +44,33 @@ expect_text '^unaccounted for +0\.000$'
 run --format csv
 [ "$(wc -l < out)" -eq $((steps * 10 + 1)) ]
 
+# The same plan under 10,000 rows. Most are levels that last the whole run and cross each other.
+awk -v steps="$steps" 'BEGIN {
+  print "dam,limit,from,to,value"
+  for (dam = 1; dam <= 10; dam++) {
+    for (row = 0; row < 350; row++) {
+      a = 8 * (row / 350) ^ 2; b = 8 * (1 - row / 350) ^ 2
+      printf "D%d,max_level,1,%d,%.3f to %.3f\n", dam, steps, 61 + a, 61 + b
+      printf "D%d,min_level,1,%d,%.3f to %.3f\n", dam, steps, 59 - a, 59 - b
+    }
+    for (row = 0; row < 100; row++) {
+      from = int(row * steps / 100) + 1; span = from "," from + 999
+      print "D" dam ",turbine_out," span "," row % 8 + 1
+      print "D" dam ",min_flow," span "," row
+      print "D" dam ",max_spill," span "," 150 + row
+    }
+  }
+}' > limits.csv
+run --format csv --limits limits.csv
+[ "$(wc -l < out)" -eq $((steps * 10 + 1)) ]
+
+# The first turbine is out until step 1,000, and the levels in force are always from 57 to 63.
+tr -d '"' < out | awk -F, 'NR > 1 {
+  if ($1 <= 1000 && $15 !~ /^0 /) { print "a turbine ran while it was out: " $0; exit 1 }
+  if ($11 > 63 && $0 !~ /FAILED maximum level/) { print "too high: " $0; exit 1 }
+  if ($11 < 57 && $0 !~ /FAILED minimum level/) { print "too low: " $0; exit 1 }
+}'
+
 # Exactly as much water as a run may have, with the longest step and the largest flows.
 cat > dams.json <<'END'
 {"step_minutes": 1000000,
