@@ -2,7 +2,9 @@
 import ./dam { Dam }
 import ./levels { Level }
 import ./lines { Envelope, GivenStep, Line, Side }
-import ./units { Flow, GivenFlow }
+import ./units { Flow, GivenFlow, Volume }
+
+part proofs/calendar
 
 // A turbine's place in the dam's list is counted from 0 here.
 pub type Limit = turbine_out(Int) | min_flow | max_spill | max_level | min_level
@@ -43,6 +45,8 @@ spec fn is_level_in_force(level: Level?, side: Side, lines: [Line], step: Int) -
 }
 
 pub spec fn InForce.is_right_for(self, dam: Dam, step: Int) -> Bool {
+  opaque
+
   is_flow_in_force(@min_flow, dam.min_flow, :lower, lines_of(dam, :min_flow), step)
     and is_flow_in_force(@max_spill, dam.max_spill, :upper, lines_of(dam, :max_spill), step)
     and is_level_in_force(@max_level, :upper, lines_of(dam, :max_level), step)
@@ -51,6 +55,17 @@ pub spec fn InForce.is_right_for(self, dam: Dam, step: Int) -> Bool {
       @turbines_out.has(place)
         == any line in lines_of(dam, :turbine_out(place)) { line.covers(step) }
     }
+}
+
+// This volume is above some maximum level that's in force, or below some minimum.
+pub spec fn is_level_passed(dam: Dam, side: Side, step: Int, volume: Volume) -> Bool {
+  opaque
+
+  any row in dam.rows {
+    row.limit == (if side is :upper { Limit.max_level } else { :min_level })
+      and row.line.from <= step <= row.line.to
+      and level_of(row.line, step).is_passed(side, volume.units, dam.levels)
+  }
 }
 
 pub type Calendar {
@@ -94,7 +109,24 @@ pub fn Calendar.new(dam: Dam, step_count: Size) -> Calendar {
   }
 }
 
-fn flow_of(line: Line) -> GivenFlow { Flow.units(line.start) }
+fn flow_at(flows: Envelope, step: Int) -> GivenFlow? {
+  proved require every line in flows.lines { line.start == line.end }
+  claim is_flow_in_force(result, none, flows.side, flows.lines, step)
+
+  tightest = try flows.at(step)
+  prove every line in flows.lines {
+    flows.side.is_tighter(line, tightest, step)
+      == if flows.side is :upper {
+        line.start < tightest.start
+      } else {
+        line.start > tightest.start
+      }
+  } by {
+    lines.flat_lines_compare(flows.side, line, tightest, step)
+  }
+
+  Flow.units(tightest.start)
+}
 
 pub fn level_of(line: Line, step: GivenStep) -> Level {
   Level { numerator: line.numerator(step), denominator: line.denominator() }
@@ -111,8 +143,8 @@ pub fn Calendar.in_force(self, dam: Dam, step: Int) -> InForce {
 
   InForce {
     turbines_out,
-    min_flow: @min_flow.at(step).map(flow_of) else dam.min_flow,
-    max_spill: @max_spill.at(step).map(flow_of) else dam.max_spill,
+    min_flow: flow_at(@min_flow, step) else dam.min_flow,
+    max_spill: flow_at(@max_spill, step) else dam.max_spill,
     max_level: @max_level.at(step).map(line => level_of(line, step)),
     min_level: @min_level.at(step).map(line => level_of(line, step)),
   }

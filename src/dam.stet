@@ -57,7 +57,7 @@ pub data Step {
 pub fn Step.is_changed(self) -> Bool { @released != @planned.asked }
 pub fn Step.has_failure(self) -> Bool { not @failures.is_empty() }
 
-pub fn Dam.gauge(self, in_force: InForce, water: Volume) -> Gauge {
+fn Dam.gauge(self, in_force: InForce, water: Volume) -> Gauge {
   Gauge {
     points: @levels,
     step_seconds: @step_seconds,
@@ -85,7 +85,7 @@ fn Dam.limits(
     powerhouse,
     water,
     previous_outflow,
-  }.is_bounded_by(result)
+  }.is_bounded_by(result, @gauge(in_force, water))
 
   claim water.units - result.available.units * @step_seconds >= @min_volume.units
   claim water.units - result.surplus.units * @step_seconds <= @max_volume.units
@@ -139,6 +139,7 @@ fn Dam.step(
   claim @min_volume <= result.volume <= @max_volume and result.outflow >= 0
 
   water = stored + arrival + volume_of(planned.inflow, @step_seconds)
+  gauge = @gauge(in_force, water)
   limits = @limits(step_number, in_force, powerhouse, water, previous_outflow)
   released = release.choose(planned.asked, powerhouse.flows, limits)
   outflow = limits.outflow(released)
@@ -147,7 +148,6 @@ fn Dam.step(
   shares = powerhouse.share(released.turbine)
   head = level_at(@levels, (stored + volume).div(2, :floor)) - @tailwater_level
   megawatts = @power(shares, head)
-  gauge = @gauge(in_force, water)
   step = Step {
     planned,
     arrival,
@@ -175,29 +175,46 @@ fn Dam.step(
     previous_outflow,
   }
 
-  proof rules.same_rules(situation, limits)
-  prove promises.keeps_water(step, situation) by { rules.same_river(situation, limits, released) }
+  proof rules.same_rules(situation, limits, gauge)
+  prove promises.keeps_water(step, situation) by {
+    rules.same_river(situation, limits, gauge, released)
+  }
+
   prove promises.has_right_levels(step, self, stored)
   prove promises.has_right_power(step, self)
   prove promises.is_well_chosen(step, situation) by {
-    rules.same_best(situation, limits, released, planned.asked, Rule.all)
+    rules.same_best(situation, limits, gauge, released, planned.asked, Rule.all)
   }
 
   prove promises.reports_failures(step, situation) by {
-    rules.same_list(situation, limits, step.failures, released)
+    rules.same_list(situation, limits, gauge, step.failures, released)
   }
 
   prove promises.is_explained(step, situation) by {
     if step.reasons.first() is some(first) {
-      rules.same_list(situation, limits, first.breaches, planned.asked)
+      rules.same_list(situation, limits, gauge, first.breaches, planned.asked)
     }
 
-    rules.same_best(situation, limits, released, planned.asked, rules_named(step.reasons))
+    rules.same_best(situation, limits, gauge, released, planned.asked, rules_named(step.reasons))
     prove every reason in step.reasons {
       every breach in reason.breaches { situation.is_true_of(breach, reason.release) }
     } by {
-      rules.same_breaches(situation, limits, reason.release)
+      rules.same_breaches(situation, limits, gauge, reason.release)
     }
+  }
+
+  prove promises.runs_turbines_safely(step, self)
+  prove promises.keeps_outages(step, self, step_number) by {
+    calendar.every_outage_counts(in_force, self, step_number)
+  }
+
+  prove promises.reports_levels(step, self, step_number) by {
+    calendar.every_level_counts(in_force, self, :upper, step_number, volume)
+    calendar.every_level_counts(in_force, self, :lower, step_number, volume)
+  }
+
+  prove promises.keeps_promises(step, situation, stored) by {
+    unfold promises.keeps_promises(step, situation, stored)
   }
 
   step

@@ -24,8 +24,33 @@ fn Gauge.flow_down_to(self, volume: Volume) -> Flow {
   Flow.units(max(@water - volume, 0).units.ceil_div(@step_seconds))
 }
 
+// What's left after this flow in the river. One that there isn't water for leaves `min_volume`.
+pub spec fn Gauge.litres_after(self, river: Flow) -> Int {
+  max(@water.units - river.units * @step_seconds, @min_volume.units)
+}
+
+pub spec fn Gauge.passes(self, side: Side, river: Flow) -> Bool {
+  @limit(side) is some(limit) and limit.is_passed(side, @litres_after(river), @points)
+}
+
+pub spec fn Gauge.is_bounded_by(self, bounds: LevelBounds) -> Bool {
+  opaque
+
+  0 <= bounds.empty.units * @step_seconds - (@water.units - @min_volume.units) < @step_seconds
+    and every river: Flow {
+      if bounds.full <= river <= bounds.empty {
+        @passes(:upper, river) == (river < bounds.floor)
+          and @passes(:lower, river) == (river > bounds.ceiling)
+      }
+    }
+}
+
 // `surplus` is the least that leaves the reservoir, by overflowing if it isn't released.
 pub fn Gauge.bounds(self, surplus: Flow) -> LevelBounds {
+  spec top = @points[@points.size - 1].volume
+  proved require @points[0].volume <= @min_volume <= @water, @litres_after(surplus) <= top.units
+  claim result.full == surplus and @is_bounded_by(result)
+
   empty = @flow_down_to(@min_volume)
   var bounds = LevelBounds { full: surplus, empty, floor: 0, ceiling: empty }
   if @max_level is some(limit) {
@@ -47,11 +72,10 @@ pub fn Gauge.bounds(self, surplus: Flow) -> LevelBounds {
 // level.
 pub spec fn Gauge.reads(self, shown: Metres, by: Metres, side: Side, river: Flow) -> Bool {
   limit = @limit(side) else return false
-  litres = max(@water.units - river.units * @step_seconds, @min_volume.units)
-  limit.rounds_to(shown) and limit.is_passed_by(by, side, litres, @points)
+  limit.rounds_to(shown) and limit.is_passed_by(by, side, @litres_after(river), @points)
 }
 
-// Returns the limit and the miss. A flow that there isn't water for leaves `min_volume`.
+// Returns the limit and the miss.
 pub fn Gauge.measure(self, side: Side, river: Flow) -> (Metres, Metres) {
   claim @reads(result.0, result.1, side, river)
 

@@ -3,6 +3,8 @@ import ./lines { GivenStep, Side }
 import ./tables { LevelPoint, LevelTable }
 import ./units { Metres, Volume }
 
+part proofs/levels
+
 // An exact fraction of millimetres.
 pub data Level { numerator: Int, denominator: GivenStep }
 
@@ -72,13 +74,16 @@ pub fn Level.miss(self, side: Side, volume: Volume, points: LevelTable) -> Metre
   Metres.units(Int(ceil_div(if side is :upper { over } else { -over }, width * @denominator)))
 }
 
+pub spec fn is_past(side: Side, litres: Int, last: Volume) -> Bool {
+  if side is :upper { litres > last.units } else { litres < last.units }
+}
+
 // Returns the most whole litres that keep an upper limit, or the fewest that keep a lower one.
 pub fn Level.last_volume(self, side: Side, points: LevelTable) -> Volume {
   require @height_above(points[0]) >= 0 >= @height_above(points[points.size - 1])
   claim points[0].volume <= result <= points[points.size - 1].volume
   claim every litres in points[0].volume.units..=points[points.size - 1].volume.units {
-    @is_passed(side, litres, points)
-      == if side is :upper { litres > result.units } else { litres < result.units }
+    @is_passed(side, litres, points) == is_past(side, litres, result)
   }
 
   // A table may be flat at the limit, and all of that stretch keeps it.
@@ -90,8 +95,26 @@ pub fn Level.last_volume(self, side: Side, points: LevelTable) -> Volume {
   if next == 0 { return points[0].volume }
   below = points[next - 1]
   above = points.get(next) else return below.volume
+  last = @crossing(side, below, above)
+  prove every litres in points[0].volume.units..=points[points.size - 1].volume.units {
+    @is_passed(side, litres, points) == is_past(side, litres, last)
+  } by {
+    one_crossing_decides(self, side, points, next, last, litres)
+  }
+
+  last
+}
+
+// Returns the last volume that keeps the limit, between two points on either side of it.
+fn Level.crossing(self, side: Side, below: LevelPoint, above: LevelPoint) -> Volume {
+  proved require below.volume < above.volume, below.level < above.level
+  proved require @height_above(below) >= 0 >= @height_above(above)
+  claim @crosses_at(result, side, below, above)
+
   share = @height_above(below) * (above.volume - below.volume).units
   rise = i128((above.level - below.level).units) * @denominator
   litres = if side is :upper { share.floor_div(rise) } else { ceil_div(share, rise) }
+  prove 0 <= share <= rise * (above.volume - below.volume).units
+  prove 0 <= litres <= (above.volume - below.volume).units
   below.volume + Volume.units(Int(litres))
 }

@@ -1,5 +1,7 @@
 // Limits that move in straight lines over some steps, and which of them is the tightest in each.
 
+part proofs/lines
+
 pub const max_step = 10_000_000
 pub type GivenStep = Int where 1 <= it <= max_step
 
@@ -17,7 +19,7 @@ pub fn Line.denominator(self) -> GivenStep { max(@to - @from, 1) }
 
 pub fn Line.numerator(self, step: GivenStep) -> Int {
   claim if step == @from { result == @start * @denominator() }
-  claim if step == @to { result == @end * @denominator() }
+  claim result * (@to - @from) == (@start * (@to - step) + @end * (step - @from)) * @denominator()
 
   @start * @denominator() + (@end - @start) * (step - @from)
 }
@@ -61,10 +63,27 @@ fn Side.tightest(self, lines: [Line], step: Int) -> Line? {
 // all of those, so a line that's no tighter at either end is no tighter in between.
 fn Side.contenders(self, lines: [Line], first: Int, last: Int) -> List<Line> {
   proved require first <= last
+  claim every line in result { lines.has(line) }
+  claim every step in first..=last {
+    every line in lines {
+      if line.covers(step) { @is_matched(line, result, step) }
+    }
+  }
 
   present = lines.filter(line => line.from <= last and first <= line.to)
   lasting = present.filter(line => line.covers(first) and line.covers(last))
   leader = @tightest(lasting, first + (last - first) / 2) else return present
+  prove every step in first..=last {
+    every line in present {
+      if line.covers(step) and @is_tighter(line, leader, step) {
+        @is_tighter(line, leader, max(first, line.from))
+          or @is_tighter(line, leader, min(last, line.to))
+      }
+    }
+  } by {
+    tighter_at_an_end(self, line, leader, max(first, line.from), step, min(last, line.to))
+  }
+
   [leader] + present.filter(line => {
     @is_tighter(line, leader, max(first, line.from))
       or @is_tighter(line, leader, min(last, line.to))
@@ -82,7 +101,13 @@ fn Side.tightest_in_each(self, lines: [Line], first: Int, count: Size) -> List<L
 
   left = @contenders(lines, first, first + count - 1)
   half = count / 2
-  @tightest_in_each(left, first, half) + @tightest_in_each(left, first + half, count - half)
+  by_step =
+    @tightest_in_each(left, first, half) + @tightest_in_each(left, first + half, count - half)
+  prove every at, found in by_step { @is_tightest(found, lines, first + at) } by {
+    contenders_are_enough(self, found, lines, left, first + at)
+  }
+
+  by_step
 }
 
 // The tightest of some lines, in each step of a run.

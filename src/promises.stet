@@ -1,6 +1,6 @@
 // What's promised of each step in a run. `chain.run_all` is proved to keep all of it.
-import ./breaches { Rule }
-import ./calendar { InForce }
+import ./breaches { Rule, names }
+import ./calendar { InForce, is_level_passed }
 import ./dam { Dam, Step }
 import ./outages { is_without }
 import ./reasons { rules_named }
@@ -55,6 +55,7 @@ pub spec fn keeps_promises(step: Step, situation: Situation, stored: Volume) -> 
     and keeps_outages(step, dam, situation.step_number)
     and is_well_chosen(step, situation)
     and reports_failures(step, situation)
+    and reports_levels(step, dam, situation.step_number)
     and is_explained(step, situation)
     and has_right_levels(step, dam, stored)
     and has_right_power(step, dam)
@@ -77,7 +78,9 @@ pub spec fn runs_turbines_safely(step: Step, dam: Dam) -> Bool {
 pub spec fn keeps_outages(step: Step, dam: Dam, step_number: Int) -> Bool {
   every place, share in step.shares {
     every row in dam.rows {
-      if row.limit == :turbine_out(place) and row.line.covers(step_number) { share == 0 }
+      if row.limit == :turbine_out(place) and row.line.from <= step_number <= row.line.to {
+        share == 0
+      }
     }
   }
 }
@@ -96,6 +99,12 @@ pub spec fn is_well_chosen(step: Step, situation: Situation) -> Bool {
 pub spec fn reports_failures(step: Step, situation: Situation) -> Bool {
   step.failures.is_empty() == situation.allows(step.released)
     and situation.lists_breaches(step.failures, step.released)
+}
+
+// A level fails just when the step ends beyond a row that's in force, whichever row holds.
+pub spec fn reports_levels(step: Step, dam: Dam, step_number: Int) -> Bool {
+  names(step.failures, :max_level) == is_level_passed(dam, :upper, step_number, step.volume)
+    and names(step.failures, :min_level) == is_level_passed(dam, :lower, step_number, step.volume)
 }
 
 // The first reason has all that the request breaks, every reason is true, and the release would be

@@ -150,10 +150,11 @@ pub fn explain(
   loop {
     invariant rules_named(reasons) == known + broken.map(breach => breach.rule)
     invariant broken.size > 0 and every breach in broken { not known.has(breach.rule) }
-    decreases Rule.all.count(rule => not known.has(rule))
+    decreases rules_left(known)
 
-    proof fewer_are_left(Rule.all, known, known + broken.map(breach => breach.rule), broken[0].rule)
+    spec before = known
     known.append(broken.map(breach => breach.rule))
+    proof fewer_rules_are_left(before, known, broken[0].rule)
 
     mended = choose_under(known, asked, turbine_flows, limits)
     broken = breaches.find(mended, turbine_flows, limits, gauge)

@@ -141,6 +141,7 @@ pub fn Powerhouse.band_count(self) -> Int {
 pub fn Powerhouse.share(self, flow: Flow) -> List<Flow> {
   proved require covers(@flows, flow)
   claim @is_safe_sharing(result) and result.sum() == flow
+  claim if flow == 0 { result.all(share => share == 0) }
 
   var shares = List<Flow>(), left = flow
   for at, options in @options {

@@ -20,7 +20,24 @@ proof fn nothing_else_matters(
   }
 }
 
+spec fn rules_left(known: [Rule]) -> Int {
+  opaque
+
+  claim result >= 0
+
+  Rule.all.count(rule => not known.has(rule))
+}
+
 // Each reason names a new rule, so an explanation comes to an end.
+proof fn fewer_rules_are_left(before: [Rule], after: [Rule], new: Rule) {
+  require every rule in before { after.has(rule) }, after.has(new), not before.has(new)
+  claim rules_left(after) < rules_left(before)
+
+  fewer_are_left(Rule.all, before, after, new)
+  unfold rules_left(after)
+  unfold rules_left(before)
+}
+
 proof fn fewer_are_left(all: [Rule], before: [Rule], after: [Rule], new: Rule) {
   require every rule in before { after.has(rule) }, after.has(new), not before.has(new)
   claim all.count(rule => not after.has(rule)) + Int(all.has(new))

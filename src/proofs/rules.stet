@@ -1,14 +1,22 @@
 // Why what's proved of a step's bounds is also true of the planner's rules.
 part of rules
 
-// Each bound is the last flow that its rule permits.
-pub spec fn Situation.is_bounded_by(self, limits: Limits) -> Bool {
+// Each bound is the last flow that its rule permits, and the gauge is this reservoir's.
+pub spec fn Situation.is_bounded_by(self, limits: Limits, gauge: Gauge) -> Bool {
   @litres_left(limits.available) >= @dam.min_volume.units > @litres_left(limits.available + 0.001)
     and @litres_left(limits.surplus) <= @dam.max_volume.units
     and (limits.surplus == 0 or @litres_left(limits.surplus - 0.001) > @dam.max_volume.units)
     and limits.turbine_capacity == @powerhouse.capacity
     and limits.max_spill == @in_force.max_spill
     and limits.min_flow == @in_force.min_flow
+    and limits.levels.full == limits.surplus
+    and gauge.points == @dam.levels
+    and gauge.step_seconds == @dam.step_seconds
+    and gauge.min_volume == @dam.min_volume
+    and gauge.water == @water
+    and gauge.max_level == @in_force.max_level
+    and gauge.min_level == @in_force.min_level
+    and gauge.is_bounded_by(limits.levels)
     and (if @dam.ramp_down_per_hour is none {
       limits.ramp_floor == 0
     } else {
@@ -21,22 +29,49 @@ pub spec fn Situation.is_bounded_by(self, limits: Limits) -> Bool {
     }
 }
 
-spec fn Situation.gauge(self) -> Gauge { @dam.gauge(@in_force, @water) }
-
-pub proof fn same_river(situation: Situation, limits: Limits, release: Release) {
-  require situation.is_bounded_by(limits)
+pub proof fn same_river(situation: Situation, limits: Limits, gauge: Gauge, release: Release) {
+  require situation.is_bounded_by(limits, gauge)
   claim max(release.turbine + release.spill, limits.surplus) == situation.river(release)
 }
 
-pub proof fn same_rules(situation: Situation, limits: Limits) {
-  require situation.is_bounded_by(limits)
+proof fn same_levels(situation: Situation, limits: Limits, gauge: Gauge, total: Flow) {
+  require situation.is_bounded_by(limits, gauge), total >= 0
+
+  spec drawn = limits.levels.drawn(total.units)
+  claim situation.litres_after(total) == gauge.litres_after(Flow.units(drawn))
+  claim situation.passes_level(:upper, total) == (drawn < limits.levels.floor.units)
+  claim situation.passes_level(:lower, total) == (drawn > limits.levels.ceiling.units)
+
+  prove situation.with_overflow(total) == max(total, limits.surplus)
+  unfold gauge.is_bounded_by(limits.levels)
+  prove situation.litres_after(total) == gauge.litres_after(Flow.units(drawn))
+  prove gauge.passes(:upper, Flow.units(drawn)) == (drawn < limits.levels.floor.units)
+  prove gauge.passes(:lower, Flow.units(drawn)) == (drawn > limits.levels.ceiling.units)
+}
+
+// Coming closer to a level by flow is coming closer by volume.
+proof fn same_order(situation: Situation, limits: Limits, gauge: Gauge, a: Flow, b: Flow) {
+  require situation.is_bounded_by(limits, gauge), a >= 0, b >= 0
+  claim (limits.levels.drawn(a.units) < limits.levels.drawn(b.units))
+    == (situation.litres_after(a) > situation.litres_after(b))
+  claim 0 <= situation.litres_after(a) <= situation.dam.max_volume.units
+
+  same_levels(situation, limits, gauge, a)
+  same_levels(situation, limits, gauge, b)
+  unfold gauge.is_bounded_by(limits.levels)
+}
+
+pub proof fn same_rules(situation: Situation, limits: Limits, gauge: Gauge) {
+  require situation.is_bounded_by(limits, gauge)
   claim every release: Release {
     obeys_all(release, situation.powerhouse.flows, limits) == situation.allows(release)
+  } by {
+    same_levels(situation, limits, gauge, release.turbine + release.spill)
   }
 }
 
-pub proof fn same_breaches(situation: Situation, limits: Limits, release: Release) {
-  require situation.is_bounded_by(limits)
+pub proof fn same_breaches(situation: Situation, limits: Limits, gauge: Gauge, release: Release) {
+  require situation.is_bounded_by(limits, gauge)
 
   spec turbine_flows = situation.powerhouse.flows
   claim every rule: Rule {
@@ -44,15 +79,18 @@ pub proof fn same_breaches(situation: Situation, limits: Limits, release: Releas
   }
 
   claim every breach: Breach {
-    if breaches.is_right(breach, release, turbine_flows, limits, situation.gauge()) {
+    if breaches.is_right(breach, release, turbine_flows, limits, gauge) {
       situation.is_true_of(breach, release)
     }
   }
 
-  same_river(situation, limits, release)
+  same_river(situation, limits, gauge, release)
+  same_levels(situation, limits, gauge, release.turbine + release.spill)
   prove every rule: Rule {
     every flow: Flow {
-      breaches.permits(rule, flow, turbine_flows, limits) == situation.permits(rule, flow)
+      if rule.level is none {
+        breaches.permits(rule, flow, turbine_flows, limits) == situation.permits(rule, flow)
+      }
     }
   }
 }
@@ -60,34 +98,62 @@ pub proof fn same_breaches(situation: Situation, limits: Limits, release: Releas
 pub proof fn same_best(
   situation: Situation,
   limits: Limits,
+  gauge: Gauge,
   release: Release,
   asked: Release,
   applied: [Rule],
 ) {
-  require situation.is_bounded_by(limits)
+  require situation.is_bounded_by(limits, gauge)
   require is_best_under(applied, release, asked, situation.powerhouse.flows, limits)
   claim situation.is_best(release, asked, applied)
 
-  same_breaches(situation, limits, release)
+  same_breaches(situation, limits, gauge, release)
   prove every other: Release {
     if situation.is_possible(other, applied) {
       situation.rank(release, asked, applied) <= situation.rank(other, asked, applied)
     }
+  } by {
+    same_breaches(situation, limits, gauge, other)
+    same_rank(situation, limits, gauge, release, other, asked, applied)
   }
 }
 
-pub proof fn same_list(situation: Situation, limits: Limits, found: [Breach], release: Release) {
-  require situation.is_bounded_by(limits)
-  require breaches.lists_breaches(
-    found,
-    release,
-    situation.powerhouse.flows,
-    limits,
-    situation.gauge(),
-  )
+proof fn same_rank(
+  situation: Situation,
+  limits: Limits,
+  gauge: Gauge,
+  better: Release,
+  worse: Release,
+  asked: Release,
+  applied: [Rule],
+) {
+  require situation.is_bounded_by(limits, gauge)
+  require reasons.faults_under(applied, better, asked, limits)
+    <= reasons.faults_under(applied, worse, asked, limits)
+  claim situation.rank(better, asked, applied) <= situation.rank(worse, asked, applied)
+
+  a = better.turbine + better.spill
+  b = worse.turbine + worse.spill
+  same_river(situation, limits, gauge, better)
+  same_river(situation, limits, gauge, worse)
+  same_levels(situation, limits, gauge, a)
+  same_levels(situation, limits, gauge, b)
+  same_order(situation, limits, gauge, a, b)
+  same_order(situation, limits, gauge, b, a)
+}
+
+pub proof fn same_list(
+  situation: Situation,
+  limits: Limits,
+  gauge: Gauge,
+  found: [Breach],
+  release: Release,
+) {
+  require situation.is_bounded_by(limits, gauge)
+  require breaches.lists_breaches(found, release, situation.powerhouse.flows, limits, gauge)
   claim situation.lists_breaches(found, release)
 
-  same_breaches(situation, limits, release)
+  same_breaches(situation, limits, gauge, release)
 }
 
 proof fn allowances_add_up(per_hour: Flow, step_seconds: Int, first: Int, end: Int) {

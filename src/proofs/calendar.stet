@@ -1,0 +1,64 @@
+// Why no row is overlooked by the limits in force.
+part of calendar
+
+pub proof fn every_outage_counts(in_force: InForce, dam: Dam, step: Int) {
+  require in_force.is_right_for(dam, step)
+  claim every place in 0..dam.powerhouse.turbines.size {
+    every row in dam.rows {
+      if row.limit == :turbine_out(place) and row.line.covers(step) {
+        in_force.turbines_out.has(place)
+      }
+    }
+  } by {
+    unfold in_force.is_right_for(dam, step)
+    lines_are_rows(dam, row.limit)
+  }
+}
+
+proof fn lines_are_rows(dam: Dam, limit: Limit) {
+  claim every row in dam.rows {
+    if row.limit == limit { lines_of(dam, limit).has(row.line) }
+  }
+
+  claim every line in lines_of(dam, limit) {
+    any row in dam.rows { row.limit == limit and row.line == line }
+  }
+}
+
+pub proof fn every_level_counts(
+  in_force: InForce,
+  dam: Dam,
+  side: Side,
+  step: Int,
+  volume: Volume,
+) {
+  require in_force.is_right_for(dam, step)
+
+  spec held = if side is :upper { in_force.max_level } else { in_force.min_level }
+  claim is_level_passed(dam, side, step, volume)
+    == (held is some(level) and level.is_passed(side, volume.units, dam.levels))
+
+  limit: Limit = if side is :upper { :max_level } else { :min_level }
+  all = lines_of(dam, limit)
+  prove is_level_in_force(held, side, all, step) by { unfold in_force.is_right_for(dam, step) }
+  lines_are_rows(dam, limit)
+  prove every line in all {
+    every tightest in all {
+      if line.covers(step)
+          and not side.is_tighter(line, tightest, step)
+          and level_of(line, step).is_passed(side, volume.units, dam.levels) {
+        level_of(tightest, step).is_passed(side, volume.units, dam.levels)
+      }
+    }
+  } by {
+    levels.tighter_is_passed(
+      level_of(line, step),
+      level_of(tightest, step),
+      side,
+      volume.units,
+      dam.levels,
+    )
+  }
+
+  unfold is_level_passed(dam, side, step, volume)
+}
