@@ -114,7 +114,5 @@ fn Level.crossing(self, side: Side, below: LevelPoint, above: LevelPoint) -> Vol
   share = @height_above(below) * (above.volume - below.volume).units
   rise = i128((above.level - below.level).units) * @denominator
   litres = if side is :upper { share.floor_div(rise) } else { ceil_div(share, rise) }
-  prove 0 <= share <= rise * (above.volume - below.volume).units
-  prove 0 <= litres <= (above.volume - below.volume).units
   below.volume + Volume.units(Int(litres))
 }

@@ -48,9 +48,7 @@ fn Side.tightest(self, lines: [Line], step: Int) -> Line? {
   claim @is_tightest(result, lines, step)
 
   var found: Line? = none
-  for at, line in lines {
-    invariant @is_tightest(found, lines[..at], step)
-
+  for line in lines {
     if not line.covers(step) { continue }
     if found is some(best) and not @is_tighter(line, best, step) { continue }
     found = line

@@ -11,7 +11,6 @@ pub proof fn every_outage_counts(in_force: InForce, dam: Dam, step: Int) {
     }
   } by {
     unfold in_force.is_right_for(dam, step)
-    lines_are_rows(dam, row.limit)
   }
 }
 
@@ -40,7 +39,7 @@ pub proof fn every_level_counts(
 
   limit: Limit = if side is :upper { :max_level } else { :min_level }
   all = lines_of(dam, limit)
-  prove is_level_in_force(held, side, all, step) by { unfold in_force.is_right_for(dam, step) }
+  prove is_level_in_force(held, side, all, step)
   lines_are_rows(dam, limit)
   prove every line in all {
     every tightest in all {

@@ -31,9 +31,6 @@ proof fn ends_decide(limit: Level, below: LevelPoint, above: LevelPoint, litres:
   claim if limit.height_above(above) > 0 { over < 0 }
   claim if limit.height_above(below) <= 0 { over >= 0 }
   claim if limit.height_above(below) < 0 { over > 0 }
-
-  excess_grows(limit, below, above, below.volume.units, litres)
-  excess_grows(limit, below, above, litres, above.volume.units)
 }
 
 proof fn points_rise(points: LevelTable, first: Int, last: Int) {
@@ -42,17 +39,6 @@ proof fn points_rise(points: LevelTable, first: Int, last: Int) {
   decreases last - first
 
   if first < last { points_rise(points, first, last - 1) }
-}
-
-proof fn some_line_has(points: LevelTable, litres: Int, last: Int) {
-  require 1 <= last < points.size, points[0].volume.units <= litres <= points[last].volume.units
-  claim any at in 1..points.size {
-    points[at - 1].volume.units <= litres <= points[at].volume.units
-  }
-
-  decreases last
-
-  if litres < points[last - 1].volume.units { some_line_has(points, litres, last - 1) }
 }
 
 proof fn one_crossing_decides(
@@ -80,6 +66,7 @@ proof fn one_crossing_decides(
       (limit.excess(side, litres, points[at - 1], points[at]) > 0) == is_past(side, litres, last)
     }
   } by {
+    // On the line that crosses, compare with the volumes on either side of the crossing.
     if at == next {
       excess_grows(limit, points[at - 1], points[at], litres, last.units)
       excess_grows(limit, points[at - 1], points[at], litres, last.units - 1)
@@ -90,9 +77,6 @@ proof fn one_crossing_decides(
       if at < next { points_rise(points, at, next - 1) } else { points_rise(points, next, at - 1) }
     }
   }
-
-  some_line_has(points, litres, points.size - 1)
-  unfold limit.is_passed(side, litres, points)
 }
 
 pub proof fn tighter_is_passed(
@@ -117,8 +101,6 @@ pub proof fn tighter_is_passed(
     below = points[at - 1]
     above = points[at]
     width = above.volume.units - below.volume.units
-    prove tight.excess(:upper, litres, below, above) * loose.denominator
-      == loose.excess(:upper, litres, below, above) * tight.denominator + gap * width
     stays_positive(
       tight.excess(side, litres, below, above),
       loose.denominator,
@@ -128,9 +110,6 @@ pub proof fn tighter_is_passed(
       width,
     )
   }
-
-  unfold loose.is_passed(side, litres, points)
-  unfold tight.is_passed(side, litres, points)
 }
 
 proof fn stays_positive(

@@ -21,22 +21,10 @@ proof fn tighter_at_an_end(
     (line.end - line.start) * other.denominator() - (other.end - other.start) * line.denominator()
   prove gap(line, other, first) == gap(line, other, step) - slope * (step - first)
   prove gap(line, other, last) == gap(line, other, step) + slope * (last - step)
-  same_sign(slope, step - first)
-  same_sign(slope, last - step)
 }
 
 spec fn gap(line: Line, other: Line, step: GivenStep) -> Int {
   line.numerator(step) * other.denominator() - other.numerator(step) * line.denominator()
-}
-
-proof fn same_sign(slope: Int, steps: Int) {
-  require steps >= 0
-  claim (if slope >= 0 { slope * steps >= 0 }) and if slope <= 0 { slope * steps <= 0 }
-}
-
-proof fn no_tighter_in_turn(side: Side, a: Line, b: Line, c: Line, step: GivenStep) {
-  require not side.is_tighter(a, b, step), not side.is_tighter(b, c, step)
-  claim not side.is_tighter(a, c, step)
 }
 
 proof fn contenders_are_enough(side: Side, found: Line?, lines: [Line], left: [Line], step: Int) {
@@ -46,18 +34,6 @@ proof fn contenders_are_enough(side: Side, found: Line?, lines: [Line], left: [L
   }
 
   claim side.is_tightest(found, lines, step)
-
-  if found is some(best) {
-    prove every line in lines {
-      every other in left {
-        if other.covers(step) and not side.is_tighter(line, other, step) {
-          not side.is_tighter(line, best, step)
-        }
-      }
-    } by {
-      no_tighter_in_turn(side, line, other, best, step)
-    }
-  }
 }
 
 pub proof fn flat_lines_compare(side: Side, line: Line, other: Line, step: GivenStep) {

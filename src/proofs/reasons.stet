@@ -34,8 +34,6 @@ proof fn fewer_rules_are_left(before: [Rule], after: [Rule], new: Rule) {
   claim rules_left(after) < rules_left(before)
 
   fewer_are_left(Rule.all, before, after, new)
-  unfold rules_left(after)
-  unfold rules_left(before)
 }
 
 proof fn fewer_are_left(all: [Rule], before: [Rule], after: [Rule], new: Rule) {

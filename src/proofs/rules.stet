@@ -41,12 +41,6 @@ proof fn same_levels(situation: Situation, limits: Limits, gauge: Gauge, total: 
   claim situation.litres_after(total) == gauge.litres_after(Flow.units(drawn))
   claim situation.passes_level(:upper, total) == (drawn < limits.levels.floor.units)
   claim situation.passes_level(:lower, total) == (drawn > limits.levels.ceiling.units)
-
-  prove situation.with_overflow(total) == max(total, limits.surplus)
-  unfold gauge.is_bounded_by(limits.levels)
-  prove situation.litres_after(total) == gauge.litres_after(Flow.units(drawn))
-  prove gauge.passes(:upper, Flow.units(drawn)) == (drawn < limits.levels.floor.units)
-  prove gauge.passes(:lower, Flow.units(drawn)) == (drawn > limits.levels.ceiling.units)
 }
 
 // Coming closer to a level by flow is coming closer by volume.
@@ -56,9 +50,9 @@ proof fn same_order(situation: Situation, limits: Limits, gauge: Gauge, a: Flow,
     == (situation.litres_after(a) > situation.litres_after(b))
   claim 0 <= situation.litres_after(a) <= situation.dam.max_volume.units
 
+  // Each total leaves what the gauge reads for the flow that it draws.
   same_levels(situation, limits, gauge, a)
   same_levels(situation, limits, gauge, b)
-  unfold gauge.is_bounded_by(limits.levels)
 }
 
 pub proof fn same_rules(situation: Situation, limits: Limits, gauge: Gauge) {
@@ -107,7 +101,6 @@ pub proof fn same_best(
   require is_best_under(applied, release, asked, situation.powerhouse.flows, limits)
   claim situation.is_best(release, asked, applied)
 
-  same_breaches(situation, limits, gauge, release)
   prove every other: Release {
     if situation.is_possible(other, applied) {
       situation.rank(release, asked, applied) <= situation.rank(other, asked, applied)
@@ -135,7 +128,6 @@ proof fn same_rank(
   a = better.turbine + better.spill
   b = worse.turbine + worse.spill
   same_river(situation, limits, gauge, better)
-  same_river(situation, limits, gauge, worse)
   same_levels(situation, limits, gauge, a)
   same_levels(situation, limits, gauge, b)
   same_order(situation, limits, gauge, a, b)
