@@ -12,6 +12,7 @@ The report includes lines like these, where a release is its turbine flow + its 
       190 + 0 leaves the river 40 above the 150 that the ramp up allows
 
 Add `--format summary` for just the totals, or `--format csv` for a row for each dam in each step.
+Add `--limits example/limits.csv` for outages, flows and levels that change during the run.
 The exit code is 0 if every rule was kept, even by departing from the schedule, 1 if a rule failed,
 2 for bad input, and 3 if the report couldn't be written.
 
@@ -45,6 +46,22 @@ downstream. Tables are read along straight lines between their points, and never
 dam, which leaves out what comes from the dam above. **The schedule** is another, with the same
 steps, `NAME turbine` for each dam, and `NAME spill` for any that spills.
 
+**The limits** are an optional CSV file with the header `dam,limit,from,to,value`. A row is in force
+from step `from` through step `to`, each from 1 to 10,000,000, and may lie beyond the run. Rows may
+overlap or repeat, in any order. A bad row is refused even if it's never in force.
+
+| Limit | Value | Where rows overlap |
+|-|-|-|
+| `turbine_out` | A turbine's place in the dam's list, from 1 | All are out |
+| `min_flow` | A flow that replaces the dam's own, higher or lower | The highest holds |
+| `max_spill` | Likewise | The lowest |
+| `max_level` | A level in the dam's table, or `A to B` | The lowest in that step |
+| `min_level` | Likewise | The highest in that step |
+
+`A to B` moves in a straight line, from A at the end of step `from` to B at the end of a later step
+`to`. A turbine that's out shows 0 in "each turbine", and the capacity, the forbidden flows and the
+sharing are those of the others alone.
+
 ## How a release is chosen
 A request that breaks a rule becomes the nearest release that obeys them all, counting the change in
 turbine flow plus the change in spill. A tie goes to the one that spills least, and then to the one
@@ -57,6 +74,13 @@ can to each, in this order, and reports what failed:
 2. Keep the minimum flow.
 3. Don't ramp down too fast.
 4. Don't ramp up too fast.
+5. Don't end the step above the maximum level.
+6. Don't end it below the minimum level.
+
+A release is judged by the level that it would leave after any overflow, and one that there isn't
+water for counts as leaving `min_volume`. Neither that level nor the limit is rounded, and equal keeps
+the rule. Closeness is by volume. A miss is shown rounded up to the millimetre, and these failures
+have their own table, "Levels that failed".
 
 Flows are whole litres a second, so each ramp carries its fraction from step to step. Take its hourly
 rate times the hours from the start of the run to the end of a step, and round that down to whole
@@ -69,10 +93,10 @@ Each turbine, in the order listed, takes as much of the flow as it can while lea
 flow that's safe for them.
 
 ## What's proved, and what's tested
-The proofs start from the dams and the plan as they were read, and end at the run that's handed to
-the report. See the claims on `run_all` in src/chain.stet. src/promises.stet has what they say of
-each step, and src/rules.stet has the rules in a planner's terms. Each step is judged alone, among
-releases in whole litres a second.
+The proofs start from the dams, the limits and the plan as they were read, and end at the run that's
+handed to the report. See the claims on `run_all` in src/chain.stet. src/promises.stet has what they
+say of each step, and src/rules.stet has the rules in a planner's terms. Each step is judged alone,
+among releases in whole litres a second.
 
 Proved, for every step of every dam, in every run that finishes:
 - **Water.** A step ends with what was stored, plus what came in, less what flowed out, to the litre.
@@ -82,14 +106,18 @@ Proved, for every step of every dam, in every run that finishes:
   exactly what left the dam above one travel delay earlier.
 - **Ramps.** Each step is judged by its own allowance, as above. Over any stretch of steps, the
   allowances differ from the hourly rate times the hours by less than 0.001 m³/s.
+- **Limits.** Each step is judged by the rows in force, with overlaps settled as above, and by the
+  dam's own minimum flow and spillway where there's no row. A turbine that's out takes no water and
+  makes no power. A level is among a step's failures just when the step ends beyond a row in force.
 - **Turbines.** Every turbine's share is safe, and the shares add up to the turbine flow. No flow
-  that the turbines could safely share is ruled out. Splitting a forbidden range into two that touch
-  leaves a turbine's safe flows as they were.
+  that those in service could safely share is ruled out. Splitting a forbidden range into two that
+  touch leaves a turbine's safe flows as they were.
 - **The release.** If any release obeys every rule, the one that's made does, and none that does is
   nearer to the request. Either way, no possible release does better in the order above, and ties
   are settled as it says.
 - **Failures.** The failures are just the rules that the release breaks. Each has the nearest flow
-  that would keep its rule, and how far the release is from that.
+  that would keep its rule, and how far the release is from that. A level's has the limit to the
+  nearest millimetre, and the miss rounded up.
 - **Reasons.** A changed request has reasons, and the first has every rule that the request breaks.
   Every reason's rule, bound and amount are right for the release that it's about. They're enough:
   the release would be the same if the rules that they don't name were dropped, apart from the
@@ -103,14 +131,15 @@ Proved, for every step of every dam, in every run that finishes:
 
 Only tested:
 - Reading the files, and the exit code.
-- Printing: the tables, the sentences, each dam's totals and the table of rules that failed.
+- Printing: the tables, the sentences, each dam's totals and the tables of what failed.
 - The order in which turbines fill, which releases the later reasons are about, and which edge is
   named in the middle of a forbidden range.
 
 For these, generated chains go through the whole command, and each format is compared with a model
-that tries every release. Those chains have three dams, up to three turbines to a dam, four steps and
-flows of a few litres a second. That splitting a forbidden range changes nothing in the report is
-tested on the same chains. Refusals of bad input are tested by examples and damaged files.
+that tries every release. Those chains have three dams, up to three turbines and eight rows of
+limits to a dam, four steps and flows of a few litres a second. That splitting a forbidden range, or
+reordering or repeating rows, changes nothing in the report is tested on the same chains. Refusals
+of bad input are tested by examples and damaged files.
 
 Checked at run time: that arithmetic doesn't overflow, and that no table is read beyond its ends.
 The input's limits and checks are meant to rule out both. That's tested, with the smallest and the
@@ -120,3 +149,8 @@ A year of five-minute steps for ten dams takes about 5 seconds and 1 GB for the 
 only tested. Turbines with different fixed flows cost the most, since each total that they can take
 is listed once. That takes a second for 60 of up to 300 m³/s, but 4 GB for 26 with flows in the
 millions.
+
+10,000 rows of limits usually add less than half to that year's time in CSV. Most of the cost is in
+printing reasons, so rows that make every step of a faultless schedule fail take a little over twice
+as long. The turbines' totals are listed again for each different set of turbines that's out, which
+is slow for a dam with many fixed flows and hundreds of such sets.

@@ -25,6 +25,9 @@ expect_exit 0 dams.json inflows.csv schedule.csv
 expect_text out '^unaccounted for +0\.000$'
 expect_text out 'Every rule was kept'
 
+expect_exit 0 dams.json inflows.csv schedule.csv --limits "$example/limits.csv"
+expect_text out "190 \+ 0 is 90 over the turbines' capacity of 100"
+
 # Millrace has too little water to last until Highgate's arrives.
 sed 's/"initial_volume": 300000/"initial_volume": 0/' dams.json > dry.json
 expect_exit 1 dry.json inflows.csv schedule.csv
