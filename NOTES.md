@@ -1,11 +1,17 @@
 # Notes
 
 ## Open questions about the spec
-None.
+The ticket for withdrawals doesn't say what happens when a canal asks for more than there is.
+1. How far may it draw the reservoir down? Taking it all could invent water, against rule 2. For now
+   it stops at `min_volume`, as a release does, and `withdrawn` shows what it really got. A canal
+   whose intake is higher or lower than that would need a field of its own.
+2. Is a withdrawal that falls short a failed rule? For now it isn't, just as a request that there
+   isn't water for isn't one. It's reported, but it changes neither a step's status nor the exit code.
 
 ## Rules that must always hold
 1. All water is accounted for, to the litre, including what's still traveling when the run ends.
-2. No water is invented: a dam never releases water that it doesn't have.
+2. No water is invented: a dam never releases water that it doesn't have, and none is withdrawn that
+   isn't there.
 3. Released water reaches the next reservoir after its travel delay, no sooner and no later.
 4. No turbine ever runs in a forbidden range, and the turbines' shares add up to the turbine flow.
 5. A request that obeys every rule is followed exactly. Any other becomes the nearest release that
@@ -18,6 +24,10 @@ None.
 9. A turbine that's out takes no water and makes no power, even in a flood.
 10. A step that ends beyond a level in force is always reported as failed.
 11. Reordering or repeating the rows of the limits changes no answer.
+12. Withdrawn water makes no power, and never reaches the river or the next reservoir.
+13. A withdrawal comes ahead of the schedule, the minimum flow, the ramps and the level limits. The
+    release is chosen, explained and judged on the water that's left.
+14. Without a withdrawal column, withdrawals change no answer and cost no time.
 
 ## Other rules that a user would notice
 - "Nearest" is the change in turbine flow plus the change in spill. So a request inside a forbidden
@@ -29,11 +39,13 @@ None.
 - Each step is judged alone. Water isn't held back for tomorrow's minimum flow, or drawn down ahead
   of a flood, and the later failure is reported.
 - The tailwater is fixed. It doesn't rise with the release, or with the next reservoir.
-- A negative inflow is refused.
+- A negative inflow or withdrawal is refused.
+- What a withdrawal didn't get isn't made up in a later step, and water isn't held back for
+  tomorrow's withdrawal.
 - The water that's available is rounded down to whole litres a second, so a "dry" reservoir may keep
   a few m³. Nothing that's rounded off is lost.
 - A reservoir needs room for one litre a second for one step, which is 3.6 m³ with hourly steps.
-- Water that comes in during a step can be released in the same step.
+- Water that comes in during a step can be withdrawn or released in the same step.
 - The minimum flow and the ramps apply to the whole flow in the river: turbines, spill and overflow.
   A ramp starts from what really flowed in the step before.
 - Nothing limits how fast turbines start or stop, and passing through a forbidden range between two
@@ -58,4 +70,5 @@ None.
   other CSV files may. `A to A` is refused wherever `A to B` is.
 - An unknown field or column, a blank cell and a number with too many places are refused.
 - Input is limited to flows of 10,000,000 m³/s, levels within 100,000 m of zero, 1,000,000 MW for a
-  turbine, 1,000,000 minutes for a step or a delay, and 10¹⁵ m³ of water in a run.
+  turbine, 1,000,000 minutes for a step or a delay, and 10¹⁵ m³ of water in a run. Withdrawals
+  neither add to that water nor take from it.
