@@ -11,11 +11,15 @@ pub data Balance {
   inflow: Volume = 0,
   stored_at_end: Volume = 0,
   traveling_at_end: Volume = 0,
-  left_chain: Volume = 0,
+  left_chain: Volume = 0,  // by the last river
+  withdrawn: Volume = 0,
 }
 
 pub fn Balance.total_in(self) -> Volume { @stored_at_start + @traveling_at_start + @inflow }
-pub fn Balance.total_out(self) -> Volume { @stored_at_end + @traveling_at_end + @left_chain }
+
+pub fn Balance.total_out(self) -> Volume {
+  @stored_at_end + @traveling_at_end + @left_chain + @withdrawn
+}
 
 pub data DamPlan { dam: Dam, plan: List<Planned> }
 pub data DamRun { dam: Dam, steps: List<Step>, passage: Passage }
@@ -66,6 +70,10 @@ spec fn litres_of_inflow(run: DamRun) -> Int {
   run.steps.sum(step => step.planned.inflow.units) * run.dam.step_seconds
 }
 
+spec fn litres_withdrawn(run: DamRun) -> Int {
+  run.steps.sum(step => step.withdrawn.units) * run.dam.step_seconds
+}
+
 spec fn litres_in_river_at_start(run: DamRun) -> Int {
   run.dam.river.earlier_flow.units * run.dam.river.delay_seconds
 }
@@ -84,6 +92,7 @@ spec fn Balance.adds_up(self, runs: [DamRun]) -> Bool {
     and @inflow.units == runs.sum(run => litres_of_inflow(run))
     and @stored_at_end.units == runs.sum(run => litres_stored(run))
     and @traveling_at_end.units == runs.sum(run => litres_in_river_at_end(run))
+    and @withdrawn.units == runs.sum(run => litres_withdrawn(run))
 }
 
 fn DamPlan.follow(self, arrivals: [Volume]) -> DamRun {
@@ -92,7 +101,9 @@ fn DamPlan.follow(self, arrivals: [Volume]) -> DamRun {
   claim litres_of_inflow(result) == @plan.sum(planned => planned.inflow.units) * @dam.step_seconds
   claim result.passage.traveling_at_start.units == litres_in_river_at_start(result)
   claim result.passage.traveling_at_end.units == litres_in_river_at_end(result)
-  claim litres_held(result) + result.passage.arrivals.sum(volume => volume.units)
+  claim litres_held(result)
+      + litres_withdrawn(result)
+      + result.passage.arrivals.sum(volume => volume.units)
     == litres_given(self) + arrivals.sum(volume => volume.units)
 
   steps = @dam.run(@plan, arrivals)
@@ -135,7 +146,9 @@ pub fn run_all(chain: [DamPlan], step_count: Size) -> Run {
       == chain[..at].sum(done => litres_given(done))
     invariant balance.stored_at_end.units + balance.traveling_at_end.units
       == dams.sum(run => litres_held(run))
-    invariant dams.sum(run => litres_held(run)) + arrivals.sum(volume => volume.units)
+    invariant dams.sum(run => litres_held(run))
+        + balance.withdrawn.units
+        + arrivals.sum(volume => volume.units)
       == chain[..at].sum(done => litres_given(done))
 
     run = entry.follow(arrivals)
@@ -144,6 +157,7 @@ pub fn run_all(chain: [DamPlan], step_count: Size) -> Run {
     balance.inflow += volume_of(entry.plan.sum(planned => planned.inflow), entry.dam.step_seconds)
     balance.stored_at_end += entry.dam.final_volume(run.steps)
     balance.traveling_at_end += run.passage.traveling_at_end
+    balance.withdrawn += volume_of(run.steps.sum(step => step.withdrawn), entry.dam.step_seconds)
     arrivals = run.passage.arrivals
     dams.push(run)
   }

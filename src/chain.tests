@@ -25,11 +25,25 @@ test "a release reaches the next dam late, and some is still traveling at the en
   }
 }
 
+test "withdrawn water never reaches the next dam, and the balance has what was really taken" {
+  run = run_all(
+    [
+      DamPlan { dam: sample_dam(), plan: [planned(0, 10, withdrawal: 30)] },
+      DamPlan { dam: sample_dam(), plan: [planned(0, 5, withdrawal: 500)] },
+    ],
+    1,
+  )
+
+  expect run.dams[1].steps[0].arrival == 36_000
+  expect run.balance
+    == Balance { stored_at_start: 720_000, stored_at_end: 216_000, withdrawn: 504_000 }
+}
+
 // The model works in litres, on dams so small that it can try every release.
 type Litres = Int where 0 <= it <= 8
 type StepLength = Int where 1 <= it <= 3
 
-data SmallStep { inflow: Litres, turbine: Litres, spill: Litres }
+data SmallStep { inflow: Litres, withdrawal: Litres?, turbine: Litres, spill: Litres }
 
 data SmallDam {
   dead: Litres,
@@ -71,7 +85,12 @@ fn SmallDam.dam_plan(self, step_seconds: StepLength) -> DamPlan {
   }
 
   plan = @steps.map(
-    step => planned(Flow.units(step.inflow), Flow.units(step.turbine), Flow.units(step.spill))
+    step => planned(
+      Flow.units(step.inflow),
+      Flow.units(step.turbine),
+      Flow.units(step.spill),
+      Flow.units(step.withdrawal else 0),
+    )
   )
   DamPlan { dam, plan }
 }
@@ -129,10 +148,17 @@ test "a chain agrees with a model that tries every release" (
   var stored = dams.map(dam => dam.dead + dam.stored)
   var previous = dams.map(dam => Int(dam.earlier_flow))
   var rivers = dams.map(dam => List.filled(dam.delay, Int(dam.earlier_flow))), left_chain = 0
+  var withdrawn = 0
   for time in 0..5 {
     var arriving = 0
     for at, dam in dams {
       stored[at] += arriving + dam.steps[time].inflow * seconds
+      for _ in 0..(dam.steps[time].withdrawal else 0) {
+        if stored[at] - seconds < dam.dead { break }
+        stored[at] -= seconds
+        withdrawn += seconds
+      }
+
       best = dam.best_outcome(dam.steps[time], stored[at], previous[at], seconds)
       previous[at] = best.turbine + best.spill + best.overflow
       arriving = 0
@@ -161,4 +187,5 @@ test "a chain agrees with a model that tries every release" (
   expect run.balance.stored_at_end.units == stored.sum()
   expect run.balance.traveling_at_end.units == rivers.sum(river => river.sum())
   expect run.balance.left_chain.units == left_chain
+  expect run.balance.withdrawn.units == withdrawn
 }

@@ -36,11 +36,12 @@ pub data Dam {
     max_volume <= levels[levels.size - 1].volume
 
 // What the planner gave for one dam in one step.
-pub data Planned { inflow: GivenFlow, asked: Release }
+pub data Planned { inflow: GivenFlow, withdrawal: GivenFlow = 0, asked: Release }
 
 pub data Step {
   planned: Planned,
   arrival: Volume,  // from the dam above
+  withdrawn: Flow,  // as much of the planned withdrawal as there was water for
   released: Release,
   overflow: Flow,
   outflow: Flow,       // the release and the overflow
@@ -56,6 +57,11 @@ pub data Step {
 
 pub fn Step.is_changed(self) -> Bool { @released != @planned.asked }
 pub fn Step.has_failure(self) -> Bool { not @failures.is_empty() }
+
+// Like a release, a withdrawal is in whole litres a second, and can't draw below `min_volume`.
+fn Dam.available(self, water: Volume) -> Flow {
+  Flow.units((water - @min_volume).units / @step_seconds)
+}
 
 fn Dam.gauge(self, in_force: InForce, water: Volume) -> Gauge {
   Gauge {
@@ -94,7 +100,7 @@ fn Dam.limits(
   rise = @ramp_up_per_hour.map(rate => @ramp_allowance(rate, step_number))
   surplus = Flow.units(max(water - @max_volume, 0).units.ceil_div(@step_seconds))
   Limits {
-    available: Flow.units((water - @min_volume).units / @step_seconds),
+    available: @available(water),
     surplus,
     turbine_capacity: powerhouse.capacity,
     max_spill: in_force.max_spill,
@@ -135,10 +141,14 @@ fn Dam.step(
 
   // The water balance is added up from these.
   claim result.volume.units
-    == stored.units + arrival.units + (planned.inflow.units - result.outflow.units) * @step_seconds
+    == stored.units
+      + arrival.units
+      + (planned.inflow.units - result.withdrawn.units - result.outflow.units) * @step_seconds
   claim @min_volume <= result.volume <= @max_volume and result.outflow >= 0
 
-  water = stored + arrival + volume_of(planned.inflow, @step_seconds)
+  gathered = stored + arrival + volume_of(planned.inflow, @step_seconds)
+  withdrawn = min(planned.withdrawal, @available(gathered))
+  water = gathered - volume_of(withdrawn, @step_seconds)
   gauge = @gauge(in_force, water)
   limits = @limits(step_number, in_force, powerhouse, water, previous_outflow)
   released = release.choose(planned.asked, powerhouse.flows, limits)
@@ -151,6 +161,7 @@ fn Dam.step(
   step = Step {
     planned,
     arrival,
+    withdrawn,
     released,
     overflow: outflow - released.total(),
     outflow,
@@ -245,7 +256,9 @@ pub fn Dam.run(self, plan: [Planned], arrivals: [Volume]) -> List<Step> {
     @min_volume <= step.volume <= @max_volume and step.outflow >= 0
   }
 
-  claim @final_volume(result).units + result.sum(step => step.outflow.units) * @step_seconds
+  claim @final_volume(result).units
+      + result.sum(step => step.outflow.units) * @step_seconds
+      + result.sum(step => step.withdrawn.units) * @step_seconds
     == @initial_volume.units
       + arrivals.sum(volume => volume.units)
       + plan.sum(planned => planned.inflow.units) * @step_seconds
@@ -259,7 +272,9 @@ pub fn Dam.run(self, plan: [Planned], arrivals: [Volume]) -> List<Step> {
       @min_volume <= step.volume <= @max_volume and step.outflow >= 0
     }
 
-    invariant @final_volume(steps).units + steps.sum(step => step.outflow.units) * @step_seconds
+    invariant @final_volume(steps).units
+        + steps.sum(step => step.outflow.units) * @step_seconds
+        + steps.sum(step => step.withdrawn.units) * @step_seconds
       == @initial_volume.units
         + arrivals[..at].sum(volume => volume.units)
         + plan[..at].sum(done => done.inflow.units) * @step_seconds

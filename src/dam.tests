@@ -97,3 +97,35 @@ test "water that's less than a litre a second stays in the reservoir" {
   step = Dam { ..sample_dam(), initial_volume: 7 }.run_alone([planned(0, 30)])[0]
   expect (step.outflow, step.volume) == (0.001, 3.4)
 }
+
+test "a withdrawal lowers the level and the head, but makes no power and isn't in the river" {
+  step = sample_dam().run_alone([planned(5, turbine: 25, withdrawal: 20)])[0]
+  expect (step.withdrawn, step.outflow) == (20, 25)
+  expect (step.volume, step.level, step.head) == (216_000, 106, 58)
+  expect (step.megawatts - 14.5).abs() < 1e-9
+}
+
+test "a withdrawal comes ahead of the minimum flow and the ramp down" {
+  river = River { delay_seconds: 0, earlier_flow: 30 }
+  dam = Dam { ..sample_dam(), min_flow: 30, ramp_down_per_hour: 5, river }
+  step = dam.run_alone([planned(0, 30, withdrawal: 90)])[0]
+  expect (step.withdrawn, step.outflow, step.volume) == (90, 10, 0)
+  expect step.failed() == [("min_flow", 20), ("ramp_down", 15)]
+}
+
+test "a withdrawal can take what comes in during the step, but nothing below min_volume" {
+  dam = Dam { ..sample_dam(), min_volume: 324_000 }
+  plan = [
+    planned(2, 30, withdrawal: 20),
+    planned(0, 30, withdrawal: 20),
+    planned(25, 30, withdrawal: 20),
+  ]
+  steps = dam.run(plan, [10_800, 0, 0])
+  expect steps.map(step => (step.withdrawn, step.outflow)) == [(15, 0), (0, 0), (20, 5)]
+  expect steps.all(step => step.volume == 324_000)
+}
+
+test "a withdrawal leaves water that's less than a litre a second" {
+  step = Dam { ..sample_dam(), initial_volume: 7 }.run_alone([planned(0, 30, withdrawal: 12)])[0]
+  expect (step.withdrawn, step.outflow, step.volume) == (0.001, 0, 3.4)
+}

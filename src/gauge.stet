@@ -5,7 +5,7 @@ import ./release { LevelBounds }
 import ./tables { LevelTable }
 import ./units { Flow, Metres, StepSeconds, Volume, volume_of }
 
-// `water` is what's stored, plus all that comes in during the step.
+// `water` is what's stored, plus all that comes in during the step, less what's withdrawn.
 pub data Gauge {
   points: read LevelTable,
   step_seconds: StepSeconds,

@@ -30,7 +30,8 @@ pub spec fn is_right_step(
 ) -> Bool {
   opaque
 
-  water = stored + step.arrival + Volume.units(step.planned.inflow.units * dam.step_seconds)
+  gathered = stored + step.arrival + Volume.units(step.planned.inflow.units * dam.step_seconds)
+  water = gathered - Volume.units(step.withdrawn.units * dam.step_seconds)
   any in_force: InForce {
     any powerhouse: Powerhouse {
       keeps_promises(

@@ -15,7 +15,7 @@ import ./units { Flow, Metres, Volume }
 part proofs/rules
 
 // What a dam faces in one step. Steps are numbered from 1, and `water` is what's stored plus all
-// that comes in during the step.
+// that comes in during the step, less what's withdrawn.
 pub spec data Situation {
   dam: Dam,
   step_number: Int,

@@ -60,8 +60,13 @@ pub fn sample_dam() -> Dam {
   }
 }
 
-pub fn planned(inflow: GivenFlow, turbine: Flow, spill: Flow = 0) -> Planned {
-  Planned { inflow, asked: Release { turbine, spill } }
+pub fn planned(
+  inflow: GivenFlow,
+  turbine: Flow,
+  spill: Flow = 0,
+  withdrawal: GivenFlow = 0,
+) -> Planned {
+  Planned { inflow, withdrawal, asked: Release { turbine, spill } }
 }
 
 // A file with two dams, the first of which has every optional field.
