@@ -14,7 +14,7 @@ import ./report { Format }
 // Tests a release schedule on a chain of dams. Exits with 1 if a rule couldn't be kept.
 data Options {
   dams: cli.File,          // JSON: the dams, from upstream to downstream
-  inflows: cli.File,       // CSV: step, and "NAME inflow" for each dam
+  inflows: cli.File,       // CSV: step, "NAME inflow" for each dam, and any "NAME withdrawal"
   schedule: cli.File,      // CSV: step, "NAME turbine" for each dam, and "NAME spill" if it spills
   limits: cli.File?,       // CSV: dam,limit,from,to,value, for limits that change during the run
   format: Format = :full,  // what to print

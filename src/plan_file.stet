@@ -11,11 +11,12 @@ import ./units { Flow, GivenFlow, max_flow, max_volume }
 pub type Sheet { pub readonly step_count: Size, columns: Map<Text, List<GivenFlow>> }
 
 fn inflow_column(dam: Dam) -> Text { "{dam.name} inflow" }
+fn withdrawal_column(dam: Dam) -> Text { "{dam.name} withdrawal" }
 fn turbine_column(dam: Dam) -> Text { "{dam.name} turbine" }
 fn spill_column(dam: Dam) -> Text { "{dam.name} spill" }
 
 pub fn parse_inflows(text: Str, dams: [Dam]) -> Sheet {
-  parse(text, required: dams.map(inflow_column), optional: [])
+  parse(text, required: dams.map(inflow_column), optional: dams.map(withdrawal_column))
 }
 
 pub fn parse_schedule(text: Str, dams: [Dam]) -> Sheet {
@@ -88,6 +89,7 @@ pub fn combine(dams: [Dam], inflows: Sheet, schedule: Sheet) -> List<DamPlan> {
 
   plans = dams.map(dam => {
     inflow = inflows.flows(inflow_column(dam))
+    withdrawal = inflows.columns.get(withdrawal_column(dam))
     turbine = schedule.flows(turbine_column(dam))
     spill = schedule.columns.get(spill_column(dam))
     plan = List.filled_by(inflows.step_count, at => {
@@ -96,10 +98,14 @@ pub fn combine(dams: [Dam], inflows: Sheet, schedule: Sheet) -> List<DamPlan> {
         spill: if spill is some(flows) { flows[at] } else { 0 },
       }
 
-      Planned { inflow: inflow[at], asked }
+      Planned {
+        inflow: inflow[at],
+        withdrawal: if withdrawal is some(flows) { flows[at] } else { 0 },
+        asked,
+      }
     })
 
-    DamPlan { dam, plan }
+    DamPlan { dam, plan, has_withdrawal: withdrawal is not none }
   })
 
   if litres_in(plans) > i128(max_volume) * 1000 {
@@ -112,7 +118,7 @@ pub fn combine(dams: [Dam], inflows: Sheet, schedule: Sheet) -> List<DamPlan> {
 // No volume in a run can be more than this, so limiting it keeps them all in range.
 fn litres_in(plans: [DamPlan]) -> i128 {
   var litres: i128 = 0
-  for DamPlan { dam, plan } in plans {
+  for DamPlan { dam, plan, .. } in plans {
     litres += dam.initial_volume.units
       + i128(dam.river.earlier_flow.units) * dam.river.delay_seconds
     for planned in plan { litres += i128(planned.inflow.units) * dam.step_seconds }

@@ -20,6 +20,11 @@ test "columns are found by name, and a missing spill is 0" {
     == [[planned(1, 6), planned(3.125, 9)], [planned(2, 7, 5), planned(4, 10, 8)]]
 }
 
+test "a withdrawal may be anywhere after the step, and a missing one is 0" {
+  expect read("step,B withdrawal,A inflow,B inflow\n1,12.5,1,2\n", one_step)
+    == [[planned(1, 0)], [planned(2, 0, withdrawal: 12.5)]]
+}
+
 test "a spreadsheet's byte-order mark, line endings and spaces are allowed" {
   expect read("\u{feff}step, A inflow, B inflow\r\n1, 1.50000, 2\r\n\r\n", one_step)
     == [[planned(1.5, 0)], [planned(2, 0)]]
@@ -29,6 +34,8 @@ test "a cell that isn't a flow is refused" {
   cell = each("", "x", "-1", "0.0001", "10000000.001", "NaN", "99999999999999999999")
   expect refusal("step,A inflow,B inflow\n1,0,{cell}\n")
     == "line 2: B inflow: \"{cell}\" isn't a flow from 0 to 10000000 with at most 3 digits after the point"
+  expect refusal("step,A inflow,B inflow,A withdrawal\n1,0,0,{cell}\n")
+    == "line 2: A withdrawal: \"{cell}\" isn't a flow from 0 to 10000000 with at most 3 digits after the point"
 }
 
 test "wrong columns are refused" {
@@ -40,6 +47,14 @@ test "wrong columns are refused" {
     == "two columns have the same name, on line 1"
   expect refusal("step,A inflow,B inflow\n1,0\n")
     == "a row has a different number of cells than the header, on line 2"
+}
+
+test "a withdrawal needs a known dam, one column, and an inflow beside it" {
+  expect refusal("step,A inflow,B inflow,C withdrawal\n1,0,0,0\n")
+    == `the column "C withdrawal" isn't one that this file can have`
+  expect refusal("step,A inflow,B inflow,A withdrawal,A withdrawal\n1,0,0,0,0\n")
+    == "two columns have the same name, on line 1"
+  expect refusal("step,A inflow,B withdrawal\n1,0,0\n") == `there's no column "B inflow"`
 }
 
 test "missing steps are refused" {

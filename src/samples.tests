@@ -165,3 +165,30 @@ pub fn twin_dam(
     "delay_minutes": {delay_minutes}}
     """
 }
+
+// A file with hourly steps, and a turbine of up to 50 m³/s that vibrates from 25 to 35.
+pub fn canal_chain(dams: [Text]) -> Text {
+  model = `
+    {"power": {"flows": [10, 50], "heads": [40, 60], "megawatts": [[4, 20], [6, 30]]},
+     "forbidden": [{"from": 25, "to": 35}]}
+    `
+  """
+    \{"step_minutes": 60, "turbine_models": \{"unit": {model}}, "dams": [{dams.join(", ")}]}
+    """
+}
+
+// A dam for that file, which holds 100 m³/s for a step. `more` is more of its fields.
+pub fn canal_dam(
+  name: Str = "Upper",
+  more: Str = "",
+  initial_volume: Int = 180_000,
+  min_flow: Int = 0,
+  delay_minutes: Int = 0,
+) -> Text {
+  """
+    \{"name": "{name}", "initial_volume": {initial_volume}, {more}
+    "levels": [\{"volume": 0, "level": 100}, \{"volume": 360000, "level": 110}],
+    "initial_release": 20, "tailwater_level": 55, "turbines": ["unit"], "min_flow": {min_flow},
+    "delay_minutes": {delay_minutes}}
+    """
+}

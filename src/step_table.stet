@@ -9,6 +9,7 @@ import ./units { plain }
 table Column    | heading: Str   | unit: Str | csv_heading: Str {
   inflow        | "inflow"       | "m³/s"    | "inflow_m3s"
   arriving      | "arriving"     | "m³/s"    | "arriving_m3s"
+  withdrawn     | "withdrawn"    | "m³/s"    | "withdrawn_m3s"
   asked_turbine | "asked"        | "m³/s"    | "asked_turbine_m3s"
   turbine       | "turbine"      | "m³/s"    | "turbine_m3s"
   asked_spill   | "asked"        | "m³/s"    | "asked_spill_m3s"
@@ -26,6 +27,7 @@ fn Column.cell(self, step: Step, step_seconds: Int) -> Text {
   match self {
     :inflow => "{step.planned.inflow}"
     :arriving => "{step.arrival.div(step_seconds, :half_up)}"
+    :withdrawn => "{step.withdrawn}"
     :asked_turbine => "{step.planned.asked.turbine}"
     :turbine => "{step.released.turbine}"
     :asked_spill => "{step.planned.asked.spill}"
@@ -40,24 +42,29 @@ fn Column.cell(self, step: Step, step_seconds: Int) -> Text {
   }
 }
 
-fn cells(step: Step, step_seconds: Int) -> List<Text> {
-  Column.all.map(column => column.cell(step, step_seconds))
+fn shown_columns(shows_withdrawn: Bool) -> List<Column> {
+  Column.all.filter(column => shows_withdrawn or column is not :withdrawn)
+}
+
+fn cells(columns: [Column], step: Step, step_seconds: Int) -> List<Text> {
+  columns.map(column => column.cell(step, step_seconds))
 }
 
 fn status(step: Step) -> Text {
   if step.has_failure() { "FAILED" } else if step.is_changed() { "changed" } else { "" }
 }
 
-pub fn text(run: DamRun) -> Text {
+pub fn text(run: DamRun, shows_withdrawn: Bool) -> Text {
+  columns = shown_columns(shows_withdrawn)
   var headings: List<Text> = ["step"], unit_names: List<Text> = [""]
-  for column in Column.all {
+  for column in columns {
     headings.push(column.heading)
     unit_names.push(column.unit)
   }
 
   var rows: List<List<Text>> = [headings, unit_names]
   for at, step in run.steps {
-    rows.push(["{at + 1}"] + cells(step, run.dam.step_seconds) + [status(step)])
+    rows.push(["{at + 1}"] + cells(columns, step, run.dam.step_seconds) + [status(step)])
   }
 
   "{run.dam.name}\n{format_table(rows, 0)}"
@@ -65,9 +72,10 @@ pub fn text(run: DamRun) -> Text {
 
 // Has a row for each dam in each step.
 pub fn csv_text(run: Run) -> Text {
+  columns = shown_columns(run.shows_withdrawn)
   var out = csv.Writer.for_people(',', line_ending: :lf)
   out.write_row(
-    ["step", "dam"] + Column.all.map(column => "{column.csv_heading}") + ["status", "notes"]
+    ["step", "dam"] + columns.map(column => "{column.csv_heading}") + ["status", "notes"]
   )
   for at in 0..run.step_count {
     for dam_run in run.dams {
@@ -75,7 +83,7 @@ pub fn csv_text(run: Run) -> Text {
       notes = departures.notes(step).join(". ")
       out.write_row(
         ["{at + 1}", dam_run.dam.name]
-          + cells(step, dam_run.dam.step_seconds)
+          + cells(columns, step, dam_run.dam.step_seconds)
           + [status(step), notes]
       )
     }

@@ -7,7 +7,7 @@ import ./tables
 import ./units { Amount, Flow, plain, volume_of }
 
 pub fn text(run: Run) -> Text {
-  var sections: List<Text> = [totals(run), balance(run.balance)]
+  var sections: List<Text> = [totals(run), balance(run.balance, run.shows_withdrawn)]
   if run.has_failure() {
     flows = Rule.all.filter(rule => rule.level is none)
     levels = Rule.all.filter(rule => rule.level is not none)
@@ -29,14 +29,19 @@ pub fn format_table(rows: [List<Text>], label_count: Int) -> Text {
 fn totals(run: Run) -> Text {
   var rows: List<List<Text>> = [
     [
-      "dam", "lowest", "highest", "last", "turbines", "spilled", "overflowed", "traveling",
-      "energy",
+      "dam", "lowest", "highest", "last", "turbines", "spilled", "overflowed", "withdrawn",
+      "traveling", "energy",
     ],
-    ["", "m", "m", "m", "m³", "m³", "m³", "m³", "MWh"],
+    ["", "m", "m", "m", "m³", "m³", "m³", "m³", "m³", "MWh"],
   ]
   for dam_run in run.dams { rows.push(dam_totals(dam_run)) }
   energy = run.dams.sum(dam_run => dam_run.megawatt_hours())
-  rows.push(["all", "", "", "", "", "", "", "", energy.to_fixed(3)])
+  rows.push(["all", "", "", "", "", "", "", "", "", energy.to_fixed(3)])
+  if not run.shows_withdrawn {
+    column = rows[0].find("withdrawn") else panic("it's among the headings")
+    for edit row in rows { _ = row.remove(column) }
+  }
+
   "Totals\n{format_table(rows, 1)}"
 }
 
@@ -51,6 +56,7 @@ fn dam_totals(run: DamRun) -> List<Text> {
     total_volume(run, step => step.released.turbine),
     total_volume(run, step => step.released.spill),
     total_volume(run, step => step.overflow),
+    total_volume(run, step => step.withdrawn),
     run.passage.traveling_at_end.text().with_commas(),
     run.megawatt_hours().to_fixed(3),
   ]
@@ -60,7 +66,7 @@ fn total_volume(run: DamRun, flow: fn(Step) -> Flow) -> Text {
   volume_of(run.steps.sum(flow), run.dam.step_seconds).text().with_commas()
 }
 
-fn balance(water: Balance) -> Text {
+fn balance(water: Balance, shows_withdrawn: Bool) -> Text {
   lines = [
     ("stored at the start", water.stored_at_start),
     ("traveling at the start", water.traveling_at_start),
@@ -69,11 +75,13 @@ fn balance(water: Balance) -> Text {
     ("stored at the end", water.stored_at_end),
     ("traveling at the end", water.traveling_at_end),
     ("left the chain", water.left_chain),
+    ("withdrawn", water.withdrawn),
     ("total out", water.total_out()),
     ("unaccounted for", water.total_in() - water.total_out()),
   ]
   var rows = List<List<Text>>()
   for (label, volume) in lines { rows.push([label, volume.text().with_commas()]) }
+  if not shows_withdrawn { rows.retain(row => row[0] != "withdrawn") }
   "Water balance, in m³\n{format_table(rows, 1)}"
 }
 
