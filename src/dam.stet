@@ -57,6 +57,7 @@ pub data Step {
 
 pub fn Step.is_changed(self) -> Bool { @released != @planned.asked }
 pub fn Step.has_failure(self) -> Bool { not @failures.is_empty() }
+pub fn Step.withdrawal_shortfall(self) -> Flow { @planned.withdrawal - @withdrawn }
 
 // Like a release, a withdrawal is in whole litres a second, and can't draw below `min_volume`.
 fn Dam.available(self, water: Volume) -> Flow {

@@ -1,4 +1,5 @@
-// Says in words why a release departed from the schedule, and which rules failed.
+// Says in words why a release departed from the schedule, which rules failed, and which
+// withdrawals fell short.
 import ./breaches { Breach }
 import ./chain { Run }
 import ./dam { Step }
@@ -12,7 +13,10 @@ pub fn text(run: Run) -> Text? {
   for at in 0..run.step_count {
     for dam_run in run.dams {
       step = dam_run.steps[at]
-      if not step.is_changed() and not step.has_failure() { continue }
+      if not step.is_changed() and not step.has_failure() and step.withdrawal_shortfall() == 0 {
+        continue
+      }
+
       entries.add("Step {at + 1}, {dam_run.dam.name}: {outcome(step)}\n")
       for note in notes(step) { entries.add("  {note}\n") }
     }
@@ -31,9 +35,16 @@ fn outcome(step: Step) -> Text {
   "asked for {written(step.planned.asked)}, released {written(step.released)}{overflow}"
 }
 
-// Returns a sentence for each reason that a release was passed over, and then for each failure.
+// Returns a sentence for a withdrawal that fell short, for each reason that a release was passed
+// over, and then for each failure.
 pub fn notes(step: Step) -> List<Text> {
   var sentences = List<Text>()
+  if step.withdrawal_shortfall() > 0 {
+    wanted = "the withdrawal of {plain(step.planned.withdrawal)}"
+    by = plain(step.withdrawal_shortfall())
+    sentences.push("{wanted} is {by} more than the {plain(step.withdrawn)} that there's water for")
+  }
+
   for reason in step.reasons {
     // What's wrong with the release that was made is among the failures.
     if reason.release == step.released { continue }

@@ -836,6 +836,57 @@ test "one column of zeros shows what was withdrawn for every dam" with scenarios
   })
 }
 
+// The numbers were worked out by hand.
+const dry_canal_report = """
+  Upper
+  step  inflow  arriving  withdrawn   asked  turbine  asked  spill  overflow     volume    level    head  power  energy  each turbine
+          m³/s      m³/s       m³/s    m³/s     m³/s   m³/s   m³/s      m³/s         m³        m       m     MW     MWh          m³/s
+     1   0.000     0.000     40.000   0.000    0.000  0.000  0.000     0.000  36000.000  101.000  48.000  0.000   0.000             0
+     2   1.000     0.000     11.000   0.000    0.000  0.000  0.000     0.000      0.000  100.000  45.500  0.000   0.000             0
+     3   5.000     0.000      5.000  20.000    0.000  0.000  0.000     0.000      0.000  100.000  45.000  0.000   0.000             0  changed
+
+  Departures and failures (a release is turbine flow + spill, in m³/s)
+  Step 2, Upper: released 0 + 0 as asked
+    the withdrawal of 12 is 1 more than the 11 that there's water for
+  Step 3, Upper: asked for 20 + 0, released 0 + 0
+    the withdrawal of 12 is 7 more than the 5 that there's water for
+    20 + 0 is 20 more than the 0 that there's water for
+
+  Totals
+  dam     lowest  highest     last  turbines  spilled  overflowed    withdrawn  traveling  energy
+               m        m        m        m³       m³          m³           m³         m³     MWh
+  Upper  100.000  105.000  100.000     0.000    0.000       0.000  201,600.000      0.000   0.000
+  all                                                                                       0.000
+
+  Water balance, in m³
+  stored at the start     180,000.000
+  traveling at the start        0.000
+  inflow                   21,600.000
+  total in                201,600.000
+  stored at the end             0.000
+  traveling at the end          0.000
+  left the chain                0.000
+  withdrawn               201,600.000
+  total out               201,600.000
+  unaccounted for               0.000
+
+  Withdrawals that fell short
+  dam    steps  first step  worst step  worst by, m³/s
+  Upper      2           2           3               7
+
+  1 of 3 releases departed from the schedule. Every rule was kept.
+
+  """
+
+test "a withdrawal that there isn't water for gets what there is, and the rest is reported"
+    with scenarios {
+  given = "step,Upper inflow,Upper withdrawal\n1,0,40\n2,1,12\n3,5,12\n"
+  with_tool(() => {
+    expect run_canals([canal_dam()], given, "step,Upper turbine\n1,0\n2,0\n3,20\n")
+      == CommandResult { exit_code: 0, stdout: dry_canal_report }
+  })
+}
+
 test "a negative withdrawal is refused with its line" with scenarios {
   given = "step,Upper inflow,Upper withdrawal\n1,20,1\n2,20,-1\n"
   wanted = "a flow from 0 to 10000000 with at most 3 digits after the point"

@@ -15,6 +15,10 @@ pub fn text(run: Run) -> Text {
     if failures(run, levels, "m") is some(table) { sections.push("Levels that failed\n{table}") }
   }
 
+  if run.shows_withdrawn and shortfalls(run) is some(table) {
+    sections.push("Withdrawals that fell short\n{table}")
+  }
+
   sections.push(verdict(run))
   sections.join("\n")
 }
@@ -93,20 +97,34 @@ fn failures(run: Run, rules: [Rule], unit: Str) -> Text? {
   for dam_run in run.dams {
     by_rule = misses_by_rule(dam_run.steps)
     for rule in rules {
-      misses = by_rule[Int(rule)]
-      (worst_step, worst) = misses.max_by(((_, by)) => by) else continue
-      rows.push([
-        dam_run.dam.name,
-        rule.title,
-        "{misses.size}",
-        "{misses[0].0}",
-        "{worst_step}",
-        plain(worst),
-      ])
+      cells = miss_cells(by_rule[Int(rule)]) else continue
+      rows.push([dam_run.dam.name, "{rule.title}"] + cells)
     }
   }
 
   if rows.size == 1 { none } else { format_table(rows, 2) }
+}
+
+// Returns a table of the dams whose withdrawals fell short, or none if none did.
+fn shortfalls(run: Run) -> Text? {
+  var rows: List<List<Text>> = [["dam", "steps", "first step", "worst step", "worst by, m³/s"]]
+  for dam_run in run.dams {
+    var misses = List<(Int, Amount)>()
+    for at, step in dam_run.steps {
+      by = step.withdrawal_shortfall()
+      if by > 0 { misses.push((at + 1, Amount.units(by.units))) }
+    }
+
+    if miss_cells(misses) is some(cells) { rows.push([dam_run.dam.name] + cells) }
+  }
+
+  if rows.size == 1 { none } else { format_table(rows, 1) }
+}
+
+// Returns how many steps missed, the first, the worst and its amount, or none if none did.
+fn miss_cells(misses: [(Int, Amount)]) -> List<Text>? {
+  (worst_step, worst) = try misses.max_by(((_, by)) => by)
+  ["{misses.size}", "{misses[0].0}", "{worst_step}", plain(worst)]
 }
 
 // Returns, for each rule, the number of each step in which it failed, and by how much.
