@@ -25,6 +25,8 @@ pub data Miss { release: Release, rule: Rule, bound: Int, by: Int }
 pub data ModelStep {
   given: SmallStep,
   arrival: Int,
+  wanted: Int,  // by the canal
+  withdrawn: Int,
   released: Release,
   overflow: Int,
   shares: List<Int>,
@@ -237,6 +239,7 @@ fn next_step(
   rows: [SmallRow],
   done: [ModelStep],
   arrival: Int,
+  wanted: Int,
 ) -> ModelStep {
   given = dam.steps[done.size]
   in_force = rows.filter(row => row.from() <= done.size + 1 <= row.to())
@@ -246,6 +249,12 @@ fn next_step(
   working: List<SmallModel?> = List.filled_by(turbines.size, at => {
     if in_force.any(row => row.limit == :turbine_out(at + 1)) { none } else { turbines[at] }
   })
+
+  var water = stored + arrival + given.inflow * seconds, withdrawn = 0
+  while withdrawn < wanted and water - seconds >= dam.min_volume() {
+    water -= seconds
+    withdrawn += 1
+  }
 
   shares_of = sharings(working)
   situation = Situation {
@@ -274,7 +283,7 @@ fn next_step(
       .max_by(limit => limit.order()),
     seconds,
     number: done.size + 1,
-    water: stored + arrival + given.inflow * seconds,
+    water,
     previous: done.last().map(step => step.outflow()) else dam.earlier_flow,
   }
 
@@ -287,6 +296,8 @@ fn next_step(
   ModelStep {
     given,
     arrival,
+    wanted,
+    withdrawn,
     released,
     overflow: outflow - released.turbine - released.spill,
     shares,
@@ -308,10 +319,11 @@ pub fn run(small: SmallChain) -> ModelRun {
     ModelDam { steps: [], river: List.filled(dam.delay_minutes, dam.earlier_flow * 60) }
   })
 
-  for _ in 0..step_count {
+  for time in 0..step_count {
     var arriving = 0
     for at, dam in small.dams {
-      step = next_step(small, dam, small.rows(at), dams[at].steps, arriving)
+      wanted = small.withdrawals_of(at).map(flows => Int(flows[time])) else 0
+      step = next_step(small, dam, small.rows(at), dams[at].steps, arriving, wanted)
       arriving = 0
       for _ in 0..small.step_minutes {
         dams[at].river.push(step.outflow() * 60)

@@ -53,15 +53,29 @@ fn sentence(miss: Miss) -> Text {
   }
 }
 
+fn only_if(is_shown: Bool, text: Text) -> List<Text> {
+  if is_shown { [text] } else { [] }
+}
+
+// Words that a line has only if the inflows have a withdrawal.
+fn canal_words(small: SmallChain, words: Str) -> Text {
+  if small.has_withdrawals() { words } else { "" }
+}
+
 fn notes(step: ModelStep) -> List<Text> {
-  step.reasons.filter(miss => not step.failures.has(miss)).map(sentence)
+  (wanted, by, got) =
+    (plain(step.wanted), plain(step.wanted - step.withdrawn), plain(step.withdrawn))
+  short = "the withdrawal of {wanted} is {by} more than the {got} that there's water for"
+  only_if(step.withdrawn != step.wanted, short)
+    + step.reasons.filter(miss => not step.failures.has(miss)).map(sentence)
     + step.failures.map(miss => "FAILED {title(miss.rule)}: {sentence(miss)}")
 }
 
-fn cells(step: ModelStep, minutes: Int) -> List<Text> {
+fn cells(step: ModelStep, small: SmallChain) -> List<Text> {
+  minutes = small.step_minutes
+  incoming = [step.given.inflow, (step.arrival + minutes * 30) / (minutes * 60)]
+  withdrawn = only_if(small.has_withdrawals(), thousandths(step.withdrawn))
   numbers = [
-    step.given.inflow,
-    (step.arrival + minutes * 30) / (minutes * 60),
     step.given.turbine,
     step.released.turbine,
     step.given.spill,
@@ -71,7 +85,7 @@ fn cells(step: ModelStep, minutes: Int) -> List<Text> {
     step.level,
     step.head,
   ]
-  numbers.map(thousandths) + [
+  incoming.map(thousandths) + withdrawn + numbers.map(thousandths) + [
     about(step.megawatts),
     about(step.megawatts * F64(minutes) / 60),
     step.shares.map(plain).join(" | "),
@@ -89,22 +103,20 @@ pub fn csv_rows(small: SmallChain, run: ModelRun) -> List<List<Text>> {
   for time in 0..step_count {
     for at, dam in run.dams {
       step = dam.steps[time]
-      rows.push(
-        ["{time + 1}", dam_names[at]] + cells(step, small.step_minutes) + [notes(step).join(". ")]
-      )
+      rows.push(["{time + 1}", dam_names[at]] + cells(step, small) + [notes(step).join(". ")])
     }
   }
 
   rows
 }
 
-fn step_table(name: Str, dam: ModelDam, minutes: Int) -> List<Text> {
+fn step_table(name: Str, dam: ModelDam, small: SmallChain) -> List<Text> {
   var lines: List<Text> = [
     name,
-    "step inflow arriving asked turbine asked spill overflow volume level head power energy each turbine",
-    "m³/s m³/s m³/s m³/s m³/s m³/s m³/s m³ m m MW MWh m³/s",
+    "step inflow arriving {canal_words(small, "withdrawn")} asked turbine asked spill overflow volume level head power energy each turbine",
+    "m³/s m³/s {canal_words(small, "m³/s")} m³/s m³/s m³/s m³/s m³/s m³ m m MW MWh m³/s",
   ]
-  for time, step in dam.steps { lines.push("{time + 1} {cells(step, minutes).join(" ")}") }
+  for time, step in dam.steps { lines.push("{time + 1} {cells(step, small).join(" ")}") }
   lines
 }
 
@@ -138,7 +150,7 @@ fn energy(dam: ModelDam, minutes: Int) -> F64 {
   dam.steps.sum(step => step.megawatts) * F64(minutes) / 60
 }
 
-fn dam_totals(small: SmallDam, dam: ModelDam, minutes: Int) -> Text {
+fn dam_totals(small: SmallDam, dam: ModelDam, minutes: Int, has_withdrawals: Bool) -> Text {
   volumes = [small.initial_volume()] + dam.steps.map(step => step.volume)
   rising = volumes.sorted()
   numbers = [
@@ -148,19 +160,21 @@ fn dam_totals(small: SmallDam, dam: ModelDam, minutes: Int) -> Text {
     dam.steps.sum(step => step.released.turbine) * minutes * 60,
     dam.steps.sum(step => step.released.spill) * minutes * 60,
     dam.steps.sum(step => step.overflow) * minutes * 60,
-    dam.river.sum(),
   ]
-  "{numbers.map(thousandths).join(" ")} {about(energy(dam, minutes))}"
+  withdrawn = thousandths(dam.steps.sum(step => step.withdrawn) * minutes * 60)
+  start = numbers.map(thousandths) + only_if(has_withdrawals, withdrawn)
+  "{start.join(" ")} {thousandths(dam.river.sum())} {about(energy(dam, minutes))}"
 }
 
 fn totals(small: SmallChain, run: ModelRun) -> List<Text> {
   var lines: List<Text> = [
     "Totals",
-    "dam lowest highest last turbines spilled overflowed traveling energy",
-    "m m m m³ m³ m³ m³ MWh",
+    "dam lowest highest last turbines spilled overflowed {canal_words(small, "withdrawn")} traveling energy",
+    "m m m m³ m³ m³ {canal_words(small, "m³")} m³ MWh",
   ]
   for at, dam in run.dams {
-    lines.push("{dam_names[at]} {dam_totals(small.dams[at], dam, small.step_minutes)}")
+    numbers = dam_totals(small.dams[at], dam, small.step_minutes, small.has_withdrawals())
+    lines.push("{dam_names[at]} {numbers}")
   }
 
   lines + ["all {about(run.dams.sum(dam => energy(dam, small.step_minutes)))}"]
@@ -171,6 +185,7 @@ fn balance(small: SmallChain, run: ModelRun) -> List<Text> {
   traveling = small.dams.sum(dam => dam.earlier_flow * dam.delay_minutes * 60)
   inflow = small.dams.sum(dam => dam.steps.sum(step => Int(step.inflow))) * small.step_minutes * 60
   total = thousandths(stored + traveling + inflow)
+  withdrawn = run.dams.sum(dam => dam.steps.sum(step => step.withdrawn)) * small.step_minutes * 60
   [
     "Water balance, in m³",
     "stored at the start {thousandths(stored)}",
@@ -180,22 +195,26 @@ fn balance(small: SmallChain, run: ModelRun) -> List<Text> {
     "stored at the end {thousandths(run.dams.sum(dam => dam.steps[step_count - 1].volume))}",
     "traveling at the end {thousandths(run.dams.sum(dam => dam.river.sum()))}",
     "left the chain {thousandths(run.left_chain)}",
+    canal_words(small, "withdrawn {thousandths(withdrawn)}"),
     "total out {total}",
     "unaccounted for 0.000",
-  ]
+  ].filter(line => not line.is_empty())
 }
 
 // The worst step is the first of those that are as bad.
+fn misses(amounts: [Int]) -> Text? {
+  first = try amounts.find_where(by => by > 0)
+  worst = amounts.max() else 0
+  "{amounts.count(by => by > 0)} {first + 1} {(amounts.find(worst) else 0) + 1} {plain(worst)}"
+}
+
 fn failures(run: ModelRun, rules: [Rule]) -> List<Text> {
   var lines = List<Text>()
   for at, dam in run.dams {
     for rule in rules {
       amounts =
         dam.steps.map(step => step.failures.first_where(miss => miss.rule == rule)?.by else 0)
-      first = amounts.find_where(by => by > 0) else continue
-      worst = amounts.max() else 0
-      steps = "{amounts.count(by => by > 0)} {first + 1} {(amounts.find(worst) else 0) + 1}"
-      lines.push("{dam_names[at]} {title(rule)} {steps} {plain(worst)}")
+      if misses(amounts) is some(numbers) { lines.push("{dam_names[at]} {title(rule)} {numbers}") }
     }
   }
 
@@ -209,6 +228,15 @@ fn failed_rules(run: ModelRun) -> List<Text> {
     + headed(["Levels that failed", "dam rule steps first step worst step worst by, m"], levels)
 }
 
+fn short_withdrawals(run: ModelRun) -> List<Text> {
+  lines = [0, 1, 2].filter_map(at => {
+    numbers = try misses(run.dams[at].steps.map(step => step.wanted - step.withdrawn))
+    "{dam_names[at]} {numbers}"
+  })
+
+  headed(["Withdrawals that fell short", "dam steps first step worst step worst by, m³/s"], lines)
+}
+
 fn verdict(run: ModelRun) -> Text {
   steps = run.dams.flat_map(dam => dam.steps)
   failed = steps.count(step => step.failures.size > 0)
@@ -218,10 +246,14 @@ fn verdict(run: ModelRun) -> Text {
 
 // These two leave out blank lines, and the spaces that line up a table.
 pub fn summary_lines(small: SmallChain, run: ModelRun) -> List<Text> {
-  totals(small, run) + balance(small, run) + failed_rules(run) + [verdict(run)]
+  totals(small, run)
+    + balance(small, run)
+    + failed_rules(run)
+    + short_withdrawals(run)
+    + [verdict(run)]
 }
 
 pub fn full_lines(small: SmallChain, run: ModelRun) -> List<Text> {
-  tables = [0, 1, 2].flat_map(at => step_table(dam_names[at], run.dams[at], small.step_minutes))
+  tables = [0, 1, 2].flat_map(at => step_table(dam_names[at], run.dams[at], small))
   tables + departures(run) + summary_lines(small, run)
 }

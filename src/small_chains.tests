@@ -16,6 +16,7 @@ type ModelNumber = Int where 0 <= it <= 1
 type StepNumber = Int where 1 <= it <= step_count + 2
 pub type Height = Int where 0 <= it <= 14  // 0, 7 and 14 are the points of the table of levels
 type Rows = List<SmallRow> where it.size <= 8
+type Withdrawals = [Request; step_count]
 type AtMostTwo<T> = List<T> where it.size <= 2
 
 pub data SmallModel {
@@ -61,7 +62,14 @@ pub data SmallChain {
   step_minutes: Width,
   models: [SmallModel; 2],
   dams: [SmallDam; 3],
-  limits: [Rows; 3]?,  // for each dam, if there's a file of them
+  limits: [Rows; 3]?,               // for each dam, if there's a file of them
+  withdrawals: [Withdrawals?; 3]?,  // optional twice, so that many chains have none at all
+}
+
+pub fn SmallChain.withdrawals_of(self, dam: Int) -> Withdrawals? { (try @withdrawals)[dam] }
+
+pub fn SmallChain.has_withdrawals(self) -> Bool {
+  [0, 1, 2].any(at => @withdrawals_of(at) is not none)
 }
 
 // Leaves out outages of turbines that the dam doesn't have.
@@ -200,7 +208,13 @@ fn sheet(columns: [Column]) -> Text {
 
 // The columns aren't in the order of the dams.
 pub fn SmallChain.inflows_file(self) -> Text {
-  sheet([2, 0, 1].map(at => @column(at, "inflow", step => step.inflow)))
+  var columns = [2, 0, 1].map(at => @column(at, "inflow", step => step.inflow))
+  for at, name in dam_names {
+    flows = @withdrawals_of(at) else continue
+    columns.insert(at, Column { heading: "{name} withdrawal", flows: flows.map(flow => Int(flow)) })
+  }
+
+  sheet(columns)
 }
 
 // A dam that never spills has no column for it.
