@@ -1075,6 +1075,7 @@ test "extreme numbers are run, unless they add up to too much water" (
   b: ExtremeDam,
   step: Extreme,
   limits: [Extreme; 6],
+  withdrawals: [Extreme; 2],
 ) with scenarios {
   power = `{"flows": [0.001, 1e7], "heads": [0, 1e5], "megawatts": [[0, 1e6], [1e6, 1e6]]}`
   dams = """
@@ -1082,10 +1083,15 @@ test "extreme numbers are run, unless they add up to too much water" (
     "turbine_models": \{"t": \{"power": {power}}}, "dams": [{a.entry("A")}, {b.entry("B")}]}
     """
   given = "{a.flows[5].flow},{b.flows[5].flow}"
+  taken = "{withdrawals[0].flow},{withdrawals[1].flow}"
   asked = [a, b].map(dam => "{dam.flows[6].flow},{dam.flows[7].flow}").join(",")
   with_tool(() => {
     write_file("dams.json", dams)
     write_file("in.csv", "step,A inflow,B inflow\n1,{given}\n2,0,0\n")
+    write_file(
+      "canals.csv",
+      "step,A inflow,B inflow,A withdrawal,B withdrawal\n1,{given},{taken}\n2,0,0,{taken}\n",
+    )
     write_file("plan.csv", "step,A turbine,A spill,B turbine,B spill\n1,{asked}\n2,{asked}\n")
     write_file("limits.csv", limits_text([
       "A,turbine_out,2,10000000,1",
@@ -1096,8 +1102,13 @@ test "extreme numbers are run, unless they add up to too much water" (
       "B,min_level,1,10000000,{limits[4].level} to {limits[5].level}",
       "B,max_level,2,2,{limits[5].level}",
     ]))
-    for option in ["", " --limits limits.csv"] {
-      result = run_command("dams.json in.csv plan.csv{option}")
+    for files in [
+      "in.csv plan.csv",
+      "in.csv plan.csv --limits limits.csv",
+      "canals.csv plan.csv",
+      "canals.csv plan.csv --limits limits.csv",
+    ] {
+      result = run_command("dams.json {files}")
       if result.exit_code == 2 {
         expect result.stderr
           == "reservoir: the run has more than 1,000,000,000,000,000 m³ of water\n"

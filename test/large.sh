@@ -44,6 +44,19 @@ expect_text '^unaccounted for +0\.000$'
 run --format csv
 [ "$(wc -l < out)" -eq $((steps * 10 + 1)) ]
 
+# Adding 12 to each inflow and withdrawing it again changes only those two columns.
+cut -d, -f1,2,4- out > expected
+mv inflows.csv plain.csv
+awk -F, -v OFS=, '{
+  for (dam = 1; dam <= 10; dam++) {
+    $(dam + 1) = NR == 1 ? $(dam + 1) ",D" dam " withdrawal" : ($(dam + 1) + 12) ",12"
+  }
+  print
+}' plain.csv > inflows.csv
+run --format csv
+cut -d, -f1,2,4,6- out | cmp - expected
+mv plain.csv inflows.csv
+
 # The same plan under 10,000 rows. Most are levels that last the whole run and cross each other.
 awk -v steps="$steps" 'BEGIN {
   print "dam,limit,from,to,value"
@@ -84,3 +97,11 @@ printf 'step,A inflow\n1,0\n2,0\n' > inflows.csv
 printf 'step,A turbine,A spill\n1,10000000,10000000\n2,10000000,10000000\n' > schedule.csv
 run
 expect_text '^total out +1,000,000,000,000,000\.000$'
+
+# A canal that asks for more litres than 64 bits can count gets all that the reservoir has.
+{ echo 'step,A inflow,A withdrawal'; seq 20 | sed 's/$/,0,10000000/'; } > inflows.csv
+{ echo 'step,A turbine'; seq 20 | sed 's/$/,0/'; } > schedule.csv
+run
+expect_text '^withdrawn +399,999,999,960,000\.000$'
+expect_text '^total out +1,000,000,000,000,000\.000$'
+expect_text '^A +20 +1 +2 +10000000$'
