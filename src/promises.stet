@@ -52,6 +52,7 @@ pub spec fn keeps_promises(step: Step, situation: Situation, stored: Volume) -> 
   situation.in_force.is_right_for(dam, situation.step_number)
     and is_without(situation.powerhouse, dam.powerhouse.turbines, situation.in_force.turbines_out)
     and keeps_water(step, situation)
+    and withdraws_first(step, dam)
     and runs_turbines_safely(step, dam)
     and keeps_outages(step, dam, situation.step_number)
     and is_well_chosen(step, situation)
@@ -69,6 +70,15 @@ pub spec fn keeps_water(step: Step, situation: Situation) -> Bool {
     and step.overflow >= 0
     and step.volume.units == situation.litres_left(step.outflow)
     and situation.dam.min_volume <= step.volume <= situation.dam.max_volume
+}
+
+// A canal never gets more than it asked for. It gets less only if nothing went down the river, and
+// the reservoir hasn't another litre a second to give.
+pub spec fn withdraws_first(step: Step, dam: Dam) -> Bool {
+  0 <= step.withdrawn <= step.planned.withdrawal
+    and if step.withdrawn < step.planned.withdrawal {
+      step.outflow == 0 and step.volume.units - dam.step_seconds < dam.min_volume.units
+    }
 }
 
 pub spec fn runs_turbines_safely(step: Step, dam: Dam) -> Bool {
