@@ -27,7 +27,7 @@ downstream. Tables are read along straight lines between their points, and never
 |-|-|
 | `name` | Names its columns in the other files |
 | `levels` | The table of `volume` and `level`, in rising order |
-| `min_volume`, `max_volume` | Nothing can be released below the first, and water overflows above the second. Optional: they default to the ends of `levels` |
+| `min_volume`, `max_volume` | Nothing can be released or withdrawn below the first, and water overflows above the second. Optional: they default to the ends of `levels` |
 | `initial_volume` | What's stored at the start |
 | `initial_release` | The steady release before the run. It fills the river below, and the first ramp starts from it |
 | `tailwater_level` | The level below the dam. The head, or height of fall, is the reservoir's level minus this |
@@ -46,6 +46,9 @@ downstream. Tables are read along straight lines between their points, and never
 dam, which leaves out what comes from the dam above. **The schedule** is another, with the same
 steps, `NAME turbine` for each dam, and `NAME spill` for any that spills.
 
+The inflows may also have `NAME withdrawal` for any dam, anywhere after `step`. It's a flow that's
+taken straight from the reservoir, as by an irrigation canal.
+
 **The limits** are an optional CSV file with the header `dam,limit,from,to,value`. A row is in force
 from step `from` through step `to`, each from 1 to 10,000,000, and may lie beyond the run. Rows may
 overlap or repeat, in any order. A bad row is refused even if it's never in force.
@@ -61,6 +64,22 @@ overlap or repeat, in any order. A bad row is refused even if it's never in forc
 `A to B` moves in a straight line, from A at the end of step `from` to B at the end of a later step
 `to`. A turbine that's out shows 0 in "each turbine", and the capacity, the forbidden flows and the
 sharing are those of the others alone.
+
+## How water is withdrawn
+A withdrawal is taken after the step's inflow and arriving water have come in, and the release is
+chosen on what's left. So it comes ahead of the schedule, the minimum flow, the ramps and the level
+limits. It makes no power, and never reaches the river or the next reservoir.
+
+If the inflows have any withdrawal column, the steps, the totals and the water balance show what was
+`withdrawn`, with 0 for a dam that has none. It counts in `total out`, but not in `left the chain`.
+
+A withdrawal can't draw the reservoir below `min_volume`. One that there isn't water for gets what
+there is, in whole litres a second, and its step has a note like this:
+
+    the withdrawal of 12 is 7 more than the 5 that there's water for
+
+The summary counts those steps in "Withdrawals that fell short". That isn't a failed rule, so by
+itself it doesn't change the exit code.
 
 ## How a release is chosen
 A request that breaks a rule becomes the nearest release that obeys them all, counting the change in
@@ -99,9 +118,13 @@ say of each step, and src/rules.stet has the rules in a planner's terms. Each st
 among releases in whole litres a second.
 
 Proved, for every step of every dam, in every run that finishes:
-- **Water.** A step ends with what was stored, plus what came in, less what flowed out, to the litre.
-  That's between `min_volume` and `max_volume`, and no more overflows than has to. Each line of the
-  water balance is right, and what's accounted for at the end equals what was given.
+- **Water.** A step ends with what was stored, plus what came in, less what was withdrawn and what
+  flowed out, to the litre. That's between `min_volume` and `max_volume`, and no more overflows than
+  has to. Each line of the water balance is right, and what's accounted for at the end equals what
+  was given.
+- **Withdrawals.** No more is withdrawn than was asked for. Less is withdrawn only if nothing flows
+  down the river in that step, and the reservoir hasn't another litre a second to give. The release
+  is judged on the water that's left. Withdrawn water is in neither the turbines' flow nor the river.
 - **Time.** A step starts from the volume and the real outflow of the step before. A dam receives
   exactly what left the dam above one travel delay earlier.
 - **Ramps.** Each step is judged by its own allowance, as above. Over any stretch of steps, the
@@ -131,15 +154,15 @@ Proved, for every step of every dam, in every run that finishes:
 
 Only tested:
 - Reading the files, and the exit code.
-- Printing: the tables, the sentences, each dam's totals and the tables of what failed.
+- Printing: the tables, the sentences, each dam's totals and the tables of what failed or fell short.
 - The order in which turbines fill, which releases the later reasons are about, and which edge is
   named in the middle of a forbidden range.
 
 For these, generated chains go through the whole command, and each format is compared with a model
 that tries every release. Those chains have three dams, up to three turbines and eight rows of
-limits to a dam, four steps and flows of a few litres a second. That splitting a forbidden range, or
-reordering or repeating rows, changes nothing in the report is tested on the same chains. Refusals
-of bad input are tested by examples and damaged files.
+limits to a dam, withdrawals at any of them or none, four steps and flows of a few litres a second.
+That splitting a forbidden range, or reordering or repeating rows, changes nothing in the report is
+tested on the same chains. Refusals of bad input are tested by examples and damaged files.
 
 Checked at run time: that arithmetic doesn't overflow, and that no table is read beyond its ends.
 The input's limits and checks are meant to rule out both. That's tested, with the smallest and the
