@@ -130,7 +130,7 @@ fn departures(run: ModelRun) -> List<Text> {
       if step.is_changed() {
         asked = Release { turbine: step.given.turbine, spill: step.given.spill }
         lines.push("{start} asked for {written(asked)}, released {written(step.released)}{end}")
-      } else if step.failures.size > 0 {
+      } else if step.failures.size > 0 or step.withdrawn != step.wanted {
         lines.push("{start} released {written(step.released)} as asked{end}")
       }
 
