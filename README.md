@@ -112,51 +112,53 @@ Each turbine, in the order listed, takes as much of the flow as it can while lea
 flow that's safe for them.
 
 ## What's proved, and what's tested
-The proofs start from the dams, the limits and the plan as they were read, and end at the run that's
-handed to the report. See the claims on `run_all` in src/chain.stet. src/promises.stet has what they
-say of each step, and src/rules.stet has the rules in a planner's terms. Each step is judged alone,
-among releases in whole litres a second.
+The proofs cover the simulation, between reading the files and printing the report. They judge each
+step alone, and a release always means one in whole litres a second. The claims are on `run_all` in
+src/chain.stet. src/promises.stet has what they say of each step, and src/rules.stet has the rules
+in a planner's terms.
 
 Proved, for every step of every dam, in every run that finishes:
 - **Water.** A step ends with what was stored, plus what came in, less what was withdrawn and what
-  flowed out, to the litre. That's between `min_volume` and `max_volume`, and no more overflows than
-  has to. Each line of the water balance is right, and what's accounted for at the end equals what
-  was given.
+  flowed out, to the litre. The reservoir stays between `min_volume` and `max_volume`, and overflows
+  by the fewest whole litres a second that keep it there. Each line of the water balance is right,
+  and `total out` equals `total in`.
 - **Withdrawals.** No more is withdrawn than was asked for. Less is withdrawn only if nothing flows
-  down the river in that step, and the reservoir hasn't another litre a second to give. The release
-  is judged on the water that's left. Withdrawn water is in neither the turbines' flow nor the river.
+  down the river in that step, and the reservoir can't give another litre a second without going
+  below `min_volume`. The release is judged on the water that's left. Withdrawn water reaches neither
+  the turbines nor the river.
 - **Time.** A step starts from the volume and the real outflow of the step before. A dam receives
   exactly what left the dam above one travel delay earlier.
 - **Ramps.** Each step is judged by its own allowance, as above. Over any stretch of steps, the
-  allowances differ from the hourly rate times the hours by less than 0.001 m³/s.
+  allowances add up to the hourly rate times the hours, to within less than 0.001 m³/s.
 - **Limits.** Each step is judged by the rows in force, with overlaps settled as above, and by the
   dam's own minimum flow and spillway where there's no row. A turbine that's out takes no water and
-  makes no power. A level is among a step's failures just when the step ends beyond a row in force.
-- **Turbines.** Every turbine's share is safe, and the shares add up to the turbine flow. No flow
-  that those in service could safely share is ruled out. Splitting a forbidden range into two that
-  touch leaves a turbine's safe flows as they were.
-- **The release.** If any release obeys every rule, the one that's made does, and none that does is
-  nearer to the request. Either way, no possible release does better in the order above, and ties
-  are settled as it says.
-- **Failures.** The failures are just the rules that the release breaks. Each has the nearest flow
-  that would keep its rule, and how far the release is from that. A level's has the limit to the
-  nearest millimetre, and the miss rounded up.
-- **Reasons.** A changed request has reasons, and the first has every rule that the request breaks.
-  Every reason's rule, bound and amount are right for the release that it's about. They're enough:
-  the release would be the same if the rules that they don't name were dropped, apart from the
-  turbines' capacity.
-- **Levels.** The level is within half a millimetre of the table's straight line at the final
-  volume. So is the level that gives the head, at the mean volume.
-- **Power.** It's the sum of a reading from each turbine's own table, for its share and that head,
-  and each reading is within a watt of the table's straight lines. It's never negative, and it's 0
-  if the turbines take no water. Energy is power times the step's hours. The sum and that product
-  are rounded as floats are.
+  makes no power. A level limit fails if the step ends beyond it, and only then.
+- **Turbines.** Each turbine is off, or runs within its table's flows and outside its forbidden
+  ranges. Their flows add up to the dam's turbine flow. Any total that those in service could safely
+  share can be chosen. Splitting a forbidden range into two that touch leaves a turbine's safe flows
+  as they were.
+- **The release.** If any release obeys every rule, the one that's made is the nearest such release
+  to the request. If none does, it comes as close as it can to each rule, in the order under "How a
+  release is chosen". Ties are settled as that section says.
+- **Failures.** A step's failures are all the rules that its release breaks, and no others. Each
+  gives the nearest flow that would keep the rule, and how far the release is from it. For a level,
+  it gives the limit to the nearest millimetre, and the miss rounded up.
+- **Reasons.** When a request is changed, the reasons begin with every rule that it breaks. They may
+  go on to other releases that were passed over, and each reason's rule and numbers are right for
+  the release that it names. No rule that mattered is left out, except that the turbines' capacity
+  may go unnamed.
+- **Levels.** A step's level is within half a millimetre of what the table gives for its final
+  volume. Its head is as close, for the step's mean volume.
+- **Power.** Each turbine's power is within a watt of what its own table gives for its flow and that
+  head, and the dam's is their sum. It's never negative, and it's 0 if the turbines take no water.
+  Energy is power times the step's hours. The sum and the energy have floating-point rounding.
 
 Only tested:
-- Reading the files, and the exit code.
+- Reading the files, which includes matching columns, rows of limits and turbine models to dams.
+- The verdict: each step's status, the report's last line and the exit code.
 - Printing: the tables, the sentences, each dam's totals and the tables of what failed or fell short.
-- The order in which turbines fill, which releases the later reasons are about, and which edge is
-  named in the middle of a forbidden range.
+- The order in which turbines fill, which passed-over releases the reasons go on to, and which edge
+  is named in the middle of a forbidden range.
 
 For these, generated chains go through the whole command, and each format is compared with a model
 that tries every release. Those chains have three dams, up to three turbines and eight rows of
@@ -170,10 +172,11 @@ largest numbers, but it isn't proved that a run finishes.
 
 A year of five-minute steps for ten dams takes about 5 seconds and 1 GB for the full report. Speed is
 only tested. Turbines with different fixed flows cost the most, since each total that they can take
-is listed once. That takes a second for 60 of up to 300 m³/s, but 4 GB for 26 with flows in the
-millions.
+is listed once. That takes a second for 60 turbines of up to 300 m³/s, but 4 GB for 26 turbines with
+flows in the millions.
 
 10,000 rows of limits usually add less than half to that year's time in CSV. Most of the cost is in
 printing reasons, so rows that make every step of a faultless schedule fail take a little over twice
 as long. The turbines' totals are listed again for each different set of turbines that's out, which
-is slow for a dam with many fixed flows and hundreds of such sets.
+is slow for a dam with many fixed flows. With 26 such turbines, each out six times in a year, it
+takes about a minute.
