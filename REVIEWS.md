@@ -52,3 +52,51 @@ These follow the rules as they're written, but could hurt a planner.
   files; links and pipes; the CSV report as a schedule; and output that's full or closed.
 - 3,000 dams, 315,000 rows of limits, and a table of 100,000 levels with one of 500 by 500 powers.
   Each took under a second.
+
+## 2027-01-06, a second review, of commit 4d5c8c2
+
+I found no new bug. The code hasn't changed, so a second `--limits` still drops the first.
+
+### For the owner to decide
+These follow the rules as they're written, but could hurt a planner.
+1. **Long steps can hide a dry river, and bring water down a chain too soon.** A flow is an average
+   over its step, and water can be released in the step that it comes in.
+   - Dam A spills 100 m³/s from the start, with an `initial_release` of 0 and a delay of 18 hours.
+     Dam B is empty, has no inflow, and is to spill its minimum flow of 25. As one daily step, that
+     ends "Every rule was kept". As 24 hourly steps, B fails its minimum flow in the first 18.
+   - With daily steps and five full reservoirs that are 12 hours apart, a flood of 160 m³/s at the
+     first on day 1 reaches the fifth as 10, 40, 60, 40 and 10 on days 1 to 5. The delays add up to
+     two days, so 31% of it comes before any could, and its peak is 60 in place of 160.
+
+   Should there be a warning when a delay isn't a whole number of steps?
+2. **A forbidden range that's beyond a turbine's flows is ignored without warning.** SPEC.md gives
+   the ranges to a dam, but the file gives them to one turbine, so a planner could write the dam's
+   totals there. In the example, whose two Francis turbines take 100 each, I changed the range to
+   110 to 160. Highgate then ran at 146, 150 and 120, and "Every rule was kept". Should it be refused?
+3. **Dams in the wrong order are run without warning.** With the example's two swapped, water runs
+   from Millrace's tailwater at 191 m up to Highgate at 436 m. With inflows of 60 at each, and 70 and
+   50 scheduled at Highgate and Millrace, it gives 513 MWh in place of 563, and exits with 0.
+4. **Chasing a level can make a more important rule fail later**, since each step is judged alone
+   (NOTES.md). In the example, set Millrace's `ramp_down_per_hour` to 10, and schedule 70 at Highgate
+   and 45 at Millrace throughout. That keeps every rule. Add `Millrace,max_level,6,8,210.3`, and the
+   simulator raises the release to 148 by step 7, runs out of water, and fails the ramp down by
+   42.167 in step 8. Keeping to the schedule would have failed only the level.
+5. **A line of only spaces or a tab is refused**, even at the end of a CSV file, as "a different
+   number of cells than the header". NOTES.md allows "blank lines", but only empty ones are skipped.
+
+### What I tried, and found nothing wrong with
+- The sentences of reasons, failures and short withdrawals, which the first review left out. I checked
+  1.4 million, word for word, against a model of my own in exact fractions. They came from 6,000 random
+  chains with flows of up to 350 m³/s, steps from a minute to a week, levels below the sea and shuffled
+  columns. The arrivals, volumes, levels and statuses agreed too.
+- On the same chains: scheduling what was released gives the same run with no departures; a shorter
+  run, with its limits reversed and doubled, is the start of the longer; and the full report has the
+  CSV's notes and ends with the summary.
+- The ticket's "as today", against a build of 109250a. Without withdrawals, those chains gave the same
+  bytes, and a year at ten dams took 4 s with each. The 23 given cases pass.
+- Headings that are the same once trimmed, line endings, stray quotes, decimal commas, JSON names
+  repeated through escapes, dams named `step` or `A inflow`, misspelled and empty options, input that
+  comes slowly, and a slow reader on a non-blocking pipe.
+- A year of five-minute steps with 200 turbines, 200,000 crossing levels, or 10,000 outages among 32
+  different turbines that each run over ranges of flow. Each took under 2 s. Power tables of 1,000 by
+  400 at ten dams took 8 s, and 12 turbines with 500 forbidden ranges each took 21 s.
