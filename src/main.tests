@@ -4,7 +4,9 @@ import random
 import server/scenarios { CommandResult, run_command, start_command, write_file }
 import ./model
 import ./model_report { unrounded }
-import ./samples { canal_chain, canal_dam, hourly_chain, pond, twin_dam, two_dams, weir }
+import ./samples {
+  canal_chain, canal_dam, francis_chain, francis_dam, hourly_chain, pond, twin_dam, two_dams, weir,
+}
 import ./small_chains { SmallChain, Width }
 import ./units { Flow }
 
@@ -402,6 +404,52 @@ test "a bad row is refused with its file and line, even if it's never in force" 
       exit_code: 2,
       stderr: "reservoir: limits.csv: line 3: value: there's no turbine \"3\", since Weir has 2\n",
     }
+  })
+}
+
+fn with_francis_weir(scene: fn()) {
+  with_tool(() => {
+    write_file("dams.json", francis_chain([francis_dam()]))
+    write_file("in.csv", one_column("Weir inflow", steady(50, 3)))
+    write_file("plan.csv", one_column("Weir turbine", [20, 150, 20]))
+    scene()
+  })
+}
+
+const three_files_csv = """
+  {csv_heading}
+  "1","Weir","50.000","0.000","20.000","25.000","0.000","0.000","0.000","1890000.000","105.250","50.125","12.531","12.531","25 | 0","changed","20 + 0 leaves the river 5 short of its minimum flow of 25"
+  "2","Weir","50.000","0.000","150.000","100.000","0.000","0.000","0.000","1710000.000","104.750","50.000","50.000","50.000","100 | 0","changed","150 + 0 is 50 over the turbines' capacity of 100"
+  "3","Weir","50.000","0.000","20.000","100.000","0.000","5.000","0.000","1512000.000","104.200","49.475","49.475","49.475","100 | 0","FAILED","20 + 0 leaves the river 100 short of its minimum flow of 120. 100 + 20 is 15 over the spillway's capacity of 5. FAILED minimum flow: 100 + 5 leaves the river 15 short of its minimum flow of 120"
+
+  """
+
+test "every file of limits is applied" with scenarios {
+  with_francis_weir(() => {
+    write_file("licence.csv", limits_text(["Weir,min_flow,1,1,25", "Weir,min_flow,3,3,120"]))
+    write_file("outages.csv", limits_text(["Weir,turbine_out,2,3,2", "Weir,min_flow,1,1,22"]))
+    write_file("works.csv", limits_text(["Weir,max_spill,3,3,5"]))
+    options = "--limits licence.csv --limits outages.csv --format csv --limits works.csv"
+    expect run_command("dams.json in.csv plan.csv {options}")
+      == CommandResult { exit_code: 1, stdout: three_files_csv }
+  })
+}
+
+test "a missing or bad file of limits is refused by name, before or after a good one"
+    with scenarios {
+  wanted = "a flow from 0 to 10000000 with at most 3 digits after the point"
+  (name, message) = each(
+    ("licence.csv", "line 2: value: \"lots\" isn't {wanted}"),
+    ("headless.csv", "line 1: the header has to be dam,limit,from,to,value"),
+    ("missing.csv", "no such file or folder"),
+  )
+  options = each("--limits {name} --limits outages.csv", "--limits outages.csv --limits {name}")
+  with_francis_weir(() => {
+    write_file("licence.csv", limits_text(["Weir,min_flow,1,3,lots"]))
+    write_file("headless.csv", "Weir,min_flow,1,3,25\n")
+    write_file("outages.csv", limits_text(["Weir,turbine_out,2,3,2", "Weir,min_flow,1,1,22"]))
+    expect run_command("dams.json in.csv plan.csv {options}")
+      == CommandResult { exit_code: 2, stderr: "reservoir: {name}: {message}\n" }
   })
 }
 

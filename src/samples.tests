@@ -192,3 +192,22 @@ pub fn canal_dam(
     "delay_minutes": {delay_minutes}}
     """
 }
+
+// A file with hourly steps, and a model called francis that takes from 10 to 100 m³/s.
+pub fn francis_chain(dams: [Text], forbidden: [(Flow, Flow)] = [(30, 70)]) -> Text {
+  power = `{"flows": [10, 100], "heads": [40, 60], "megawatts": [[4, 40], [6, 60]]}`
+  ranges = forbidden.map(((from, to)) => "\{\"from\": {from}, \"to\": {to}}").join(", ")
+  """
+    \{"step_minutes": 60, "dams": [{dams.join(", ")}],
+    "turbine_models": \{"francis": \{"power": {power}, "forbidden": [{ranges}]}}}
+    """
+}
+
+// A dam for that file, with two turbines.
+pub fn francis_dam(name: Str = "Weir") -> Text {
+  """
+    \{"name": "{name}", "initial_volume": 1800000, "initial_release": 20,
+    "levels": [\{"volume": 0, "level": 100}, \{"volume": 3600000, "level": 110}],
+    "tailwater_level": 55, "turbines": ["francis", "francis"], "min_flow": 0, "delay_minutes": 0}
+    """
+}

@@ -28,6 +28,12 @@ expect_text out 'Every rule was kept'
 expect_exit 0 dams.json inflows.csv schedule.csv --limits "$example/limits.csv"
 expect_text out "190 \+ 0 is 90 over the turbines' capacity of 100"
 
+printf 'dam,limit,from,to,value\nMillrace,min_flow,1,8,500\n' > licence.csv
+printf 'dam,limit,from,to,value\nHighgate,turbine_out,3,4,2\n' > outages.csv
+expect_exit 1 dams.json inflows.csv schedule.csv --limits licence.csv --limits outages.csv
+expect_text out 'A rule FAILED for 8 of 16'
+expect_text out "190 \+ 0 is 90 over the turbines' capacity of 100"
+
 # Millrace has too little water to last until Highgate's arrives.
 sed 's/"initial_volume": 300000/"initial_volume": 0/' dams.json > dry.json
 expect_exit 1 dry.json inflows.csv schedule.csv
