@@ -1073,6 +1073,30 @@ test "reordering or repeating rows changes no answer" (small: SmallChain, seed: 
   })
 }
 
+type FileCount = Int where 1 <= it <= 5
+
+test "dividing the rows among files, in any order, changes no answer" (
+  small: SmallChain,
+  file_count: FileCount,
+  seed: u32,
+) with scenarios {
+  var rng = random.new(seed), rows = small.limit_lines()
+  var files = List.filled(file_count, List<Text>())
+  rng.shuffle(edit rows)
+  for row in rows { files[rng.below(file_count)].push(row) }
+  with_files(small, () => {
+    var command: Text = "dams.json in.csv plan.csv"
+    for at, part in files {
+      write_file("part{at}.csv", limits_text(part))
+      command.add(" --limits part{at}.csv")
+    }
+
+    whole = run_small(small)
+    expect whole.stderr == ""
+    expect run_command(command) == whole
+  })
+}
+
 fn words(line: Str) -> List<Text> { line.words().map(word => "{word}") }
 
 test "the report and the summary agree with the model" (small: SmallChain, is_full: Bool)
