@@ -23,7 +23,8 @@ The ticket for withdrawals doesn't say what happens when a canal asks for more t
 8. Splitting a forbidden range into two that touch changes no answer.
 9. A turbine that's out takes no water and makes no power, even in a flood.
 10. A step that ends beyond a level in force is always reported as failed.
-11. Reordering or repeating the rows of the limits changes no answer.
+11. Reordering or repeating the rows of the limits, or dividing them among files in any order, changes
+    no answer.
 12. Withdrawn water makes no power, and never reaches the river or the next reservoir.
 13. A withdrawal comes ahead of the schedule, the minimum flow, the ramps and the level limits. The
     release is chosen, explained and judged on the water that's left.

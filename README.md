@@ -12,7 +12,8 @@ The report includes lines like these, where a release is its turbine flow + its 
       190 + 0 leaves the river 40 above the 150 that the ramp up allows
 
 Add `--format summary` for just the totals, or `--format csv` for a row for each dam in each step.
-Add `--limits example/limits.csv` for outages, flows and levels that change during the run.
+Add `--limits example/limits.csv` for outages, flows and levels that change during the run. You
+can give `--limits` any number of times.
 The exit code is 0 if every rule was kept, even by departing from the schedule, 1 if a rule failed,
 2 for bad input, and 3 if the report couldn't be written.
 
@@ -49,9 +50,10 @@ steps, `NAME turbine` for each dam, and `NAME spill` for any that spills.
 The inflows may also have `NAME withdrawal` for any dam, anywhere after `step`. It's a flow that's
 taken straight from the reservoir, as by an irrigation canal.
 
-**The limits** are an optional CSV file with the header `dam,limit,from,to,value`. A row is in force
-from step `from` through step `to`, each from 1 to 10,000,000, and may lie beyond the run. Rows may
-overlap or repeat, in any order. A bad row is refused even if it's never in force.
+**The limits** are in any number of CSV files, each with the header `dam,limit,from,to,value`. They
+all apply, as if their rows were in one file. A row is in force from step `from` through step `to`,
+each from 1 to 10,000,000, and may lie beyond the run. Rows may overlap or repeat, in any order. A
+bad row is refused by its file and line, even if it's never in force.
 
 | Limit | Value | Where rows overlap |
 |-|-|-|
@@ -163,8 +165,9 @@ Only tested:
 For these, generated chains go through the whole command, and each format is compared with a model
 that tries every release. Those chains have three dams, up to three turbines and eight rows of
 limits to a dam, withdrawals at any of them or none, four steps and flows of a few litres a second.
-That splitting a forbidden range, or reordering or repeating rows, changes nothing in the report is
-tested on the same chains. Refusals of bad input are tested by examples and damaged files.
+The same chains test that the report isn't changed by splitting a forbidden range, or by reordering
+rows, repeating them or dividing them among files. Refusals of bad input are tested by examples and
+damaged files.
 
 Checked at run time: that arithmetic doesn't overflow, and that no table is read beyond its ends.
 The input's limits and checks are meant to rule out both. That's tested, with the smallest and the

@@ -1,4 +1,4 @@
-// Reads the CSV file of limits that change during a run.
+// Reads a CSV file of limits that change during a run.
 import csv
 import json
 import ./calendar { Row }
@@ -10,28 +10,25 @@ import ./units { Metres, plain }
 
 const header: List<Text> = ["dam", "limit", "from", "to", "value"]
 
-// Returns the dams, each with its rows.
-pub fn parse(text: Str, dams: [Dam]) -> List<Dam> {
-  read_rows(text, dams) catch csv.ParseError(e) { fail Problem { message: "{e}" } }
+// Gives each dam its rows, beside any that it has from other files.
+pub fn add_rows(text: Str, edit dams: [Dam]) {
+  read_rows(text, edit dams) catch csv.ParseError(e) { fail Problem { message: "{e}" } }
 }
 
-fn read_rows(text: Str, dams: [Dam]) -> List<Dam> {
+fn read_rows(text: Str, edit dams: [Dam]) {
   var reader = csv.named_reader(text, ',')
   reader.rename_columns(name => name.trim())
   if reader.names != header {
     fail Problem.on_line(reader.line, "the header has to be {header.join(",")}")
   }
 
-  var limited = copy dams
   while reader.next() {
     [name, limit, from, to, value] = reader.row else panic("a row is as long as the header")
     entry = Entry { line: reader.line, limit, from, to, value }
-    edit dam = limited.first_where(each_one => each_one.name == name.trim())
+    edit dam = dams.first_where(each_one => each_one.name == name.trim())
       else fail entry.problem("there's no dam called {json.quote(name)}")
     dam.rows.push(entry.row(dam))
   }
-
-  limited
 }
 
 // A row as it's written.

@@ -2,7 +2,9 @@ import ./chain_file
 import ./samples { two_dams }
 
 fn read(text: Str) -> List<List<Row>> {
-  parse(text, chain_file.parse(two_dams)).map(dam => dam.rows)
+  var dams = chain_file.parse(two_dams)
+  add_rows(text, edit dams)
+  dams.map(dam => dam.rows)
 }
 
 // The row comes after a good one.

@@ -1,4 +1,4 @@
-// reservoir DAMS INFLOWS SCHEDULE [--limits FILE]
+// reservoir DAMS INFLOWS SCHEDULE [--limits FILE]...
 //
 // Reads the planner's files, runs the chain and prints the report. Only this module uses ports.
 import cli
@@ -16,7 +16,7 @@ data Options {
   dams: cli.File,          // JSON: the dams, from upstream to downstream
   inflows: cli.File,       // CSV: step, "NAME inflow" for each dam, and any "NAME withdrawal"
   schedule: cli.File,      // CSV: step, "NAME turbine" for each dam, and "NAME spill" if it spills
-  limits: cli.File?,       // CSV: dam,limit,from,to,value, for limits that change during the run
+  limits: List<cli.File>,  // CSV: dam,limit,from,to,value, for limits that change during the run
   format: Format = :full,  // what to print
 }
 
@@ -39,7 +39,7 @@ fn load<T: Owned>(file: cli.File, parse: fn(Str) -> T fails Problem) -> T {
 
 fn run_files(options: Options) -> Run {
   var dams = load(options.dams, text => chain_file.parse(text))
-  if options.limits is some(file) { dams = load(file, text => limits_file.parse(text, dams)) }
+  for file in options.limits { load(file, text => limits_file.add_rows(text, edit dams)) }
   inflows = load(options.inflows, text => plan_file.parse_inflows(text, dams))
   schedule = load(options.schedule, text => plan_file.parse_schedule(text, dams))
   chain.run_all(plan_file.combine(dams, inflows, schedule), inflows.step_count)

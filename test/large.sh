@@ -77,6 +77,14 @@ awk -v steps="$steps" 'BEGIN {
 run --format csv --limits limits.csv
 [ "$(wc -l < out)" -eq $((steps * 10 + 1)) ]
 
+# The same rows, in 1,000 files.
+mv out expected
+awk 'NR == 1 { header = $0; next }
+NR % 10 == 2 { close(file); file = "part" NR ".csv"; print header > file }
+{ print > file }' limits.csv
+run --format csv $(printf -- '--limits %s ' part*.csv)
+cmp out expected
+
 # The first turbine is out until step 1,000, and the levels in force are always from 57 to 63.
 tr -d '"' < out | awk -F, 'NR > 1 {
   if ($1 <= 1000 && $15 !~ /^0 /) { print "a turbine ran while it was out: " $0; exit 1 }
