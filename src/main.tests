@@ -8,7 +8,7 @@ import ./samples {
   canal_chain, canal_dam, francis_chain, francis_dam, hourly_chain, pond, twin_dam, two_dams, weir,
 }
 import ./small_chains { SmallChain, Width }
-import ./units { Flow }
+import ./units { Flow, plain }
 
 const inflows = "step,Upper inflow,Lower inflow\n1,20,0\n2,20,0\n3,20,1\n"
 
@@ -450,6 +450,33 @@ test "a missing or bad file of limits is refused by name, before or after a good
     write_file("outages.csv", limits_text(["Weir,turbine_out,2,3,2", "Weir,min_flow,1,1,22"]))
     expect run_command("dams.json in.csv plan.csv {options}")
       == CommandResult { exit_code: 2, stderr: "reservoir: {name}: {message}\n" }
+  })
+}
+
+test "a forbidden range that begins at or above the last flow is refused" with scenarios {
+  from: Flow = each(100, 110)
+  with_francis_weir(() => {
+    write_file("dams.json", francis_chain([francis_dam()], [(30, 70), (from, 160)]))
+    expect run_command("dams.json in.csv plan.csv") == CommandResult {
+      exit_code: 2,
+      stderr: "reservoir: dams.json: the turbine model \"francis\" has a forbidden range that begins at {plain(from)}, but its last flow is 100. A range is for one turbine, not for a whole dam\n",
+    }
+  })
+}
+
+const joined_ranges_csv = """
+  {csv_heading}
+  1,Weir,50.000,0.000,150.000,150.000,0.000,0.000,0.000,1440000.000,104.000,49.500,74.250,74.250,90 | 60,,
+  "2","Weir","50.000","0.000","190.000","180.000","0.000","0.000","0.000","972000.000","102.700","48.350","87.030","87.030","90 | 90","changed","190 + 0 is 10 inside a forbidden range of the turbines, whose nearest edge is 180"
+
+  """
+
+test "a range may be below the least flow, or be joined to one that begins below the last"
+    with scenarios {
+  dams = francis_chain([francis_dam()], [(110, 160), (0, 5), (90, 110), (150, 170)])
+  with_tool(() => {
+    expect run_weir(dams, steady(50, 2), [150, 190])
+      == CommandResult { exit_code: 0, stdout: joined_ranges_csv }
   })
 }
 

@@ -39,6 +39,11 @@ sed 's/"initial_volume": 300000/"initial_volume": 0/' dams.json > dry.json
 expect_exit 1 dry.json inflows.csv schedule.csv
 expect_text out '^Millrace +minimum flow +3 +1 +1 +15$'
 
+# The range is for both of Highgate's turbines together.
+sed 's/"from": 30, "to": 70/"from": 110, "to": 160/' dams.json > whole.json
+expect_exit 2 whole.json inflows.csv schedule.csv
+expect_text err '"francis".*A range is for one turbine'
+
 expect_exit 2 missing.json inflows.csv schedule.csv
 expect_text err 'no such file or folder'
 
