@@ -1,10 +1,13 @@
-import ./samples { two_dams }
+import ./samples { francis_chain, francis_dam, two_dams }
+import ./units { Flow }
 
-// Returns what's wrong with the sample after one change.
-fn refusal(before: Str, after: Str) -> Text {
-  _ = parse(two_dams.replace(before, after)) catch problem { return problem.message }
+fn verdict(text: Str) -> Text {
+  _ = parse(text) catch problem { return problem.message }
   "accepted"
 }
+
+// Returns what's wrong with the sample after one change.
+fn refusal(before: Str, after: Str) -> Text { verdict(two_dams.replace(before, after)) }
 
 test "each field reaches its place" {
   [upper, lower] = parse(two_dams) else panic("there are two dams")
@@ -63,4 +66,46 @@ test "a dam whose parts don't fit together is refused" {
     == "Upper: max_volume has to be at least 3.6 m³ above min_volume"
   expect refusal("18000", "360001") == "Lower: initial_volume has to be from 0 to 360000 m³"
   expect parse(`{"step_minutes": 1, "dams": []}`) fails Problem { message: "there are no dams" }
+}
+
+// Litres a second above the last flow of francis. There are few, so that ranges often meet.
+type Offset = Int where -4 <= it <= 6
+data NearRange { from: Offset, to: Offset } where from < to
+type NearRanges = List<NearRange> where it.size <= 5
+
+fn flow_at(offset: Int) -> Flow { Flow.units(100_000 + offset) }
+
+fn chain_with(ranges: [NearRange], is_used: Bool = true) -> Text {
+  dam = if is_used { francis_dam() } else { francis_dam().replace(`"francis", "francis"`, "") }
+  francis_chain([dam], ranges.map(range => (flow_at(range.from), flow_at(range.to))))
+}
+
+test "a range is accepted just if vibration is unbroken from below the last flow up to it" (
+  ranges: NearRanges,
+  is_used: Bool,
+) {
+  cut_off = ranges.map(range => range.from).filter(start => {
+    any offset in -1..start { not ranges.any(range => range.from <= offset < range.to) }
+  })
+
+  answer = verdict(chain_with(ranges, is_used))
+  if cut_off.min() is some(start) {
+    expect answer.starts_with(
+      "the turbine model \"francis\" has a forbidden range that begins at {plain(flow_at(start))},"
+    )
+  } else {
+    expect answer == "accepted"
+  }
+}
+
+test "splitting a range changes neither whether it's refused nor why" (ranges: NearRanges) {
+  whole = verdict(chain_with(ranges))
+  for at, range in ranges {
+    for joint in range.from + 1..range.to {
+      var split = copy ranges[..]
+      split[at] = NearRange { ..range, from: joint }
+      split.push(NearRange { ..range, to: joint })
+      expect verdict(chain_with(split)) == whole
+    }
+  }
 }
