@@ -20,7 +20,8 @@ The ticket for withdrawals doesn't say what happens when a canal asks for more t
    to a less important one.
 7. Over any stretch of steps, what a ramp allows differs from its hourly rate times the hours by
    less than 0.001 m³/s.
-8. Splitting a forbidden range into two that touch changes no answer.
+8. Splitting a forbidden range into two that touch changes no answer, and never changes whether it's
+   refused.
 9. A turbine that's out takes no water and makes no power, even in a flood.
 10. A step that ends beyond a level in force is always reported as failed.
 11. Reordering or repeating the rows of the limits, or dividing them among files in any order, changes

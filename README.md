@@ -41,7 +41,12 @@ downstream. Tables are read along straight lines between their points, and never
 | A turbine model's field | Meaning |
 |-|-|
 | `power` | `flows`, `heads`, and `megawatts` with a row for each head. The heads must cover all that its dams can have. A turbine is off, or runs between the first and the last of `flows` |
-| `forbidden` | Ranges of flow, each with `from` and `to`. A turbine may run at the ends but not between them. Ranges that touch count as one, so the flow where they meet is forbidden. Any gap, even 0.001, keeps them apart. Optional |
+| `forbidden` | Ranges of one turbine's flow, each with `from` and `to`. A turbine may run at the ends but not between them. Ranges that touch count as one, so the flow where they meet is forbidden. Any gap, even 0.001, keeps them apart. Optional |
+
+A forbidden range is for one turbine, not for a whole dam. So one that begins at or above its model's
+last flow is refused, even if no dam uses the model. Ranges that touch or overlap count as one for
+this. A whole dam's range that begins below that last flow can't be detected, and is taken to be each
+turbine's.
 
 **The inflows** are a CSV file with a `step` column that counts from 1, and `NAME inflow` for each
 dam, which leaves out what comes from the dam above. **The schedule** is another, with the same
@@ -155,8 +160,13 @@ Proved, for every step of every dam, in every run that finishes:
   head, and the dam's is their sum. It's never negative, and it's 0 if the turbines take no water.
   Energy is power times the step's hours. The sum and the energy have floating-point rounding.
 
+One part of reading the files is proved too: the search for a forbidden range that begins at or above
+a flow finds the lowest one, and finds nothing only if there's none. Splitting a range into two that
+touch doesn't change what it finds.
+
 Only tested:
-- Reading the files, which includes matching columns, rows of limits and turbine models to dams.
+- Reading the files, which includes matching columns, rows of limits and turbine models to dams,
+  and making that search from each model's last flow.
 - The verdict: each step's status, the report's last line and the exit code.
 - Printing: the tables, the sentences, each dam's totals and the tables of what failed or fell short.
 - The order in which turbines fill, which passed-over releases the reasons go on to, and which edge

@@ -5,7 +5,7 @@ import ./dam { Dam }
 import ./problem { Problem }
 import ./river { River }
 import ./tables { LevelTable, PowerTable }
-import ./turbines { ForbiddenRange, Powerhouse, Turbine }
+import ./turbines { ForbiddenRange, Powerhouse, Turbine, first_start_from }
 import ./units { GivenFlow, GivenMetres, GivenVolume, Volume, plain }
 
 type Minutes = Int where 0 <= it <= 1_000_000
@@ -52,6 +52,8 @@ pub fn parse(text: Str) -> List<Dam> {
     dams.push(entry.dam(file))
   }
 
+  for name, model in file.turbine_models { model.check_ranges(name) }
+
   dams
 }
 
@@ -60,6 +62,17 @@ fn located(error: json.Error, source: Str) -> Problem {
   message = if error.path.is_empty() { "{error.reason}" } else { "{error.path}: {error.reason}" }
   line = scan.position(source, error.offset else return Problem { message }).line
   if message.contains("line {line}") { Problem { message } } else { Problem.on_line(line, message) }
+}
+
+// A range that no turbine could reach was probably meant for a whole dam.
+fn TurbineModel.check_ranges(self, name: Str) {
+  last_flow = @power.flows[@power.flows.size - 1]
+  start = first_start_from(@forbidden, last_flow) else return
+  fail Problem {
+    message: "the turbine model {json.quote(name)} has a forbidden range that begins at "
+      + "{plain(start)}, but its last flow is {plain(last_flow)}. "
+      + "A range is for one turbine, not for a whole dam",
+  }
 }
 
 fn DamEntry.problem(self, message: Str) -> Problem { Problem { message: "{@name}: {message}" } }

@@ -24,6 +24,13 @@ pub data SmallModel {
   widths: [Width; 2],              // between the columns of its table
   gaps: AtMostTwo<(Flow, Width)>,  // the first forbidden flow is one above the first number
   megawatts: [[Megawatts; 3]; 3],
+} where can_apply(gaps, (least else 0) + widths[0] + widths[1])
+
+// Each gap begins below the last flow, or carries on from another. Any other is refused.
+fn can_apply(gaps: [(Flow, Width)], last_flow: Int) -> Bool {
+  gaps.all(((start, _)) => {
+    start < last_flow or gaps.any(((from, width)) => from < start <= from + width + 1)
+  })
 }
 
 pub data SmallStep { inflow: Flow, turbine: Request, spill: Flow }

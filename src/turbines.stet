@@ -37,6 +37,56 @@ pub proof fn splitting_keeps_safe_flows(
   claim every flow: Flow { is_safe(split, flow) == is_safe(whole, flow) }
 }
 
+// A range begins at this flow, when those that touch or overlap count as one.
+spec fn is_start(ranges: [ForbiddenRange], flow: Flow) -> Bool {
+  (any range in ranges { range.from == flow }) and not is_forbidden(ranges, flow)
+}
+
+// Returns the lowest flow, from `limit` up, at which a range begins. Ranges that touch or overlap
+// count as one.
+pub fn first_start_from(ranges: [ForbiddenRange], limit: GivenFlow) -> Flow? {
+  claim if result is some(start) { start >= limit and is_start(ranges, start) }
+  claim every flow: Flow {
+    if flow >= limit and is_start(ranges, flow) { result is some(start) and start <= flow }
+  }
+
+  rising = ranges.sorted_by(range => range.from)
+  var reach: Flow = limit - 0.001
+  for at, range in rising {
+    invariant reach >= limit - 0.001
+    invariant every done in rising[..at] { done.to <= reach }
+    invariant every flow: Flow {
+      if limit <= flow <= reach {
+        any below in ranges { below.from < flow <= below.to }
+      }
+    }
+
+    if range.from > reach { return range.from }
+    reach = max(reach, range.to)
+  }
+
+  none
+}
+
+// Splitting a range into two that touch leaves that answer as it was, in whatever order the ranges
+// are listed.
+pub proof fn splitting_keeps_first_start(
+  whole: [ForbiddenRange],
+  split: [ForbiddenRange],
+  others: [ForbiddenRange],
+  lower: ForbiddenRange,
+  upper: ForbiddenRange,
+  limit: GivenFlow,
+) {
+  require lower.to == upper.from
+  require is_permutation(whole, others + [ForbiddenRange { ..lower, to: upper.to }])
+  require is_permutation(split, others + [lower, upper])
+  claim first_start_from(split, limit) == first_start_from(whole, limit)
+
+  prove every flow: Flow { is_forbidden(split, flow) == is_forbidden(whole, flow) }
+  prove every flow: Flow { is_start(split, flow) == is_start(whole, flow) }
+}
+
 fn safe_flows(turbine: Turbine) -> List<Band> {
   claim every flow: Flow { covers(result, flow) == is_safe(turbine, flow) }
 
