@@ -8,7 +8,7 @@ import ./samples {
   canal_chain, canal_dam, francis_chain, francis_dam, hourly_chain, pond, twin_dam, two_dams, weir,
 }
 import ./small_chains { SmallChain, Width }
-import ./units { Flow, plain }
+import ./units { Flow, Metres, plain }
 
 const inflows = "step,Upper inflow,Lower inflow\n1,20,0\n2,20,0\n3,20,1\n"
 
@@ -477,6 +477,37 @@ test "a range may be below the least flow, or be joined to one that begins below
   with_tool(() => {
     expect run_weir(dams, steady(50, 2), [150, 190])
       == CommandResult { exit_code: 0, stdout: joined_ranges_csv }
+  })
+}
+
+// Runs Millrace, which is from 100 to 110 m, and then Highgate, which is from `bottom` to 120 m.
+fn run_millrace_first(bottom: Metres) -> CommandResult {
+  dams = [francis_dam("Millrace"), francis_dam("Highgate", bottom, 120)]
+  write_file("dams.json", francis_chain(dams))
+  write_file("in.csv", "step,Millrace inflow,Highgate inflow\n1,20,5\n")
+  write_file("plan.csv", "step,Millrace turbine,Highgate turbine\n1,20,25\n")
+  run_command("dams.json in.csv plan.csv --format csv")
+}
+
+test "a dam that's wholly above the one before it is refused" with scenarios {
+  with_tool(() => {
+    expect run_millrace_first(110.001) == CommandResult {
+      exit_code: 2,
+      stderr: "reservoir: dams.json: Highgate comes after Millrace, but its lowest level, 110.001 m, is above Millrace's highest, 110 m. Dams go from upstream to downstream\n",
+    }
+  })
+}
+
+const meeting_tables_csv = """
+  {csv_heading}
+  1,Millrace,20.000,0.000,20.000,20.000,0.000,0.000,0.000,1800000.000,105.000,50.000,10.000,10.000,20 | 0,,
+  1,Highgate,5.000,20.000,25.000,25.000,0.000,0.000,0.000,1800000.000,115.000,50.000,12.500,12.500,25 | 0,,
+
+  """
+
+test "tables of levels that just meet are accepted, whatever the tailwaters" with scenarios {
+  with_tool(() => {
+    expect run_millrace_first(110) == CommandResult { exit_code: 0, stdout: meeting_tables_csv }
   })
 }
 

@@ -6,7 +6,7 @@ import ./release { Limits, Release }
 import ./river { River }
 import ./tables { LevelPoint, LevelTable, PowerTable }
 import ./turbines { ForbiddenRange, Powerhouse, Turbine }
-import ./units { Flow, GivenFlow }
+import ./units { Flow, GivenFlow, Metres }
 
 // One turbine of 100 m³/s, which may not run between 40 and 60.
 pub const one_turbine: List<Band> = [Band { low: 0, high: 40 }, Band { low: 60, high: 100 }]
@@ -203,11 +203,11 @@ pub fn francis_chain(dams: [Text], forbidden: [(Flow, Flow)] = [(30, 70)]) -> Te
     """
 }
 
-// A dam for that file, with two turbines.
-pub fn francis_dam(name: Str = "Weir") -> Text {
+// A dam for that file, with two turbines. Its table of levels runs from `bottom` to `top`.
+pub fn francis_dam(name: Str = "Weir", bottom: Metres = 100, top: Metres = 110) -> Text {
   """
-    \{"name": "{name}", "initial_volume": 1800000, "initial_release": 20,
-    "levels": [\{"volume": 0, "level": 100}, \{"volume": 3600000, "level": 110}],
-    "tailwater_level": 55, "turbines": ["francis", "francis"], "min_flow": 0, "delay_minutes": 0}
+    \{"name": "{name}", "initial_volume": 1800000, "initial_release": 20, "delay_minutes": 0,
+    "levels": [\{"volume": 0, "level": {bottom}}, \{"volume": 3600000, "level": {top}}],
+    "tailwater_level": {top - 55}, "turbines": ["francis", "francis"], "min_flow": 0}
     """
 }
