@@ -41,7 +41,20 @@ data DamEntry {
   delay_minutes: Minutes,
 }
 
+// Water can get from one reservoir to the other without rising, at some levels in their tables.
+spec fn can_feed(above: Dam, below: Dam) -> Bool {
+  any from in above.levels {
+    any to in below.levels { from.level >= to.level }
+  }
+}
+
+spec fn runs_downhill(dams: [Dam]) -> Bool {
+  every at in 1..dams.size { can_feed(dams[at - 1], dams[at]) }
+}
+
 pub fn parse(text: Str) -> List<Dam> {
+  claim if succeeds { runs_downhill(result) }
+
   source = text.trim_prefix("\u{feff}")
   file = json.decode_strict<ChainFile>(source) catch e { fail located(e, source) }
   if file.dams.is_empty() { fail Problem { message: "there are no dams" } }

@@ -1,5 +1,5 @@
 import ./samples { francis_chain, francis_dam, two_dams }
-import ./units { Flow }
+import ./units { Flow, Metres }
 
 fn verdict(text: Str) -> Text {
   _ = parse(text) catch problem { return problem.message }
@@ -107,5 +107,34 @@ test "splitting a range changes neither whether it's refused nor why" (ranges: N
       split.push(NearRange { ..range, to: joint })
       expect verdict(chain_with(split)) == whole
     }
+  }
+}
+
+type Millimetres = Int where -3 <= it <= 3
+data SmallSite { levels: [Millimetres; 4], tailwater: Millimetres }
+
+// The reservoir only uses the middle of its table.
+fn SmallSite.entry(self, name: Str) -> Text {
+  levels = @levels.sorted().map(level => Metres.units(level))
+  points = [0, 1, 2, 3].map(at => "\{\"volume\": {at * 10}, \"level\": {levels[at]}}")
+  """
+    \{"name": "{name}", "levels": [{points.join(", ")}], "min_volume": 10, "max_volume": 20,
+    "initial_volume": 15, "initial_release": 0, "tailwater_level": {Metres.units(@tailwater)},
+    "turbines": [], "min_flow": 0, "delay_minutes": 0}
+    """
+}
+
+test "a chain is refused just if a dam's whole table is above that of the one before" (
+  sites: [SmallSite; 4],
+) {
+  uphill = [1, 2, 3].first_where(at => {
+    sites[at].levels.all(level => sites[at - 1].levels.all(earlier => level > earlier))
+  })
+
+  answer = verdict(francis_chain([0, 1, 2, 3].map(at => sites[at].entry("D{at}"))))
+  if uphill is some(at) {
+    expect answer.starts_with("D{at} comes after D{at - 1},")
+  } else {
+    expect answer == "accepted"
   }
 }
