@@ -24,6 +24,10 @@ the average over its step. [example/](example) has one of each file.
 **The dams** are in JSON, with `step_minutes`, `turbine_models` by name, and `dams` from upstream to
 downstream. Tables are read along straight lines between their points, and never beyond their ends.
 
+All levels share one datum, such as sea level. A chain is refused if the lowest level in a dam's table
+is above the highest in the table of the dam just before it. Equal is accepted, and tailwaters aren't
+compared. So a wrong order isn't detected where the tables meet or overlap.
+
 | A dam's field | Meaning |
 |-|-|
 | `name` | Names its columns in the other files |
@@ -160,13 +164,16 @@ Proved, for every step of every dam, in every run that finishes:
   head, and the dam's is their sum. It's never negative, and it's 0 if the turbines take no water.
   Energy is power times the step's hours. The sum and the energy have floating-point rounding.
 
-One part of reading the files is proved too: the search for a forbidden range that begins at or above
-a flow finds the lowest one, and finds nothing only if there's none. Splitting a range into two that
-touch doesn't change what it finds.
+Two checks of the dams' file are proved too:
+- **Order.** No chain is accepted in which a dam's whole table of levels is above that of the dam
+  just before it. The check of the order refuses no other chain.
+- **Ranges.** The search for a forbidden range that begins at or above a given flow finds the lowest
+  one, and finds nothing only if there's none. Splitting a range into two that touch doesn't change
+  what it finds.
 
 Only tested:
-- Reading the files, which includes matching columns, rows of limits and turbine models to dams,
-  and making that search from each model's last flow.
+- The rest of reading the files, which includes applying every file of limits, matching columns, rows
+  of limits and turbine models to dams, and refusing what that search finds from a model's last flow.
 - The verdict: each step's status, the report's last line and the exit code.
 - Printing: the tables, the sentences, each dam's totals and the tables of what failed or fell short.
 - The order in which turbines fill, which passed-over releases the reasons go on to, and which edge

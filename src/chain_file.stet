@@ -66,6 +66,7 @@ pub fn parse(text: Str) -> List<Dam> {
   }
 
   for name, model in file.turbine_models { model.check_ranges(name) }
+  check_order(dams)
 
   dams
 }
@@ -85,6 +86,24 @@ fn TurbineModel.check_ranges(self, name: Str) {
     message: "the turbine model {json.quote(name)} has a forbidden range that begins at "
       + "{plain(start)}, but its last flow is {plain(last_flow)}. "
       + "A range is for one turbine, not for a whole dam",
+  }
+}
+
+fn check_order(dams: [Dam]) {
+  claim succeeds == runs_downhill(dams)
+
+  for at in 1..dams.size {
+    above = dams[at - 1]
+    below = dams[at]
+    highest = above.levels[above.levels.size - 1].level
+    lowest = below.levels[0].level
+    if lowest > highest {
+      fail Problem {
+        message: "{below.name} comes after {above.name}, but its lowest level, {plain(lowest)} m, "
+          + "is above {above.name}'s highest, {plain(highest)} m. "
+          + "Dams go from upstream to downstream",
+      }
+    }
   }
 }
 

@@ -71,6 +71,11 @@ pub data SmallChain {
   dams: [SmallDam; 3],
   limits: [Rows; 3]?,               // for each dam, if there's a file of them
   withdrawals: [Withdrawals?; 3]?,  // optional twice, so that many chains have none at all
+} where may_follow(dams[0], dams[1]) and may_follow(dams[1], dams[2])
+
+// A dam that's wholly above the one before it is refused.
+fn may_follow(first: SmallDam, next: SmallDam) -> Bool {
+  next.bottom_level <= first.bottom_level + first.rises[0] + first.rises[1]
 }
 
 pub fn SmallChain.withdrawals_of(self, dam: Int) -> Withdrawals? { (try @withdrawals)[dam] }
