@@ -12,7 +12,9 @@ The ticket for withdrawals doesn't say what happens when a canal asks for more t
 1. All water is accounted for, to the litre, including what's still traveling when the run ends.
 2. No water is invented: a dam never releases water that it doesn't have, and none is withdrawn that
    isn't there.
-3. Released water reaches the next reservoir after its travel delay, no sooner and no later.
+3. Over a whole step, a reservoir receives exactly what left the dam above in the same span of time,
+   one travel delay earlier. It can use that water throughout the step, so the timing is exact only
+   if the delay is a whole number of steps.
 4. No turbine ever runs in a forbidden range, and the turbines' shares add up to the turbine flow.
 5. A request that obeys every rule is followed exactly. Any other becomes the nearest release that
    obeys them all, if there is one, and I'm told why.

@@ -40,7 +40,7 @@ compared. So a wrong order isn't detected where the tables meet or overlap.
 | `min_flow` | The least flow in the river below |
 | `ramp_up_per_hour`, `ramp_down_per_hour` | How fast that flow may change. Optional |
 | `max_spill` | The spillway's capacity. Optional |
-| `delay_minutes` | The travel time to the next reservoir, or out of the chain. It needn't be a whole number of steps |
+| `delay_minutes` | The travel time to the next reservoir, or out of the chain. It needn't be a whole number of steps, but see [How water travels](#how-water-travels) |
 
 | A turbine model's field | Meaning |
 |-|-|
@@ -75,6 +75,16 @@ bad row is refused by its file and line, even if it's never in force.
 `A to B` moves in a straight line, from A at the end of step `from` to B at the end of a later step
 `to`. A turbine that's out shows 0 in "each turbine", and the capacity, the forbidden flows and the
 sharing are those of the others alone.
+
+## How water travels
+Water that comes in during a step can be released throughout that step, however late in it that water
+really arrives. So a delay that isn't a whole number of steps is spread over two steps, which can
+hide a shortage, flatten a flood and bring part of it down a chain early. Steps that divide the delays
+avoid it.
+
+For example, a dam begins to spill 100, and that takes 18 hours to reach an empty reservoir whose
+minimum flow is 25. As one daily step, every rule is kept. As 24 hourly steps, the minimum flow fails
+for 18 hours.
 
 ## How water is withdrawn
 A withdrawal is taken after the step's inflow and arriving water have come in, and the release is
@@ -137,8 +147,9 @@ Proved, for every step of every dam, in every run that finishes:
   down the river in that step, and the reservoir can't give another litre a second without going
   below `min_volume`. The release is judged on the water that's left. Withdrawn water reaches neither
   the turbines nor the river.
-- **Time.** A step starts from the volume and the real outflow of the step before. A dam receives
-  exactly what left the dam above one travel delay earlier.
+- **Time.** A step starts from the volume and the real outflow of the step before. Over a whole step,
+  a dam receives exactly what left the dam above in the same span of time, one travel delay earlier.
+  That says nothing of when it arrives within the step.
 - **Ramps.** Each step is judged by its own allowance, as above. Over any stretch of steps, the
   allowances add up to the hourly rate times the hours, to within less than 0.001 m³/s.
 - **Limits.** Each step is judged by the rows in force, with overlaps settled as above, and by the

@@ -511,6 +511,37 @@ test "tables of levels that just meet are accepted, whatever the tailwaters" wit
   })
 }
 
+test "a daily step hides the 18 dry hours that steps which divide the delay show" with scenarios {
+  (step_count, exit_code, verdict) = each(
+    (1, 0, "Every rule was kept.\n"),
+    (4, 1, "A rule FAILED for 3 of 8.\n"),
+    (24, 1, "A rule FAILED for 18 of 48.\n"),
+  )
+  site = `
+    "levels": [{"volume": 0, "level": 100}, {"volume": 2e7, "level": 110}],
+    "tailwater_level": 50, "turbines": [], "initial_release": 0
+    `
+  dams = """
+    \{"step_minutes": {24 * 60 / step_count}, "dams": [
+      \{"name": "A", {site}, "initial_volume": 1e7, "min_flow": 0, "delay_minutes": {18 * 60}},
+      \{"name": "B", {site}, "initial_volume": 0, "min_flow": 25, "delay_minutes": 0}]}
+    """
+  var given = "step,A inflow,B inflow\n", plan = "step,A turbine,A spill,B turbine,B spill\n"
+  for step in 1..=step_count {
+    given.add("{step},0,0\n")
+    plan.add("{step},0,100,0,25\n")
+  }
+
+  with_tool(() => {
+    write_file("dams.json", dams)
+    write_file("in.csv", given)
+    write_file("plan.csv", plan)
+    result = run_command("dams.json in.csv plan.csv")
+    expect result.exit_code == exit_code
+    expect result.stdout.ends_with(verdict)
+  })
+}
+
 const drawdown_report = """
   Weir
   step  inflow  arriving   asked  turbine  asked   spill  overflow       volume    level    head   power  energy  each turbine
