@@ -1,12 +1,7 @@
 # Notes
 
 ## Open questions about the spec
-The ticket for withdrawals doesn't say what happens when a canal asks for more than there is.
-1. How far may it draw the reservoir down? Taking it all could invent water, against rule 2. For now
-   it stops at `min_volume`, as a release does, and `withdrawn` shows what it really got. A canal
-   whose intake is higher or lower than that would need a field of its own.
-2. Is a withdrawal that falls short a failed rule? For now it isn't, just as a request that there
-   isn't water for isn't one. It's reported, but it changes neither a step's status nor the exit code.
+None.
 
 ## Rules that must always hold
 1. All water is accounted for, to the litre, including what's still traveling when the run ends.
@@ -30,7 +25,8 @@ The ticket for withdrawals doesn't say what happens when a canal asks for more t
     no answer.
 12. Withdrawn water makes no power, and never reaches the river or the next reservoir.
 13. A withdrawal comes ahead of the schedule, the minimum flow, the ramps and the level limits. The
-    release is chosen, explained and judged on the water that's left.
+    release is chosen, explained and judged on the water that's left. A withdrawal stops at
+    `min_volume`, and a short one is reported but isn't a failed rule.
 14. Without a withdrawal column, withdrawals change no answer and cost no time.
 
 ## Other rules that a user would notice
