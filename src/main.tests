@@ -542,6 +542,32 @@ test "a daily step hides the 18 dry hours that steps which divide the delay show
   })
 }
 
+const blank_lines_csv = """
+  {csv_heading}
+  1,Weir,50.000,0.000,20.000,20.000,0.000,0.000,0.000,1908000.000,105.300,50.150,10.030,10.030,20 | 0,,
+  "2","Weir","50.000","0.000","150.000","100.000","0.000","0.000","0.000","1728000.000","104.800","50.050","50.050","50.050","100 | 0","changed","150 + 0 is 50 over the turbines' capacity of 100"
+  3,Weir,50.000,0.000,20.000,20.000,0.000,0.000,0.000,1836000.000,105.100,49.950,9.990,9.990,20 | 0,,
+
+  """
+
+test "lines of spaces and tabs are skipped in every CSV file" with scenarios {
+  with_francis_weir(() => {
+    write_file("in.csv", " \nstep,Weir inflow\n1,50\n\t\n2,50\n3,50\n  ")
+    write_file("plan.csv", "step,Weir turbine\r\n1,20\r\n \t \r\n2,150\r\n3,20\r\n  \r\n")
+    write_file("limits.csv", "\t\ndam,limit,from,to,value\n  \nWeir,turbine_out,2,3,2\n \n")
+    expect run_command("dams.json in.csv plan.csv --limits limits.csv --format csv")
+      == CommandResult { exit_code: 0, stdout: blank_lines_csv }
+  })
+}
+
+test "a line with a comma isn't blank, and its number counts those that are" with scenarios {
+  with_francis_weir(() => {
+    write_file("in.csv", "step,Weir inflow\n  \n1,50\n\t\n , \n2,50\n3,50\n")
+    expect run_command("dams.json in.csv plan.csv")
+      == CommandResult { exit_code: 2, stderr: "reservoir: in.csv: line 5: expected step 2\n" }
+  })
+}
+
 const drawdown_report = """
   Weir
   step  inflow  arriving   asked  turbine  asked   spill  overflow       volume    level    head   power  energy  each turbine
