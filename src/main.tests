@@ -568,6 +568,41 @@ test "a line with a comma isn't blank, and its number counts those that are" wit
   })
 }
 
+data BlankLine { place: u8, are_tabs: List<Bool> }
+data Layout { blanks: List<BlankLine>, has_mark: Bool, has_cr: Bool, has_last_ending: Bool }
+
+// Puts the blank lines into a file. They're empty unless `is_padded`.
+fn Layout.apply(self, text: Str, is_padded: Bool) -> Text {
+  var lines = text.lines().map(line => "{line}")
+  for blank in @blanks {
+    padding = blank.are_tabs.map(is_tab => if is_tab { "\t" } else { " " }).join("")
+    lines.insert(Int(blank.place) % (lines.size + 1), if is_padded { padding } else { "" })
+  }
+
+  mark = if @has_mark { "\u{feff}" } else { "" }
+  ending = if @has_cr { "\r\n" } else { "\n" }
+  "{mark}{lines.join(ending)}{if @has_last_ending { ending } else { "" }}"
+}
+
+test "spaces and tabs on an empty line change no answer, and no line's number" (
+  layout: Layout,
+  has_bad_row: Bool,
+) with scenarios {
+  limits = limits_text([`"Lower",turbine_out,1,2,2`, "Upper,min_flow,2,3,45"])
+  (name, good) = each(("in.csv", inflows), ("plan.csv", schedule), ("limits.csv", limits))
+  text = if has_bad_row { "{good} , \n" } else { "{good}" }
+  command = "dams.json in.csv plan.csv --limits limits.csv"
+  with_tool(() => {
+    write_file("limits.csv", limits)
+    write_file(name, layout.apply(text, is_padded: false))
+    expected = run_command(command)
+    expect expected.exit_code == if has_bad_row { 2 } else { 1 }
+
+    write_file(name, layout.apply(text, is_padded: true))
+    expect run_command(command) == expected
+  })
+}
+
 const drawdown_report = """
   Weir
   step  inflow  arriving   asked  turbine  asked   spill  overflow       volume    level    head   power  energy  each turbine
