@@ -66,8 +66,10 @@ None.
 - A level that's missed by less than half a millimetre fails by 0.001 m, though the level and the
   limit may be shown as equal. A limit that's halfway between two millimetres is shown as the higher.
 - Where rows of one level overlap, only the one that holds is named in a reason or a failure.
-- The limits may have spaces around a cell or a heading, blank lines and a byte-order mark, as the
-  other CSV files may. `A to A` is refused wherever `A to B` is.
+- Every CSV file may have spaces around a cell or a heading, blank lines and a byte-order mark. A
+  blank line has nothing but spaces and tabs, so one with a comma isn't blank. It's skipped even
+  before the header, though not inside a quoted cell, and it still counts in line numbers.
+- `A to A` is refused wherever `A to B` is.
 - An unknown field or column, a blank cell and a number with too many places are refused.
 - Input is limited to flows of 10,000,000 m³/s, levels within 100,000 m of zero, 1,000,000 MW for a
   turbine, 1,000,000 minutes for a step or a delay, and 10¹⁵ m³ of water in a run. Withdrawals

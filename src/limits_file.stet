@@ -1,6 +1,7 @@
 // Reads a CSV file of limits that change during a run.
 import csv
 import json
+import ./blank_lines
 import ./calendar { Row }
 import ./dam { Dam }
 import ./lines { GivenStep, Line, max_step }
@@ -16,7 +17,8 @@ pub fn add_rows(text: Str, edit dams: [Dam]) {
 }
 
 fn read_rows(text: Str, edit dams: [Dam]) {
-  var reader = csv.named_reader(text, ',')
+  source = blank_lines.emptied(text)
+  var reader = csv.named_reader(source, ',')
   reader.rename_columns(name => name.trim())
   if reader.names != header {
     fail Problem.on_line(reader.line, "the header has to be {header.join(",")}")

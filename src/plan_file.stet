@@ -1,6 +1,7 @@
 // Reads the two CSV files that have a row for each step: the inflows and the schedule.
 import csv
 import json
+import ./blank_lines
 import ./chain { DamPlan }
 import ./dam { Dam, Planned }
 import ./problem { Problem }
@@ -28,7 +29,8 @@ fn parse(text: Str, required: [Text], optional: [Text]) -> Sheet {
 }
 
 fn read_sheet(text: Str, required: [Text], optional: [Text]) -> Sheet {
-  var reader = csv.named_reader(text, ',')
+  source = blank_lines.emptied(text)
+  var reader = csv.named_reader(source, ',')
   reader.rename_columns(name => name.trim())
   check_headings(reader.names, required, optional)
 
