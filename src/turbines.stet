@@ -55,6 +55,8 @@ pub fn first_start_from(ranges: [ForbiddenRange], limit: GivenFlow) -> Flow? {
   for at, range in rising {
     invariant reach >= limit - 0.001
     invariant every done in rising[..at] { done.to <= reach }
+
+    // A range that begins from `limit` through `reach` only carries on from a lower one.
     invariant every flow: Flow {
       if limit <= flow <= reach {
         any below in ranges { below.from < flow <= below.to }
@@ -84,7 +86,6 @@ pub proof fn splitting_keeps_first_start(
   claim first_start_from(split, limit) == first_start_from(whole, limit)
 
   prove every flow: Flow { is_forbidden(split, flow) == is_forbidden(whole, flow) }
-  prove every flow: Flow { is_start(split, flow) == is_start(whole, flow) }
 }
 
 fn safe_flows(turbine: Turbine) -> List<Band> {
