@@ -5,62 +5,53 @@ None.
 
 ## Rules that must always hold
 1. All water is accounted for, to the litre, including what's still traveling when the run ends.
-2. No water is invented: a dam never releases water that it doesn't have, and none is withdrawn that
-   isn't there.
+2. No water is invented: a dam never releases water that it doesn't have.
 3. Over a whole step, a reservoir receives exactly what left the dam above in the same span of time,
    one travel delay earlier. It can use that water throughout the step, so the timing is exact only
    if the delay is a whole number of steps.
-4. No turbine ever runs in a forbidden range, and the turbines' shares add up to the turbine flow.
+4. No turbine ever runs in a forbidden range, and the turbines' shares add up to the turbine flow. A
+   turbine that's out takes no water and makes no power, even in a flood.
 5. A request that obeys every rule is followed exactly. Any other becomes the nearest release that
-   obeys them all, if there is one, and I'm told why.
-6. If no release obeys every rule, I'm told which rule failed and by how much, and no rule gives way
-   to a less important one.
+   obeys them all, if there is one, and the report says why.
+6. If no release obeys every rule, no rule gives way to a less important one. The report always says
+   which rules failed and by how much, and that includes any step that ends beyond a level in force.
 7. Over any stretch of steps, what a ramp allows differs from its hourly rate times the hours by
    less than 0.001 m³/s.
-8. Splitting a forbidden range into two that touch changes no answer, and never changes whether it's
+8. A withdrawal takes only the water that's there above `min_volume`, and that water makes no power
+   and never reaches the river or the next reservoir. It comes ahead of the schedule, the minimum
+   flow, the ramps and the level limits, so the release is chosen, explained and judged on the water
+   that's left. A short withdrawal is reported, but isn't a failed rule.
+9. Splitting a forbidden range into two that touch changes no answer, and never changes whether it's
    refused.
-9. A turbine that's out takes no water and makes no power, even in a flood.
-10. A step that ends beyond a level in force is always reported as failed.
-11. Reordering or repeating the rows of the limits, or dividing them among files in any order, changes
+10. Reordering or repeating the rows of the limits, or dividing them among files in any order, changes
     no answer.
-12. Withdrawn water makes no power, and never reaches the river or the next reservoir.
-13. A withdrawal comes ahead of the schedule, the minimum flow, the ramps and the level limits. The
-    release is chosen, explained and judged on the water that's left. A withdrawal stops at
-    `min_volume`, and a short one is reported but isn't a failed rule.
-14. Without a withdrawal column, withdrawals change no answer and cost no time.
 
 ## Other rules that a user would notice
-- "Nearest" is the change in turbine flow plus the change in spill. So a request inside a forbidden
-  range moves to the range's edge, and the difference is spilled only if another rule needs it.
+- A request inside a forbidden range moves to the range's edge, and the difference is spilled only if
+  another rule needs it.
 - Turbines that are scheduled at 0 may be started when a rule needs more flow. Only a `turbine_out`
   row keeps one off.
-- The turbines' capacity is named only when the request exceeds it. So if full turbines and a full
-  spillway can't keep the minimum flow, only the spillway is named.
-- Each step is judged alone. Water isn't held back for tomorrow's minimum flow, or drawn down ahead
-  of a flood, and the later failure is reported.
-- The tailwater is fixed. It doesn't rise with the release, or with the next reservoir.
-- A negative inflow or withdrawal is refused.
-- What a withdrawal didn't get isn't made up in a later step, and water isn't held back for
-  tomorrow's withdrawal.
+- The turbines' capacity is the sum of the last flows in their tables, even if those are forbidden.
+  It's named only when the request exceeds it. So if full turbines and a full spillway can't keep the
+  minimum flow, only the spillway is named.
+- Each step is judged alone. Water isn't held back for tomorrow's minimum flow or withdrawal, or drawn
+  down ahead of a flood, and the later failure is reported.
+- What a withdrawal didn't get isn't made up in a later step.
+- The tailwater is fixed. It doesn't rise with the release, or with the next reservoir. A dam with
+  turbines is refused if its tailwater is above its lowest level.
 - The water that's available is rounded down to whole litres a second, so a "dry" reservoir may keep
   a few m³. Nothing that's rounded off is lost.
 - A reservoir needs room for one litre a second for one step, which is 3.6 m³ with hourly steps.
-- Water that comes in during a step can be withdrawn or released in the same step.
 - The minimum flow and the ramps apply to the whole flow in the river: turbines, spill and overflow.
-  A ramp starts from what really flowed in the step before.
 - Nothing limits how fast turbines start or stop, and passing through a forbidden range between two
   steps isn't a breach.
 - A flow between 0 and a turbine's least flow is reported as a forbidden range. That gap isn't
   joined to a listed range, so a range that begins at the least flow leaves it safe, unless another
   listed range ends there.
-- The turbines' capacity is the sum of the last flows in their tables, even if those are forbidden.
 - In the middle of a forbidden range, the lower edge is called the nearest.
 - A rule's "worst step" is the first of those that are equally bad.
-- The volume and level shown are those at the end of the step. Power uses the head at the step's
-  mean volume.
-- A dam with turbines is refused if its tailwater is above its lowest level.
-- A level limit may be anywhere in the dam's table, even below `min_volume` or above `max_volume`.
-  One that the reservoir can't reach fails in every step.
+- A level limit may be below `min_volume` or above `max_volume`. One that the reservoir can't reach
+  fails in every step.
 - The releases that reasons are about are judged by their levels as any other is. Releasing more
   than would empty the reservoir, or less than would stop it overflowing, comes no closer to a level.
 - A level that's missed by less than half a millimetre fails by 0.001 m, though the level and the
@@ -70,7 +61,8 @@ None.
   blank line has nothing but spaces and tabs, so one with a comma isn't blank. It's skipped even
   before the header, though not inside a quoted cell, and it still counts in line numbers.
 - `A to A` is refused wherever `A to B` is.
-- An unknown field or column, a blank cell and a number with too many places are refused.
+- An unknown field or column, a blank cell, a number with too many places, and a negative inflow or
+  withdrawal are refused.
 - Input is limited to flows of 10,000,000 m³/s, levels within 100,000 m of zero, 1,000,000 MW for a
   turbine, 1,000,000 minutes for a step or a delay, and 10¹⁵ m³ of water in a run. Withdrawals
   neither add to that water nor take from it.
