@@ -132,6 +132,18 @@ doesn't use isn't saved for later.
 Each turbine, in the order listed, takes as much of the flow as it can while leaving the others a
 flow that's safe for them.
 
+## What to watch for
+- **Chasing a level can make a ramp fail later.** Each step is judged alone. So a release that rises
+  to meet a maximum level can empty the reservoir, and then fall faster than the ramp down allows,
+  though keeping to the schedule would have failed only the level.
+- **Equal minimum and maximum levels can fail by 0.001 m in every step,** since no whole litre a
+  second may land on that exact level. Leave some room between them.
+- **A CSV file that's cut inside its last number is still read,** since a file needn't end with a
+  newline. A minimum flow of 55 that's cut to 5 gives no warning. Nor does a file of limits that's
+  cut at the end of a row.
+- **Memory grows with the run, even for the summary.** Five years of five-minute steps at ten dams
+  take about 2 GB.
+
 ## What's proved, and what's tested
 The proofs cover the simulation, between reading the files and printing the report. They judge each
 step alone, and a release always means one in whole litres a second. The claims are on `run_all` in
