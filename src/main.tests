@@ -4,8 +4,9 @@ import random
 import server/scenarios { CommandResult, run_command, start_command, write_file }
 import ./model
 import ./model_report { unrounded }
+import ./planner_files { Files }
 import ./samples {
-  canal_chain, canal_dam, francis_chain, francis_dam, hourly_chain, pond, twin_dam, two_dams, weir,
+  canal_chain, canal_dam, francis_chain, francis_dam, hourly_chain, twin_dam, two_dams,
 }
 import ./small_chains { SmallChain, Width }
 import ./units { Flow, Metres, plain }
@@ -14,6 +15,34 @@ const inflows = "step,Upper inflow,Lower inflow\n1,20,0\n2,20,0\n3,20,1\n"
 
 // Upper is asked to rise too fast, into its forbidden range. Lower runs dry in step 2.
 const schedule = "step,Upper turbine,Lower turbine,Lower spill\n1,20,25,0\n2,70,25,0\n3,40,25,2\n"
+
+// Gives the scene a machine with these files on it, for a test that writes its own command line.
+pub fn with_files(files: Files, scene: fn()) {
+  var named: List<(Text, Text)> = [
+    ("dams.json", files.dams),
+    ("in.csv", files.inflows),
+    ("plan.csv", files.schedule),
+  ]
+  if files.limits is some(text) { named.push(("limits.csv", text)) }
+  named.extend(files.others)
+  scenarios.run(
+    main,
+    autostart: false,
+    files: named.map(((name, text)) => (name, text.bytes)),
+    scene,
+  )
+}
+
+// Runs the command once on these files, with `--limits limits.csv` if they have limits.
+pub fn run_tool(files: Files, options: Str = "") -> CommandResult {
+  limits = if files.limits is none { "" } else { "--limits limits.csv" }
+  var result: CommandResult? = none
+  with_files(files, () => {
+    result = run_command("dams.json in.csv plan.csv {limits} {options}")
+  })
+
+  result else panic("the scene ran")
+}
 
 fn with_tool(scene: fn()) {
   files = [("dams.json", two_dams), ("in.csv", inflows), ("plan.csv", schedule)]
@@ -97,7 +126,7 @@ test "the full report has every section" with scenarios {
   })
 }
 
-const csv_heading = "step,dam,inflow_m3s,arriving_m3s,asked_turbine_m3s,turbine_m3s,asked_spill_m3s,spill_m3s,overflow_m3s,volume_m3,level_m,head_m,power_mw,energy_mwh,each_turbine_m3s,status,notes"
+pub const csv_heading = "step,dam,inflow_m3s,arriving_m3s,asked_turbine_m3s,turbine_m3s,asked_spill_m3s,spill_m3s,overflow_m3s,volume_m3,level_m,head_m,power_mw,energy_mwh,each_turbine_m3s,status,notes"
 
 const expected_csv = """
   {csv_heading}
@@ -156,170 +185,7 @@ fn one_column(heading: Str, flows: [Flow]) -> Text {
   text
 }
 
-// Runs a chain whose only dam is called Weir.
-fn run_weir(dams: Str, inflow: [Flow], asked: [Flow], format: Str = "csv") -> CommandResult {
-  write_file("dams.json", dams)
-  write_file("in.csv", one_column("Weir inflow", inflow))
-  write_file("plan.csv", one_column("Weir turbine", asked))
-  run_command("dams.json in.csv plan.csv --format {format}")
-}
-
 fn steady(flow: Flow, steps: Size) -> List<Flow> { List.filled(steps, flow) }
-
-const pond_summary = """
-  Totals
-  dam    lowest  highest     last   turbines  spilled  overflowed  traveling  energy
-              m        m        m         m³       m³          m³         m³     MWh
-  Weir  100.280  101.000  100.280  2,160.000    0.000       0.000      0.000   0.303
-  all                                                                          0.303
-
-  Water balance, in m³
-  stored at the start       500.000
-  traveling at the start      0.000
-  inflow                  1,800.000
-  total in                2,300.000
-  stored at the end         140.000
-  traveling at the end        0.000
-  left the chain          2,160.000
-  total out               2,300.000
-  unaccounted for             0.000
-
-  119 of 150 releases departed from the schedule. Every rule was kept.
-
-  """
-
-test "a slow ramp reaches the schedule in short steps, before the pond is dry" with scenarios {
-  with_tool(() => {
-    expect run_weir(pond, steady(0.2, 150), steady(0.2, 150), "summary")
-      == CommandResult { exit_code: 0, stdout: pond_summary }
-  })
-}
-
-const pond_csv = """
-  {csv_heading}
-  "1","Weir","0.200","0.000","0.200","0.300","0.000","0.000","0.000","494.000","100.988","50.994","0.153","0.003","0.3","changed","0.2 + 0 leaves the river 0.1 below the 0.3 that the ramp down allows"
-  "2","Weir","0.200","0.000","0.200","0.299","0.000","0.000","0.000","488.060","100.976","50.982","0.152","0.003","0.299","changed","0.2 + 0 leaves the river 0.099 below the 0.299 that the ramp down allows"
-  "3","Weir","0.200","0.000","0.200","0.298","0.000","0.000","0.000","482.180","100.964","50.970","0.152","0.003","0.298","changed","0.2 + 0 leaves the river 0.098 below the 0.298 that the ramp down allows"
-  "4","Weir","0.200","0.000","0.200","0.297","0.000","0.000","0.000","476.360","100.953","50.959","0.151","0.003","0.297","changed","0.2 + 0 leaves the river 0.097 below the 0.297 that the ramp down allows"
-  "5","Weir","0.200","0.000","0.200","0.296","0.000","0.000","0.000","470.600","100.941","50.947","0.151","0.003","0.296","changed","0.2 + 0 leaves the river 0.096 below the 0.296 that the ramp down allows"
-  "6","Weir","0.200","0.000","0.200","0.295","0.000","0.000","0.000","464.900","100.930","50.936","0.150","0.003","0.295","changed","0.2 + 0 leaves the river 0.095 below the 0.295 that the ramp down allows"
-  "7","Weir","0.200","0.000","0.200","0.295","0.000","0.000","0.000","459.200","100.918","50.924","0.150","0.003","0.295","changed","0.2 + 0 leaves the river 0.095 below the 0.295 that the ramp down allows"
-  "8","Weir","0.200","0.000","0.200","0.294","0.000","0.000","0.000","453.560","100.907","50.913","0.150","0.002","0.294","changed","0.2 + 0 leaves the river 0.094 below the 0.294 that the ramp down allows"
-
-  """
-
-test "a ramp of under a litre a second for each step moves in some steps" with scenarios {
-  with_tool(() => {
-    expect run_weir(pond, steady(0.2, 8), steady(0.2, 8))
-      == CommandResult { exit_code: 0, stdout: pond_csv }
-  })
-}
-
-const unsaved_allowance_csv = """
-  {csv_heading}
-  1,Weir,20.000,0.000,6.666,6.666,0.000,0.000,0.000,504000.200,105.040,55.020,3.668,0.306,6.666,,
-  2,Weir,20.000,0.000,13.333,13.333,0.000,0.000,0.000,506000.300,105.060,55.050,7.340,0.612,13.333,,
-  3,Weir,20.000,0.000,20.000,20.000,0.000,0.000,0.000,506000.300,105.060,55.060,11.012,0.918,20,,
-  4,Weir,20.000,0.000,20.000,20.000,0.000,0.000,0.000,506000.300,105.060,55.060,11.012,0.918,20,,
-  5,Weir,20.000,0.000,20.000,20.000,0.000,0.000,0.000,506000.300,105.060,55.060,11.012,0.918,20,,
-  "6","Weir","20.000","0.000","50.000","26.667","0.000","0.000","0.000","504000.200","105.040","55.050","14.680","1.223","26.667","changed","50 + 0 leaves the river 23.333 above the 26.667 that the ramp up allows"
-  "7","Weir","20.000","0.000","0.000","20.001","0.000","0.000","0.000","503999.900","105.040","55.040","11.009","0.917","20.001","changed","0 + 0 leaves the river 20.001 below the 20.001 that the ramp down allows"
-
-  """
-
-test "a step may use all of its own allowance, and none that earlier steps left" with scenarios {
-  dams = weir(5, 500_000, 0, ramps: `"ramp_up_per_hour": 80, "ramp_down_per_hour": 80,`)
-  with_tool(() => {
-    expect run_weir(dams, steady(20, 7), [6.666, 13.333, 20, 20, 20, 50, 0])
-      == CommandResult { exit_code: 0, stdout: unsaved_allowance_csv }
-  })
-}
-
-const failed_ramp_csv = """
-  {csv_heading}
-  1,Weir,0.000,0.000,30.000,30.000,0.000,0.000,0.000,3000.000,100.030,50.075,15.023,1.252,30,,
-  "2","Weir","0.000","0.000","30.000","10.000","0.000","0.000","0.000","0.000","100.000","50.015","5.002","0.417","10","FAILED","30 + 0 is 20 more than the 10 that there's water for. FAILED ramp down: 10 + 0 leaves the river 13.333 below the 23.333 that the ramp down allows"
-
-  """
-
-test "a ramp that fails is measured against that step's allowance" with scenarios {
-  dams = weir(5, 12_000, 30, ramps: `"ramp_down_per_hour": 80,`)
-  with_tool(() => {
-    expect run_weir(dams, [0, 0], [30, 30])
-      == CommandResult { exit_code: 1, stdout: failed_ramp_csv }
-  })
-}
-
-const fastest_ramp_summary = """
-  Totals
-  dam    lowest  highest     last     turbines  spilled  overflowed  traveling  energy
-              m        m        m           m³       m³          m³         m³     MWh
-  Weir  102.000  106.200  102.000  600,000.000    0.000       0.000      0.000  90.917
-  all                                                                           90.917
-
-  Water balance, in m³
-  stored at the start     500,000.000
-  traveling at the start        0.000
-  inflow                  300,000.000
-  total in                800,000.000
-  stored at the end       200,000.000
-  traveling at the end          0.000
-  left the chain          600,000.000
-  total out               800,000.000
-  unaccounted for               0.000
-
-  0 of 20 releases departed from the schedule. Every rule was kept.
-
-  """
-
-// By step 16, the rate in litres a second times the seconds so far doesn't fit in 64 bits.
-test "the fastest ramps run for many of the longest steps" with scenarios {
-  dams = weir(1_000_000, 500_000, 0, ramps: `"ramp_up_per_hour": 1e7, "ramp_down_per_hour": 1e7,`)
-  asked = List.filled_by(20, at => Flow.units(1 - at % 2))
-  with_tool(() => {
-    expect run_weir(dams, steady(0.001, 5) + steady(0, 15), asked, "summary")
-      == CommandResult { exit_code: 0, stdout: fastest_ramp_summary }
-  })
-}
-
-const touching_ranges_csv = """
-  {csv_heading}
-  "1","Weir","50.000","0.000","48.000","30.000","0.000","0.000","0.000","572000.000","105.720","55.360","16.608","16.608","30","changed","48 + 0 is 18 inside a forbidden range of the turbines, whose nearest edge is 30"
-  "2","Weir","50.000","0.000","50.000","30.000","0.000","0.000","0.000","644000.000","106.440","56.080","16.824","16.824","30","changed","50 + 0 is 20 inside a forbidden range of the turbines, whose nearest edge is 30"
-  "3","Weir","50.000","0.000","59.000","70.000","0.000","0.000","0.000","572000.000","105.720","56.080","39.256","39.256","70","changed","59 + 0 is 11 inside a forbidden range of the turbines, whose nearest edge is 70"
-  4,Weir,50.000,0.000,30.000,30.000,0.000,0.000,0.000,644000.000,106.440,56.080,16.824,16.824,30,,
-  5,Weir,50.000,0.000,70.000,70.000,0.000,0.000,0.000,572000.000,105.720,56.080,39.256,39.256,70,,
-
-  """
-
-test "a request in two ranges that touch moves to an outer edge" with scenarios {
-  dams = weir(60, 500_000, 0, forbidden: `[{"from": 50, "to": 70}, {"from": 30, "to": 50}]`)
-  with_tool(() => {
-    expect run_weir(dams, steady(50, 5), [48, 50, 59, 30, 70])
-      == CommandResult { exit_code: 0, stdout: touching_ranges_csv }
-  })
-}
-
-const shared_around_ranges_csv = """
-  {csv_heading}
-  1,Weir,150.000,0.000,150.000,150.000,0.000,0.000,0.000,500000.000,105.000,55.000,82.500,82.500,80 | 70,,
-  2,Weir,150.000,0.000,160.000,160.000,0.000,0.000,0.000,464000.000,104.640,54.820,87.712,87.712,90 | 70,,
-  3,Weir,150.000,0.000,190.000,190.000,0.000,0.000,0.000,320000.000,103.200,53.920,102.448,102.448,100 | 90,,
-  4,Weir,150.000,0.000,190.001,190.001,0.000,0.000,0.000,175996.400,101.760,52.480,99.713,99.713,100 | 90.001,,
-
-  """
-
-test "no turbine's share is where ranges touch, but it may be in the least gap" with scenarios {
-  forbidden = `
-    [{"from": 30, "to": 50}, {"from": 50, "to": 60}, {"from": 60, "to": 70},
-     {"from": 80, "to": 90}, {"from": 90.001, "to": 95}]
-    `
-  dams = weir(60, 500_000, 0, forbidden: forbidden, turbines: `["t", "t"]`)
-  with_tool(() => {
-    expect run_weir(dams, steady(150, 4), [150, 160, 190, 190.001])
-      == CommandResult { exit_code: 0, stdout: shared_around_ranges_csv }
-  })
-}
 
 fn limits_text(rows: [Text]) -> Text { "dam,limit,from,to,value\n{rows.join("\n")}\n" }
 
@@ -461,22 +327,6 @@ test "a forbidden range that begins at or above the last flow is refused" with s
       exit_code: 2,
       stderr: "reservoir: dams.json: the turbine model \"francis\" has a forbidden range that begins at {plain(from)}, but its last flow is 100. A range is for one turbine, not for a whole dam\n",
     }
-  })
-}
-
-const joined_ranges_csv = """
-  {csv_heading}
-  1,Weir,50.000,0.000,150.000,150.000,0.000,0.000,0.000,1440000.000,104.000,49.500,74.250,74.250,90 | 60,,
-  "2","Weir","50.000","0.000","190.000","180.000","0.000","0.000","0.000","972000.000","102.700","48.350","87.030","87.030","90 | 90","changed","190 + 0 is 10 inside a forbidden range of the turbines, whose nearest edge is 180"
-
-  """
-
-test "a range may be below the least flow, or be joined to one that begins below the last"
-    with scenarios {
-  dams = francis_chain([francis_dam()], [(110, 160), (0, 5), (90, 110), (150, 170)])
-  with_tool(() => {
-    expect run_weir(dams, steady(50, 2), [150, 190])
-      == CommandResult { exit_code: 0, stdout: joined_ranges_csv }
   })
 }
 
@@ -1161,7 +1011,7 @@ test "damaged limits are refused with a line or run, and never crash" (position:
   })
 }
 
-fn with_files(small: SmallChain, scene: fn()) {
+fn with_small_files(small: SmallChain, scene: fn()) {
   with_tool(() => {
     write_file("dams.json", small.dams_file())
     write_file("in.csv", small.inflows_file())
@@ -1178,7 +1028,7 @@ fn run_small(small: SmallChain, format: Str = "full") -> CommandResult {
 
 test "a generated chain's files are accepted, and its water is accounted for" (small: SmallChain)
     with scenarios {
-  with_files(small, () => {
+  with_small_files(small, () => {
     result = run_small(small, "summary")
     expect result.stderr == ""
     expect result.stdout.lines().any(line => line.words().list() == ["unaccounted", "for", "0.000"])
@@ -1187,7 +1037,7 @@ test "a generated chain's files are accepted, and its water is accounted for" (s
 
 test "the CSV agrees with a model that tries every release" (small: SmallChain) with scenarios {
   run = model.run(small)
-  with_files(small, () => {
+  with_small_files(small, () => {
     result = run_small(small, "csv")
     expect (result.exit_code, result.stderr) == (model_report.exit_code(run), "")
 
@@ -1202,7 +1052,7 @@ test "the CSV agrees with a model that tries every release" (small: SmallChain) 
 }
 
 test "splitting forbidden ranges changes no answer" (small: SmallChain, cut: Width) with scenarios {
-  with_files(small, () => {
+  with_small_files(small, () => {
     whole = run_small(small)
     write_file("dams.json", small.dams_file(cut))
     expect whole.stderr == ""
@@ -1215,7 +1065,7 @@ test "reordering or repeating rows changes no answer" (small: SmallChain, seed: 
   var rng = random.new(seed), rows = small.limit_lines()
   for row in small.limit_lines() { rows.grow_by(rng.below(3), row) }
   rng.shuffle(edit rows)
-  with_files(small, () => {
+  with_small_files(small, () => {
     first = run_small(small)
     write_file("limits.csv", limits_text(rows))
     expect first.stderr == ""
@@ -1234,7 +1084,7 @@ test "dividing the rows among files, in any order, changes no answer" (
   var files = List.filled(file_count, List<Text>())
   rng.shuffle(edit rows)
   for row in rows { files[rng.below(file_count)].push(row) }
-  with_files(small, () => {
+  with_small_files(small, () => {
     var command: Text = "dams.json in.csv plan.csv"
     for at, part in files {
       write_file("part{at}.csv", limits_text(part))
@@ -1259,7 +1109,7 @@ test "the report and the summary agree with the model" (small: SmallChain, is_fu
     model_report.summary_lines(small, run)
   }
 
-  with_files(small, () => {
+  with_small_files(small, () => {
     result = run_small(small, format)
     expect (result.exit_code, result.stderr) == (model_report.exit_code(run), "")
 

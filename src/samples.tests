@@ -100,43 +100,6 @@ pub const two_dams = `
   }
   `
 
-// A file with one small pond, which has one-minute steps and a slow ramp down.
-pub const pond = `
-  {
-    "step_minutes": 1,
-    "turbine_models": {
-      "t": {"power": {"flows": [0, 1], "heads": [40, 60], "megawatts": [[0, 0.4], [0, 0.6]]}}
-    },
-    "dams": [{
-      "name": "Weir",
-      "levels": [{"volume": 0, "level": 100}, {"volume": 1000, "level": 102}],
-      "initial_volume": 500, "initial_release": 0.3, "ramp_down_per_hour": 0.05,
-      "tailwater_level": 50, "turbines": ["t"], "min_flow": 0, "delay_minutes": 0
-    }]
-  }
-  `
-
-// A file with one dam, whose turbines take up to 100 m³/s each. `ramps` is more of the dam's
-// fields.
-pub fn weir(
-  step_minutes: Int,
-  initial_volume: Int,
-  initial_release: Int,
-  ramps: Str = "",
-  forbidden: Str = "[]",
-  turbines: Str = `["t"]`,
-) -> Text {
-  power = `{"flows": [0, 100], "heads": [40, 60], "megawatts": [[0, 40], [0, 60]]}`
-  """
-    \{"step_minutes": {step_minutes},
-    "turbine_models": \{"t": \{"power": {power}, "forbidden": {forbidden}}},
-    "dams": [\{"name": "Weir",
-      "levels": [\{"volume": 0, "level": 100}, \{"volume": 1e6, "level": 110}],
-      "initial_volume": {initial_volume}, "initial_release": {initial_release}, {ramps}
-      "tailwater_level": 50, "turbines": {turbines}, "min_flow": 0, "delay_minutes": 0}]}
-    """
-}
-
 // A file with hourly steps, a big turbine that vibrates from 30 to 70 m³/s, and a small one.
 pub fn hourly_chain(dams: [Text]) -> Text {
   models = `
