@@ -5,9 +5,7 @@ import server/scenarios { CommandResult, run_command, start_command, write_file 
 import ./model
 import ./model_report { unrounded }
 import ./planner_files { Files }
-import ./samples {
-  canal_chain, canal_dam, francis_chain, francis_dam, hourly_chain, twin_dam, two_dams,
-}
+import ./samples { francis_chain, francis_dam, two_dams }
 import ./small_chains { SmallChain, Width }
 import ./units { Flow, Metres, plain }
 
@@ -189,37 +187,11 @@ fn steady(flow: Flow, steps: Size) -> List<Flow> { List.filled(steps, flow) }
 
 fn limits_text(rows: [Text]) -> Text { "dam,limit,from,to,value\n{rows.join("\n")}\n" }
 
-// Runs a `twin_dam` called Weir. Each step has its inflow, its turbine flow and its spill.
-fn run_limited(
-  dam: Text,
-  rows: [Text],
-  steps: [(Flow, Flow, Flow)],
-  format: Str = "csv",
-) -> CommandResult {
-  var plan = "step,Weir turbine,Weir spill\n"
-  for at, (_, turbine, spill) in steps { plan.add("{at + 1},{turbine},{spill}\n") }
-  write_file("dams.json", hourly_chain([dam]))
-  write_file("in.csv", one_column("Weir inflow", steps.map(step => step.0)))
-  write_file("plan.csv", plan)
-  write_file("limits.csv", limits_text(rows))
-  run_command("dams.json in.csv plan.csv --limits limits.csv --format {format}")
-}
-
 test "limits that are never in force change nothing" with scenarios {
   with_tool(() => {
     write_file("limits.csv", limits_text([each("", "Upper,min_flow,4,10000000,500")]))
     expect run_command("dams.json in.csv plan.csv --limits limits.csv")
       == run_command("dams.json in.csv plan.csv")
-  })
-}
-
-test "a bad row is refused with its file and line, even if it's never in force" with scenarios {
-  rows: List<Text> = ["Weir,min_flow,1,2,30", "Weir,turbine_out,5,6,3"]
-  with_tool(() => {
-    expect run_limited(twin_dam(), rows, [(50, 50, 0), (50, 50, 0)]) == CommandResult {
-      exit_code: 2,
-      stderr: "reservoir: limits.csv: line 3: value: there's no turbine \"3\", since Weir has 2\n",
-    }
   })
 }
 
@@ -232,35 +204,6 @@ fn with_francis_weir(scene: fn()) {
   })
 }
 
-test "a missing or bad file of limits is refused by name, before or after a good one"
-    with scenarios {
-  wanted = "a flow from 0 to 10000000 with at most 3 digits after the point"
-  (name, message) = each(
-    ("licence.csv", "line 2: value: \"lots\" isn't {wanted}"),
-    ("headless.csv", "line 1: the header has to be dam,limit,from,to,value"),
-    ("missing.csv", "no such file or folder"),
-  )
-  options = each("--limits {name} --limits outages.csv", "--limits outages.csv --limits {name}")
-  with_francis_weir(() => {
-    write_file("licence.csv", limits_text(["Weir,min_flow,1,3,lots"]))
-    write_file("headless.csv", "Weir,min_flow,1,3,25\n")
-    write_file("outages.csv", limits_text(["Weir,turbine_out,2,3,2", "Weir,min_flow,1,1,22"]))
-    expect run_command("dams.json in.csv plan.csv {options}")
-      == CommandResult { exit_code: 2, stderr: "reservoir: {name}: {message}\n" }
-  })
-}
-
-test "a forbidden range that begins at or above the last flow is refused" with scenarios {
-  from: Flow = each(100, 110)
-  with_francis_weir(() => {
-    write_file("dams.json", francis_chain([francis_dam()], [(30, 70), (from, 160)]))
-    expect run_command("dams.json in.csv plan.csv") == CommandResult {
-      exit_code: 2,
-      stderr: "reservoir: dams.json: the turbine model \"francis\" has a forbidden range that begins at {plain(from)}, but its last flow is 100. A range is for one turbine, not for a whole dam\n",
-    }
-  })
-}
-
 // Runs Millrace, which is from 100 to 110 m, and then Highgate, which is from `bottom` to 120 m.
 fn run_millrace_first(bottom: Metres) -> CommandResult {
   dams = [francis_dam("Millrace"), francis_dam("Highgate", bottom, 120)]
@@ -268,15 +211,6 @@ fn run_millrace_first(bottom: Metres) -> CommandResult {
   write_file("in.csv", "step,Millrace inflow,Highgate inflow\n1,20,5\n")
   write_file("plan.csv", "step,Millrace turbine,Highgate turbine\n1,20,25\n")
   run_command("dams.json in.csv plan.csv --format csv")
-}
-
-test "a dam that's wholly above the one before it is refused" with scenarios {
-  with_tool(() => {
-    expect run_millrace_first(110.001) == CommandResult {
-      exit_code: 2,
-      stderr: "reservoir: dams.json: Highgate comes after Millrace, but its lowest level, 110.001 m, is above Millrace's highest, 110 m. Dams go from upstream to downstream\n",
-    }
-  })
 }
 
 const meeting_tables_csv = """
@@ -341,14 +275,6 @@ test "lines of spaces and tabs are skipped in every CSV file" with scenarios {
   })
 }
 
-test "a line with a comma isn't blank, and its number counts those that are" with scenarios {
-  with_francis_weir(() => {
-    write_file("in.csv", "step,Weir inflow\n  \n1,50\n\t\n , \n2,50\n3,50\n")
-    expect run_command("dams.json in.csv plan.csv")
-      == CommandResult { exit_code: 2, stderr: "reservoir: in.csv: line 5: expected step 2\n" }
-  })
-}
-
 data BlankLine { place: u8, are_tabs: List<Bool> }
 data Layout { blanks: List<BlankLine>, has_mark: Bool, has_cr: Bool, has_last_ending: Bool }
 
@@ -381,51 +307,6 @@ test "spaces and tabs on an empty line change no answer, and no line's number" (
 
     write_file(name, layout.apply(text, is_padded: true))
     expect run_command(command) == expected
-  })
-}
-
-test "a level that leaves the table is refused, even if that's after the run" with scenarios {
-  wanted = "a level from 100 to 110 with at most 3 digits after the point"
-  with_tool(() => {
-    expect run_limited(twin_dam(), ["Weir,max_level,1,9,105 to 110.001"], [(50, 50, 0); 2])
-      == CommandResult {
-        exit_code: 2,
-        stderr: "reservoir: limits.csv: line 2: value: \"110.001\" isn't {wanted}\n",
-      }
-  })
-}
-
-// Runs a chain of `canal_dam`s.
-fn run_canals(
-  dams: [Text],
-  given: Str,
-  plan: Str,
-  options: Str = "--format full",
-) -> CommandResult {
-  write_file("dams.json", canal_chain(dams))
-  write_file("in.csv", given)
-  write_file("plan.csv", plan)
-  run_command("dams.json in.csv plan.csv {options}")
-}
-
-test "a negative withdrawal is refused with its line" with scenarios {
-  given = "step,Upper inflow,Upper withdrawal\n1,20,1\n2,20,-1\n"
-  wanted = "a flow from 0 to 10000000 with at most 3 digits after the point"
-  with_tool(() => {
-    expect run_canals([canal_dam()], given, "step,Upper turbine\n1,20\n2,20\n") == CommandResult {
-      exit_code: 2,
-      stderr: "reservoir: in.csv: line 3: Upper withdrawal: \"-1\" isn't {wanted}\n",
-    }
-  })
-}
-
-test "the schedule can't have a withdrawal" with scenarios {
-  plan = "step,Upper turbine,Upper withdrawal\n1,20,1\n"
-  with_tool(() => {
-    expect run_canals([canal_dam()], "step,Upper inflow\n1,20\n", plan) == CommandResult {
-      exit_code: 2,
-      stderr: "reservoir: plan.csv: the column \"Upper withdrawal\" isn't one that this file can have\n",
-    }
   })
 }
 

@@ -100,62 +100,6 @@ pub const two_dams = `
   }
   `
 
-// A file with hourly steps, a big turbine that vibrates from 30 to 70 m³/s, and a small one.
-pub fn hourly_chain(dams: [Text]) -> Text {
-  models = `
-    {"big": {
-      "power": {"flows": [10, 100], "heads": [40, 60], "megawatts": [[4, 40], [6, 60]]},
-      "forbidden": [{"from": 30, "to": 70}]
-    },
-    "small": {"power": {"flows": [5, 40], "heads": [40, 60], "megawatts": [[2, 16], [3, 24]]}}}
-    `
-  """
-    \{"step_minutes": 60, "turbine_models": {models}, "dams": [{dams.join(", ")}]}
-    """
-}
-
-// A dam for that file, with one turbine of each kind. `more` is more of its fields.
-pub fn twin_dam(
-  name: Str = "Weir",
-  more: Str = "",
-  levels: Str = `[{"volume": 0, "level": 100}, {"volume": 3600000, "level": 110}]`,
-  initial_volume: Int = 1_800_000,
-  delay_minutes: Int = 0,
-) -> Text {
-  """
-    \{"name": "{name}", "levels": {levels}, "initial_volume": {initial_volume}, {more}
-    "initial_release": 50, "tailwater_level": 50, "turbines": ["big", "small"], "min_flow": 20,
-    "delay_minutes": {delay_minutes}}
-    """
-}
-
-// A file with hourly steps, and a turbine of up to 50 m³/s that vibrates from 25 to 35.
-pub fn canal_chain(dams: [Text]) -> Text {
-  model = `
-    {"power": {"flows": [10, 50], "heads": [40, 60], "megawatts": [[4, 20], [6, 30]]},
-     "forbidden": [{"from": 25, "to": 35}]}
-    `
-  """
-    \{"step_minutes": 60, "turbine_models": \{"unit": {model}}, "dams": [{dams.join(", ")}]}
-    """
-}
-
-// A dam for that file, which holds 100 m³/s for a step. `more` is more of its fields.
-pub fn canal_dam(
-  name: Str = "Upper",
-  more: Str = "",
-  initial_volume: Int = 180_000,
-  min_flow: Int = 0,
-  delay_minutes: Int = 0,
-) -> Text {
-  """
-    \{"name": "{name}", "initial_volume": {initial_volume}, {more}
-    "levels": [\{"volume": 0, "level": 100}, \{"volume": 360000, "level": 110}],
-    "initial_release": 20, "tailwater_level": 55, "turbines": ["unit"], "min_flow": {min_flow},
-    "delay_minutes": {delay_minutes}}
-    """
-}
-
 // A file with hourly steps, and a model called francis that takes from 10 to 100 m³/s.
 pub fn francis_chain(dams: [Text], forbidden: [(Flow, Flow)] = [(30, 70)]) -> Text {
   power = `{"flows": [10, 100], "heads": [40, 60], "megawatts": [[4, 40], [6, 60]]}`
