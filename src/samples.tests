@@ -2,6 +2,7 @@
 import ./bands { Band }
 import ./dam { Dam, Planned }
 import ./gauge { Gauge }
+import ./planner_files { Files }
 import ./release { Limits, Release }
 import ./river { River }
 import ./tables { LevelPoint, LevelTable, PowerTable }
@@ -69,7 +70,8 @@ pub fn planned(
   Planned { inflow, withdrawal, asked: Release { turbine, spill } }
 }
 
-// A file with two dams, the first of which has every optional field.
+// A file with two dams, the first of which has every optional field. It's written by hand, since
+// tests name its lines and edit its text. Write any other with `planner_files.dams_file`.
 pub const two_dams = `
   {
     "step_minutes": 60,
@@ -99,6 +101,13 @@ pub const two_dams = `
     ]
   }
   `
+
+// Upper is asked to rise too fast, into its forbidden range. Lower runs dry in step 2.
+pub const two_dam_files = Files {
+  dams: two_dams,
+  inflows: "step,Upper inflow,Lower inflow\n1,20,0\n2,20,0\n3,20,1\n",
+  schedule: "step,Upper turbine,Lower turbine,Lower spill\n1,20,25,0\n2,70,25,0\n3,40,25,2\n",
+}
 
 // A file with hourly steps, and a model called francis that takes from 10 to 100 m³/s.
 pub fn francis_chain(dams: [Text], forbidden: [(Flow, Flow)] = [(30, 70)]) -> Text {

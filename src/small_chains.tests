@@ -1,6 +1,7 @@
 // Chains that are small enough for a model to try every release, and the files that describe them.
 // Flows are in litres a second, volumes in litres and levels in millimetres.
 import json
+import ./planner_files { Files, limits_csv }
 
 pub const step_count = 4
 
@@ -219,7 +220,7 @@ fn sheet(columns: [Column]) -> Text {
 }
 
 // The columns aren't in the order of the dams.
-pub fn SmallChain.inflows_file(self) -> Text {
+fn SmallChain.inflows_file(self) -> Text {
   var columns = [2, 0, 1].map(at => @column(at, "inflow", step => step.inflow))
   for at, name in dam_names {
     flows = @withdrawals_of(at) else continue
@@ -230,7 +231,7 @@ pub fn SmallChain.inflows_file(self) -> Text {
 }
 
 // A dam that never spills has no column for it.
-pub fn SmallChain.schedule_file(self) -> Text {
+fn SmallChain.schedule_file(self) -> Text {
   spills = [0, 1, 2].map(at => @column(at, "spill", step => step.spill))
   turbines = [1, 2, 0].map(at => @column(at, "turbine", step => step.turbine))
   sheet(spills.filter(column => column.flows.sum() > 0) + turbines)
@@ -259,4 +260,13 @@ pub fn SmallChain.limit_lines(self) -> List<Text> {
 
     "{quoted(dam_names[at])},{limit},{row.from()},{row.to()},{value}"
   }))
+}
+
+pub fn SmallChain.files(self) -> Files {
+  Files {
+    dams: @dams_file(),
+    inflows: @inflows_file(),
+    schedule: @schedule_file(),
+    limits: if @limits is none { none } else { limits_csv(@limit_lines()) },
+  }
 }
