@@ -1,4 +1,5 @@
-import ./samples { francis_chain, francis_dam, two_dams }
+import ./planner_files { Point, TestDam, dams_file, turbine_model }
+import ./samples { two_dams }
 import ./units { Flow, Metres }
 
 fn verdict(text: Str) -> Text {
@@ -76,8 +77,9 @@ type NearRanges = List<NearRange> where it.size <= 5
 fn flow_at(offset: Int) -> Flow { Flow.units(100_000 + offset) }
 
 fn chain_with(ranges: [NearRange], is_used: Bool = true) -> Text {
-  dam = if is_used { francis_dam() } else { francis_dam().replace(`"francis", "francis"`, "") }
-  francis_chain([dam], ranges.map(range => (flow_at(range.from), flow_at(range.to))))
+  dam = if is_used { TestDam {} } else { TestDam { turbines: [] } }
+  forbidden = ranges.map(range => (flow_at(range.from), flow_at(range.to)))
+  dams_file([dam], [("francis", turbine_model(10, 100, forbidden))])
 }
 
 test "a range is accepted just if vibration is unbroken from below the last flow up to it" (
@@ -114,14 +116,18 @@ type Millimetres = Int where -3 <= it <= 3
 data SmallSite { levels: [Millimetres; 4], tailwater: Millimetres }
 
 // The reservoir only uses the middle of its table.
-fn SmallSite.entry(self, name: Str) -> Text {
+fn SmallSite.named(self, name: Str) -> TestDam {
   levels = @levels.sorted().map(level => Metres.units(level))
-  points = [0, 1, 2, 3].map(at => "\{\"volume\": {at * 10}, \"level\": {levels[at]}}")
-  """
-    \{"name": "{name}", "levels": [{points.join(", ")}], "min_volume": 10, "max_volume": 20,
-    "initial_volume": 15, "initial_release": 0, "tailwater_level": {Metres.units(@tailwater)},
-    "turbines": [], "min_flow": 0, "delay_minutes": 0}
-    """
+  TestDam {
+    name,
+    levels: [0, 1, 2, 3].map(at => Point { volume: Volume(at * 10), level: levels[at] }),
+    min_volume: 10,
+    max_volume: 20,
+    initial_volume: 15,
+    initial_release: 0,
+    tailwater_level: Metres.units(@tailwater),
+    turbines: [],
+  }
 }
 
 test "a chain is refused just if a dam's whole table is above that of the one before" (
@@ -131,7 +137,7 @@ test "a chain is refused just if a dam's whole table is above that of the one be
     sites[at].levels.all(level => sites[at - 1].levels.all(earlier => level > earlier))
   })
 
-  answer = verdict(francis_chain([0, 1, 2, 3].map(at => sites[at].entry("D{at}"))))
+  answer = verdict(dams_file([0, 1, 2, 3].map(at => sites[at].named("D{at}"))))
   if uphill is some(at) {
     expect answer.starts_with("D{at} comes after D{at - 1},")
   } else {

@@ -109,21 +109,4 @@ pub const two_dam_files = Files {
   schedule: "step,Upper turbine,Lower turbine,Lower spill\n1,20,25,0\n2,70,25,0\n3,40,25,2\n",
 }
 
-// A file with hourly steps, and a model called francis that takes from 10 to 100 m³/s.
-pub fn francis_chain(dams: [Text], forbidden: [(Flow, Flow)] = [(30, 70)]) -> Text {
-  power = `{"flows": [10, 100], "heads": [40, 60], "megawatts": [[4, 40], [6, 60]]}`
-  ranges = forbidden.map(((from, to)) => "\{\"from\": {from}, \"to\": {to}}").join(", ")
-  """
-    \{"step_minutes": 60, "dams": [{dams.join(", ")}],
-    "turbine_models": \{"francis": \{"power": {power}, "forbidden": [{ranges}]}}}
-    """
-}
-
-// A dam for that file, with two turbines. Its table of levels runs from `bottom` to `top`.
-pub fn francis_dam(name: Str = "Weir", bottom: Metres = 100, top: Metres = 110) -> Text {
-  """
-    \{"name": "{name}", "initial_volume": 1800000, "initial_release": 20, "delay_minutes": 0,
-    "levels": [\{"volume": 0, "level": {bottom}}, \{"volume": 3600000, "level": {top}}],
-    "tailwater_level": {top - 55}, "turbines": ["francis", "francis"], "min_flow": 0}
-    """
-}
+pub const csv_heading = "step,dam,inflow_m3s,arriving_m3s,asked_turbine_m3s,turbine_m3s,asked_spill_m3s,spill_m3s,overflow_m3s,volume_m3,level_m,head_m,power_mw,energy_mwh,each_turbine_m3s,status,notes"

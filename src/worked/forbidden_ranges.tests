@@ -1,7 +1,8 @@
 // Worked reports of forbidden ranges that touch or overlap.
 import server/scenarios { CommandResult }
-import /src/main { csv_heading, run_tool }
+import /src/main { run_tool }
 import /src/planner_files { TestDam, dams_file, steady, straight_table, turbine_model, weir_files }
+import /src/samples { csv_heading }
 
 const weir = TestDam {
   levels: straight_table(1_000_000),

@@ -1,9 +1,10 @@
 // Worked reports of limits that change during a run: flows, outages and levels.
 import server/scenarios { CommandResult }
-import /src/main { csv_heading, run_tool }
+import /src/main { run_tool }
 import /src/planner_files {
   Files, Point, TestDam, dams_file, limits_csv, sheet, steady, weir_files,
 }
+import /src/samples { csv_heading, two_dam_files }
 
 // Its first turbine takes up to 100 m³/s and vibrates from 30 to 70, and its second takes up to 40.
 const weir = TestDam {
@@ -11,6 +12,11 @@ const weir = TestDam {
   tailwater_level: 50,
   turbines: ["francis", "small"],
   min_flow: 20,
+}
+
+test "limits that are never in force change nothing" with scenarios {
+  limits = limits_csv([each("", "Upper,min_flow,4,10000000,500")])
+  expect run_tool(Files { ..two_dam_files, limits }) == run_tool(two_dam_files)
 }
 
 const changing_flows_csv = """

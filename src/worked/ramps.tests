@@ -1,9 +1,10 @@
 // Worked reports of ramps whose allowance isn't a whole number of litres a second.
 import server/scenarios { CommandResult }
-import /src/main { csv_heading, run_tool }
+import /src/main { run_tool }
 import /src/planner_files {
   TestDam, TestModel, dams_file, steady, straight_table, turbine_model, weir_files,
 }
+import /src/samples { csv_heading }
 import /src/units { Flow }
 
 // A small pond, which has one-minute steps and a slow ramp down.
