@@ -57,6 +57,18 @@ test "the schedule can't have a withdrawal" with scenarios {
     == refused(`plan.csv: the column "Weir withdrawal" isn't one that this file can have`)
 }
 
+test "a schedule that's shorter than the inflows is refused" with scenarios {
+  expect run_tool(weir_files(good.dams, [20, 20], [20]))
+    == refused("the schedule has 1 step, but the inflows have 2")
+}
+
+test "a short row is refused with its line, which counts a blank one before the header"
+    with scenarios {
+  limits = " \n{limits_csv(["Weir,min_flow,1,2,5", "Weir,max_spill,1,2"])}"
+  expect run_tool(Files { ..good, limits })
+    == refused("limits.csv: a row has a different number of cells than the header, on line 4")
+}
+
 test "a bad row is refused with its file and line, even if it's never in force" with scenarios {
   limits = limits_csv(["Weir,min_flow,1,2,30", "Weir,turbine_out,5,6,3"])
   expect run_tool(Files { ..good, limits })

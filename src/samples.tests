@@ -2,7 +2,7 @@
 import ./bands { Band }
 import ./dam { Dam, Planned }
 import ./gauge { Gauge }
-import ./planner_files { Files }
+import ./planner_files { Files, TestDam, straight_table }
 import ./release { Limits, Release }
 import ./river { River }
 import ./tables { LevelPoint, LevelTable, PowerTable }
@@ -68,6 +68,14 @@ pub fn planned(
   withdrawal: GivenFlow = 0,
 ) -> Planned {
   Planned { inflow, withdrawal, asked: Release { turbine, spill } }
+}
+
+// It holds 100 m³/s for an hour. Its turbine takes up to 50 m³/s, and vibrates from 25 to 35.
+pub const upper = TestDam {
+  name: "Upper",
+  levels: straight_table(360_000),
+  initial_volume: 180_000,
+  turbines: ["unit"],
 }
 
 // A file with two dams, the first of which has every optional field. It's written by hand, since

@@ -2,7 +2,7 @@
 import server/scenarios { CommandResult }
 import /src/main { run_tool }
 import /src/planner_files { Files, TestDam, dams_file, sheet, steady, straight_table }
-import /src/samples { csv_heading }
+import /src/samples { csv_heading, upper }
 
 const meeting_tables_csv = """
   {csv_heading}
@@ -57,4 +57,59 @@ test "a daily step hides the 18 dry hours that steps which divide the delay show
 
   expect result.exit_code == exit_code
   expect result.stdout.ends_with(verdict)
+}
+
+const below_sea_summary = """
+  Totals
+  dam       lowest  highest     last     turbines      spilled  overflowed    traveling  energy
+                 m        m        m           m³           m³          m³           m³     MWh
+  Upper    103.500  105.000  103.500  216,000.000        0.000       0.000  108,000.000  29.550
+  Barrage   -2.500    1.000   -1.500        0.000  252,000.000       0.000  864,000.000   0.000
+  Pit      -55.000  -53.800  -53.800   64,800.000        0.000       0.000   10,800.000   9.108
+  all                                                                                    38.658
+
+  Water balance, in m³
+  stored at the start       540,000.000
+  traveling at the start    783,000.000
+  inflow                    162,000.000
+  total in                1,485,000.000
+  stored at the end         439,200.000
+  traveling at the end      982,800.000
+  left the chain             63,000.000
+  total out               1,485,000.000
+  unaccounted for                 0.000
+
+  1 of 9 releases departed from the schedule. Every rule was kept.
+
+  """
+
+test "a chain may go below the sea, with a dam that has no turbines and a delay beyond the run"
+    with scenarios {
+  barrage = TestDam {
+    ..upper,
+    name: "Barrage",
+    levels: straight_table(360_000, bottom: -4, top: 6),
+    tailwater_level: -49,
+    turbines: [],
+    delay_minutes: 600,
+  }
+
+  pit = TestDam {
+    ..upper,
+    name: "Pit",
+    levels: straight_table(360_000, bottom: -60, top: -50),
+    initial_release: 10,
+    tailwater_level: -105,
+    delay_minutes: 15,
+  }
+
+  files = Files {
+    dams: dams_file([TestDam { ..upper, delay_minutes: 45 }, barrage, pit], step_minutes: 30),
+    inflows: "step,Upper inflow,Barrage inflow,Pit inflow\n1,30,0,0\n2,30,0,0\n3,30,0,0\n",
+    schedule: "step,Upper turbine,Upper spill,Barrage turbine,Barrage spill,Pit turbine,Pit spill\n"
+      + "1,40,0,0,60,12,0\n2,40,0,5,60,12,0\n3,40,0,0,20,12,0\n",
+  }
+
+  expect run_tool(files, "--format summary")
+    == CommandResult { exit_code: 0, stdout: below_sea_summary }
 }

@@ -2,9 +2,9 @@
 import server/scenarios { CommandResult }
 import /src/main { run_tool }
 import /src/planner_files {
-  Files, Point, TestDam, dams_file, limits_csv, sheet, steady, weir_files,
+  Files, Point, TestDam, dams_file, limits_csv, sheet, steady, turbine_model, weir_files,
 }
-import /src/samples { csv_heading, two_dam_files }
+import /src/samples { csv_heading, two_dam_files, upper }
 
 // Its first turbine takes up to 100 m³/s and vibrates from 30 to 70, and its second takes up to 40.
 const weir = TestDam {
@@ -268,4 +268,25 @@ test "a flood in an outage fails a rule and a level, and a minimum gives way to 
   }
 
   expect run_tool(files) == CommandResult { exit_code: 1, stdout: flood_report }
+}
+
+const rising_level_csv = """
+  {csv_heading}
+  "1","Upper","60.000","0.000","90.000","80.000","0.000","0.000","0.000","108000.000","103.000","49.000","39.200","39.200","40 | 40","changed","90 + 0 is 10 inside a forbidden range of the turbines, whose nearest edge is 80"
+  "2","Upper","40.000","0.000","70.000","40.000","0.000","0.000","0.000","108000.000","103.000","48.000","19.200","19.200","0 | 40","changed","70 + 0 is 20 over the turbines' capacity of 50. 70 + 0 leaves the reservoir 3 m below its minimum level of 103"
+  "3","Upper","20.000","0.000","40.000","10.000","0.000","0.000","0.000","144000.000","104.000","48.500","4.850","4.850","10 | 0","changed","40 + 0 leaves the reservoir 3 m below its minimum level of 104"
+
+  """
+
+test "an outage and a rising minimum level hold back turbines that vibrate at full load"
+    with scenarios {
+  dam = TestDam { ..upper, turbines: ["unit", "unit"] }
+  files = Files {
+    dams: dams_file([dam], [("unit", turbine_model(10, 50, [(40, 60)]))]),
+    inflows: "step,Upper inflow\n1,60\n2,40\n3,20\n",
+    schedule: "step,Upper turbine,Upper spill\n1,90,0\n2,70,0\n3,40,0\n",
+    limits: limits_csv(["Upper,turbine_out,2,2,1", "Upper,min_level,1,5,102 to 106"]),
+  }
+
+  expect run_tool(files, "--format csv") == CommandResult { exit_code: 0, stdout: rising_level_csv }
 }

@@ -1,10 +1,10 @@
-// Worked reports of ramps whose allowance isn't a whole number of litres a second.
+// Worked reports of ramps: what each step allows, and when they give way.
 import server/scenarios { CommandResult }
 import /src/main { run_tool }
 import /src/planner_files {
-  TestDam, TestModel, dams_file, steady, straight_table, turbine_model, weir_files,
+  Files, TestDam, TestModel, dams_file, steady, straight_table, turbine_model, weir_files,
 }
-import /src/samples { csv_heading }
+import /src/samples { csv_heading, upper }
 import /src/units { Flow }
 
 // A small pond, which has one-minute steps and a slow ramp down.
@@ -139,4 +139,58 @@ test "the fastest ramps run for many of the longest steps" with scenarios {
   asked = List.filled_by(20, at => Flow.units(1 - at % 2))
   expect run_tool(weir_files(dams, steady(0.001, 5) + steady(0, 15), asked), "--format summary")
     == CommandResult { exit_code: 0, stdout: fastest_ramp_summary }
+}
+
+const flood_report = """
+  Upper
+  step   inflow  arriving   asked  turbine  asked   spill  overflow      volume    level    head   power  energy  each turbine
+           m³/s      m³/s    m³/s     m³/s   m³/s    m³/s      m³/s          m³        m       m      MW     MWh          m³/s
+     1   20.000     0.000  20.000   20.000  0.000   0.000     0.000  180000.000  105.000  50.000  10.000  10.000            20
+     2  120.000     0.000  20.000   50.000  0.000  40.000     0.000  288000.000  108.000  51.500  25.750  25.750            50  FAILED
+     3   30.000     0.000  20.000   50.000  0.000   0.000     0.000  216000.000  106.000  52.000  26.000  26.000            50  changed
+
+  Departures and failures (a release is turbine flow + spill, in m³/s)
+  Step 2, Upper: asked for 20 + 0, released 50 + 40
+    20 + 0 is 70 short of the 90 that would stop the reservoir overflowing
+    20 + 0 leaves the river 60 above the 30 that the ramp up allows
+    FAILED ramp up: 50 + 40 leaves the river 60 above the 30 that the ramp up allows
+  Step 3, Upper: asked for 20 + 0, released 50 + 0
+    20 + 0 is 10 short of the 30 that would stop the reservoir overflowing
+    20 + 0 leaves the river 20 below the 50 that the ramp down allows
+
+  Totals
+  dam     lowest  highest     last     turbines      spilled  overflowed  traveling  energy
+               m        m        m           m³           m³          m³         m³     MWh
+  Upper  105.000  108.000  106.000  432,000.000  144,000.000       0.000      0.000  61.750
+  all                                                                                61.750
+
+  Water balance, in m³
+  stored at the start     180,000.000
+  traveling at the start        0.000
+  inflow                  612,000.000
+  total in                792,000.000
+  stored at the end       216,000.000
+  traveling at the end          0.000
+  left the chain          576,000.000
+  total out               792,000.000
+  unaccounted for               0.000
+
+  Rules that failed
+  dam    rule     steps  first step  worst step  worst by, m³/s
+  Upper  ramp up      1           2           2              60
+
+  2 of 3 releases departed from the schedule. A rule FAILED for 1 of 3.
+
+  """
+
+test "the ramp up gives way to a flood, and the ramp down starts from that release" with scenarios {
+  dam = TestDam { ..upper, max_volume: 288_000, ramp_up_per_hour: 10, ramp_down_per_hour: 40 }
+
+  files = Files {
+    dams: dams_file([dam]),
+    inflows: "step,Upper inflow\n1,20\n2,120\n3,30\n",
+    schedule: "step,Upper turbine,Upper spill\n1,20,0\n2,20,0\n3,20,0\n",
+  }
+
+  expect run_tool(files, "--format full") == CommandResult { exit_code: 1, stdout: flood_report }
 }

@@ -2,14 +2,7 @@
 import server/scenarios { CommandResult }
 import /src/main { run_tool }
 import /src/planner_files { Files, TestDam, dams_file, limits_csv, straight_table }
-
-// Each holds 100 m³/s for a step. Its turbine takes up to 50 m³/s, and vibrates from 25 to 35.
-const upper = TestDam {
-  name: "Upper",
-  levels: straight_table(360_000),
-  initial_volume: 180_000,
-  turbines: ["unit"],
-}
+import /src/samples { upper }
 
 const lower = TestDam { ..upper, name: "Lower" }
 
@@ -285,4 +278,85 @@ test "a withdrawal that there isn't water for gets what there is, and the rest i
   }
 
   expect run_tool(files) == CommandResult { exit_code: 0, stdout: dry_canal_report }
+}
+
+const dry_river_report = """
+  Upper
+  step  inflow  arriving  withdrawn   asked  turbine  asked  spill  overflow     volume    level    head  power  energy  each turbine
+          m³/s      m³/s       m³/s    m³/s     m³/s   m³/s   m³/s      m³/s         m³        m       m     MW     MWh          m³/s
+     1   0.000     0.000     20.000  10.000   10.000  0.000  0.000     0.000  72000.000  102.000  48.500  4.850   4.850            10
+     2   2.000     0.000     12.000  10.000    0.000  0.000  0.000     0.000  36000.000  101.000  46.500  0.000   0.000             0  FAILED
+     3   5.000     0.000      5.000   0.000    0.000  0.000  0.000     0.000  36000.000  101.000  46.000  0.000   0.000             0  FAILED
+     4  40.000     0.000     12.000  20.000   20.000  0.000  0.000     0.000  64800.000  101.800  46.400  9.280   9.280            20
+
+  Departures and failures (a release is turbine flow + spill, in m³/s)
+  Step 2, Upper: asked for 10 + 0, released 0 + 0
+    the withdrawal of 15 is 3 more than the 12 that there's water for
+    10 + 0 is 10 more than the 0 that there's water for
+    FAILED minimum flow: 0 + 0 leaves the river 10 short of its minimum flow of 10
+  Step 3, Upper: released 0 + 0 as asked
+    the withdrawal of 12 is 7 more than the 5 that there's water for
+    10 + 0 is 10 more than the 0 that there's water for
+    FAILED minimum flow: 0 + 0 leaves the river 10 short of its minimum flow of 10
+
+  Totals
+  dam     lowest  highest     last     turbines  spilled  overflowed    withdrawn  traveling  energy
+               m        m        m           m³       m³          m³           m³         m³     MWh
+  Upper  101.000  105.000  101.800  108,000.000    0.000       0.000  176,400.000      0.000  14.130
+  all                                                                                         14.130
+
+  Water balance, in m³
+  stored at the start     180,000.000
+  traveling at the start        0.000
+  inflow                  169,200.000
+  total in                349,200.000
+  stored at the end        64,800.000
+  traveling at the end          0.000
+  left the chain          108,000.000
+  withdrawn               176,400.000
+  total out               349,200.000
+  unaccounted for               0.000
+
+  Rules that failed
+  dam    rule          steps  first step  worst step  worst by, m³/s
+  Upper  minimum flow      2           2           2              10
+
+  Withdrawals that fell short
+  dam    steps  first step  worst step  worst by, m³/s
+  Upper      2           2           3               7
+
+  1 of 4 releases departed from the schedule. A rule FAILED for 2 of 4.
+
+  """
+
+test "a short withdrawal and the minimum flow that it fails each have their table" with scenarios {
+  files = Files {
+    dams: dams_file([TestDam { ..upper, min_flow: 10, min_volume: 36_000 }]),
+    inflows: "step,Upper inflow,Upper withdrawal\n1,0,20\n2,2,15\n3,5,12\n4,40,12\n",
+    schedule: "step,Upper turbine,Upper spill\n1,10,0\n2,10,0\n3,0,0\n4,20,0\n",
+  }
+
+  expect run_tool(files, "--format full")
+    == CommandResult { exit_code: 1, stdout: dry_river_report }
+}
+
+const arriving_water_csv = """
+  {canal_csv_heading}
+  1,Upper,20.000,0.000,0.000,20.000,20.000,0.000,0.000,0.000,180000.000,105.000,50.000,10.000,10.000,20,,
+  1,Lower,0.000,20.000,5.000,15.000,15.000,0.000,0.000,0.000,0.000,50.000,45.000,6.750,6.750,15,,
+  2,Upper,0.000,0.000,0.000,10.000,10.000,0.000,0.000,0.000,144000.000,104.000,49.500,4.950,4.950,10,,
+  2,Lower,1.000,10.000,11.000,0.000,0.000,0.000,0.000,0.000,0.000,50.000,45.000,0.000,0.000,0,,the withdrawal of 12.5 is 1.5 more than the 11 that there's water for
+
+  """
+
+test "an empty reservoir's withdrawal takes the water that arrives from above" with scenarios {
+  levels = straight_table(360_000, bottom: 50, top: 60)
+  files = Files {
+    dams: dams_file([upper, TestDam { ..lower, levels, initial_volume: 0, tailwater_level: 5 }]),
+    inflows: "step,Upper inflow,Lower inflow,Lower withdrawal\n1,20,0,5\n2,0,1,12.500\n",
+    schedule: "step,Upper turbine,Upper spill,Lower turbine,Lower spill\n1,20,0,15,0\n2,10,0,0,0\n",
+  }
+
+  expect run_tool(files, "--format csv")
+    == CommandResult { exit_code: 0, stdout: arriving_water_csv }
 }
