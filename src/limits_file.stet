@@ -1,11 +1,10 @@
 // Reads a CSV file of limits that change during a run.
 import csv
 import json
-import ./blank_lines
 import ./calendar { Row }
+import ./csv_file { parse_flow }
 import ./dam { Dam }
 import ./lines { GivenStep, Line, max_step }
-import ./plan_file { parse_flow }
 import ./problem { Problem }
 import ./units { Metres, plain }
 
@@ -13,13 +12,10 @@ const header: List<Text> = ["dam", "limit", "from", "to", "value"]
 
 // Gives each dam its rows, beside any that it has from other files.
 pub fn add_rows(text: Str, edit dams: [Dam]) {
-  read_rows(text, edit dams) catch csv.ParseError(e) { fail Problem { message: "{e}" } }
+  csv_file.read(text, reader => read_rows(edit reader, edit dams))
 }
 
-fn read_rows(text: Str, edit dams: [Dam]) {
-  source = blank_lines.emptied(text)
-  var reader = csv.named_reader(source, ',')
-  reader.rename_columns(name => name.trim())
+fn read_rows(edit reader: csv.Reader, edit dams: [Dam]) {
   if reader.names != header {
     fail Problem.on_line(reader.line, "the header has to be {header.join(",")}")
   }

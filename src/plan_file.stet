@@ -1,12 +1,12 @@
 // Reads the two CSV files that have a row for each step: the inflows and the schedule.
 import csv
 import json
-import ./blank_lines
 import ./chain { DamPlan }
+import ./csv_file { parse_flow }
 import ./dam { Dam, Planned }
 import ./problem { Problem }
 import ./release { Release }
-import ./units { Flow, GivenFlow, max_flow, max_volume }
+import ./units { GivenFlow, max_volume }
 
 // A file's flows, by the name of their column.
 pub type Sheet { pub readonly step_count: Size, columns: Map<Text, List<GivenFlow>> }
@@ -25,13 +25,10 @@ pub fn parse_schedule(text: Str, dams: [Dam]) -> Sheet {
 }
 
 fn parse(text: Str, required: [Text], optional: [Text]) -> Sheet {
-  read_sheet(text, required, optional) catch csv.ParseError(e) { fail Problem { message: "{e}" } }
+  csv_file.read(text, reader => read_sheet(edit reader, required, optional))
 }
 
-fn read_sheet(text: Str, required: [Text], optional: [Text]) -> Sheet {
-  source = blank_lines.emptied(text)
-  var reader = csv.named_reader(source, ',')
-  reader.rename_columns(name => name.trim())
+fn read_sheet(edit reader: csv.Reader, required: [Text], optional: [Text]) -> Sheet {
   check_headings(reader.names, required, optional)
 
   var sheet = Sheet { step_count: 0, columns: Map() }
@@ -50,12 +47,6 @@ fn read_sheet(text: Str, required: [Text], optional: [Text]) -> Sheet {
   if sheet.step_count == 0 { fail Problem { message: "there are no steps" } }
 
   sheet
-}
-
-pub fn parse_flow(cell: Str, column: Str, line: Int) -> GivenFlow {
-  if Flow.read(cell.trim()) is some(number) and GivenFlow.of(number) is some(flow) { return flow }
-  wanted = "a flow from 0 to {max_flow} with at most 3 digits after the point"
-  fail Problem.on_line(line, "{column}: {json.quote(cell)} isn't {wanted}")
 }
 
 // An unknown column is refused, since a misspelled optional one would otherwise count as zeros.
