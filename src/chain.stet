@@ -24,7 +24,7 @@ pub fn Balance.total_out(self) -> Volume {
 // `has_withdrawal` says whether the planner gave the dam a column for it, even one of zeros.
 pub data DamPlan { dam: Dam, plan: List<Planned>, has_withdrawal: Bool = false }
 pub data DamRun { dam: Dam, steps: List<Step>, passage: Passage }
-pub data Run { step_count: Size, dams: List<DamRun>, balance: Balance, shows_withdrawn: Bool }
+pub data Run { step_count: Size, dams: List<DamRun>, balance: Balance, has_withdrawals: Bool }
 
 pub fn DamRun.megawatt_hours(self) -> F64 { @steps.sum(step => step.megawatt_hours) }
 
@@ -164,5 +164,5 @@ pub fn run_all(chain: [DamPlan], step_count: Size) -> Run {
   }
 
   balance.left_chain = arrivals.sum()
-  Run { step_count, dams, balance, shows_withdrawn: chain.any(entry => entry.has_withdrawal) }
+  Run { step_count, dams, balance, has_withdrawals: chain.any(entry => entry.has_withdrawal) }
 }

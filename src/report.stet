@@ -16,7 +16,7 @@ pub fn text(run: Run, format: Format) -> Text {
 
 // The summary comes last, where it stays on the screen after a long run.
 fn full_text(run: Run) -> Text {
-  var sections = run.dams.map(dam_run => step_table.text(dam_run, run.shows_withdrawn))
+  var sections = step_table.dam_tables(run)
   if departures.text(run) is some(section) { sections.push(section) }
   sections.push(summary.text(run))
   sections.join("\n")

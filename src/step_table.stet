@@ -3,7 +3,7 @@ import csv
 import ./chain { DamRun, Run }
 import ./dam { Step }
 import ./departures
-import ./summary { format_table }
+import ./layout { format_table }
 import ./units { plain }
 
 table Column    | heading: Str   | unit: Str | csv_heading: Str {
@@ -42,8 +42,8 @@ fn Column.cell(self, step: Step, step_seconds: Int) -> Text {
   }
 }
 
-fn shown_columns(shows_withdrawn: Bool) -> List<Column> {
-  Column.all.filter(column => shows_withdrawn or column is not :withdrawn)
+fn shown_columns(run: Run) -> List<Column> {
+  layout.shown(run, Column.all, withdrawn: Column.withdrawn)
 }
 
 fn cells(columns: [Column], step: Step, step_seconds: Int) -> List<Text> {
@@ -54,8 +54,13 @@ fn status(step: Step) -> Text {
   if step.has_failure() { "FAILED" } else if step.is_changed() { "changed" } else { "" }
 }
 
-pub fn text(run: DamRun, shows_withdrawn: Bool) -> Text {
-  columns = shown_columns(shows_withdrawn)
+// Returns a table for each dam.
+pub fn dam_tables(run: Run) -> List<Text> {
+  columns = shown_columns(run)
+  run.dams.map(dam_run => dam_table(dam_run, columns))
+}
+
+fn dam_table(run: DamRun, columns: [Column]) -> Text {
   var headings: List<Text> = ["step"], unit_names: List<Text> = [""]
   for column in columns {
     headings.push(column.heading)
@@ -72,7 +77,7 @@ pub fn text(run: DamRun, shows_withdrawn: Bool) -> Text {
 
 // Has a row for each dam in each step.
 pub fn csv_text(run: Run) -> Text {
-  columns = shown_columns(run.shows_withdrawn)
+  columns = shown_columns(run)
   var out = csv.Writer.for_people(',', line_ending: :lf)
   out.write_row(
     ["step", "dam"] + columns.map(column => "{column.csv_heading}") + ["status", "notes"]

@@ -1,13 +1,14 @@
-// The end of a report: each dam's totals, the rules that failed and the water balance.
-import unicode { Align }
+// The end of a report: each dam's totals, the water balance, the rules that failed, the withdrawals
+// that fell short, and the verdict.
 import ./breaches { Rule }
 import ./chain { Balance, DamRun, Run }
 import ./dam { Step }
+import ./layout { format_table }
 import ./tables
-import ./units { Amount, Flow, plain, volume_of }
+import ./units { Amount, Flow, Metres, Volume, plain, volume_of }
 
 pub fn text(run: Run) -> Text {
-  var sections: List<Text> = [totals(run), balance(run.balance, run.shows_withdrawn)]
+  var sections: List<Text> = [totals(run), balance(run)]
   if run.has_failure() {
     flows = Rule.all.filter(rule => rule.level is none)
     levels = Rule.all.filter(rule => rule.level is not none)
@@ -15,7 +16,8 @@ pub fn text(run: Run) -> Text {
     if failures(run, levels, "m") is some(table) { sections.push("Levels that failed\n{table}") }
   }
 
-  if run.shows_withdrawn and shortfalls(run) is some(table) {
+  // The first test only saves looking through the steps of a run that has no withdrawals.
+  if run.has_withdrawals and shortfalls(run) is some(table) {
     sections.push("Withdrawals that fell short\n{table}")
   }
 
@@ -23,69 +25,97 @@ pub fn text(run: Run) -> Text {
   sections.join("\n")
 }
 
-// Lines up rows whose first `label_count` cells are words, and whose others are numbers.
-pub fn format_table(rows: [List<Text>], label_count: Int) -> Text {
-  alignments =
-    List.filled_by(rows[0].size, at => if at < label_count { Align.left } else { Align.right })
-  unicode.format_table(rows, alignments)
+// The columns of the totals, after the dam's name. Each one's name is its heading.
+table Total  | unit: Str {
+  lowest     | "m"
+  highest    | "m"
+  last       | "m"
+  turbines   | "m³"
+  spilled    | "m³"
+  overflowed | "m³"
+  withdrawn  | "m³"
+  traveling  | "m³"
+  energy     | "MWh"
 }
 
-fn totals(run: Run) -> Text {
-  var rows: List<List<Text>> = [
-    [
-      "dam", "lowest", "highest", "last", "turbines", "spilled", "overflowed", "withdrawn",
-      "traveling", "energy",
-    ],
-    ["", "m", "m", "m", "m³", "m³", "m³", "m³", "m³", "MWh"],
-  ]
-  for dam_run in run.dams { rows.push(dam_totals(dam_run)) }
-  energy = run.dams.sum(dam_run => dam_run.megawatt_hours())
-  rows.push(["all", "", "", "", "", "", "", "", "", energy.to_fixed(3)])
-  if not run.shows_withdrawn {
-    column = rows[0].find("withdrawn") else panic("it's among the headings")
-    for edit row in rows { _ = row.remove(column) }
+// `levels` has the dam's level at the start of the run, and at the end of each step.
+fn Total.dam_cell(self, run: DamRun, levels: [Metres]) -> Text {
+  match self {
+    :lowest => "{levels.min() else levels[0]}"
+    :highest => "{levels.max() else levels[0]}"
+    :last => "{levels[levels.size - 1]}"
+    :turbines => total_volume(run, step => step.released.turbine)
+    :spilled => total_volume(run, step => step.released.spill)
+    :overflowed => total_volume(run, step => step.overflow)
+    :withdrawn => total_volume(run, step => step.withdrawn)
+    :traveling => run.passage.traveling_at_end.text().with_commas()
+    :energy => run.megawatt_hours().to_fixed(3)
   }
-
-  "Totals\n{format_table(rows, 1)}"
 }
 
-fn dam_totals(run: DamRun) -> List<Text> {
-  initial_level = tables.level_at(run.dam.levels, run.dam.initial_volume)
-  levels = [initial_level] + run.steps.map(step => step.level)
-  [
-    run.dam.name,
-    "{levels.min() else initial_level}",
-    "{levels.max() else initial_level}",
-    "{levels[levels.size - 1]}",
-    total_volume(run, step => step.released.turbine),
-    total_volume(run, step => step.released.spill),
-    total_volume(run, step => step.overflow),
-    total_volume(run, step => step.withdrawn),
-    run.passage.traveling_at_end.text().with_commas(),
-    run.megawatt_hours().to_fixed(3),
-  ]
+// Only the energy is added up for the whole chain.
+fn Total.chain_cell(self, run: Run) -> Text {
+  if self is :energy {
+    run.dams.sum(dam_run => dam_run.megawatt_hours()).to_fixed(3)
+  } else {
+    ""
+  }
 }
 
 fn total_volume(run: DamRun, flow: fn(Step) -> Flow) -> Text {
   volume_of(run.steps.sum(flow), run.dam.step_seconds).text().with_commas()
 }
 
-fn balance(water: Balance, shows_withdrawn: Bool) -> Text {
-  lines = [
-    ("stored at the start", water.stored_at_start),
-    ("traveling at the start", water.traveling_at_start),
-    ("inflow", water.inflow),
-    ("total in", water.total_in()),
-    ("stored at the end", water.stored_at_end),
-    ("traveling at the end", water.traveling_at_end),
-    ("left the chain", water.left_chain),
-    ("withdrawn", water.withdrawn),
-    ("total out", water.total_out()),
-    ("unaccounted for", water.total_in() - water.total_out()),
+fn totals(run: Run) -> Text {
+  columns = layout.shown(run, Total.all, withdrawn: Total.withdrawn)
+  var rows: List<List<Text>> = [
+    ["dam"] + columns.map(column => "{column.name}"),
+    [""] + columns.map(column => "{column.unit}"),
   ]
+  for dam_run in run.dams {
+    initial_level = tables.level_at(dam_run.dam.levels, dam_run.dam.initial_volume)
+    levels = [initial_level] + dam_run.steps.map(step => step.level)
+    rows.push([dam_run.dam.name] + columns.map(column => column.dam_cell(dam_run, levels)))
+  }
+
+  rows.push(["all"] + columns.map(column => column.chain_cell(run)))
+  "Totals\n{format_table(rows, 1)}"
+}
+
+table BalanceLine    | label: Str {
+  stored_at_start    | "stored at the start"
+  traveling_at_start | "traveling at the start"
+  inflow             | "inflow"
+  total_in           | "total in"
+  stored_at_end      | "stored at the end"
+  traveling_at_end   | "traveling at the end"
+  left_chain         | "left the chain"
+  withdrawn          | "withdrawn"
+  total_out          | "total out"
+  unaccounted        | "unaccounted for"
+}
+
+fn BalanceLine.volume(self, water: Balance) -> Volume {
+  match self {
+    :stored_at_start => water.stored_at_start
+    :traveling_at_start => water.traveling_at_start
+    :inflow => water.inflow
+    :total_in => water.total_in()
+    :stored_at_end => water.stored_at_end
+    :traveling_at_end => water.traveling_at_end
+    :left_chain => water.left_chain
+    :withdrawn => water.withdrawn
+    :total_out => water.total_out()
+    :unaccounted => water.total_in() - water.total_out()
+  }
+}
+
+fn balance(run: Run) -> Text {
   var rows = List<List<Text>>()
-  for (label, volume) in lines { rows.push([label, volume.text().with_commas()]) }
-  if not shows_withdrawn { rows.retain(row => row[0] != "withdrawn") }
+  for line in layout.shown(run, BalanceLine.all, withdrawn: BalanceLine.withdrawn) {
+    rows.push([line.label, line.volume(run.balance).text().with_commas()])
+  }
+
   "Water balance, in m³\n{format_table(rows, 1)}"
 }
 
