@@ -2,23 +2,10 @@
 import ./bands { Band, are_rising, covers }
 import ./gauge { Gauge }
 import ./lines { Side }
-import ./release { Limits, Release, obeys_all }
+import ./release { Bounds, Release, obeys_all }
+import ./rules { Rule }
 import ./turbines { are_turbine_flows }
 import ./units { Amount, Flow, Metres }
-
-// In order of priority. The first four never give way.
-pub table Rule     | title: Str          | level: Side? {
-  water            | "available water"   | none
-  turbine_capacity | "turbine capacity"  | none
-  forbidden_range  | "forbidden range"   | none
-  spillway         | "spillway capacity" | none
-  overflow         | "overflow"          | none
-  min_flow         | "minimum flow"      | none
-  ramp_down        | "ramp down"         | none
-  ramp_up          | "ramp up"           | none
-  max_level        | "maximum level"     | :upper
-  min_level        | "minimum level"     | :lower
-}
 
 // `bound` is the nearest flow that the rule allows, and `by` is how far the release is from it.
 // For a level, they're the limit and how far past it the release leaves the reservoir.
@@ -55,39 +42,39 @@ fn at_most(rule: Rule, flow: Flow, bound: Flow) -> Breach? {
   if flow > bound { flow_breach(rule, bound, flow - bound) } else { none }
 }
 
-fn Rule.check(
-  self,
+fn breach_of(
+  rule: Rule,
   release: Release,
   turbine_flows: [Band],
-  limits: Limits,
+  bounds: Bounds,
   gauge: Gauge,
 ) -> Breach? {
-  proved require are_turbine_flows(turbine_flows, limits.turbine_capacity)
-  claim (result is not none) == breaks(self, release, turbine_flows, limits)
+  proved require are_turbine_flows(turbine_flows, bounds.turbine_capacity)
+  claim (result is not none) == breaks(rule, release, turbine_flows, bounds)
   claim if result is some(breach) {
-    breach.rule == self and is_right(breach, release, turbine_flows, limits, gauge)
+    breach.rule == rule and is_right(breach, release, turbine_flows, bounds, gauge)
   }
 
-  match self {
-    :water => at_most(self, release.total(), limits.available)
-    :turbine_capacity => at_most(self, release.turbine, limits.turbine_capacity)
+  match rule {
+    :water => at_most(rule, release.total(), bounds.available)
+    :turbine_capacity => at_most(rule, release.turbine, bounds.turbine_capacity)
     :forbidden_range => {
-      if release.turbine > limits.turbine_capacity { return none }
+      if release.turbine > bounds.turbine_capacity { return none }
       safe = nearest_safe_flow(turbine_flows, release.turbine)
-      at_least(self, release.turbine, safe) else at_most(self, release.turbine, safe)
+      at_least(rule, release.turbine, safe) else at_most(rule, release.turbine, safe)
     }
-    :spillway => at_most(self, release.spill, try limits.max_spill)
-    :overflow => at_least(self, release.total(), limits.surplus)
-    :min_flow => at_least(self, limits.outflow(release), limits.min_flow)
-    :ramp_down => at_least(self, limits.outflow(release), limits.ramp_floor)
-    :ramp_up => at_most(self, limits.outflow(release), try limits.ramp_ceiling)
+    :spillway => at_most(rule, release.spill, try bounds.max_spill)
+    :overflow => at_least(rule, release.total(), bounds.surplus)
+    :min_flow => at_least(rule, bounds.outflow(release), bounds.min_flow)
+    :ramp_down => at_least(rule, bounds.outflow(release), bounds.ramp_floor)
+    :ramp_up => at_most(rule, bounds.outflow(release), try bounds.ramp_ceiling)
     :max_level => {
-      if limits.levels.too_little(release.total()) == 0 { return none }
-      level_breach(self, :upper, limits.outflow(release), gauge)
+      if bounds.levels.too_little(release.total()) == 0 { return none }
+      level_breach(rule, :upper, bounds.outflow(release), gauge)
     }
     :min_level => {
-      if limits.levels.too_much(release.total()) == 0 { return none }
-      level_breach(self, :lower, limits.outflow(release), gauge)
+      if bounds.levels.too_much(release.total()) == 0 { return none }
+      level_breach(rule, :lower, bounds.outflow(release), gauge)
     }
   }
 }
@@ -103,26 +90,26 @@ pub spec fn judged_flow(rule: Rule, release: Release, river: Flow) -> Flow {
 }
 
 // Whether a rule would be kept, if the flow that it looks at were `flow`.
-pub spec fn permits(rule: Rule, flow: Flow, turbine_flows: [Band], limits: Limits) -> Bool {
+pub spec fn permits(rule: Rule, flow: Flow, turbine_flows: [Band], bounds: Bounds) -> Bool {
   flow >= 0 and match rule {
-    :water => flow <= limits.available
-    :turbine_capacity => flow <= limits.turbine_capacity
+    :water => flow <= bounds.available
+    :turbine_capacity => flow <= bounds.turbine_capacity
     :forbidden_range => covers(turbine_flows, flow)
-    :spillway => if limits.max_spill is some(most) { flow <= most }
-    :overflow => flow >= limits.surplus
-    :min_flow => flow >= limits.min_flow
-    :ramp_down => flow >= limits.ramp_floor
-    :ramp_up => if limits.ramp_ceiling is some(ceiling) { flow <= ceiling }
-    :max_level => limits.levels.drawn(flow.units) >= limits.levels.floor.units
-    :min_level => limits.levels.drawn(flow.units) <= limits.levels.ceiling.units
+    :spillway => if bounds.max_spill is some(most) { flow <= most }
+    :overflow => flow >= bounds.surplus
+    :min_flow => flow >= bounds.min_flow
+    :ramp_down => flow >= bounds.ramp_floor
+    :ramp_up => if bounds.ramp_ceiling is some(ceiling) { flow <= ceiling }
+    :max_level => bounds.levels.drawn(flow.units) >= bounds.levels.floor.units
+    :min_level => bounds.levels.drawn(flow.units) <= bounds.levels.ceiling.units
   }
 }
 
 // A flow that's more than the turbines can take isn't also in a forbidden range.
-pub spec fn breaks(rule: Rule, release: Release, turbine_flows: [Band], limits: Limits) -> Bool {
-  if rule is :forbidden_range and release.turbine > limits.turbine_capacity { return false }
-  river = max(release.turbine + release.spill, limits.surplus)
-  not permits(rule, judged_flow(rule, release, river), turbine_flows, limits)
+pub spec fn breaks(rule: Rule, release: Release, turbine_flows: [Band], bounds: Bounds) -> Bool {
+  if rule is :forbidden_range and release.turbine > bounds.turbine_capacity { return false }
+  river = max(release.turbine + release.spill, bounds.surplus)
+  not permits(rule, judged_flow(rule, release, river), turbine_flows, bounds)
 }
 
 // The rule is broken, `bound` is the nearest flow that would keep it, and `by` is the difference.
@@ -131,20 +118,20 @@ pub spec fn is_right(
   breach: Breach,
   release: Release,
   turbine_flows: [Band],
-  limits: Limits,
+  bounds: Bounds,
   gauge: Gauge,
 ) -> Bool {
-  river = max(release.turbine + release.spill, limits.surplus)
+  river = max(release.turbine + release.spill, bounds.surplus)
   judged = judged_flow(breach.rule, release, river)
   if breach.rule.level is some(side) {
-    return not permits(breach.rule, judged, turbine_flows, limits)
+    return not permits(breach.rule, judged, turbine_flows, bounds)
       and gauge.reads(Metres.units(breach.bound.units), Metres.units(breach.by.units), side, river)
   }
 
   0 < breach.by.units == (judged.units - breach.bound.units).abs()
-    and permits(breach.rule, Flow.units(breach.bound.units), turbine_flows, limits)
+    and permits(breach.rule, Flow.units(breach.bound.units), turbine_flows, bounds)
     and every flow: Flow {
-      if permits(breach.rule, flow, turbine_flows, limits) {
+      if permits(breach.rule, flow, turbine_flows, bounds) {
         (judged.units - flow.units).abs() >= breach.by.units
       }
     }
@@ -163,25 +150,25 @@ pub spec fn lists_breaches(
   found: [Breach],
   release: Release,
   turbine_flows: [Band],
-  limits: Limits,
+  bounds: Bounds,
   gauge: Gauge,
 ) -> Bool {
   (every rule: Rule {
-    names(found, rule) == breaks(rule, release, turbine_flows, limits)
+    names(found, rule) == breaks(rule, release, turbine_flows, bounds)
   })
-    and (every breach in found { is_right(breach, release, turbine_flows, limits, gauge) })
+    and (every breach in found { is_right(breach, release, turbine_flows, bounds, gauge) })
     and is_in_order(found)
 }
 
 // Lists the rules that a release breaks, most important first.
-pub fn find(release: Release, turbine_flows: [Band], limits: Limits, gauge: Gauge) -> List<Breach> {
-  proved require are_turbine_flows(turbine_flows, limits.turbine_capacity)
-  claim result.is_empty() == obeys_all(release, turbine_flows, limits)
-  claim lists_breaches(result, release, turbine_flows, limits, gauge)
+pub fn find(release: Release, turbine_flows: [Band], bounds: Bounds, gauge: Gauge) -> List<Breach> {
+  proved require are_turbine_flows(turbine_flows, bounds.turbine_capacity)
+  claim result.is_empty() == obeys_all(release, turbine_flows, bounds)
+  claim lists_breaches(result, release, turbine_flows, bounds, gauge)
 
   var found = List<Breach>()
   for rule in Rule.all {
-    if rule.check(release, turbine_flows, limits, gauge) is some(breach) { found.push(breach) }
+    if breach_of(rule, release, turbine_flows, bounds, gauge) is some(breach) { found.push(breach) }
   }
 
   found

@@ -1,6 +1,6 @@
 // A dam's limits that change during a run, and which of them are in force in each step.
 import ./dam { Dam }
-import ./levels { Level }
+import ./levels { LevelLimit }
 import ./lines { Envelope, GivenStep, Line, Side }
 import ./units { Flow, GivenFlow, Volume }
 
@@ -17,8 +17,8 @@ pub data InForce {
   turbines_out: List<Int>,
   min_flow: GivenFlow,
   max_spill: GivenFlow?,
-  max_level: Level?,
-  min_level: Level?,
+  max_level: LevelLimit?,
+  min_level: LevelLimit?,
 }
 
 spec fn lines_of(dam: Dam, limit: Limit) -> [Line] {
@@ -37,10 +37,10 @@ spec fn is_flow_in_force(flow: Flow?, own: Flow?, side: Side, lines: [Line], ste
 }
 
 // `level` is where the tightest row in force has got to, or none if there's none.
-spec fn is_level_in_force(level: Level?, side: Side, lines: [Line], step: Int) -> Bool {
+spec fn is_level_in_force(level: LevelLimit?, side: Side, lines: [Line], step: Int) -> Bool {
   exact = level else return side.is_tightest(none, lines, step)
   any line in lines {
-    side.is_tightest(line, lines, step) and exact == level_of(line, step)
+    side.is_tightest(line, lines, step) and exact == level_limit_at(line, step)
   }
 }
 
@@ -64,7 +64,7 @@ pub spec fn is_level_passed(dam: Dam, side: Side, step: Int, volume: Volume) -> 
   any row in dam.rows {
     row.limit == (if side is :upper { Limit.max_level } else { :min_level })
       and row.line.from <= step <= row.line.to
-      and level_of(row.line, step).is_passed(side, volume.units, dam.levels)
+      and level_limit_at(row.line, step).is_passed(side, volume.units, dam.levels)
   }
 }
 
@@ -128,8 +128,8 @@ fn flow_at(flows: Envelope, step: Int) -> GivenFlow? {
   Flow.units(tightest.start)
 }
 
-pub fn level_of(line: Line, step: GivenStep) -> Level {
-  Level { numerator: line.numerator(step), denominator: line.denominator() }
+pub fn level_limit_at(line: Line, step: GivenStep) -> LevelLimit {
+  LevelLimit { numerator: line.numerator(step), denominator: line.denominator() }
 }
 
 pub fn Calendar.in_force(self, dam: Dam, step: Int) -> InForce {
@@ -145,7 +145,7 @@ pub fn Calendar.in_force(self, dam: Dam, step: Int) -> InForce {
     turbines_out,
     min_flow: flow_at(@min_flow, step) else dam.min_flow,
     max_spill: flow_at(@max_spill, step) else dam.max_spill,
-    max_level: @max_level.at(step).map(line => level_of(line, step)),
-    min_level: @min_level.at(step).map(line => level_of(line, step)),
+    max_level: @max_level.at(step).map(line => level_limit_at(line, step)),
+    min_level: @min_level.at(step).map(line => level_limit_at(line, step)),
   }
 }

@@ -1,13 +1,13 @@
 // Steps one dam through time.
-import ./breaches { Breach, Rule }
+import ./breaches { Breach }
 import ./calendar { Calendar, InForce, Row }
 import ./gauge { Gauge }
 import ./outages { Powerhouses, is_without }
 import ./promises { are_right_steps, is_right_step, is_total_power }
 import ./reasons { Reason, rules_named }
-import ./release { Limits, Release }
+import ./release { Bounds, Release }
 import ./river { River }
-import ./rules { Situation }
+import ./rules { Rule, Situation }
 import ./tables { LevelTable, PowerTable, level_at }
 import ./turbines { Powerhouse }
 import ./units { Flow, GivenFlow, Metres, StepSeconds, Volume, seconds_per_hour, volume_of }
@@ -76,14 +76,14 @@ fn Dam.gauge(self, in_force: InForce, water: Volume) -> Gauge {
 }
 
 // The bounds that come from the water are rounded toward their safe side.
-fn Dam.limits(
+fn Dam.bounds(
   self,
   step_number: Int,
   in_force: InForce,
   powerhouse: Powerhouse,
   water: Volume,
   previous_outflow: Flow,
-) -> Limits {
+) -> Bounds {
   require step_number >= 1, water >= @min_volume
   claim Situation {
     dam: self,
@@ -100,7 +100,7 @@ fn Dam.limits(
   fall = @ramp_down_per_hour.map(rate => @ramp_allowance(rate, step_number))
   rise = @ramp_up_per_hour.map(rate => @ramp_allowance(rate, step_number))
   surplus = Flow.units(max(water - @max_volume, 0).units.ceil_div(@step_seconds))
-  Limits {
+  Bounds {
     available: @available(water),
     surplus,
     turbine_capacity: powerhouse.capacity,
@@ -108,7 +108,7 @@ fn Dam.limits(
     min_flow: in_force.min_flow,
     ramp_floor: fall.map(most => previous_outflow - most) else 0,
     ramp_ceiling: rise.map(most => previous_outflow + most),
-    levels: @gauge(in_force, water).bounds(surplus),
+    levels: @gauge(in_force, water).level_bounds(surplus),
   }
 }
 
@@ -151,9 +151,9 @@ fn Dam.step(
   withdrawn = min(planned.withdrawal, @available(gathered))
   water = gathered - volume_of(withdrawn, @step_seconds)
   gauge = @gauge(in_force, water)
-  limits = @limits(step_number, in_force, powerhouse, water, previous_outflow)
-  released = release.choose(planned.asked, powerhouse.flows, limits)
-  outflow = limits.outflow(released)
+  bounds = @bounds(step_number, in_force, powerhouse, water, previous_outflow)
+  released = release.choose(planned.asked, powerhouse.flows, bounds)
+  outflow = bounds.outflow(released)
   volume = water - volume_of(outflow, @step_seconds)
 
   shares = powerhouse.share(released.turbine)
@@ -172,11 +172,11 @@ fn Dam.step(
     head,
     megawatts,
     megawatt_hours: megawatts * F64(@step_seconds) / F64(seconds_per_hour),
-    reasons: reasons.explain(planned.asked, powerhouse.flows, limits, gauge),
-    failures: breaches.find(released, powerhouse.flows, limits, gauge),
+    reasons: reasons.explain(planned.asked, powerhouse.flows, bounds, gauge),
+    failures: breaches.find(released, powerhouse.flows, bounds, gauge),
   }
 
-  // The release was judged by `limits`, and each lemma carries that over to the planner's terms.
+  // The release was judged by `bounds`, and each lemma carries that over to the planner's terms.
   // Some of these steps could go, but the search is much steadier with one for each promise.
   spec situation = Situation {
     dam: self,
@@ -187,31 +187,31 @@ fn Dam.step(
     previous_outflow,
   }
 
-  proof rules.same_rules(situation, limits, gauge)
+  proof rules.same_rules(situation, bounds, gauge)
   prove promises.keeps_water(step, situation) by {
-    rules.same_river(situation, limits, gauge, released)
+    rules.same_river(situation, bounds, gauge, released)
   }
 
   prove promises.has_right_levels(step, self, stored)
   prove promises.has_right_power(step, self)
   prove promises.is_well_chosen(step, situation) by {
-    rules.same_best(situation, limits, gauge, released, planned.asked, Rule.all)
+    rules.same_best(situation, bounds, gauge, released, planned.asked, Rule.all)
   }
 
   prove promises.reports_failures(step, situation) by {
-    rules.same_list(situation, limits, gauge, step.failures, released)
+    rules.same_list(situation, bounds, gauge, step.failures, released)
   }
 
   prove promises.is_explained(step, situation) by {
     if step.reasons.first() is some(first) {
-      rules.same_list(situation, limits, gauge, first.breaches, planned.asked)
+      rules.same_list(situation, bounds, gauge, first.breaches, planned.asked)
     }
 
-    rules.same_best(situation, limits, gauge, released, planned.asked, rules_named(step.reasons))
+    rules.same_best(situation, bounds, gauge, released, planned.asked, rules_named(step.reasons))
     prove every reason in step.reasons {
       every breach in reason.breaches { situation.is_true_of(breach, reason.release) }
     } by {
-      rules.same_breaches(situation, limits, gauge, reason.release)
+      rules.same_breaches(situation, bounds, gauge, reason.release)
     }
   }
 

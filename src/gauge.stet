@@ -1,5 +1,5 @@
 // What a release would do to a reservoir's level in one step.
-import ./levels { Level }
+import ./levels { LevelLimit }
 import ./lines { Side }
 import ./release { LevelBounds }
 import ./tables { LevelTable }
@@ -11,11 +11,11 @@ pub data Gauge {
   step_seconds: StepSeconds,
   min_volume: Volume,
   water: Volume,
-  max_level: Level?,
-  min_level: Level?,
+  max_level: LevelLimit?,
+  min_level: LevelLimit?,
 }
 
-pub fn Gauge.limit(self, side: Side) -> Level? {
+pub fn Gauge.limit(self, side: Side) -> LevelLimit? {
   if side is :upper { @max_level } else { @min_level }
 }
 
@@ -46,7 +46,7 @@ pub spec fn Gauge.is_bounded_by(self, bounds: LevelBounds) -> Bool {
 }
 
 // `surplus` is the least that leaves the reservoir, by overflowing if it isn't released.
-pub fn Gauge.bounds(self, surplus: Flow) -> LevelBounds {
+pub fn Gauge.level_bounds(self, surplus: Flow) -> LevelBounds {
   spec top = @points[@points.size - 1].volume
   proved require @points[0].volume <= @min_volume <= @water, @litres_after(surplus) <= top.units
   claim result.full == surplus and @is_bounded_by(result)

@@ -5,15 +5,15 @@ import ./units { Metres, Volume }
 
 part proofs/levels
 
-// An exact fraction of millimetres.
-pub data Level { numerator: Int, denominator: GivenStep }
+// A maximum or minimum level in one step, as an exact fraction of millimetres.
+pub data LevelLimit { numerator: Int, denominator: GivenStep }
 
 // A half is rounded up, as it is for a reservoir's own level.
-pub spec fn Level.rounds_to(self, shown: Metres) -> Bool {
+pub spec fn LevelLimit.rounds_to(self, shown: Metres) -> Bool {
   -@denominator < 2 * (shown.units * @denominator - @numerator) <= @denominator
 }
 
-pub fn Level.rounded(self) -> Metres {
+pub fn LevelLimit.rounded(self) -> Metres {
   claim @rounds_to(result)
 
   Metres.units((2 * @numerator + @denominator).floor_div(2 * @denominator))
@@ -21,7 +21,13 @@ pub fn Level.rounded(self) -> Metres {
 
 // How many millimetres the straight line between two points is past the limit at a volume, times
 // the litres between the points and the limit's denominator.
-spec fn Level.excess(self, side: Side, litres: Int, below: LevelPoint, above: LevelPoint) -> Int {
+spec fn LevelLimit.excess(
+  self,
+  side: Side,
+  litres: Int,
+  below: LevelPoint,
+  above: LevelPoint,
+) -> Int {
   weighted = below.level.units * (above.volume.units - litres)
     + above.level.units * (litres - below.volume.units)
   over = weighted * @denominator - @numerator * (above.volume.units - below.volume.units)
@@ -29,7 +35,7 @@ spec fn Level.excess(self, side: Side, litres: Int, below: LevelPoint, above: Le
 }
 
 // The level at this volume is above an upper limit, or below a lower one.
-pub spec fn Level.is_passed(self, side: Side, litres: Int, points: [LevelPoint]) -> Bool {
+pub spec fn LevelLimit.is_passed(self, side: Side, litres: Int, points: [LevelPoint]) -> Bool {
   opaque
 
   any at in 1..points.size {
@@ -39,7 +45,7 @@ pub spec fn Level.is_passed(self, side: Side, litres: Int, points: [LevelPoint])
 }
 
 // `by` is how far past the limit that level is, rounded up to the millimetre.
-pub spec fn Level.is_passed_by(
+pub spec fn LevelLimit.is_passed_by(
   self,
   by: Metres,
   side: Side,
@@ -56,13 +62,13 @@ pub spec fn Level.is_passed_by(
 }
 
 // How far the limit is above a point, times its denominator.
-fn Level.height_above(self, point: LevelPoint) -> i128 {
+fn LevelLimit.height_above(self, point: LevelPoint) -> i128 {
   i128(@numerator) - point.level.units * @denominator
 }
 
 fn ceil_div(dividend: i128, divisor: i128) -> i128 { -((-dividend).floor_div(divisor)) }
 
-pub fn Level.miss(self, side: Side, volume: Volume, points: LevelTable) -> Metres {
+pub fn LevelLimit.miss(self, side: Side, volume: Volume, points: LevelTable) -> Metres {
   require points[0].volume <= volume <= points[points.size - 1].volume
   claim @is_passed_by(result, side, volume.units, points)
 
@@ -79,7 +85,7 @@ pub spec fn is_past(side: Side, litres: Int, last: Volume) -> Bool {
 }
 
 // Returns the most whole litres that keep an upper limit, or the fewest that keep a lower one.
-pub fn Level.last_volume(self, side: Side, points: LevelTable) -> Volume {
+pub fn LevelLimit.last_volume(self, side: Side, points: LevelTable) -> Volume {
   require @height_above(points[0]) >= 0 >= @height_above(points[points.size - 1])
   claim points[0].volume <= result <= points[points.size - 1].volume
   claim every litres in points[0].volume.units..=points[points.size - 1].volume.units {
@@ -106,7 +112,7 @@ pub fn Level.last_volume(self, side: Side, points: LevelTable) -> Volume {
 }
 
 // Returns the last volume that keeps the limit, between two points on either side of it.
-fn Level.crossing(self, side: Side, below: LevelPoint, above: LevelPoint) -> Volume {
+fn LevelLimit.crossing(self, side: Side, below: LevelPoint, above: LevelPoint) -> Volume {
   proved require below.volume < above.volume, below.level < above.level
   proved require @height_above(below) >= 0 >= @height_above(above)
   claim @crosses_at(result, side, below, above)

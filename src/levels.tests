@@ -6,9 +6,9 @@ const ledge: LevelTable = [
   LevelPoint { volume: 5000, level: 120 },
 ]
 
-fn exactly(level: Metres) -> Level { Level { numerator: level.units, denominator: 1 } }
+fn exactly(level: Metres) -> LevelLimit { LevelLimit { numerator: level.units, denominator: 1 } }
 
-fn volumes(limit: Level, points: LevelTable = ledge) -> (Volume, Volume) {
+fn volumes(limit: LevelLimit, points: LevelTable = ledge) -> (Volume, Volume) {
   (limit.last_volume(:lower, points), limit.last_volume(:upper, points))
 }
 
@@ -20,7 +20,7 @@ test "a level that's equal to a limit keeps it, all along a flat stretch" {
 }
 
 test "a limit isn't rounded, and the least miss is a millimetre" {
-  third = Level { numerator: 310_000, denominator: 3 }
+  third = LevelLimit { numerator: 310_000, denominator: 3 }
   expect volumes(third) == (333.334, 333.333)
   expect third.miss(:upper, 333.334, ledge) == 0.001
   expect third.miss(:lower, 333.333, ledge) == 0.001
@@ -29,8 +29,9 @@ test "a limit isn't rounded, and the least miss is a millimetre" {
 }
 
 test "a limit is shown to the nearest millimetre, with a half rounded up" {
-  expect [5, 6, 7, -5, -6, -7].map(numerator => Level { numerator, denominator: 4 }.rounded().units)
-    == [1, 2, 2, -1, -1, -2]
+  expect [5, 6, 7, -5, -6, -7].map(
+    numerator => LevelLimit { numerator, denominator: 4 }.rounded().units
+  ) == [1, 2, 2, -1, -1, -2]
 }
 
 test "the largest table and the longest line stay in range" {
@@ -38,7 +39,7 @@ test "the largest table and the longest line stay in range" {
     LevelPoint { volume: 0, level: -100_000 },
     LevelPoint { volume: 1_000_000_000_000_000, level: 100_000 },
   ]
-  near_top = Level { numerator: 999_999_999_999_999, denominator: 10_000_000 }
+  near_top = LevelLimit { numerator: 999_999_999_999_999, denominator: 10_000_000 }
   expect volumes(near_top, vast) == (999_999_999_999_999.5, 999_999_999_999_999.5)
   expect near_top.miss(:lower, 0, vast) == 200_000
 }

@@ -22,7 +22,7 @@ fn read_rows(edit reader: csv.Reader, edit dams: [Dam]) {
 
   while reader.next() {
     [name, limit, from, to, value] = reader.row else panic("a row is as long as the header")
-    entry = Entry { line: reader.line, limit, from, to, value }
+    entry = Entry { line_number: reader.line, limit, from, to, value }
     edit dam = dams.first_where(each_one => each_one.name == name.trim())
       else fail entry.problem("there's no dam called {json.quote(name)}")
     dam.rows.push(entry.row(dam))
@@ -30,9 +30,9 @@ fn read_rows(edit reader: csv.Reader, edit dams: [Dam]) {
 }
 
 // A row as it's written.
-data Entry { line: Int, limit: Str, from: Str, to: Str, value: Str }
+data Entry { line_number: Int, limit: Str, from: Str, to: Str, value: Str }
 
-fn Entry.problem(self, message: Str) -> Problem { Problem.on_line(@line, message) }
+fn Entry.problem(self, message: Str) -> Problem { Problem.on_line(@line_number, message) }
 
 fn Entry.row(self, dam: Dam) -> Row {
   from = @step("from", @from)
@@ -64,7 +64,7 @@ fn Entry.place(self, dam: Dam) -> Int {
 }
 
 fn Entry.flow_line(self, from: GivenStep, to: GivenStep) -> Line {
-  flow = parse_flow(@value, "value", @line)
+  flow = parse_flow(@value, "value", @line_number)
   Line { from, to, start: flow.units, end: flow.units }
 }
 

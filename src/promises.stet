@@ -1,11 +1,11 @@
 // What's promised of each step in a run. `chain.run_all` is proved to keep all of it.
-import ./breaches { Rule, names }
+import ./breaches { names }
 import ./calendar { InForce, is_level_passed }
 import ./dam { Dam, Step }
 import ./outages { is_without }
 import ./reasons { rules_named }
 import ./release { Release, distance }
-import ./rules { Situation }
+import ./rules { Rule, Situation }
 import ./tables { is_level_of, is_power_of }
 import ./turbines { Powerhouse }
 import ./units { Flow, Metres, Volume }

@@ -4,9 +4,10 @@
 // becomes 40 if 50 is a forbidden flow. So we retrace the choice as a person would: mend what the
 // request breaks, see what that breaks in turn, and go on until nothing new is broken.
 import ./bands { Band, covers }
-import ./breaches { Breach, Rule, breaks, is_right, lists_breaches }
+import ./breaches { Breach, breaks, is_right, lists_breaches }
 import ./gauge { Gauge }
-import ./release { LevelBounds, Limits, Release, faults, is_possible, obeys_all }
+import ./release { LevelBounds, Bounds, Release, faults, is_possible, obeys_all }
+import ./rules { Rule }
 import ./turbines { are_turbine_flows }
 
 part proofs/reasons
@@ -23,31 +24,31 @@ pub spec fn is_possible_under(
   rules: [Rule],
   release: Release,
   turbine_flows: [Band],
-  limits: Limits,
+  bounds: Bounds,
 ) -> Bool {
-  not breaks(:turbine_capacity, release, turbine_flows, limits)
-    and not (rules.has(:water) and breaks(:water, release, turbine_flows, limits))
+  not breaks(:turbine_capacity, release, turbine_flows, bounds)
+    and not (rules.has(:water) and breaks(:water, release, turbine_flows, bounds))
     and not (rules.has(:forbidden_range)
-      and breaks(:forbidden_range, release, turbine_flows, limits))
-    and not (rules.has(:spillway) and breaks(:spillway, release, turbine_flows, limits))
+      and breaks(:forbidden_range, release, turbine_flows, bounds))
+    and not (rules.has(:spillway) and breaks(:spillway, release, turbine_flows, bounds))
 }
 
 pub spec fn faults_under(
   rules: [Rule],
   release: Release,
   asked: Release,
-  limits: Limits,
+  bounds: Bounds,
 ) -> (Int, Int, Int, Int, Int, Int, Int, Int, Int) {
-  faults(release, asked, Limits {
-    ..limits,
-    surplus: if rules.has(:overflow) { limits.surplus } else { 0 },
-    min_flow: if rules.has(:min_flow) { limits.min_flow } else { 0 },
-    ramp_floor: if rules.has(:ramp_down) { limits.ramp_floor } else { 0 },
-    ramp_ceiling: if rules.has(:ramp_up) { limits.ramp_ceiling } else { none },
+  faults(release, asked, Bounds {
+    ..bounds,
+    surplus: if rules.has(:overflow) { bounds.surplus } else { 0 },
+    min_flow: if rules.has(:min_flow) { bounds.min_flow } else { 0 },
+    ramp_floor: if rules.has(:ramp_down) { bounds.ramp_floor } else { 0 },
+    ramp_ceiling: if rules.has(:ramp_up) { bounds.ramp_ceiling } else { none },
     levels: LevelBounds {
-      ..limits.levels,
-      floor: if rules.has(:max_level) { limits.levels.floor } else { 0 },
-      ceiling: if rules.has(:min_level) { limits.levels.ceiling } else { limits.levels.empty },
+      ..bounds.levels,
+      floor: if rules.has(:max_level) { bounds.levels.floor } else { 0 },
+      ceiling: if rules.has(:min_level) { bounds.levels.ceiling } else { bounds.levels.empty },
     },
   })
 }
@@ -57,37 +58,37 @@ pub spec fn is_best_under(
   release: Release,
   asked: Release,
   turbine_flows: [Band],
-  limits: Limits,
+  bounds: Bounds,
 ) -> Bool {
-  is_possible_under(rules, release, turbine_flows, limits) and every other: Release {
-    if is_possible_under(rules, other, turbine_flows, limits) {
-      faults_under(rules, release, asked, limits) <= faults_under(rules, other, asked, limits)
+  is_possible_under(rules, release, turbine_flows, bounds) and every other: Release {
+    if is_possible_under(rules, other, turbine_flows, bounds) {
+      faults_under(rules, release, asked, bounds) <= faults_under(rules, other, asked, bounds)
     }
   }
 }
 
 // Returns the release that would be chosen if only `rules` and the turbines' capacity applied.
-fn choose_under(rules: [Rule], asked: Release, turbine_flows: [Band], limits: Limits) -> Release {
-  proved require are_turbine_flows(turbine_flows, limits.turbine_capacity)
-  claim is_best_under(rules, result, asked, turbine_flows, limits)
+fn choose_under(rules: [Rule], asked: Release, turbine_flows: [Band], bounds: Bounds) -> Release {
+  proved require are_turbine_flows(turbine_flows, bounds.turbine_capacity)
+  claim is_best_under(rules, result, asked, turbine_flows, bounds)
 
-  capacity = limits.turbine_capacity
-  plenty = max(limits.available, limits.levels.empty)
+  capacity = bounds.turbine_capacity
+  plenty = max(bounds.available, bounds.levels.empty)
     + capacity
     + asked.spill
-    + max(limits.min_flow, limits.ramp_floor)
-  relaxed = Limits {
-    available: if rules.has(:water) { limits.available } else { plenty },
-    surplus: if rules.has(:overflow) { limits.surplus } else { 0 },
+    + max(bounds.min_flow, bounds.ramp_floor)
+  relaxed = Bounds {
+    available: if rules.has(:water) { bounds.available } else { plenty },
+    surplus: if rules.has(:overflow) { bounds.surplus } else { 0 },
     turbine_capacity: capacity,
-    max_spill: if rules.has(:spillway) { limits.max_spill } else { none },
-    min_flow: if rules.has(:min_flow) { limits.min_flow } else { 0 },
-    ramp_floor: if rules.has(:ramp_down) { limits.ramp_floor } else { 0 },
-    ramp_ceiling: if rules.has(:ramp_up) { limits.ramp_ceiling } else { none },
+    max_spill: if rules.has(:spillway) { bounds.max_spill } else { none },
+    min_flow: if rules.has(:min_flow) { bounds.min_flow } else { 0 },
+    ramp_floor: if rules.has(:ramp_down) { bounds.ramp_floor } else { 0 },
+    ramp_ceiling: if rules.has(:ramp_up) { bounds.ramp_ceiling } else { none },
     levels: LevelBounds {
-      ..limits.levels,
-      floor: if rules.has(:max_level) { limits.levels.floor } else { 0 },
-      ceiling: if rules.has(:min_level) { limits.levels.ceiling } else { limits.levels.empty },
+      ..bounds.levels,
+      floor: if rules.has(:max_level) { bounds.levels.floor } else { 0 },
+      ceiling: if rules.has(:min_level) { bounds.levels.ceiling } else { bounds.levels.empty },
     },
   }
 
@@ -99,8 +100,8 @@ fn choose_under(rules: [Rule], asked: Release, turbine_flows: [Band], limits: Li
 
   // `plenty` is as good as no limit: a release of more would be better with less spill.
   prove every other: Release {
-    if is_possible_under(rules, other, turbine_flows, limits) {
-      faults_under(rules, best, asked, limits) <= faults_under(rules, other, asked, limits)
+    if is_possible_under(rules, other, turbine_flows, bounds) {
+      faults_under(rules, best, asked, bounds) <= faults_under(rules, other, asked, bounds)
     }
   } by {
     spec trimmed = Release { ..other, spill: min(other.spill, relaxed.available - other.turbine) }
@@ -116,34 +117,34 @@ fn choose_under(rules: [Rule], asked: Release, turbine_flows: [Band], limits: Li
 pub fn explain(
   asked: Release,
   turbine_flows: [Band],
-  limits: Limits,
+  bounds: Bounds,
   gauge: Gauge,
 ) -> List<Reason> {
-  proved require are_turbine_flows(turbine_flows, limits.turbine_capacity)
-  claim result.is_empty() == obeys_all(asked, turbine_flows, limits)
+  proved require are_turbine_flows(turbine_flows, bounds.turbine_capacity)
+  claim result.is_empty() == obeys_all(asked, turbine_flows, bounds)
   claim if result.first() is some(first) { first.release == asked and first.breaches.size > 0 }
 
   // All that's said is true, and all that the request breaks is said.
   claim every reason in result {
     every breach in reason.breaches {
-      is_right(breach, reason.release, turbine_flows, limits, gauge)
+      is_right(breach, reason.release, turbine_flows, bounds, gauge)
     }
   }
 
   claim if result.first() is some(first) {
-    lists_breaches(first.breaches, asked, turbine_flows, limits, gauge)
+    lists_breaches(first.breaches, asked, turbine_flows, bounds, gauge)
   }
 
   // The rules that are named are enough: with no others, the same release would be the best.
   claim every chosen: Release {
-    if release.is_best(chosen, asked, turbine_flows, limits) {
-      is_best_under(rules_named(result), chosen, asked, turbine_flows, limits)
+    if release.is_best(chosen, asked, turbine_flows, bounds) {
+      is_best_under(rules_named(result), chosen, asked, turbine_flows, bounds)
     }
   }
 
   claim terminates
 
-  var broken = breaches.find(asked, turbine_flows, limits, gauge)
+  var broken = breaches.find(asked, turbine_flows, bounds, gauge)
   if broken.is_empty() { return [] }
 
   var reasons: List<Reason> = [Reason { release: asked, breaches: broken }], known = List<Rule>()
@@ -156,11 +157,11 @@ pub fn explain(
     known.append(broken.map(breach => breach.rule))
     proof fewer_rules_are_left(before, known, broken[0].rule)
 
-    mended = choose_under(known, asked, turbine_flows, limits)
-    broken = breaches.find(mended, turbine_flows, limits, gauge)
+    mended = choose_under(known, asked, turbine_flows, bounds)
+    broken = breaches.find(mended, turbine_flows, bounds, gauge)
       .filter(breach => not known.has(breach.rule))
     if broken.is_empty() {
-      proof nothing_else_matters(known, mended, asked, turbine_flows, limits)
+      proof nothing_else_matters(known, mended, asked, turbine_flows, bounds)
       return reasons
     }
 

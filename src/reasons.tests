@@ -1,8 +1,8 @@
 import ./samples { loose, no_levels, one_turbine }
 import ./units { Flow }
 
-fn explained(turbine: Flow, limits: Limits) -> List<Text> {
-  explain(Release { turbine, spill: 0 }, one_turbine, limits, no_levels()).map(reason => {
+fn explained(turbine: Flow, bounds: Bounds) -> List<Text> {
+  explain(Release { turbine, spill: 0 }, one_turbine, bounds, no_levels()).map(reason => {
     rules = reason.breaches.map(breach => breach.rule.name).join(" ")
     "{units.plain(reason.release.turbine)}+{units.plain(reason.release.spill)} {rules}"
   })
@@ -11,16 +11,16 @@ fn explained(turbine: Flow, limits: Limits) -> List<Text> {
 test "a request that's followed needs no reason" { expect explained(70, loose) == [] }
 
 test "a rule that the request didn't break is named if it shaped the answer" {
-  expect explained(70, Limits { ..loose, ramp_ceiling: 50 })
+  expect explained(70, Bounds { ..loose, ramp_ceiling: 50 })
     == ["70+0 ramp_up", "50+0 forbidden_range"]
-  expect explained(58, Limits { ..loose, ramp_ceiling: 59 })
+  expect explained(58, Bounds { ..loose, ramp_ceiling: 59 })
     == ["58+0 forbidden_range", "60+0 ramp_up"]
 }
 
 test "a rule that fails is traced to what stopped it being met" {
-  expect explained(10, Limits { ..loose, min_flow: 30, available: 12 })
+  expect explained(10, Bounds { ..loose, min_flow: 30, available: 12 })
     == ["10+0 min_flow", "30+0 water"]
-  expect explained(10, Limits { ..loose, surplus: 500, max_spill: 200 })
+  expect explained(10, Bounds { ..loose, surplus: 500, max_spill: 200 })
     == ["10+0 overflow", "100+400 spillway"]
 }
 
@@ -36,7 +36,7 @@ test "the rules that are named are enough to give the release that was chosen" (
     numbers.map(n => Flow.units(n)) else panic("there are six")
   asked = Release { turbine, spill }
   turbine_flows = bands.without([Band { low: 0, high: 0.009 }], 0.002, Flow.units(3 + gap))
-  limits = Limits {
+  bounds = Bounds {
     available: surplus + spare,
     surplus,
     turbine_capacity: 0.009,
@@ -46,8 +46,8 @@ test "the rules that are named are enough to give the release that was chosen" (
     ramp_ceiling: optional[1].map(n => Flow.units(n)),
   }
 
-  reasons = explain(asked, turbine_flows, limits, no_levels())
+  reasons = explain(asked, turbine_flows, bounds, no_levels())
   named = reasons.flat_map(reason => reason.breaches.map(breach => breach.rule))
-  expect choose_under(named, asked, turbine_flows, limits)
-    == release.choose(asked, turbine_flows, limits)
+  expect choose_under(named, asked, turbine_flows, bounds)
+    == release.choose(asked, turbine_flows, bounds)
 }

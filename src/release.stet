@@ -28,8 +28,8 @@ pub spec fn LevelBounds.drawn(self, total: Int) -> Int {
   min(max(total, @full.units), @empty.units)
 }
 
-// What bounds a release in one step.
-pub data Limits {
+// What bounds a release in one step. They're worked out from the dam, its limits and its water.
+pub data Bounds {
   available: Flow,  // releasing more would take water that isn't there
   surplus: Flow,    // releasing less would overflow the reservoir
   turbine_capacity: Flow,
@@ -45,23 +45,23 @@ pub data Limits {
     (ramp_ceiling else 0) >= 0
 
 // The flow in the river below, which includes any overflow.
-pub fn Limits.outflow(self, release: Release) -> Flow { max(release.total(), @surplus) }
+pub fn Bounds.outflow(self, release: Release) -> Flow { max(release.total(), @surplus) }
 
 // The rules that never give way.
-pub spec fn is_possible(release: Release, turbine_flows: [Band], limits: Limits) -> Bool {
-  release.turbine + release.spill <= limits.available
+pub spec fn is_possible(release: Release, turbine_flows: [Band], bounds: Bounds) -> Bool {
+  release.turbine + release.spill <= bounds.available
     and covers(turbine_flows, release.turbine)
-    and if limits.max_spill is some(most) { release.spill <= most }
+    and if bounds.max_spill is some(most) { release.spill <= most }
 }
 
-pub spec fn obeys_all(release: Release, turbine_flows: [Band], limits: Limits) -> Bool {
+pub spec fn obeys_all(release: Release, turbine_flows: [Band], bounds: Bounds) -> Bool {
   total = release.turbine + release.spill
-  is_possible(release, turbine_flows, limits)
-    and total >= limits.surplus
-    and total >= limits.min_flow
-    and total >= limits.ramp_floor
-    and limits.levels.floor.units <= limits.levels.drawn(total.units) <= limits.levels.ceiling.units
-    and if limits.ramp_ceiling is some(ceiling) { total <= ceiling }
+  is_possible(release, turbine_flows, bounds)
+    and total >= bounds.surplus
+    and total >= bounds.min_flow
+    and total >= bounds.ramp_floor
+    and bounds.levels.floor.units <= bounds.levels.drawn(total.units) <= bounds.levels.ceiling.units
+    and if bounds.ramp_ceiling is some(ceiling) { total <= ceiling }
 }
 
 pub spec fn distance(a: Release, b: Release) -> Int {
@@ -73,18 +73,18 @@ pub spec fn distance(a: Release, b: Release) -> Int {
 pub spec fn faults(
   release: Release,
   asked: Release,
-  limits: Limits,
+  bounds: Bounds,
 ) -> (Int, Int, Int, Int, Int, Int, Int, Int, Int) {
   total = release.turbine.units + release.spill.units
-  overflow = max(limits.surplus.units - total, 0)
+  overflow = max(bounds.surplus.units - total, 0)
   river = total + overflow
   (
     overflow,
-    max(limits.min_flow.units - river, 0),
-    max(limits.ramp_floor.units - river, 0),
-    if limits.ramp_ceiling is some(ceiling) { max(river - ceiling.units, 0) } else { 0 },
-    max(limits.levels.floor.units - limits.levels.drawn(total), 0),
-    max(limits.levels.drawn(total) - limits.levels.ceiling.units, 0),
+    max(bounds.min_flow.units - river, 0),
+    max(bounds.ramp_floor.units - river, 0),
+    if bounds.ramp_ceiling is some(ceiling) { max(river - ceiling.units, 0) } else { 0 },
+    max(bounds.levels.floor.units - bounds.levels.drawn(total), 0),
+    max(bounds.levels.drawn(total) - bounds.levels.ceiling.units, 0),
     distance(release, asked),
     release.spill.units,
     total,
@@ -95,25 +95,25 @@ pub spec fn is_best(
   release: Release,
   asked: Release,
   turbine_flows: [Band],
-  limits: Limits,
+  bounds: Bounds,
 ) -> Bool {
-  is_possible(release, turbine_flows, limits) and every other: Release {
-    if is_possible(other, turbine_flows, limits) {
-      faults(release, asked, limits) <= faults(other, asked, limits)
+  is_possible(release, turbine_flows, bounds) and every other: Release {
+    if is_possible(other, turbine_flows, bounds) {
+      faults(release, asked, bounds) <= faults(other, asked, bounds)
     }
   }
 }
 
 // Of two releases, the one with the lower rank is better. The last two places settle a tie.
-fn rank(release: Release, asked: Release, limits: Limits) -> [Flow; 9] {
-  outflow = limits.outflow(release)
+fn rank(release: Release, asked: Release, bounds: Bounds) -> [Flow; 9] {
+  outflow = bounds.outflow(release)
   [
     outflow - release.total(),
-    max(limits.min_flow - outflow, 0),
-    max(limits.ramp_floor - outflow, 0),
-    max(outflow - (limits.ramp_ceiling else outflow), 0),
-    limits.levels.too_little(release.total()),
-    limits.levels.too_much(release.total()),
+    max(bounds.min_flow - outflow, 0),
+    max(bounds.ramp_floor - outflow, 0),
+    max(outflow - (bounds.ramp_ceiling else outflow), 0),
+    bounds.levels.too_little(release.total()),
+    bounds.levels.too_much(release.total()),
     (release.turbine - asked.turbine).abs() + (release.spill - asked.spill).abs(),
     release.spill,
     release.turbine,
@@ -121,26 +121,26 @@ fn rank(release: Release, asked: Release, limits: Limits) -> [Flow; 9] {
 }
 
 // Each total that there's water for leaves a different level.
-spec fn is_sloping(limits: Limits) -> Bool {
-  limits.levels.full == 0 and limits.levels.empty == limits.available
+spec fn is_sloping(bounds: Bounds) -> Bool {
+  bounds.levels.full == 0 and bounds.levels.empty == bounds.available
 }
 
 // Returns the best release whose turbine flow is in `band`.
-fn best_in_band(band: Band, asked: Release, limits: Limits) -> Release {
-  proved require band.low <= limits.available, is_sloping(limits)
-  claim is_best(result, asked, [band], limits)
+fn best_in_band(band: Band, asked: Release, bounds: Bounds) -> Release {
+  proved require band.low <= bounds.available, is_sloping(bounds)
+  claim is_best(result, asked, [band], bounds)
 
-  max_spill = limits.max_spill else limits.available
-  most_possible = min(band.high + max_spill, limits.available)
+  max_spill = bounds.max_spill else bounds.available
+  most_possible = min(band.high + max_spill, bounds.available)
 
   // The range of totals that come closest to obeying the rules. Each floor outranks the ceiling.
-  floor = max(limits.surplus, max(limits.min_flow, limits.ramp_floor))
+  floor = max(bounds.surplus, max(bounds.min_flow, bounds.ramp_floor))
   least = floor.clamp(band.low, most_possible)
-  most = (limits.ramp_ceiling else most_possible).clamp(least, most_possible)
+  most = (bounds.ramp_ceiling else most_possible).clamp(least, most_possible)
 
   // The levels narrow that range, as far as it lets them.
-  lowest = limits.levels.floor.clamp(least, most)
-  highest = limits.levels.ceiling.clamp(lowest, most)
+  lowest = bounds.levels.floor.clamp(least, most)
+  highest = bounds.levels.ceiling.clamp(lowest, most)
 
   turbine = asked.turbine.clamp(band.low, band.high)
   spill = min(asked.spill, max_spill)
@@ -156,57 +156,57 @@ fn best_in_band(band: Band, asked: Release, limits: Limits) -> Release {
   Release { turbine: final_turbine, spill: total - final_turbine }
 }
 
-pub fn choose(asked: Release, turbine_flows: [Band], limits: Limits) -> Release {
+pub fn choose(asked: Release, turbine_flows: [Band], bounds: Bounds) -> Release {
   proved require are_rising(turbine_flows), covers(turbine_flows, 0)
-  claim is_best(result, asked, turbine_flows, limits)
+  claim is_best(result, asked, turbine_flows, bounds)
 
   // These say what a planner relies on, without trusting `faults`.
-  claim if obeys_all(asked, turbine_flows, limits) { result == asked }
+  claim if obeys_all(asked, turbine_flows, bounds) { result == asked }
   claim every other: Release {
-    if obeys_all(other, turbine_flows, limits) {
-      obeys_all(result, turbine_flows, limits) and distance(result, asked) <= distance(other, asked)
+    if obeys_all(other, turbine_flows, bounds) {
+      obeys_all(result, turbine_flows, bounds) and distance(result, asked) <= distance(other, asked)
     }
   }
 
   // Aim only for what the reservoir can reach.
-  LevelBounds { full, empty, .. } = limits.levels
-  floor = if min(limits.levels.floor, empty) > full { min(limits.levels.floor, empty) } else { 0 }
-  ceiling: Flow? = if max(limits.levels.ceiling, full) < empty {
-    max(limits.levels.ceiling, full)
+  LevelBounds { full, empty, .. } = bounds.levels
+  floor = if min(bounds.levels.floor, empty) > full { min(bounds.levels.floor, empty) } else { 0 }
+  ceiling: Flow? = if max(bounds.levels.ceiling, full) < empty {
+    max(bounds.levels.ceiling, full)
   } else {
     none
   }
 
-  aimed = best_on_slope(asked, turbine_flows, limits.aiming(floor, ceiling))
+  aimed = best_on_slope(asked, turbine_flows, bounds.aiming(floor, ceiling))
 
   // If it stays full or empty all the same, that level is no reason to leave the request.
   if floor > 0 and aimed.total() <= full {
-    best_on_slope(asked, turbine_flows, limits.aiming(0, ceiling))
+    best_on_slope(asked, turbine_flows, bounds.aiming(0, ceiling))
   } else if ceiling is not none and aimed.total() >= empty {
-    best_on_slope(asked, turbine_flows, limits.aiming(floor, none))
+    best_on_slope(asked, turbine_flows, bounds.aiming(floor, none))
   } else {
     aimed
   }
 }
 
-fn Limits.aiming(self, floor: Flow, ceiling: Flow?) -> Limits {
-  Limits {
+fn Bounds.aiming(self, floor: Flow, ceiling: Flow?) -> Bounds {
+  Bounds {
     ..self,
     levels: LevelBounds { empty: @available, floor, ceiling: ceiling else @available },
   }
 }
 
-fn best_on_slope(asked: Release, turbine_flows: [Band], limits: Limits) -> Release {
-  proved require are_rising(turbine_flows), covers(turbine_flows, 0), is_sloping(limits)
-  claim is_best(result, asked, turbine_flows, limits)
+fn best_on_slope(asked: Release, turbine_flows: [Band], bounds: Bounds) -> Release {
+  proved require are_rising(turbine_flows), covers(turbine_flows, 0), is_sloping(bounds)
+  claim is_best(result, asked, turbine_flows, bounds)
 
   // A release only gets worse as its turbine flow moves away from the ideal, so the best is at the
   // nearest safe flow on one side or the other.
-  ideal = best_in_band(Band { low: 0, high: limits.available }, asked, limits).turbine
+  ideal = best_in_band(Band { low: 0, high: bounds.available }, asked, bounds).turbine
   below = bands.highest_up_to(turbine_flows, ideal)
-  lower = best_in_band(Band { low: below, high: below }, asked, limits)
+  lower = best_in_band(Band { low: below, high: below }, asked, bounds)
   above = bands.lowest_from(turbine_flows, ideal) else return lower
-  if above > limits.available { return lower }
-  higher = best_in_band(Band { low: above, high: above }, asked, limits)
-  if rank(higher, asked, limits) < rank(lower, asked, limits) { higher } else { lower }
+  if above > bounds.available { return lower }
+  higher = best_in_band(Band { low: above, high: above }, asked, bounds)
+  if rank(higher, asked, bounds) < rank(lower, asked, bounds) { higher } else { lower }
 }

@@ -1,18 +1,35 @@
-// A dam's rules in the planner's terms, for claims to use. They come from the dam's own fields, the
-// limits in force and its water, and not from the rounded bounds that the code works with.
+// A dam's rules, and what each means in the planner's terms.
+//
+// The code only uses the list of them, and the rest is for claims. Those terms come from the dam's
+// own fields, the limits in force and its water, and not from the rounded bounds that the code
+// works with. They look like the code that they check, but must stay apart from it.
 import ./bands { covers }
-import ./breaches { Breach, Rule, is_in_order, judged_flow, names }
+import ./breaches { Breach, is_in_order, judged_flow, names }
 import ./calendar { InForce }
 import ./dam { Dam }
 import ./gauge { Gauge }
-import ./levels { Level }
+import ./levels { LevelLimit }
 import ./lines { Side }
 import ./reasons { is_best_under }
-import ./release { Limits, Release, distance, obeys_all }
+import ./release { Bounds, Release, distance, obeys_all }
 import ./turbines { Powerhouse }
 import ./units { Flow, Metres, Volume }
 
 part proofs/rules
+
+// In order of priority. The first four never give way.
+pub table Rule     | title: Str          | level: Side? {
+  water            | "available water"   | none
+  turbine_capacity | "turbine capacity"  | none
+  forbidden_range  | "forbidden range"   | none
+  spillway         | "spillway capacity" | none
+  overflow         | "overflow"          | none
+  min_flow         | "minimum flow"      | none
+  ramp_down        | "ramp down"         | none
+  ramp_up          | "ramp up"           | none
+  max_level        | "maximum level"     | :upper
+  min_level        | "minimum level"     | :lower
+}
 
 // What a dam faces in one step. Steps are numbered from 1, and `water` is what's stored plus all
 // that comes in during the step, less what's withdrawn.
@@ -89,7 +106,7 @@ spec fn Situation.litres_after(self, total: Flow) -> Int {
   max(@litres_left(@with_overflow(total)), @dam.min_volume.units)
 }
 
-spec fn Situation.level_limit(self, side: Side) -> Level? {
+spec fn Situation.level_limit(self, side: Side) -> LevelLimit? {
   if side is :upper { @in_force.max_level } else { @in_force.min_level }
 }
 

@@ -3,7 +3,7 @@ import ./bands { Band }
 import ./dam { Dam, Planned }
 import ./gauge { Gauge }
 import ./planner_files { Files, TestDam, straight_table }
-import ./release { Limits, Release }
+import ./release { Bounds, Release }
 import ./river { River }
 import ./tables { LevelPoint, LevelTable, PowerTable }
 import ./turbines { ForbiddenRange, Powerhouse, Turbine }
@@ -12,7 +12,7 @@ import ./units { Flow, GivenFlow, Metres }
 // One turbine of 100 m³/s, which may not run between 40 and 60.
 pub const one_turbine: List<Band> = [Band { low: 0, high: 40 }, Band { low: 60, high: 100 }]
 
-pub const loose = Limits {
+pub const loose = Bounds {
   available: 1000,
   surplus: 0,
   turbine_capacity: 100,

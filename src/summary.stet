@@ -1,9 +1,9 @@
 // The end of a report: each dam's totals, the water balance, the rules that failed, the withdrawals
 // that fell short, and the verdict.
-import ./breaches { Rule }
 import ./chain { Balance, DamRun, Run }
 import ./dam { Step }
 import ./layout { format_table }
+import ./rules { Rule }
 import ./tables
 import ./units { Amount, Flow, Metres, Volume, plain, volume_of }
 

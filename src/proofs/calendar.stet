@@ -45,14 +45,14 @@ pub proof fn every_level_counts(
     every tightest in all {
       if line.covers(step)
           and not side.is_tighter(line, tightest, step)
-          and level_of(line, step).is_passed(side, volume.units, dam.levels) {
-        level_of(tightest, step).is_passed(side, volume.units, dam.levels)
+          and level_limit_at(line, step).is_passed(side, volume.units, dam.levels) {
+        level_limit_at(tightest, step).is_passed(side, volume.units, dam.levels)
       }
     }
   } by {
     levels.tighter_is_passed(
-      level_of(line, step),
-      level_of(tightest, step),
+      level_limit_at(line, step),
+      level_limit_at(tightest, step),
       side,
       volume.units,
       dam.levels,

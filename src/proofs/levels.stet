@@ -1,7 +1,7 @@
 // Why one volume divides those that keep a level from those that don't.
 part of levels
 
-spec fn Level.crosses_at(
+spec fn LevelLimit.crosses_at(
   self,
   last: Volume,
   side: Side,
@@ -14,7 +14,13 @@ spec fn Level.crosses_at(
 }
 
 // The level never falls as the volume grows.
-proof fn excess_grows(limit: Level, below: LevelPoint, above: LevelPoint, less: Int, more: Int) {
+proof fn excess_grows(
+  limit: LevelLimit,
+  below: LevelPoint,
+  above: LevelPoint,
+  less: Int,
+  more: Int,
+) {
   require below.level <= above.level
   claim if less <= more {
     limit.excess(:upper, less, below, above) <= limit.excess(:upper, more, below, above)
@@ -22,7 +28,7 @@ proof fn excess_grows(limit: Level, below: LevelPoint, above: LevelPoint, less: 
 }
 
 // A line whose ends are both on one side of the limit is all on that side.
-proof fn ends_decide(limit: Level, below: LevelPoint, above: LevelPoint, litres: Int) {
+proof fn ends_decide(limit: LevelLimit, below: LevelPoint, above: LevelPoint, litres: Int) {
   require below.level <= above.level, below.volume < above.volume
   require below.volume.units <= litres <= above.volume.units
 
@@ -42,7 +48,7 @@ proof fn points_rise(points: LevelTable, first: Int, last: Int) {
 }
 
 proof fn one_crossing_decides(
-  limit: Level,
+  limit: LevelLimit,
   side: Side,
   points: LevelTable,
   next: Int,
@@ -80,8 +86,8 @@ proof fn one_crossing_decides(
 }
 
 pub proof fn tighter_is_passed(
-  loose: Level,
-  tight: Level,
+  loose: LevelLimit,
+  tight: LevelLimit,
   side: Side,
   litres: Int,
   points: LevelTable,

@@ -7,16 +7,16 @@ proof fn nothing_else_matters(
   mended: Release,
   asked: Release,
   turbine_flows: [Band],
-  limits: Limits,
+  bounds: Bounds,
 ) {
-  require are_turbine_flows(turbine_flows, limits.turbine_capacity)
-  require is_best_under(rules, mended, asked, turbine_flows, limits)
+  require are_turbine_flows(turbine_flows, bounds.turbine_capacity)
+  require is_best_under(rules, mended, asked, turbine_flows, bounds)
   require every rule: Rule {
-    rules.has(rule) or not breaks(rule, mended, turbine_flows, limits)
+    rules.has(rule) or not breaks(rule, mended, turbine_flows, bounds)
   }
 
   claim every chosen: Release {
-    if release.is_best(chosen, asked, turbine_flows, limits) { chosen == mended }
+    if release.is_best(chosen, asked, turbine_flows, bounds) { chosen == mended }
   }
 }
 

@@ -2,88 +2,88 @@
 part of rules
 
 // Each bound is the last flow that its rule permits, and the gauge is this reservoir's.
-pub spec fn Situation.is_bounded_by(self, limits: Limits, gauge: Gauge) -> Bool {
-  @litres_left(limits.available) >= @dam.min_volume.units > @litres_left(limits.available + 0.001)
-    and @litres_left(limits.surplus) <= @dam.max_volume.units
-    and (limits.surplus == 0 or @litres_left(limits.surplus - 0.001) > @dam.max_volume.units)
-    and limits.turbine_capacity == @powerhouse.capacity
-    and limits.max_spill == @in_force.max_spill
-    and limits.min_flow == @in_force.min_flow
-    and limits.levels.full == limits.surplus
+pub spec fn Situation.is_bounded_by(self, bounds: Bounds, gauge: Gauge) -> Bool {
+  @litres_left(bounds.available) >= @dam.min_volume.units > @litres_left(bounds.available + 0.001)
+    and @litres_left(bounds.surplus) <= @dam.max_volume.units
+    and (bounds.surplus == 0 or @litres_left(bounds.surplus - 0.001) > @dam.max_volume.units)
+    and bounds.turbine_capacity == @powerhouse.capacity
+    and bounds.max_spill == @in_force.max_spill
+    and bounds.min_flow == @in_force.min_flow
+    and bounds.levels.full == bounds.surplus
     and gauge.points == @dam.levels
     and gauge.step_seconds == @dam.step_seconds
     and gauge.min_volume == @dam.min_volume
     and gauge.water == @water
     and gauge.max_level == @in_force.max_level
     and gauge.min_level == @in_force.min_level
-    and gauge.is_bounded_by(limits.levels)
+    and gauge.is_bounded_by(bounds.levels)
     and (if @dam.ramp_down_per_hour is none {
-      limits.ramp_floor == 0
+      bounds.ramp_floor == 0
     } else {
-      @excess_fall(limits.ramp_floor) == 0 and @excess_fall(limits.ramp_floor - 0.001) > 0
+      @excess_fall(bounds.ramp_floor) == 0 and @excess_fall(bounds.ramp_floor - 0.001) > 0
     })
-    and if limits.ramp_ceiling is some(ceiling) {
+    and if bounds.ramp_ceiling is some(ceiling) {
       @excess_rise(ceiling) == 0 and @excess_rise(ceiling + 0.001) > 0
     } else {
       @dam.ramp_up_per_hour is none
     }
 }
 
-pub proof fn same_river(situation: Situation, limits: Limits, gauge: Gauge, release: Release) {
-  require situation.is_bounded_by(limits, gauge)
-  claim max(release.turbine + release.spill, limits.surplus) == situation.river(release)
+pub proof fn same_river(situation: Situation, bounds: Bounds, gauge: Gauge, release: Release) {
+  require situation.is_bounded_by(bounds, gauge)
+  claim max(release.turbine + release.spill, bounds.surplus) == situation.river(release)
 }
 
-proof fn same_levels(situation: Situation, limits: Limits, gauge: Gauge, total: Flow) {
-  require situation.is_bounded_by(limits, gauge), total >= 0
+proof fn same_levels(situation: Situation, bounds: Bounds, gauge: Gauge, total: Flow) {
+  require situation.is_bounded_by(bounds, gauge), total >= 0
 
-  spec drawn = limits.levels.drawn(total.units)
+  spec drawn = bounds.levels.drawn(total.units)
   claim situation.litres_after(total) == gauge.litres_after(Flow.units(drawn))
-  claim situation.passes_level(:upper, total) == (drawn < limits.levels.floor.units)
-  claim situation.passes_level(:lower, total) == (drawn > limits.levels.ceiling.units)
+  claim situation.passes_level(:upper, total) == (drawn < bounds.levels.floor.units)
+  claim situation.passes_level(:lower, total) == (drawn > bounds.levels.ceiling.units)
 }
 
 // Coming closer to a level by flow is coming closer by volume.
-proof fn same_order(situation: Situation, limits: Limits, gauge: Gauge, a: Flow, b: Flow) {
-  require situation.is_bounded_by(limits, gauge), a >= 0, b >= 0
-  claim (limits.levels.drawn(a.units) < limits.levels.drawn(b.units))
+proof fn same_order(situation: Situation, bounds: Bounds, gauge: Gauge, a: Flow, b: Flow) {
+  require situation.is_bounded_by(bounds, gauge), a >= 0, b >= 0
+  claim (bounds.levels.drawn(a.units) < bounds.levels.drawn(b.units))
     == (situation.litres_after(a) > situation.litres_after(b))
   claim 0 <= situation.litres_after(a) <= situation.dam.max_volume.units
 
   // Each total leaves what the gauge reads for the flow that it draws.
-  same_levels(situation, limits, gauge, a)
-  same_levels(situation, limits, gauge, b)
+  same_levels(situation, bounds, gauge, a)
+  same_levels(situation, bounds, gauge, b)
 }
 
-pub proof fn same_rules(situation: Situation, limits: Limits, gauge: Gauge) {
-  require situation.is_bounded_by(limits, gauge)
+pub proof fn same_rules(situation: Situation, bounds: Bounds, gauge: Gauge) {
+  require situation.is_bounded_by(bounds, gauge)
   claim every release: Release {
-    obeys_all(release, situation.powerhouse.flows, limits) == situation.allows(release)
+    obeys_all(release, situation.powerhouse.flows, bounds) == situation.allows(release)
   } by {
-    same_levels(situation, limits, gauge, release.turbine + release.spill)
+    same_levels(situation, bounds, gauge, release.turbine + release.spill)
   }
 }
 
-pub proof fn same_breaches(situation: Situation, limits: Limits, gauge: Gauge, release: Release) {
-  require situation.is_bounded_by(limits, gauge)
+pub proof fn same_breaches(situation: Situation, bounds: Bounds, gauge: Gauge, release: Release) {
+  require situation.is_bounded_by(bounds, gauge)
 
   spec turbine_flows = situation.powerhouse.flows
   claim every rule: Rule {
-    breaches.breaks(rule, release, turbine_flows, limits) == situation.is_broken(rule, release)
+    breaches.breaks(rule, release, turbine_flows, bounds) == situation.is_broken(rule, release)
   }
 
   claim every breach: Breach {
-    if breaches.is_right(breach, release, turbine_flows, limits, gauge) {
+    if breaches.is_right(breach, release, turbine_flows, bounds, gauge) {
       situation.is_true_of(breach, release)
     }
   }
 
-  same_river(situation, limits, gauge, release)
-  same_levels(situation, limits, gauge, release.turbine + release.spill)
+  same_river(situation, bounds, gauge, release)
+  same_levels(situation, bounds, gauge, release.turbine + release.spill)
   prove every rule: Rule {
     every flow: Flow {
       if rule.level is none {
-        breaches.permits(rule, flow, turbine_flows, limits) == situation.permits(rule, flow)
+        breaches.permits(rule, flow, turbine_flows, bounds) == situation.permits(rule, flow)
       }
     }
   }
@@ -91,14 +91,14 @@ pub proof fn same_breaches(situation: Situation, limits: Limits, gauge: Gauge, r
 
 pub proof fn same_best(
   situation: Situation,
-  limits: Limits,
+  bounds: Bounds,
   gauge: Gauge,
   release: Release,
   asked: Release,
   applied: [Rule],
 ) {
-  require situation.is_bounded_by(limits, gauge)
-  require is_best_under(applied, release, asked, situation.powerhouse.flows, limits)
+  require situation.is_bounded_by(bounds, gauge)
+  require is_best_under(applied, release, asked, situation.powerhouse.flows, bounds)
   claim situation.is_best(release, asked, applied)
 
   prove every other: Release {
@@ -106,46 +106,46 @@ pub proof fn same_best(
       situation.rank(release, asked, applied) <= situation.rank(other, asked, applied)
     }
   } by {
-    same_breaches(situation, limits, gauge, other)
-    same_rank(situation, limits, gauge, release, other, asked, applied)
+    same_breaches(situation, bounds, gauge, other)
+    same_rank(situation, bounds, gauge, release, other, asked, applied)
   }
 }
 
 proof fn same_rank(
   situation: Situation,
-  limits: Limits,
+  bounds: Bounds,
   gauge: Gauge,
   better: Release,
   worse: Release,
   asked: Release,
   applied: [Rule],
 ) {
-  require situation.is_bounded_by(limits, gauge)
-  require reasons.faults_under(applied, better, asked, limits)
-    <= reasons.faults_under(applied, worse, asked, limits)
+  require situation.is_bounded_by(bounds, gauge)
+  require reasons.faults_under(applied, better, asked, bounds)
+    <= reasons.faults_under(applied, worse, asked, bounds)
   claim situation.rank(better, asked, applied) <= situation.rank(worse, asked, applied)
 
   a = better.turbine + better.spill
   b = worse.turbine + worse.spill
-  same_river(situation, limits, gauge, better)
-  same_levels(situation, limits, gauge, a)
-  same_levels(situation, limits, gauge, b)
-  same_order(situation, limits, gauge, a, b)
-  same_order(situation, limits, gauge, b, a)
+  same_river(situation, bounds, gauge, better)
+  same_levels(situation, bounds, gauge, a)
+  same_levels(situation, bounds, gauge, b)
+  same_order(situation, bounds, gauge, a, b)
+  same_order(situation, bounds, gauge, b, a)
 }
 
 pub proof fn same_list(
   situation: Situation,
-  limits: Limits,
+  bounds: Bounds,
   gauge: Gauge,
   found: [Breach],
   release: Release,
 ) {
-  require situation.is_bounded_by(limits, gauge)
-  require breaches.lists_breaches(found, release, situation.powerhouse.flows, limits, gauge)
+  require situation.is_bounded_by(bounds, gauge)
+  require breaches.lists_breaches(found, release, situation.powerhouse.flows, bounds, gauge)
   claim situation.lists_breaches(found, release)
 
-  same_breaches(situation, limits, gauge, release)
+  same_breaches(situation, bounds, gauge, release)
 }
 
 proof fn allowances_add_up(per_hour: Flow, step_seconds: Int, first: Int, end: Int) {
