@@ -41,8 +41,8 @@ table Total  | unit: Str {
 // `levels` has the dam's level at the start of the run, and at the end of each step.
 fn Total.dam_cell(self, run: DamRun, levels: [Metres]) -> Text {
   match self {
-    :lowest => "{levels.min() else levels[0]}"
-    :highest => "{levels.max() else levels[0]}"
+    :lowest => "{levels.min() else panic("a run has a first level")}"
+    :highest => "{levels.max() else panic("a run has a first level")}"
     :last => "{levels[levels.size - 1]}"
     :turbines => total_volume(run, step => step.released.turbine)
     :spilled => total_volume(run, step => step.released.spill)
