@@ -1,17 +1,20 @@
 // A dam's limits that change during a run, and which of them are in force in each step.
 import ./dam { Dam }
 import ./levels { LevelLimit }
-import ./lines { Envelope, GivenStep, Line, Side }
+import ./lines { Envelope, FlatLine, GivenStep, Line, Side }
+import ./outages { Downtime, Outage }
 import ./units { Flow, GivenFlow, Volume }
 
 part proofs/calendar
 
-// A turbine's place in the dam's list is counted from 0 here.
-pub type Limit = turbine_out(Int) | min_flow | max_spill | max_level | min_level
-
-// One row of the planner's limits. An outage uses only its line's steps.
-pub data Row { limit: Limit, line: Line }
-  where line.start == line.end or limit is :max_level | :min_level
+// One dam's rows from the planner's files of limits. Only a level can move during its row.
+pub data Limits {
+  outages: List<Outage> = [],
+  min_flow: List<FlatLine> = [],
+  max_spill: List<FlatLine> = [],
+  max_level: List<Line> = [],
+  min_level: List<Line> = [],
+}
 
 pub data InForce {
   turbines_out: List<Int>,
@@ -19,10 +22,6 @@ pub data InForce {
   max_spill: GivenFlow?,
   max_level: LevelLimit?,
   min_level: LevelLimit?,
-}
-
-spec fn lines_of(dam: Dam, limit: Limit) -> [Line] {
-  dam.rows.filter(row => row.limit == limit).map(row => row.line)
 }
 
 // `flow` is that of the tightest row in force, or the dam's own if there's none.
@@ -36,9 +35,9 @@ spec fn is_flow_in_force(flow: Flow?, own: Flow?, side: Side, lines: [Line], ste
   }
 }
 
-// `level` is where the tightest row in force has got to, or none if there's none.
-spec fn is_level_in_force(level: LevelLimit?, side: Side, lines: [Line], step: Int) -> Bool {
-  exact = level else return side.is_tightest(none, lines, step)
+// `limit` is where the tightest row in force has got to, or none if there's none.
+spec fn is_level_in_force(limit: LevelLimit?, side: Side, lines: [Line], step: Int) -> Bool {
+  exact = limit else return side.is_tightest(none, lines, step)
   any line in lines {
     side.is_tightest(line, lines, step) and exact == level_limit_at(line, step)
   }
@@ -47,29 +46,33 @@ spec fn is_level_in_force(level: LevelLimit?, side: Side, lines: [Line], step: I
 pub spec fn InForce.is_right_for(self, dam: Dam, step: Int) -> Bool {
   opaque
 
-  is_flow_in_force(@min_flow, dam.min_flow, :lower, lines_of(dam, :min_flow), step)
-    and is_flow_in_force(@max_spill, dam.max_spill, :upper, lines_of(dam, :max_spill), step)
-    and is_level_in_force(@max_level, :upper, lines_of(dam, :max_level), step)
-    and is_level_in_force(@min_level, :lower, lines_of(dam, :min_level), step)
+  is_flow_in_force(@min_flow, dam.min_flow, :lower, dam.limits.min_flow, step)
+    and is_flow_in_force(@max_spill, dam.max_spill, :upper, dam.limits.max_spill, step)
+    and is_level_in_force(@max_level, :upper, dam.limits.max_level, step)
+    and is_level_in_force(@min_level, :lower, dam.limits.min_level, step)
     and every place in 0..dam.powerhouse.turbines.size {
-      @turbines_out.has(place)
-        == any line in lines_of(dam, :turbine_out(place)) { line.covers(step) }
+      @turbines_out.has(place) == any outage in dam.limits.outages {
+        outage.place == place and outage.from <= step <= outage.to
+      }
     }
+}
+
+spec fn level_lines(dam: Dam, side: Side) -> [Line] {
+  if side is :upper { dam.limits.max_level } else { dam.limits.min_level }
 }
 
 // This volume is above some maximum level that's in force, or below some minimum.
 pub spec fn is_level_passed(dam: Dam, side: Side, step: Int, volume: Volume) -> Bool {
   opaque
 
-  any row in dam.rows {
-    row.limit == (if side is :upper { Limit.max_level } else { :min_level })
-      and row.line.from <= step <= row.line.to
-      and level_limit_at(row.line, step).is_passed(side, volume.units, dam.levels)
+  any line in level_lines(dam, side) {
+    line.from <= step <= line.to
+      and level_limit_at(line, step).is_passed(side, volume.units, dam.levels)
   }
 }
 
 pub type Calendar {
-  outages: List<Envelope>,
+  downtimes: List<Downtime>,  // one for each turbine
   min_flow: Envelope,
   max_spill: Envelope,
   max_level: Envelope,
@@ -78,34 +81,31 @@ pub type Calendar {
 
 pub spec fn Calendar.is_of(self, dam: Dam) -> Bool {
   @min_flow.side is :lower
-    and @min_flow.lines == lines_of(dam, :min_flow)
+    and @min_flow.lines == dam.limits.min_flow
     and @max_spill.side is :upper
-    and @max_spill.lines == lines_of(dam, :max_spill)
+    and @max_spill.lines == dam.limits.max_spill
     and @max_level.side is :upper
-    and @max_level.lines == lines_of(dam, :max_level)
+    and @max_level.lines == dam.limits.max_level
     and @min_level.side is :lower
-    and @min_level.lines == lines_of(dam, :min_level)
-    and @outages.size == dam.powerhouse.turbines.size
-    and every place, outages in @outages { outages.lines == lines_of(dam, :turbine_out(place)) }
-}
-
-fn envelope(dam: Dam, limit: Limit, side: Side, step_count: Size) -> Envelope {
-  claim result.side == side and result.lines == lines_of(dam, limit)
-
-  Envelope(side, dam.rows.filter(row => row.limit == limit).map(row => row.line), step_count)
+    and @min_level.lines == dam.limits.min_level
+    and @downtimes.size == dam.powerhouse.turbines.size
+    and every place, downtime in @downtimes {
+      downtime.outages == dam.limits.outages.filter(outage => outage.place == place)
+    }
 }
 
 pub fn Calendar.new(dam: Dam, step_count: Size) -> Calendar {
   claim result.is_of(dam)
 
+  limits = dam.limits
   Calendar {
-    outages: List.filled_by(dam.powerhouse.turbines.size, place => {
-      envelope(dam, :turbine_out(place), :upper, step_count)
+    downtimes: List.filled_by(dam.powerhouse.turbines.size, place => {
+      Downtime(limits.outages.filter(outage => outage.place == place), step_count)
     }),
-    min_flow: envelope(dam, :min_flow, :lower, step_count),
-    max_spill: envelope(dam, :max_spill, :upper, step_count),
-    max_level: envelope(dam, :max_level, :upper, step_count),
-    min_level: envelope(dam, :min_level, :lower, step_count),
+    min_flow: Envelope(:lower, limits.min_flow, step_count),
+    max_spill: Envelope(:upper, limits.max_spill, step_count),
+    max_level: Envelope(:upper, limits.max_level, step_count),
+    min_level: Envelope(:lower, limits.min_level, step_count),
   }
 }
 
@@ -137,8 +137,8 @@ pub fn Calendar.in_force(self, dam: Dam, step: Int) -> InForce {
   claim result.is_right_for(dam, step)
 
   var turbines_out = List<Int>()
-  for place, outages in @outages {
-    if outages.at(step) is not none { turbines_out.push(place) }
+  for place, downtime in @downtimes {
+    if downtime.covers(step) { turbines_out.push(place) }
   }
 
   InForce {

@@ -1,6 +1,6 @@
 // Steps one dam through time.
 import ./breaches { Breach }
-import ./calendar { Calendar, InForce, Row }
+import ./calendar { Calendar, InForce, Limits }
 import ./gauge { Gauge }
 import ./outages { Powerhouses, is_without }
 import ./promises { are_right_steps, is_right_step, is_total_power }
@@ -27,7 +27,7 @@ pub data Dam {
   powerhouse: Powerhouse,
   power_tables: List<PowerTable>,  // one for each turbine
   river: River,
-  rows: List<Row> = [],  // the limits that change during the run
+  limits: Limits = Limits {},  // those that change during the run
 }
   // Flows are whole litres a second, so a smaller reservoir might have none that keeps it in range.
   where 0 <= min_volume <= initial_volume <= max_volume,

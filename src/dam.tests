@@ -1,4 +1,4 @@
-import ./lines { Line }
+import ./outages { Outage }
 import ./samples { planned, sample_dam }
 import ./tables { LevelPoint }
 import ./units { Amount }
@@ -86,8 +86,8 @@ test "a flood that the dam can't pass goes over the top" {
 }
 
 test "a turbine that's out takes no water and makes no power, even in a flood" {
-  outage = Row { limit: :turbine_out(0), line: Line { from: 2, to: 2, start: 0, end: 0 } }
-  dam = Dam { ..sample_dam(), max_spill: 50, rows: [outage] }
+  limits = Limits { outages: [Outage { place: 0, from: 2, to: 2 }] }
+  dam = Dam { ..sample_dam(), max_spill: 50, limits }
   steps = dam.run_alone(List.filled(3, planned(400, 100)))
   expect steps.map(step => step.shares) == [[100], [0], [100]]
   expect (steps[1].megawatts, steps[1].overflow) == (0, 350)

@@ -1,7 +1,7 @@
-import ./calendar { Limit, Row }
+import ./calendar { Limits }
 import ./chain { DamPlan }
 import ./dam { Dam, Planned }
-import ./lines { Line }
+import ./lines { Line, Side }
 import ./river { River }
 import ./samples { planned, sample_dam }
 import ./turbines { ForbiddenRange, Powerhouse, Turbine }
@@ -82,40 +82,41 @@ test "a flood is traced to the spillway" {
 }
 
 // It starts at 110 m, is empty at 105 m and is full at 115 m.
-fn with_level(limit: Limit, level: Metres) -> Dam {
-  row = Row { limit, line: Line { from: 1, to: 1, start: level.units, end: level.units } }
-  Dam { ..sample_dam(), min_volume: 180_000, max_volume: 540_000, rows: [row] }
+fn with_level(side: Side, level: Metres) -> Dam {
+  line = Line { from: 1, to: 1, start: level.units, end: level.units }
+  limits = if side is :upper { Limits { max_level: [line] } } else { Limits { min_level: [line] } }
+  Dam { ..sample_dam(), min_volume: 180_000, max_volume: 540_000, limits }
 }
 
 test "a level that's equal to its limit keeps it, and a litre a second more doesn't" {
-  expect told(with_level(each(:max_level, :min_level), 108), planned(0, 20)) == []
-  expect told(with_level(:min_level, 108), planned(0, 20.001)) == [
+  expect told(with_level(each(:upper, :lower), 108), planned(0, 20)) == []
+  expect told(with_level(:lower, 108), planned(0, 20.001)) == [
     "Step 1, Sample: asked for 20.001 + 0, released 20 + 0",
     "  20.001 + 0 leaves the reservoir 0.001 m below its minimum level of 108",
   ]
 }
 
 test "a minimum level fails even if the dam releases nothing" {
-  expect told(with_level(:min_level, 112), planned(0, 0)) == [
+  expect told(with_level(:lower, 112), planned(0, 0)) == [
     "Step 1, Sample: released 0 + 0 as asked",
     "  FAILED minimum level: 0 + 0 leaves the reservoir 2 m below its minimum level of 112",
   ]
 }
 
 test "a request that there isn't water for keeps a minimum level at min_volume" {
-  expect told(with_level(:min_level, 105), planned(0, 0, 90)) == [
+  expect told(with_level(:lower, 105), planned(0, 0, 90)) == [
     "Step 1, Sample: asked for 0 + 90, released 0 + 50",
     "  0 + 90 is 40 more than the 50 that there's water for",
   ]
 }
 
 test "a level that's out of reach empties or fills the reservoir, and fails" {
-  expect told(with_level(:max_level, 101), planned(20, 10)) == [
+  expect told(with_level(:upper, 101), planned(20, 10)) == [
     "Step 1, Sample: asked for 10 + 0, released 70 + 0",
     "  10 + 0 leaves the reservoir 10 m above its maximum level of 101",
     "  FAILED maximum level: 70 + 0 leaves the reservoir 4 m above its maximum level of 101",
   ]
-  expect told(with_level(:min_level, 118), planned(70, 30)) == [
+  expect told(with_level(:lower, 118), planned(70, 30)) == [
     "Step 1, Sample: asked for 30 + 0, released 20 + 0",
     "  30 + 0 leaves the reservoir 4 m below its minimum level of 118",
     "  FAILED minimum level: 20 + 0 leaves the reservoir 3 m below its minimum level of 118",

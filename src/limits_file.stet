@@ -1,10 +1,10 @@
 // Reads a CSV file of limits that change during a run.
 import csv
 import json
-import ./calendar { Row }
 import ./csv_file { parse_flow }
 import ./dam { Dam }
-import ./lines { GivenStep, Line, max_step }
+import ./lines { FlatLine, GivenStep, Line, max_step }
+import ./outages { Outage }
 import ./problem { Problem }
 import ./units { Metres, plain }
 
@@ -25,7 +25,7 @@ fn read_rows(edit reader: csv.Reader, edit dams: [Dam]) {
     entry = Entry { line_number: reader.line, limit, from, to, value }
     edit dam = dams.first_where(each_one => each_one.name == name.trim())
       else fail entry.problem("there's no dam called {json.quote(name)}")
-    dam.rows.push(entry.row(dam))
+    entry.add_to(edit dam)
   }
 }
 
@@ -34,20 +34,17 @@ data Entry { line_number: Int, limit: Str, from: Str, to: Str, value: Str }
 
 fn Entry.problem(self, message: Str) -> Problem { Problem.on_line(@line_number, message) }
 
-fn Entry.row(self, dam: Dam) -> Row {
+fn Entry.add_to(self, edit dam: Dam) {
   from = @step("from", @from)
   to = @step("to", @to)
   if from > to { fail @problem("`from` is after `to`") }
 
   match @limit.trim() {
-    "turbine_out" => Row {
-      limit: :turbine_out(@place(dam)),
-      line: Line { from, to, start: 0, end: 0 },
-    }
-    "min_flow" => Row { limit: :min_flow, line: @flow_line(from, to) }
-    "max_spill" => Row { limit: :max_spill, line: @flow_line(from, to) }
-    "max_level" => Row { limit: :max_level, line: @level_line(from, to, dam) }
-    "min_level" => Row { limit: :min_level, line: @level_line(from, to, dam) }
+    "turbine_out" => dam.limits.outages.push(Outage { place: @place(dam), from, to })
+    "min_flow" => dam.limits.min_flow.push(@flow_line(from, to))
+    "max_spill" => dam.limits.max_spill.push(@flow_line(from, to))
+    "max_level" => dam.limits.max_level.push(@level_line(from, to, dam))
+    "min_level" => dam.limits.min_level.push(@level_line(from, to, dam))
     else => fail @problem("there's no limit called {json.quote(@limit)}")
   }
 }
@@ -63,7 +60,7 @@ fn Entry.place(self, dam: Dam) -> Int {
   fail @problem("value: there's no turbine {json.quote(@value)}, since {dam.name} has {count}")
 }
 
-fn Entry.flow_line(self, from: GivenStep, to: GivenStep) -> Line {
+fn Entry.flow_line(self, from: GivenStep, to: GivenStep) -> FlatLine {
   flow = parse_flow(@value, "value", @line_number)
   Line { from, to, start: flow.units, end: flow.units }
 }

@@ -1,10 +1,11 @@
+import ./calendar { Limits }
 import ./chain_file
 import ./samples { two_dams }
 
-fn read(text: Str) -> List<List<Row>> {
+fn read(text: Str) -> List<Limits> {
   var dams = chain_file.parse(two_dams)
   add_rows(text, edit dams)
-  dams.map(dam => dam.rows)
+  dams.map(dam => dam.limits)
 }
 
 // The row comes after a good one.
@@ -19,7 +20,7 @@ fn refusal(row: Str) -> Text {
 test "each dam gets its own rows, even as a spreadsheet writes them" {
   text = "\u{feff}dam, limit, from, to, value\r\n\r\n Lower , max_spill , 2 , 10000000 , 1.5 \r\n"
   line = Line { from: 2, to: 10_000_000, start: 1500, end: 1500 }
-  expect read(text) == [[], [Row { limit: :max_spill, line }]]
+  expect read(text) == [Limits {}, Limits { max_spill: [line] }]
 }
 
 test "any other header is refused" {
@@ -64,8 +65,8 @@ test "a turbine that the dam doesn't have is refused" {
 test "a level may move, and be anywhere in the dam's table" {
   expect read("dam,limit,from,to,value\nUpper,max_level,1,2, 120  to 100\nLower,min_level,3,3,40.5")
     == [
-      [Row { limit: :max_level, line: Line { from: 1, to: 2, start: 120_000, end: 100_000 } }],
-      [Row { limit: :min_level, line: Line { from: 3, to: 3, start: 40_500, end: 40_500 } }],
+      Limits { max_level: [Line { from: 1, to: 2, start: 120_000, end: 100_000 }] },
+      Limits { min_level: [Line { from: 3, to: 3, start: 40_500, end: 40_500 }] },
     ]
 }
 

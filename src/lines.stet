@@ -12,6 +12,8 @@ pub type Units = Int where -10_000_000_000 <= it <= 10_000_000_000
 pub data Line { from: GivenStep, to: GivenStep, start: Units, end: Units }
   where from <= to, from < to or start == end
 
+pub type FlatLine = Line where it.start == it.end
+
 pub fn Line.covers(self, step: Int) -> Bool { @from <= step <= @to }
 
 // A line's exact value in a step is its `numerator` there, divided by its `denominator`.

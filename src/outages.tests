@@ -1,6 +1,19 @@
 import ./bands { Band }
 import ./turbines { ForbiddenRange }
 
+type Small = Int where 1 <= it <= 12
+
+test "a turbine is out in just the steps that some outage covers" (
+  ends: List<(Small, Small)>,
+  step_count: Small,
+) {
+  outages = ends.map(((a, b)) => Outage { place: 0, from: min(a, b), to: max(a, b) })
+  downtime = Downtime(outages, step_count)
+  for step in 1..=step_count {
+    expect downtime.covers(step) == ends.any(((a, b)) => a <= step <= b or b <= step <= a)
+  }
+}
+
 const francis = Turbine {
   min_flow: 10,
   max_flow: 100,

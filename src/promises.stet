@@ -88,10 +88,8 @@ pub spec fn runs_turbines_safely(step: Step, dam: Dam) -> Bool {
 // A turbine that's out takes no water, whatever else holds. A share of 0 gives no power.
 pub spec fn keeps_outages(step: Step, dam: Dam, step_number: Int) -> Bool {
   every place, share in step.shares {
-    every row in dam.rows {
-      if row.limit == :turbine_out(place) and row.line.from <= step_number <= row.line.to {
-        share == 0
-      }
+    every outage in dam.limits.outages {
+      if outage.place == place and outage.from <= step_number <= outage.to { share == 0 }
     }
   }
 }

@@ -4,23 +4,13 @@ part of calendar
 pub proof fn every_outage_counts(in_force: InForce, dam: Dam, step: Int) {
   require in_force.is_right_for(dam, step)
   claim every place in 0..dam.powerhouse.turbines.size {
-    every row in dam.rows {
-      if row.limit == :turbine_out(place) and row.line.covers(step) {
+    every outage in dam.limits.outages {
+      if outage.place == place and outage.from <= step <= outage.to {
         in_force.turbines_out.has(place)
       }
     }
   } by {
     unfold in_force.is_right_for(dam, step)
-  }
-}
-
-proof fn lines_are_rows(dam: Dam, limit: Limit) {
-  claim every row in dam.rows {
-    if row.limit == limit { lines_of(dam, limit).has(row.line) }
-  }
-
-  claim every line in lines_of(dam, limit) {
-    any row in dam.rows { row.limit == limit and row.line == line }
   }
 }
 
@@ -37,10 +27,8 @@ pub proof fn every_level_counts(
   claim is_level_passed(dam, side, step, volume)
     == (held is some(level) and level.is_passed(side, volume.units, dam.levels))
 
-  limit: Limit = if side is :upper { :max_level } else { :min_level }
-  all = lines_of(dam, limit)
+  all = level_lines(dam, side)
   prove is_level_in_force(held, side, all, step)
-  lines_are_rows(dam, limit)
   prove every line in all {
     every tightest in all {
       if line.covers(step)
