@@ -1,10 +1,10 @@
 // Which rules a release breaks, and by how much.
 import ./bands { Band, are_rising, covers }
+import ./constraints { Constraints }
 import ./gauge { Gauge }
 import ./lines { Side }
-import ./release { Bounds, Release, obeys_all }
+import ./release { Release, obeys_all }
 import ./rules { Rule }
-import ./turbines { are_turbine_flows }
 import ./units { Amount, Flow, Metres }
 
 // `bound` is the nearest flow that the rule allows, and `by` is how far the release is from it.
@@ -42,25 +42,19 @@ fn at_most(rule: Rule, flow: Flow, bound: Flow) -> Breach? {
   if flow > bound { flow_breach(rule, bound, flow - bound) } else { none }
 }
 
-fn breach_of(
-  rule: Rule,
-  release: Release,
-  turbine_flows: [Band],
-  bounds: Bounds,
-  gauge: Gauge,
-) -> Breach? {
-  proved require are_turbine_flows(turbine_flows, bounds.turbine_capacity)
-  claim (result is not none) == breaks(rule, release, turbine_flows, bounds)
+fn breach_of(rule: Rule, release: Release, constraints: Constraints) -> Breach? {
+  claim (result is not none) == breaks(rule, release, constraints)
   claim if result is some(breach) {
-    breach.rule == rule and is_right(breach, release, turbine_flows, bounds, gauge)
+    breach.rule == rule and is_right(breach, release, constraints)
   }
 
+  bounds = constraints.bounds
   match rule {
     :water => at_most(rule, release.total(), bounds.available)
     :turbine_capacity => at_most(rule, release.turbine, bounds.turbine_capacity)
     :forbidden_range => {
       if release.turbine > bounds.turbine_capacity { return none }
-      safe = nearest_safe_flow(turbine_flows, release.turbine)
+      safe = nearest_safe_flow(constraints.turbine_flows, release.turbine)
       at_least(rule, release.turbine, safe) else at_most(rule, release.turbine, safe)
     }
     :spillway => at_most(rule, release.spill, try bounds.max_spill)
@@ -70,11 +64,11 @@ fn breach_of(
     :ramp_up => at_most(rule, bounds.outflow(release), try bounds.ramp_ceiling)
     :max_level => {
       if bounds.levels.too_little(release.total()) == 0 { return none }
-      level_breach(rule, :upper, bounds.outflow(release), gauge)
+      level_breach(rule, :upper, bounds.outflow(release), constraints.gauge)
     }
     :min_level => {
       if bounds.levels.too_much(release.total()) == 0 { return none }
-      level_breach(rule, :lower, bounds.outflow(release), gauge)
+      level_breach(rule, :lower, bounds.outflow(release), constraints.gauge)
     }
   }
 }
@@ -90,11 +84,12 @@ pub spec fn judged_flow(rule: Rule, release: Release, river: Flow) -> Flow {
 }
 
 // Whether a rule would be kept, if the flow that it looks at were `flow`.
-pub spec fn permits(rule: Rule, flow: Flow, turbine_flows: [Band], bounds: Bounds) -> Bool {
+pub spec fn permits(rule: Rule, flow: Flow, constraints: Constraints) -> Bool {
+  bounds = constraints.bounds
   flow >= 0 and match rule {
     :water => flow <= bounds.available
     :turbine_capacity => flow <= bounds.turbine_capacity
-    :forbidden_range => covers(turbine_flows, flow)
+    :forbidden_range => covers(constraints.turbine_flows, flow)
     :spillway => if bounds.max_spill is some(most) { flow <= most }
     :overflow => flow >= bounds.surplus
     :min_flow => flow >= bounds.min_flow
@@ -106,32 +101,28 @@ pub spec fn permits(rule: Rule, flow: Flow, turbine_flows: [Band], bounds: Bound
 }
 
 // A flow that's more than the turbines can take isn't also in a forbidden range.
-pub spec fn breaks(rule: Rule, release: Release, turbine_flows: [Band], bounds: Bounds) -> Bool {
+pub spec fn breaks(rule: Rule, release: Release, constraints: Constraints) -> Bool {
+  bounds = constraints.bounds
   if rule is :forbidden_range and release.turbine > bounds.turbine_capacity { return false }
   river = max(release.turbine + release.spill, bounds.surplus)
-  not permits(rule, judged_flow(rule, release, river), turbine_flows, bounds)
+  not permits(rule, judged_flow(rule, release, river), constraints)
 }
 
 // The rule is broken, `bound` is the nearest flow that would keep it, and `by` is the difference.
 // For a level, they're what the gauge reads.
-pub spec fn is_right(
-  breach: Breach,
-  release: Release,
-  turbine_flows: [Band],
-  bounds: Bounds,
-  gauge: Gauge,
-) -> Bool {
-  river = max(release.turbine + release.spill, bounds.surplus)
+pub spec fn is_right(breach: Breach, release: Release, constraints: Constraints) -> Bool {
+  river = max(release.turbine + release.spill, constraints.bounds.surplus)
   judged = judged_flow(breach.rule, release, river)
   if breach.rule.level is some(side) {
-    return not permits(breach.rule, judged, turbine_flows, bounds)
-      and gauge.reads(Metres.units(breach.bound.units), Metres.units(breach.by.units), side, river)
+    (limit, by) = (Metres.units(breach.bound.units), Metres.units(breach.by.units))
+    return not permits(breach.rule, judged, constraints)
+      and constraints.gauge.reads(limit, by, side, river)
   }
 
   0 < breach.by.units == (judged.units - breach.bound.units).abs()
-    and permits(breach.rule, Flow.units(breach.bound.units), turbine_flows, bounds)
+    and permits(breach.rule, Flow.units(breach.bound.units), constraints)
     and every flow: Flow {
-      if permits(breach.rule, flow, turbine_flows, bounds) {
+      if permits(breach.rule, flow, constraints) {
         (judged.units - flow.units).abs() >= breach.by.units
       }
     }
@@ -146,29 +137,20 @@ pub spec fn is_in_order(found: [Breach]) -> Bool {
 }
 
 // `found` has each rule that the release breaks, once and in order of priority, and no other.
-pub spec fn lists_breaches(
-  found: [Breach],
-  release: Release,
-  turbine_flows: [Band],
-  bounds: Bounds,
-  gauge: Gauge,
-) -> Bool {
-  (every rule: Rule {
-    names(found, rule) == breaks(rule, release, turbine_flows, bounds)
-  })
-    and (every breach in found { is_right(breach, release, turbine_flows, bounds, gauge) })
+pub spec fn lists_breaches(found: [Breach], release: Release, constraints: Constraints) -> Bool {
+  (every rule: Rule { names(found, rule) == breaks(rule, release, constraints) })
+    and (every breach in found { is_right(breach, release, constraints) })
     and is_in_order(found)
 }
 
 // Lists the rules that a release breaks, most important first.
-pub fn find(release: Release, turbine_flows: [Band], bounds: Bounds, gauge: Gauge) -> List<Breach> {
-  proved require are_turbine_flows(turbine_flows, bounds.turbine_capacity)
-  claim result.is_empty() == obeys_all(release, turbine_flows, bounds)
-  claim lists_breaches(result, release, turbine_flows, bounds, gauge)
+pub fn find(release: Release, constraints: Constraints) -> List<Breach> {
+  claim result.is_empty() == obeys_all(release, constraints.turbine_flows, constraints.bounds)
+  claim lists_breaches(result, release, constraints)
 
   var found = List<Breach>()
   for rule in Rule.all {
-    if breach_of(rule, release, turbine_flows, bounds, gauge) is some(breach) { found.push(breach) }
+    if breach_of(rule, release, constraints) is some(breach) { found.push(breach) }
   }
 
   found

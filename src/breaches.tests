@@ -1,8 +1,8 @@
-import ./samples { loose, no_levels, one_turbine }
+import ./release { Bounds }
+import ./samples { loose, without_levels }
 
 fn found(turbine: Flow, spill: Flow, bounds: Bounds) -> List<(Rule, Amount, Amount)> {
-  find(Release { turbine, spill }, one_turbine, bounds, no_levels())
-    .map(b => (b.rule, b.bound, b.by))
+  find(Release { turbine, spill }, without_levels(bounds)).map(b => (b.rule, b.bound, b.by))
 }
 
 test "a release that's exactly at every limit breaks none" {

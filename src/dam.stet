@@ -1,6 +1,7 @@
 // Steps one dam through time.
 import ./breaches { Breach }
 import ./calendar { Calendar, InForce, Limits }
+import ./constraints { Constraints }
 import ./gauge { Gauge }
 import ./outages { Powerhouses, is_without }
 import ./promises { are_right_steps, is_right_step, is_total_power }
@@ -64,26 +65,15 @@ fn Dam.available(self, water: Volume) -> Flow {
   Flow.units((water - @min_volume).units / @step_seconds)
 }
 
-fn Dam.gauge(self, in_force: InForce, water: Volume) -> Gauge {
-  Gauge {
-    points: @levels,
-    step_seconds: @step_seconds,
-    min_volume: @min_volume,
-    water,
-    max_level: in_force.max_level,
-    min_level: in_force.min_level,
-  }
-}
-
 // The bounds that come from the water are rounded toward their safe side.
-fn Dam.bounds(
+fn Dam.constraints(
   self,
   step_number: Int,
   in_force: InForce,
   powerhouse: Powerhouse,
   water: Volume,
   previous_outflow: Flow,
-) -> Bounds {
+) -> Constraints {
   require step_number >= 1, water >= @min_volume
   claim Situation {
     dam: self,
@@ -92,15 +82,24 @@ fn Dam.bounds(
     powerhouse,
     water,
     previous_outflow,
-  }.is_bounded_by(result, @gauge(in_force, water))
+  }.is_bounded_by(result)
 
-  claim water.units - result.available.units * @step_seconds >= @min_volume.units
-  claim water.units - result.surplus.units * @step_seconds <= @max_volume.units
+  claim water.units - result.bounds.available.units * @step_seconds >= @min_volume.units
+  claim water.units - result.bounds.surplus.units * @step_seconds <= @max_volume.units
 
   fall = @ramp_down_per_hour.map(rate => @ramp_allowance(rate, step_number))
   rise = @ramp_up_per_hour.map(rate => @ramp_allowance(rate, step_number))
   surplus = Flow.units(max(water - @max_volume, 0).units.ceil_div(@step_seconds))
-  Bounds {
+  gauge = Gauge {
+    points: @levels,
+    step_seconds: @step_seconds,
+    min_volume: @min_volume,
+    water,
+    max_level: in_force.max_level,
+    min_level: in_force.min_level,
+  }
+
+  bounds = Bounds {
     available: @available(water),
     surplus,
     turbine_capacity: powerhouse.capacity,
@@ -108,8 +107,10 @@ fn Dam.bounds(
     min_flow: in_force.min_flow,
     ramp_floor: fall.map(most => previous_outflow - most) else 0,
     ramp_ceiling: rise.map(most => previous_outflow + most),
-    levels: @gauge(in_force, water).level_bounds(surplus),
+    levels: gauge.level_bounds(surplus),
   }
+
+  Constraints(powerhouse.flows, bounds, gauge)
 }
 
 // The allowance is rounded down, and the fraction that's cut off is carried into the next step.
@@ -150,10 +151,9 @@ fn Dam.step(
   gathered = stored + arrival + volume_of(planned.inflow, @step_seconds)
   withdrawn = min(planned.withdrawal, @available(gathered))
   water = gathered - volume_of(withdrawn, @step_seconds)
-  gauge = @gauge(in_force, water)
-  bounds = @bounds(step_number, in_force, powerhouse, water, previous_outflow)
-  released = release.choose(planned.asked, powerhouse.flows, bounds)
-  outflow = bounds.outflow(released)
+  constraints = @constraints(step_number, in_force, powerhouse, water, previous_outflow)
+  released = release.choose(planned.asked, constraints.turbine_flows, constraints.bounds)
+  outflow = constraints.bounds.outflow(released)
   volume = water - volume_of(outflow, @step_seconds)
 
   shares = powerhouse.share(released.turbine)
@@ -172,12 +172,12 @@ fn Dam.step(
     head,
     megawatts,
     megawatt_hours: megawatts * F64(@step_seconds) / F64(seconds_per_hour),
-    reasons: reasons.explain(planned.asked, powerhouse.flows, bounds, gauge),
-    failures: breaches.find(released, powerhouse.flows, bounds, gauge),
+    reasons: reasons.explain(planned.asked, constraints),
+    failures: breaches.find(released, constraints),
   }
 
-  // The release was judged by `bounds`, and each lemma carries that over to the planner's terms.
-  // Some of these steps could go, but the search is much steadier with one for each promise.
+  // The release was judged by `constraints`, and each lemma carries that over to the planner's
+  // terms. Some of these steps could go, but the search is much steadier with one for each promise.
   spec situation = Situation {
     dam: self,
     step_number,
@@ -187,31 +187,31 @@ fn Dam.step(
     previous_outflow,
   }
 
-  proof rules.same_rules(situation, bounds, gauge)
+  proof rules.same_rules(situation, constraints)
   prove promises.keeps_water(step, situation) by {
-    rules.same_river(situation, bounds, gauge, released)
+    rules.same_river(situation, constraints, released)
   }
 
   prove promises.has_right_levels(step, self, stored)
   prove promises.has_right_power(step, self)
   prove promises.is_well_chosen(step, situation) by {
-    rules.same_best(situation, bounds, gauge, released, planned.asked, Rule.all)
+    rules.same_best(situation, constraints, released, planned.asked, Rule.all)
   }
 
   prove promises.reports_failures(step, situation) by {
-    rules.same_list(situation, bounds, gauge, step.failures, released)
+    rules.same_list(situation, constraints, step.failures, released)
   }
 
   prove promises.is_explained(step, situation) by {
     if step.reasons.first() is some(first) {
-      rules.same_list(situation, bounds, gauge, first.breaches, planned.asked)
+      rules.same_list(situation, constraints, first.breaches, planned.asked)
     }
 
-    rules.same_best(situation, bounds, gauge, released, planned.asked, rules_named(step.reasons))
+    rules.same_best(situation, constraints, released, planned.asked, rules_named(step.reasons))
     prove every reason in step.reasons {
       every breach in reason.breaches { situation.is_true_of(breach, reason.release) }
     } by {
-      rules.same_breaches(situation, bounds, gauge, reason.release)
+      rules.same_breaches(situation, constraints, reason.release)
     }
   }
 

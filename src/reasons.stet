@@ -5,10 +5,9 @@
 // request breaks, see what that breaks in turn, and go on until nothing new is broken.
 import ./bands { Band, covers }
 import ./breaches { Breach, breaks, is_right, lists_breaches }
-import ./gauge { Gauge }
+import ./constraints { Constraints }
 import ./release { LevelBounds, Bounds, Release, faults, is_possible, obeys_all }
 import ./rules { Rule }
-import ./turbines { are_turbine_flows }
 
 part proofs/reasons
 
@@ -20,17 +19,11 @@ pub spec fn rules_named(reasons: [Reason]) -> [Rule] {
 }
 
 // Whether a release would be possible if only `rules` and the turbines' capacity applied.
-pub spec fn is_possible_under(
-  rules: [Rule],
-  release: Release,
-  turbine_flows: [Band],
-  bounds: Bounds,
-) -> Bool {
-  not breaks(:turbine_capacity, release, turbine_flows, bounds)
-    and not (rules.has(:water) and breaks(:water, release, turbine_flows, bounds))
-    and not (rules.has(:forbidden_range)
-      and breaks(:forbidden_range, release, turbine_flows, bounds))
-    and not (rules.has(:spillway) and breaks(:spillway, release, turbine_flows, bounds))
+pub spec fn is_possible_under(rules: [Rule], release: Release, constraints: Constraints) -> Bool {
+  not breaks(:turbine_capacity, release, constraints)
+    and not (rules.has(:water) and breaks(:water, release, constraints))
+    and not (rules.has(:forbidden_range) and breaks(:forbidden_range, release, constraints))
+    and not (rules.has(:spillway) and breaks(:spillway, release, constraints))
 }
 
 pub spec fn faults_under(
@@ -57,21 +50,21 @@ pub spec fn is_best_under(
   rules: [Rule],
   release: Release,
   asked: Release,
-  turbine_flows: [Band],
-  bounds: Bounds,
+  constraints: Constraints,
 ) -> Bool {
-  is_possible_under(rules, release, turbine_flows, bounds) and every other: Release {
-    if is_possible_under(rules, other, turbine_flows, bounds) {
+  bounds = constraints.bounds
+  is_possible_under(rules, release, constraints) and every other: Release {
+    if is_possible_under(rules, other, constraints) {
       faults_under(rules, release, asked, bounds) <= faults_under(rules, other, asked, bounds)
     }
   }
 }
 
 // Returns the release that would be chosen if only `rules` and the turbines' capacity applied.
-fn choose_under(rules: [Rule], asked: Release, turbine_flows: [Band], bounds: Bounds) -> Release {
-  proved require are_turbine_flows(turbine_flows, bounds.turbine_capacity)
-  claim is_best_under(rules, result, asked, turbine_flows, bounds)
+fn choose_under(rules: [Rule], asked: Release, constraints: Constraints) -> Release {
+  claim is_best_under(rules, result, asked, constraints)
 
+  bounds = constraints.bounds
   capacity = bounds.turbine_capacity
   plenty = max(bounds.available, bounds.levels.empty)
     + capacity
@@ -93,14 +86,14 @@ fn choose_under(rules: [Rule], asked: Release, turbine_flows: [Band], bounds: Bo
   }
 
   best = if rules.has(:forbidden_range) {
-    release.choose(asked, turbine_flows, relaxed)
+    release.choose(asked, constraints.turbine_flows, relaxed)
   } else {
     release.choose(asked, [Band { low: 0, high: capacity }], relaxed)
   }
 
   // `plenty` is as good as no limit: a release of more would be better with less spill.
   prove every other: Release {
-    if is_possible_under(rules, other, turbine_flows, bounds) {
+    if is_possible_under(rules, other, constraints) {
       faults_under(rules, best, asked, bounds) <= faults_under(rules, other, asked, bounds)
     }
   } by {
@@ -114,37 +107,27 @@ fn choose_under(rules: [Rule], asked: Release, turbine_flows: [Band], bounds: Bo
 
 // The first reason is about the request. Each later one is about the nearest release that mends
 // what came before, and names only the rules that are new.
-pub fn explain(
-  asked: Release,
-  turbine_flows: [Band],
-  bounds: Bounds,
-  gauge: Gauge,
-) -> List<Reason> {
-  proved require are_turbine_flows(turbine_flows, bounds.turbine_capacity)
-  claim result.is_empty() == obeys_all(asked, turbine_flows, bounds)
+pub fn explain(asked: Release, constraints: Constraints) -> List<Reason> {
+  claim result.is_empty() == obeys_all(asked, constraints.turbine_flows, constraints.bounds)
   claim if result.first() is some(first) { first.release == asked and first.breaches.size > 0 }
 
   // All that's said is true, and all that the request breaks is said.
   claim every reason in result {
-    every breach in reason.breaches {
-      is_right(breach, reason.release, turbine_flows, bounds, gauge)
-    }
+    every breach in reason.breaches { is_right(breach, reason.release, constraints) }
   }
 
-  claim if result.first() is some(first) {
-    lists_breaches(first.breaches, asked, turbine_flows, bounds, gauge)
-  }
+  claim if result.first() is some(first) { lists_breaches(first.breaches, asked, constraints) }
 
   // The rules that are named are enough: with no others, the same release would be the best.
   claim every chosen: Release {
-    if release.is_best(chosen, asked, turbine_flows, bounds) {
-      is_best_under(rules_named(result), chosen, asked, turbine_flows, bounds)
+    if release.is_best(chosen, asked, constraints.turbine_flows, constraints.bounds) {
+      is_best_under(rules_named(result), chosen, asked, constraints)
     }
   }
 
   claim terminates
 
-  var broken = breaches.find(asked, turbine_flows, bounds, gauge)
+  var broken = breaches.find(asked, constraints)
   if broken.is_empty() { return [] }
 
   var reasons: List<Reason> = [Reason { release: asked, breaches: broken }], known = List<Rule>()
@@ -157,11 +140,10 @@ pub fn explain(
     known.append(broken.map(breach => breach.rule))
     proof fewer_rules_are_left(before, known, broken[0].rule)
 
-    mended = choose_under(known, asked, turbine_flows, bounds)
-    broken = breaches.find(mended, turbine_flows, bounds, gauge)
-      .filter(breach => not known.has(breach.rule))
+    mended = choose_under(known, asked, constraints)
+    broken = breaches.find(mended, constraints).filter(breach => not known.has(breach.rule))
     if broken.is_empty() {
-      proof nothing_else_matters(known, mended, asked, turbine_flows, bounds)
+      proof nothing_else_matters(known, mended, asked, constraints)
       return reasons
     }
 

@@ -1,8 +1,8 @@
-import ./samples { loose, no_levels, one_turbine }
+import ./samples { loose, without_levels }
 import ./units { Flow }
 
 fn explained(turbine: Flow, bounds: Bounds) -> List<Text> {
-  explain(Release { turbine, spill: 0 }, one_turbine, bounds, no_levels()).map(reason => {
+  explain(Release { turbine, spill: 0 }, without_levels(bounds)).map(reason => {
     rules = reason.breaches.map(breach => breach.rule.name).join(" ")
     "{units.plain(reason.release.turbine)}+{units.plain(reason.release.spill)} {rules}"
   })
@@ -46,8 +46,8 @@ test "the rules that are named are enough to give the release that was chosen" (
     ramp_ceiling: optional[1].map(n => Flow.units(n)),
   }
 
-  reasons = explain(asked, turbine_flows, bounds, no_levels())
+  constraints = without_levels(bounds, turbine_flows)
+  reasons = explain(asked, constraints)
   named = reasons.flat_map(reason => reason.breaches.map(breach => breach.rule))
-  expect choose_under(named, asked, turbine_flows, bounds)
-    == release.choose(asked, turbine_flows, bounds)
+  expect choose_under(named, asked, constraints) == release.choose(asked, turbine_flows, bounds)
 }

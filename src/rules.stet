@@ -6,12 +6,12 @@
 import ./bands { covers }
 import ./breaches { Breach, is_in_order, judged_flow, names }
 import ./calendar { InForce }
+import ./constraints { Constraints }
 import ./dam { Dam }
-import ./gauge { Gauge }
 import ./levels { LevelLimit }
 import ./lines { Side }
 import ./reasons { is_best_under }
-import ./release { Bounds, Release, distance, obeys_all }
+import ./release { Release, distance, obeys_all }
 import ./turbines { Powerhouse }
 import ./units { Flow, Metres, Volume }
 

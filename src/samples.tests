@@ -1,5 +1,6 @@
 // Values that several modules' tests share.
 import ./bands { Band }
+import ./constraints { Constraints }
 import ./dam { Dam, Planned }
 import ./gauge { Gauge }
 import ./planner_files { Files, TestDam, straight_table }
@@ -27,8 +28,9 @@ const any_table: LevelTable = [
   LevelPoint { volume: 1, level: 1 },
 ]
 
-pub fn no_levels() -> Gauge {
-  Gauge {
+// For a dam with no limits on its level, whose gauge is never read.
+pub fn without_levels(bounds: Bounds, turbine_flows: [Band] = one_turbine) -> Constraints {
+  gauge = Gauge {
     points: any_table,
     step_seconds: 1,
     min_volume: 0,
@@ -36,6 +38,8 @@ pub fn no_levels() -> Gauge {
     max_level: none,
     min_level: none,
   }
+
+  Constraints(turbine_flows, bounds, gauge)
 }
 
 // A half-full dam with hourly steps and that one turbine. A flow of 10 m³/s for a step moves its

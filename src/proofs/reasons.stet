@@ -6,17 +6,15 @@ proof fn nothing_else_matters(
   rules: [Rule],
   mended: Release,
   asked: Release,
-  turbine_flows: [Band],
-  bounds: Bounds,
+  constraints: Constraints,
 ) {
-  require are_turbine_flows(turbine_flows, bounds.turbine_capacity)
-  require is_best_under(rules, mended, asked, turbine_flows, bounds)
-  require every rule: Rule {
-    rules.has(rule) or not breaks(rule, mended, turbine_flows, bounds)
-  }
+  require is_best_under(rules, mended, asked, constraints)
+  require every rule: Rule { rules.has(rule) or not breaks(rule, mended, constraints) }
 
   claim every chosen: Release {
-    if release.is_best(chosen, asked, turbine_flows, bounds) { chosen == mended }
+    if release.is_best(chosen, asked, constraints.turbine_flows, constraints.bounds) {
+      chosen == mended
+    }
   }
 }
 
