@@ -78,9 +78,9 @@ fn SmallDam.dam_plan(self, step_seconds: StepLength) -> DamPlan {
     ramp_up_per_hour: @ramp_up.map(litres => Flow.units(litres * 3600)),
     ramp_down_per_hour: @ramp_down.map(litres => Flow.units(litres * 3600)),
     max_spill: @max_spill.map(litres => Flow.units(litres)),
-    powerhouse: Powerhouse([
+    powerhouse: Frozen.of(Powerhouse([
       Turbine { min_flow: 0, max_flow: Flow.units(@max_turbine), forbidden: [forbidden] },
-    ]),
+    ])),
     river: River { delay_seconds: @delay, earlier_flow: Flow.units(@earlier_flow) },
   }
 

@@ -149,7 +149,7 @@ fn DamEntry.dam(self, file: ChainFile) -> Dam {
     ramp_up_per_hour: @ramp_up_per_hour,
     ramp_down_per_hour: @ramp_down_per_hour,
     max_spill: @max_spill,
-    powerhouse: Powerhouse(turbines),
+    powerhouse: Frozen.of(Powerhouse(turbines)),
     power_tables,
     river: River { delay_seconds: @delay_minutes * 60, earlier_flow: @initial_release },
   }

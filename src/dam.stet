@@ -25,7 +25,7 @@ pub data Dam {
   ramp_up_per_hour: GivenFlow?,
   ramp_down_per_hour: GivenFlow?,
   max_spill: GivenFlow?,
-  powerhouse: Powerhouse,
+  powerhouse: Frozen<Powerhouse>,
   power_tables: List<PowerTable>,  // one for each turbine
   river: River,
   limits: Limits = Limits {},  // those that change during the run
@@ -265,7 +265,7 @@ pub fn Dam.run(self, plan: [Planned], arrivals: [Volume]) -> List<Step> {
       + plan.sum(planned => planned.inflow.units) * @step_seconds
 
   calendar = Calendar(self, plan.size)
-  var steps = List<Step>(), reduced = Powerhouses(@powerhouse.turbines)
+  var steps = List<Step>(), powerhouses = Powerhouses(@powerhouse)
   for at, planned in plan {
     // Each step so far started where the one before it ended.
     invariant are_right_steps(self, steps)
@@ -282,9 +282,7 @@ pub fn Dam.run(self, plan: [Planned], arrivals: [Volume]) -> List<Step> {
 
     previous_outflow = steps.last()?.outflow else @river.earlier_flow
     in_force = calendar.in_force(self, at + 1)
-    out = in_force.turbines_out
-    if not out.is_empty() { reduced.prepare(out) }
-    powerhouse = if out.is_empty() { @powerhouse } else { reduced.without(out) }
+    powerhouse = powerhouses.without(in_force.turbines_out)
     steps.push(
       @step(
         at + 1,

@@ -36,7 +36,7 @@ test "a request for too much is told the turbines' capacity" {
 fn rough_at_full_load() -> Dam {
   forbidden = ForbiddenRange { from: 80, to: 120 }
   turbine = Turbine { min_flow: 0, max_flow: 100, forbidden: [forbidden] }
-  Dam { ..sample_dam(), powerhouse: Powerhouse([turbine]) }
+  Dam { ..sample_dam(), powerhouse: Frozen.of(Powerhouse([turbine])) }
 }
 
 test "a forbidden range that covers full load isn't taken for the turbines' capacity" {

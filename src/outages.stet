@@ -84,40 +84,38 @@ pub spec fn is_without(reduced: Powerhouse, turbines: [Turbine], out: [Int]) -> 
 const most_bands_kept = 10_000_000
 
 pub type Powerhouses {
-  pub readonly turbines: List<Turbine>,
-  built: Map<List<Int>, Powerhouse> = Map(),
+  pub readonly whole: Frozen<Powerhouse>,
+  built: Map<List<Int>, Frozen<Powerhouse>> = Map(),
   band_count: Int = 0,
 }
-  claim every out, reduced in @built { is_without(reduced, @turbines, out) }
+  claim every out, reduced in @built { is_without(reduced, @whole.turbines, out) }
 
-pub fn Powerhouses.new(turbines: [Turbine]) -> Powerhouses {
-  claim result.turbines == turbines
+pub fn Powerhouses.new(take whole: Frozen<Powerhouse>) -> Powerhouses {
+  claim result.whole.turbines == whole.turbines
 
-  Powerhouses { turbines: copy turbines }
+  Powerhouses { whole }
 }
 
-pub fn Powerhouses.prepare(edit self, out: [Int], most_bands: Int = most_bands_kept) {
-  claim @turbines == old @turbines
+pub fn Powerhouses.without(
+  edit self,
+  out: [Int],
+  most_bands: Int = most_bands_kept,
+) -> Frozen<Powerhouse> {
+  claim @whole.turbines == old @whole.turbines
+  claim is_without(result, @whole.turbines, out)
 
-  if @built.has(out) { return }
+  if out.is_empty() { return @whole }
+  if @built.get(out) is some(kept) { return kept }
   if @band_count > most_bands {
     @built = Map()
     @band_count = 0
   }
 
-  reduced = Powerhouse(List.filled_by(@turbines.size, at => if out.has(at) {
-    stopped()
-  } else {
-    @turbines[at]
-  }))
-
+  turbines = @whole.turbines
+  in_service =
+    List.filled_by(turbines.size, at => if out.has(at) { stopped() } else { turbines[at] })
+  reduced = Frozen.of(Powerhouse(in_service))
   @band_count += reduced.band_count()
   @built[out] = reduced
-}
-
-pub fn Powerhouses.without(self, out: [Int]) -> read Powerhouse {
-  from self
-  claim is_without(result, @turbines, out)
-
-  @built.get(out) else panic("it was the last to be prepared")
+  reduced
 }

@@ -23,9 +23,8 @@ const francis = Turbine {
 const kaplan = Turbine { min_flow: 5, max_flow: 30, forbidden: [] }
 
 test "the capacity, the flows and the shares are those of the others alone" {
-  var powerhouses = Powerhouses([francis, kaplan, francis])
-  powerhouses.prepare([1])
-  powerhouses.prepare([0, 1, 2])
+  var powerhouses = Powerhouses(Frozen.of(Powerhouse([francis, kaplan, francis])))
+  expect powerhouses.without([]).capacity == 230
   pair = powerhouses.without([1])
   expect (pair.capacity, pair.flows) == (200, Powerhouse([francis, francis]).flows)
   expect pair.share(50) == [40, 0, 10]
@@ -33,13 +32,11 @@ test "the capacity, the flows and the shares are those of the others alone" {
 }
 
 test "powerhouses are dropped when they take too much room, and built again" {
-  var powerhouses = Powerhouses([francis, kaplan])
+  var powerhouses = Powerhouses(Frozen.of(Powerhouse([francis, kaplan])))
   most_bands = each(0, 1000)
   for _ in 0..2 {
-    powerhouses.prepare([0], most_bands)
-    expect powerhouses.without([0]).capacity == 30
-    powerhouses.prepare([1], most_bands)
-    expect powerhouses.without([1]).capacity == 100
+    expect powerhouses.without([0], most_bands).capacity == 30
+    expect powerhouses.without([1], most_bands).capacity == 100
   }
 
   expect powerhouses.built.size == if most_bands == 0 { 1 } else { 2 }

@@ -57,9 +57,9 @@ pub fn sample_dam() -> Dam {
     ramp_up_per_hour: none,
     ramp_down_per_hour: none,
     max_spill: none,
-    powerhouse: Powerhouse([
+    powerhouse: Frozen.of(Powerhouse([
       Turbine { min_flow: 0, max_flow: 100, forbidden: [ForbiddenRange { from: 40, to: 60 }] },
-    ]),
+    ])),
     power_tables: [PowerTable { flows: [0, 100], heads: [0, 100], megawatts: [[0, 0], [0, 100]] }],
     river: River { delay_seconds: 0, earlier_flow: 0 },
   }
