@@ -13,6 +13,8 @@ import ./tables { LevelTable, PowerTable, level_at }
 import ./turbines { Powerhouse }
 import ./units { Flow, GivenFlow, Metres, StepSeconds, Volume, seconds_per_hour, volume_of }
 
+part proofs/dam
+
 pub data Dam {
   name: Text,
   step_seconds: StepSeconds,
@@ -65,28 +67,39 @@ fn Dam.available(self, water: Volume) -> Flow {
   Flow.units((water - @min_volume).units / @step_seconds)
 }
 
-// The bounds that come from the water are rounded toward their safe side.
-fn Dam.constraints(
-  self,
+// How things stand at a dam when a step begins.
+data Start {
   step_number: Int,
   in_force: InForce,
-  powerhouse: Powerhouse,
-  water: Volume,
+  powerhouse: Frozen<Powerhouse>,  // without the turbines that are out
+  stored: Volume,
   previous_outflow: Flow,
-) -> Constraints {
-  require step_number >= 1, water >= @min_volume
-  claim Situation {
-    dam: self,
-    step_number,
-    in_force,
-    powerhouse,
-    water,
-    previous_outflow,
-  }.is_bounded_by(result)
+} where step_number >= 1
 
+spec fn Start.is_right_for(self, dam: Dam) -> Bool {
+  @in_force.is_right_for(dam, @step_number)
+    and is_without(@powerhouse, dam.powerhouse.turbines, @in_force.turbines_out)
+}
+
+spec fn Start.situation(self, dam: Dam, water: Volume) -> Situation {
+  Situation {
+    dam,
+    step_number: @step_number,
+    in_force: @in_force,
+    powerhouse: @powerhouse,
+    water,
+    previous_outflow: @previous_outflow,
+  }
+}
+
+// The bounds that come from the water are rounded toward their safe side.
+fn Dam.constraints(self, start: Start, water: Volume) -> Constraints {
+  require water >= @min_volume
+  claim start.situation(self, water).is_bounded_by(result)
   claim water.units - result.bounds.available.units * @step_seconds >= @min_volume.units
   claim water.units - result.bounds.surplus.units * @step_seconds <= @max_volume.units
 
+  Start { step_number, in_force, powerhouse, previous_outflow, .. } = start
   fall = @ramp_down_per_hour.map(rate => @ramp_allowance(rate, step_number))
   rise = @ramp_up_per_hour.map(rate => @ramp_allowance(rate, step_number))
   surplus = Flow.units(max(water - @max_volume, 0).units.ceil_div(@step_seconds))
@@ -125,39 +138,29 @@ fn Dam.ramp_allowance(self, per_hour: GivenFlow, step_number: Int) -> Flow {
   Flow.units((exact + carried) / seconds_per_hour)
 }
 
-fn Dam.step(
-  self,
-  step_number: Int,
-  in_force: InForce,
-  powerhouse: Powerhouse,
-  planned: Planned,
-  arrival: Volume,
-  stored: Volume,
-  previous_outflow: Flow,
-) -> Step {
-  require step_number >= 1, stored >= @min_volume, arrival >= 0
-  proved require in_force.is_right_for(self, step_number)
-  proved require is_without(powerhouse, @powerhouse.turbines, in_force.turbines_out)
+fn Dam.step(self, start: Start, planned: Planned, arrival: Volume) -> Step {
+  require start.stored >= @min_volume, arrival >= 0
+  proved require start.is_right_for(self)
   claim result.planned == planned and result.arrival == arrival
-  claim is_right_step(self, result, step_number, stored, previous_outflow)
+  claim is_right_step(self, result, start.step_number, start.stored, start.previous_outflow)
 
   // The water balance is added up from these.
   claim result.volume.units
-    == stored.units
+    == start.stored.units
       + arrival.units
       + (planned.inflow.units - result.withdrawn.units - result.outflow.units) * @step_seconds
   claim @min_volume <= result.volume <= @max_volume and result.outflow >= 0
 
-  gathered = stored + arrival + volume_of(planned.inflow, @step_seconds)
+  gathered = start.stored + arrival + volume_of(planned.inflow, @step_seconds)
   withdrawn = min(planned.withdrawal, @available(gathered))
   water = gathered - volume_of(withdrawn, @step_seconds)
-  constraints = @constraints(step_number, in_force, powerhouse, water, previous_outflow)
+  constraints = @constraints(start, water)
   released = release.choose(planned.asked, constraints.turbine_flows, constraints.bounds)
   outflow = constraints.bounds.outflow(released)
   volume = water - volume_of(outflow, @step_seconds)
 
-  shares = powerhouse.share(released.turbine)
-  head = level_at(@levels, (stored + volume).div(2, :floor)) - @tailwater_level
+  shares = start.powerhouse.share(released.turbine)
+  head = level_at(@levels, (start.stored + volume).div(2, :floor)) - @tailwater_level
   megawatts = @power(shares, head)
   step = Step {
     planned,
@@ -176,59 +179,7 @@ fn Dam.step(
     failures: breaches.find(released, constraints),
   }
 
-  // The release was judged by `constraints`, and each lemma carries that over to the planner's
-  // terms. Some of these steps could go, but the search is much steadier with one for each promise.
-  spec situation = Situation {
-    dam: self,
-    step_number,
-    in_force,
-    powerhouse,
-    water,
-    previous_outflow,
-  }
-
-  proof rules.same_rules(situation, constraints)
-  prove promises.keeps_water(step, situation) by {
-    rules.same_river(situation, constraints, released)
-  }
-
-  prove promises.has_right_levels(step, self, stored)
-  prove promises.has_right_power(step, self)
-  prove promises.is_well_chosen(step, situation) by {
-    rules.same_best(situation, constraints, released, planned.asked, Rule.all)
-  }
-
-  prove promises.reports_failures(step, situation) by {
-    rules.same_list(situation, constraints, step.failures, released)
-  }
-
-  prove promises.is_explained(step, situation) by {
-    if step.reasons.first() is some(first) {
-      rules.same_list(situation, constraints, first.breaches, planned.asked)
-    }
-
-    rules.same_best(situation, constraints, released, planned.asked, rules_named(step.reasons))
-    prove every reason in step.reasons {
-      every breach in reason.breaches { situation.is_true_of(breach, reason.release) }
-    } by {
-      rules.same_breaches(situation, constraints, reason.release)
-    }
-  }
-
-  prove promises.runs_turbines_safely(step, self)
-  prove promises.keeps_outages(step, self, step_number) by {
-    calendar.every_outage_counts(in_force, self, step_number)
-  }
-
-  prove promises.reports_levels(step, self, step_number) by {
-    calendar.every_level_counts(in_force, self, :upper, step_number, volume)
-    calendar.every_level_counts(in_force, self, :lower, step_number, volume)
-  }
-
-  prove promises.keeps_promises(step, situation, stored) by {
-    unfold promises.keeps_promises(step, situation, stored)
-  }
-
+  proof step_keeps_promises(self, start, water, constraints, step)
   step
 }
 
@@ -280,20 +231,17 @@ pub fn Dam.run(self, plan: [Planned], arrivals: [Volume]) -> List<Step> {
         + arrivals[..at].sum(volume => volume.units)
         + plan[..at].sum(done => done.inflow.units) * @step_seconds
 
-    previous_outflow = steps.last()?.outflow else @river.earlier_flow
     in_force = calendar.in_force(self, at + 1)
     powerhouse = powerhouses.without(in_force.turbines_out)
-    steps.push(
-      @step(
-        at + 1,
-        in_force,
-        powerhouse,
-        planned,
-        arrivals[at],
-        @final_volume(steps),
-        previous_outflow,
-      )
-    )
+    start = Start {
+      step_number: at + 1,
+      in_force,
+      powerhouse,
+      stored: @final_volume(steps),
+      previous_outflow: steps.last()?.outflow else @river.earlier_flow,
+    }
+
+    steps.push(@step(start, planned, arrivals[at]))
   }
 
   steps
