@@ -55,6 +55,10 @@ pub fn Gauge.level_bounds(self, surplus: Flow) -> LevelBounds {
   var bounds = LevelBounds { full: surplus, empty, floor: 0, ceiling: empty }
   if @max_level is some(limit) {
     most = limit.last_volume(:upper, @points)
+
+    // If even `min_volume` is above the limit, every total has to miss it. No total counts as more
+    // than `empty`, so the floor goes a litre a second past that. `flow_down_to` could round to
+    // `empty` itself, and emptying the reservoir would then seem to keep the level.
     bounds.floor = if most < @min_volume { empty + 0.001 } else { @flow_down_to(most) }
   }
 

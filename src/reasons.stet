@@ -66,6 +66,10 @@ fn choose_under(rules: [Rule], asked: Release, constraints: Constraints) -> Rele
 
   bounds = constraints.bounds
   capacity = bounds.turbine_capacity
+
+  // `available` can't be none, so `plenty` stands in for unlimited water. It's enough for full
+  // turbines and the spill that was asked for, and for any floor: the surplus is within
+  // `available`, and a level never calls for more than `empty`.
   plenty = max(bounds.available, bounds.levels.empty)
     + capacity
     + asked.spill
@@ -91,7 +95,7 @@ fn choose_under(rules: [Rule], asked: Release, constraints: Constraints) -> Rele
     release.choose(asked, [Band { low: 0, high: capacity }], relaxed)
   }
 
-  // `plenty` is as good as no limit: a release of more would be better with less spill.
+  // A release of more than `plenty` would be better with less spill.
   prove every other: Release {
     if is_possible_under(rules, other, constraints) {
       faults_under(rules, best, asked, bounds) <= faults_under(rules, other, asked, bounds)
