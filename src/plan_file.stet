@@ -28,24 +28,27 @@ fn parse(text: Str, required: [Text], optional: [Text]) -> Sheet {
   csv_file.read(text, reader => read_sheet(edit reader, required, optional))
 }
 
+data Column { heading: Text, flows: List<GivenFlow> = [] }
+
 fn read_sheet(edit reader: csv.Reader, required: [Text], optional: [Text]) -> Sheet {
   check_headings(reader.names, required, optional)
 
-  var sheet = Sheet { step_count: 0, columns: Map() }
+  var columns = reader.names[1..].map(heading => Column { heading }), step_count: Size = 0
   while reader.next() {
-    sheet.step_count += 1
-    if reader.row[0].trim().to_int() != sheet.step_count {
-      fail Problem.on_line(reader.line, "expected step {sheet.step_count}")
+    step_count += 1
+    if reader.row[0].trim().to_int() != step_count {
+      fail Problem.on_line(reader.line, "expected step {step_count}")
     }
 
-    for at in 1..reader.names.size {
-      flow = parse_flow(reader.row[at], reader.names[at], reader.line)
-      sheet.columns.get_or_insert(reader.names[at], []).push(flow)
+    for at, edit column in columns {
+      column.flows.push(parse_flow(reader.row[at + 1], column.heading, reader.line))
     }
   }
 
-  if sheet.step_count == 0 { fail Problem { message: "there are no steps" } }
+  if step_count == 0 { fail Problem { message: "there are no steps" } }
 
+  var sheet = Sheet { step_count, columns: Map() }
+  for column in take columns { sheet.columns[column.heading] = column.flows }
   sheet
 }
 
