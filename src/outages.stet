@@ -31,7 +31,6 @@ fn covered_steps(outages: [Outage], step_count: Size) -> List<Bool> {
   // For each step, the last step of the longest outage that begins in it, or 0 if none does.
   var ends = List.filled(step_count, 0)
   for done, outage in outages {
-    invariant ends.size == step_count
     invariant every earlier in outages[..done] {
       if earlier.from <= step_count { earlier.to <= ends[earlier.from - 1] }
     }
@@ -47,8 +46,6 @@ fn covered_steps(outages: [Outage], step_count: Size) -> List<Bool> {
 
   var covered = List<Bool>(), out_through = 0
   for at, end in ends {
-    invariant covered.size == at
-    invariant every done, is_out in covered { is_out == is_covered(outages, done + 1) }
     invariant every outage in outages {
       if outage.from <= at { outage.to <= out_through }
     }

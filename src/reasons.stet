@@ -102,7 +102,12 @@ fn choose_under(rules: [Rule], asked: Release, constraints: Constraints) -> Rele
     }
   } by {
     spec trimmed = Release { ..other, spill: min(other.spill, relaxed.available - other.turbine) }
+
+    // The prover can do without these two, but they're the argument. `trimmed` is within `plenty`,
+    // so it was among the releases that `best` was chosen from.
     prove faults(best, asked, relaxed) <= faults(trimmed, asked, relaxed)
+
+    // And the spill that was trimmed was of no use.
     prove faults(trimmed, asked, relaxed) <= faults(other, asked, relaxed)
   }
 

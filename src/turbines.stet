@@ -53,7 +53,6 @@ pub fn first_start_from(ranges: [ForbiddenRange], limit: GivenFlow) -> Flow? {
   rising = ranges.sorted_by(range => range.from)
   var reach: Flow = limit - 0.001
   for at, range in rising {
-    invariant reach >= limit - 0.001
     invariant every done in rising[..at] { done.to <= reach }
 
     // A range that begins from `limit` through `reach` only carries on from a lower one.

@@ -9,8 +9,6 @@ pub proof fn every_outage_counts(in_force: InForce, dam: Dam, step: Int) {
         in_force.turbines_out.has(place)
       }
     }
-  } by {
-    unfold in_force.is_right_for(dam, step)
   }
 }
 
@@ -28,7 +26,6 @@ pub proof fn every_level_counts(
     == (held is some(level) and level.is_passed(side, volume.units, dam.levels))
 
   all = level_lines(dam, side)
-  prove is_level_in_force(held, side, all, step)
   prove every line in all {
     every tightest in all {
       if line.covers(step)
@@ -46,6 +43,4 @@ pub proof fn every_level_counts(
       dam.levels,
     )
   }
-
-  unfold is_level_passed(dam, side, step, volume)
 }

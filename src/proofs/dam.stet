@@ -50,11 +50,6 @@ proof fn step_keeps_promises(
   }
 
   prove promises.is_explained(step, situation) by {
-    if step.reasons.first() is some(first) {
-      rules.same_list(situation, constraints, first.breaches, asked)
-    }
-
-    rules.same_best(situation, constraints, step.released, asked, rules_named(step.reasons))
     prove every reason in step.reasons {
       every breach in reason.breaches { situation.is_true_of(breach, reason.release) }
     } by {
@@ -62,13 +57,15 @@ proof fn step_keeps_promises(
     }
   }
 
-  prove promises.runs_turbines_safely(step, dam)
   prove promises.keeps_outages(step, dam, start.step_number) by {
+    // The prover can do without this, but it's what links the rows to the turbines that are out.
     calendar.every_outage_counts(start.in_force, dam, start.step_number)
   }
 
   prove promises.reports_levels(step, dam, start.step_number) by {
     calendar.every_level_counts(start.in_force, dam, :upper, start.step_number, step.volume)
+
+    // The prover can do without this, but the promise is about both sides.
     calendar.every_level_counts(start.in_force, dam, :lower, start.step_number, step.volume)
   }
 }

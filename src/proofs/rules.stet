@@ -53,8 +53,10 @@ proof fn same_order(situation: Situation, constraints: Constraints, a: Flow, b: 
     == (situation.litres_after(a) > situation.litres_after(b))
   claim 0 <= situation.litres_after(a) <= situation.dam.max_volume.units
 
-  // Each total leaves what the gauge reads for the flow that it draws.
+  // The first total leaves what the gauge reads for the flow that it draws.
   same_levels(situation, constraints, a)
+
+  // So does the second. The prover can do without this, but a reader needs both.
   same_levels(situation, constraints, b)
 }
 
