@@ -1,19 +1,105 @@
 # reservoir
 
-Tests a release schedule on a chain of dams. It reports each step's levels, flows and energy, every
-departure from the schedule with its reasons, any rule that failed, and where all the water went.
+`reservoir` is a command for hydropower planners who want to test a release schedule on a chain of
+dams before they use it. You give it the dams, their expected inflows and the schedule. It steps
+through time, and reports each step's levels, flows and energy. Where the schedule breaks one of a
+dam's rules, it makes the nearest release that obeys them all, and says why. If there's no such
+release, it says which rule failed and by how much. It ends by showing where all the water went.
+
+The simulation is proved never to lose or invent water, never to run a turbine in a forbidden range,
+to choose the nearest release that obeys the rules, and to find every rule that fails. Printing the
+report, and most of reading the files, are only tested.
+[What's proved, and what's tested](#whats-proved-and-whats-tested) has the details.
+
+## Run the example
+[example/](example) has two dams, with Highgate upstream of Millrace, and a schedule of eight hourly
+steps. From the top of this project, build the command with the Stet toolchain, and give it the dams,
+the inflows and the schedule, in that order:
 
     stet build
     tmp/main example/dams.json example/inflows.csv example/schedule.csv
 
-The report includes lines like these, where a release is its turbine flow + its spill:
+The second command prints this report:
 
-    Step 3, Highgate: asked for 190 + 0, released 150 + 0
-      190 + 0 leaves the river 40 above the 150 that the ramp up allows
+```text
+Highgate
+step  inflow  arriving    asked  turbine  asked  spill  overflow        volume    level    head    power   energy  each turbine
+        m³/s      m³/s     m³/s     m³/s   m³/s   m³/s      m³/s            m³        m       m       MW      MWh          m³/s
+   1  60.000     0.000   25.000   25.000  0.000  0.000     0.000  42126000.000  436.063  88.032   16.777   16.777        25 | 0
+   2  62.000     0.000   66.000   70.000  0.000  0.000     0.000  42097200.000  436.049  88.056   54.856   54.856        70 | 0  changed
+   3  65.000     0.000  190.000  150.000  0.000  0.000     0.000  41791200.000  435.896  87.972  117.261  117.261       80 | 70  changed
+   4  70.000     0.000  190.000  190.000  0.000  0.000     0.000  41359200.000  435.680  87.788  147.554  147.554      100 | 90
+   5  72.000     0.000  150.000  150.000  0.000  0.000     0.000  41078400.000  435.539  87.609  116.825  116.825       80 | 70
+   6  70.000     0.000  120.000  120.000  0.000  0.000     0.000  40898400.000  435.449  87.494   89.969   89.969      100 | 20
+   7  66.000     0.000   10.000   40.000  0.000  0.000     0.000  40992000.000  435.496  87.473   25.218   25.218       25 | 15  changed
+   8  64.000     0.000   25.000   25.000  0.000  0.000     0.000  41132400.000  435.566  87.531   16.693   16.693        25 | 0
 
-Add `--format summary` for just the totals, or `--format csv` for a row for each dam in each step.
-Add `--limits example/limits.csv` for outages, flows and levels that change during the run. You
-can give `--limits` any number of times.
+Millrace
+step  inflow  arriving    asked  turbine   asked   spill  overflow      volume    level    head   power  energy  each turbine
+        m³/s      m³/s     m³/s     m³/s    m³/s    m³/s      m³/s          m³        m       m      MW     MWh          m³/s
+   1   5.000    25.000   50.000   50.000   0.000   0.000     0.000  228000.000  210.912  20.056   8.862   8.862            50
+   2   5.000    25.000   50.000   50.000   0.000   0.000     0.000  156000.000  210.624  19.768   8.735   8.735            50
+   3   5.000    25.000   50.000   50.000   0.000   0.000     0.000   84000.000  210.336  19.480   8.607   8.607            50
+   4   6.000    47.500   80.000   76.833   0.000   0.000     0.000       1.200  210.000  19.168  13.279  13.279        76.833  changed
+   5   6.000   110.000  100.000  100.000   0.000   0.000     0.000   57601.200  210.230  19.115  17.100  17.100           100
+   6   6.000   170.000  150.000  150.000   0.000   0.000     0.000  151201.200  210.605  19.418  25.731  25.731           150
+   7   5.000   170.000  160.000  160.000  10.000  10.000     0.000  169201.200  210.677  19.641  27.718  27.718           160
+   8   5.000   135.000  140.000  140.000   0.000   0.000     0.000  169201.200  210.677  19.677  24.381  24.381           140
+
+Departures and failures (a release is turbine flow + spill, in m³/s)
+Step 2, Highgate: asked for 66 + 0, released 70 + 0
+  66 + 0 is 4 inside a forbidden range of the turbines, whose nearest edge is 70
+Step 3, Highgate: asked for 190 + 0, released 150 + 0
+  190 + 0 leaves the river 40 above the 150 that the ramp up allows
+Step 4, Millrace: asked for 80 + 0, released 76.833 + 0
+  80 + 0 is 3.167 more than the 76.833 that there's water for
+Step 7, Highgate: asked for 10 + 0, released 40 + 0
+  10 + 0 is 5 inside a forbidden range of the turbines, whose nearest edge is 15
+  10 + 0 leaves the river 10 short of its minimum flow of 20
+  10 + 0 leaves the river 30 below the 40 that the ramp down allows
+
+Totals
+dam        lowest  highest     last       turbines     spilled  overflowed    traveling   energy
+                m        m        m             m³          m³          m³           m³      MWh
+Highgate  435.449  436.063  435.566  2,772,000.000       0.000       0.000  450,000.000  585.155
+Millrace  210.000  211.200  210.677  2,796,598.800  36,000.000       0.000        0.000  134.412
+all                                                                                      719.567
+
+Water balance, in m³
+stored at the start     42,300,000.000
+traveling at the start     225,000.000
+inflow                   2,059,200.000
+total in                44,584,200.000
+stored at the end       41,301,601.200
+traveling at the end       450,000.000
+left the chain           2,832,598.800
+total out               44,584,200.000
+unaccounted for                  0.000
+
+4 of 16 releases departed from the schedule. Every rule was kept.
+```
+
+## How to read the report
+- **Start with the last line.** Four of the 16 releases, one for each dam in each step, had to depart
+  from the schedule. With those changes, every rule was kept.
+- **Each dam's table** has a row for each step. `inflow` is the dam's own, and `arriving` comes from
+  the dam above. Each `asked` is what the schedule wanted, and the `turbine` or `spill` beside it is
+  what was released. `volume` and `level` are those at the end of the step, and `head` is the height
+  of fall at its mean volume. A row ends with `changed` if it departed from the schedule, or with
+  `FAILED` if a rule couldn't be kept.
+- **The departures** give the reasons, and write a release as its turbine flow + its spill. In step
+  3, Highgate was asked for 190 through its turbines and no spill. It had released 70 in the step
+  before, and its flow may rise by only 80 an hour, so it released 150.
+- **The totals** give each dam's lowest, highest and last level, the water that left it by each way,
+  and its energy. `traveling` is water that's still in the river below it when the run ends.
+- **The water balance** sets all the water that the run was given against where it ended up, so
+  `unaccounted for` is always 0. If a rule had failed, a table of the failures would follow it.
+
+## Options and exit codes
+Add `--format summary` to print only the totals and what follows them, or `--format csv` for a row for
+each dam in each step. Add `--limits example/limits.csv` for outages, flows and levels that change
+during the run. You can give `--limits` any number of times.
+
 The exit code is 0 if every rule was kept, even by departing from the schedule, 1 if a rule failed,
 2 for bad input, and 3 if the report couldn't be written.
 
@@ -150,7 +236,7 @@ step alone, and a release always means one in whole litres a second. The claims 
 src/chain.stet. src/promises.stet has what they say of each step, and src/rules.stet has the rules
 in a planner's terms.
 
-Proved, for every step of every dam, in every run that finishes:
+These are proved for every step of every dam, in every run that finishes:
 - **Water.** A step ends with what was stored, plus what came in, less what was withdrawn and what
   flowed out, to the litre. The reservoir stays between `min_volume` and `max_volume`, and overflows
   by the fewest whole litres a second that keep it there. Each line of the water balance is right,
@@ -194,7 +280,7 @@ Two checks of the dams' file are proved too:
   one, and finds nothing only if there's none. Splitting a range into two that touch doesn't change
   what it finds.
 
-Only tested:
+These are only tested:
 - The rest of reading the files, which includes applying every file of limits, matching columns, rows
   of limits and turbine models to dams, and refusing what that search finds from a model's last flow.
 - The verdict: each step's status, the report's last line and the exit code.
@@ -209,10 +295,11 @@ The same chains test that the report isn't changed by splitting a forbidden rang
 rows, repeating them or dividing them among files. Refusals of bad input are tested by examples and
 damaged files.
 
-Checked at run time: that arithmetic doesn't overflow, and that no table is read beyond its ends.
-The input's limits and checks are meant to rule out both. That's tested, with the smallest and the
-largest numbers, but it isn't proved that a run finishes.
+The program checks as it runs that arithmetic doesn't overflow, and that no table is read beyond its
+ends. The input's limits and checks are meant to rule out both. That's tested, with the smallest and
+the largest numbers, but it isn't proved that a run finishes.
 
+## Speed
 A year of five-minute steps for ten dams takes about 5 seconds and 1 GB for the full report. Speed is
 only tested. Turbines with different fixed flows cost the most, since each total that they can take
 is listed once. That takes a second for 60 turbines of up to 300 m³/s, but 4 GB for 26 turbines with
@@ -223,3 +310,11 @@ printing reasons, so rows that make every step of a faultless schedule fail take
 as long. The turbines' totals are listed again for each different set of turbines that's out, which
 is slow for a dam with many fixed flows. With 26 such turbines, each out six times in a year, it
 takes about a minute.
+
+## Changing the program
+`stet prove --thorough` checks the proofs, and `stet test --thorough --scripts` runs the tests. The top
+of src/main.tests says where a new test of the command goes. [NOTES.md](NOTES.md) has the rules that
+must always hold, and smaller rules that this page leaves out, such as the largest numbers allowed.
+
+The spec functions and the tests' slow models look like copies of the code that they check. Keep them
+apart from it, or one slip would change both.

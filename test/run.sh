@@ -25,6 +25,9 @@ expect_exit 0 dams.json inflows.csv schedule.csv
 expect_text out '^unaccounted for +0\.000$'
 expect_text out 'Every rule was kept'
 
+# README.md shows that whole report.
+awk '/^```/ { is_inside = !is_inside; next } is_inside' "$example/../README.md" | diff - out
+
 expect_exit 0 dams.json inflows.csv schedule.csv --limits "$example/limits.csv"
 expect_text out "190 \+ 0 is 90 over the turbines' capacity of 100"
 
