@@ -168,9 +168,8 @@ pub fn choose(asked: Release, turbine_flows: [Band], bounds: Bounds) -> Release 
     }
   }
 
-  // Aim only for what the reservoir can reach. No total is below 0, so that floor is as good as
-  // none. But a ceiling of 0 is a real one, which says to release nothing, so no ceiling has to be
-  // `none`.
+  // Aim only for what the reservoir can reach. A floor of 0 rules nothing out, so it can stand for
+  // "no floor". But a ceiling of 0 says to release nothing, so "no ceiling" has to be `none`.
   LevelBounds { full, empty, .. } = bounds.levels
   floor = if min(bounds.levels.floor, empty) > full { min(bounds.levels.floor, empty) } else { 0 }
   ceiling: Flow? = if max(bounds.levels.ceiling, full) < empty {
